@@ -1,0 +1,14 @@
+# Notes
+
+## Open questions
+- **Should a busy area under the pointer be allowed to hold up the rest of the screen?** The spec says that the pointer's area goes first, so it always does. A video there that fills the connection leaves the rest as it was, until the video stops or the pointer moves.
+- **Should an old click ever expire?** The spec says that none is dropped, so a workstation that comes back after an hour gets the clicks that were made meanwhile.
+
+## What must always hold
+1. When the workstation goes quiet, my picture becomes identical to it, pixel for pixel.
+2. I'm never told to copy from a part of my picture that's out of date.
+3. My clicks reach the workstation once each, in the order that I made them.
+4. My connection isn't spent on painting that has since been painted over.
+5. What's near my pointer arrives first.
+6. I'm never sent more than I said my connection can take.
+7. Nobody sees, paints or clicks on my screen without its token.
