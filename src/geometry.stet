@@ -1,0 +1,37 @@
+// Places on a screen, in pixels from its top left corner.
+
+pub const max_side = 8192
+
+pub type Coordinate = Int where 0 <= it <= max_side
+pub data Point { x: Coordinate, y: Coordinate }
+
+// `right` and `bottom` are just outside it.
+pub data Rect { left: Coordinate, top: Coordinate, right: Coordinate, bottom: Coordinate }
+  where left <= right and top <= bottom
+
+// An instruction to give `target` the pixels that `source` has. The two may overlap.
+pub data AreaCopy { source: Rect, target: Rect }
+  where source.width() == target.width() and source.height() == target.height()
+
+pub fn Rect.new(x: Coordinate, y: Coordinate, width: Coordinate, height: Coordinate) -> Rect {
+  require x + width <= max_side, y + height <= max_side
+
+  Rect { left: x, top: y, right: x + width, bottom: y + height }
+}
+
+// Returns none for a rectangle that no screen could hold.
+pub fn Rect.of(x: Size, y: Size, width: Size, height: Size) -> Rect? {
+  if x + width <= max_side and y + height <= max_side { Rect(x, y, width, height) } else { none }
+}
+
+pub fn Rect.width(self) -> Coordinate { @right - @left }
+
+pub fn Rect.height(self) -> Coordinate { @bottom - @top }
+
+pub fn Rect.pixel_count(self) -> Size { @width() * @height() }
+
+pub spec fn Rect.has(self, x: Int, y: Int) -> Bool { @left <= x < @right and @top <= y < @bottom }
+
+pub fn Rect.contains(self, other: Rect) -> Bool {
+  @left <= other.left and other.right <= @right and @top <= other.top and other.bottom <= @bottom
+}

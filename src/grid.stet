@@ -1,0 +1,46 @@
+// A value for each pixel of a screen.
+import ./geometry { AreaCopy, Coordinate, Rect }
+
+pub type Grid<T: Plain> {
+  pub readonly width: Coordinate,
+  pub readonly height: Coordinate,
+  pub readonly rows: List<List<T>>,
+}
+  claim @rows.size == @height
+  claim every y in 0..@height { @rows[y].size == @width }
+
+pub fn filled<T: Plain>(width: Coordinate, height: Coordinate, value: T) -> Grid<T> {
+  claim result.width == width and result.height == height
+
+  Grid { width, height, rows: List.filled(height, List.filled(width, value)) }
+}
+
+pub fn Grid.bounds(self) -> Rect { Rect(0, 0, @width, @height) }
+
+pub fn Grid.fill(edit self, area: Rect, value: T) {
+  require @bounds().contains(area)
+
+  for y in area.top..area.bottom { @rows[y][area.left..area.right].fill(value) }
+}
+
+// `values` has the area's rows, one after another.
+pub fn Grid.put(edit self, area: Rect, values: [T]) {
+  require @bounds().contains(area), values.size == area.pixel_count()
+
+  for y in area.top..area.bottom {
+    start = (y - area.top) * area.width()
+    @rows[y][area.left..area.right].copy_from(values[start..start + area.width()])
+  }
+}
+
+pub fn Grid.copy_area(edit self, area_copy: AreaCopy) {
+  require @bounds().contains(area_copy.source), @bounds().contains(area_copy.target)
+
+  AreaCopy { source, target } = area_copy
+  for step in 0..target.height() {
+    // Each row has to be read before it's overwritten.
+    offset = if target.top > source.top { target.height() - 1 - step } else { step }
+    line = copy @rows[source.top + offset][source.left..source.right]
+    @rows[target.top + offset][target.left..target.right].copy_from(line)
+  }
+}

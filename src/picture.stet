@@ -1,0 +1,38 @@
+// Pictures, and the three ways to draw on one.
+import ./geometry { AreaCopy, Coordinate, Rect }
+import ./grid { Grid }
+
+pub type Color = u32 where it <= 0xff_ff_ff  // red, green and blue
+pub type Picture = Grid<Color>
+
+// `colors` goes row by row.
+pub data Block { area: Rect, colors: List<Color> } where colors.size == area.pixel_count()
+
+pub type Drawing = fill(area: Rect, color: Color) | block(Block) | area_copy(AreaCopy)
+
+pub fn black(width: Coordinate, height: Coordinate) -> Picture {
+  grid.filled(width, height, Color(0))
+}
+
+pub fn Drawing.target(self) -> Rect {
+  match self {
+    :fill(area, _) => area
+    :block(block) => block.area
+    :area_copy(area_copy) => area_copy.target
+  }
+}
+
+pub fn Drawing.is_inside(self, bounds: Rect) -> Bool {
+  if self is :area_copy(area_copy) and not bounds.contains(area_copy.source) { return false }
+  bounds.contains(@target())
+}
+
+pub fn Drawing.apply_to(self, edit picture: Picture) {
+  require @is_inside(picture.bounds())
+
+  match self {
+    :fill(area, color) => picture.fill(area, color)
+    :block(block) => picture.put(block.area, block.colors)
+    :area_copy(area_copy) => picture.copy_area(area_copy)
+  }
+}
