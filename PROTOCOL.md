@@ -25,3 +25,25 @@ the workstation has left since. A new connection replaces the desk's earlier one
 | `no_workstation` | The desk's workstation hasn't signed in since the relay started. |
 | `replaced` | A newer connection has taken this one's place. |
 | `try_later` | The relay is full or stopping, or this address has tried too many wrong tokens. |
+
+## The picture
+
+An `area` is `x:2 y:2 width:2 height:2`, in pixels from the top left. A `color` is three bytes: red,
+green and blue. A screen can be up to 8192 pixels on a side.
+
+The workstation sends these to the relay, and the relay sends them to the viewer. Each takes effect
+in turn.
+
+| Message | Fields | Meaning |
+|-|-|-|
+| `S` screen | `width:2 height:2` | Start again with a black screen of this size. |
+| `F` fill | `area color` | Fill the area. |
+| `B` block | `area color…` | Set the area's pixels, row by row. Split a block that's too large for a frame. |
+| `C` copy | `area x:2 y:2` | Give the area the pixels that were in the same-sized one at x, y. They may overlap. |
+
+The viewer sends these to the relay.
+
+| Message | Fields | Meaning |
+|-|-|-|
+| `M` credit | `bytes:4` | The relay may send this many more bytes of drawing. |
+| `P` pointer | `x:2 y:2` | The pointer is here. |

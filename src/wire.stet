@@ -1,12 +1,23 @@
 // The messages of PROTOCOL.md, and their bytes.
 import cursor { Cursor }
+import ./geometry { AreaCopy, Coordinate, Point, Rect }
+import ./picture { Block, Color, Drawing }
 
 pub const header_size = 2
+const color_size = 3
 
 // Why the relay ends a connection. The client is sent the case's name.
 pub type Refusal = bad_token | bad_message | no_workstation | replaced | try_later
 
-pub type Message = workstation(token: Text) | viewer(token: Text) | welcome | goodbye(Refusal)
+pub type Message =
+  | workstation(token: Text)
+  | viewer(token: Text)
+  | welcome
+  | goodbye(Refusal)
+  | screen(width: Coordinate, height: Coordinate)
+  | draw(Drawing)
+  | credit(bytes: u32)
+  | pointer(Point)
 
 type Malformed {}
 
@@ -27,12 +38,45 @@ fn read_message(edit fields: Cursor) -> Message {
     'V' => :viewer(read_text(edit fields))
     'O' => :welcome
     'X' => :goodbye(Refusal.from_name(read_text(edit fields)) else fail Malformed {})
+    'S' => :screen(read_coordinate(edit fields), read_coordinate(edit fields))
+    'F' => :draw(:fill(read_rect(edit fields), read_color(edit fields)))
+    'B' => :draw(:block(read_block(edit fields)))
+    'C' => :draw(:area_copy(read_copy(edit fields)))
+    'M' => :credit(fields.be32())
+    'P' => :pointer(read_point(edit fields))
     else => fail Malformed {}
   }
 }
 
 fn read_text(edit fields: Cursor) -> Text {
   fields.bytes(fields.remaining()).utf8() else fail Malformed {}
+}
+
+fn read_coordinate(edit fields: Cursor) -> Coordinate {
+  Coordinate.of(Int(fields.be16())) else fail Malformed {}
+}
+
+fn read_point(edit fields: Cursor) -> Point {
+  Point { x: read_coordinate(edit fields), y: read_coordinate(edit fields) }
+}
+
+fn read_rect(edit fields: Cursor) -> Rect {
+  Rect.of(fields.be16(), fields.be16(), fields.be16(), fields.be16()) else fail Malformed {}
+}
+
+fn read_color(edit fields: Cursor) -> Color { fields.be24() }
+
+fn read_block(edit fields: Cursor) -> Block {
+  area = read_rect(edit fields)
+  if fields.remaining() != area.pixel_count() * color_size { fail Malformed {} }
+  Block { area, colors: List.filled_by(area.pixel_count(), _ => read_color(edit fields)) }
+}
+
+fn read_copy(edit fields: Cursor) -> AreaCopy {
+  target = read_rect(edit fields)
+  Point { x, y } = read_point(edit fields)
+  source = Rect.of(x, y, target.width(), target.height()) else fail Malformed {}
+  AreaCopy { source, target }
 }
 
 // Returns a whole frame.
@@ -43,8 +87,55 @@ pub fn encode(message: Message) -> List<u8> {
     :viewer(token) => body.extend("V{token}")
     :welcome => body.push('O')
     :goodbye(reason) => body.extend("X{reason.name}")
+    :screen(width, height) => {
+      body.push('S')
+      put_pair(edit body, width, height)
+    }
+    :draw(drawing) => put_drawing(edit body, drawing)
+    :credit(bytes) => {
+      body.push('M')
+      body.put_be32(bytes)
+    }
+    :pointer(point) => {
+      body.push('P')
+      put_pair(edit body, point.x, point.y)
+    }
   }
 
   size = u16.of(body.size) else panic("a message is too large for a frame")
   concat([size.be_bytes(), body])
 }
+
+fn put_drawing(edit body: List<u8>, drawing: Drawing) {
+  match drawing {
+    :fill(area, color) => {
+      body.push('F')
+      put_rect(edit body, area)
+      put_color(edit body, color)
+    }
+    :block(block) => put_block(edit body, block)
+    :area_copy(AreaCopy { source, target }) => {
+      body.push('C')
+      put_rect(edit body, target)
+      put_pair(edit body, source.left, source.top)
+    }
+  }
+}
+
+fn put_block(edit body: List<u8>, block: Block) {
+  body.push('B')
+  put_rect(edit body, block.area)
+  for color in block.colors { put_color(edit body, color) }
+}
+
+fn put_pair(edit body: List<u8>, across: Coordinate, down: Coordinate) {
+  body.put_be16(u16(across))
+  body.put_be16(u16(down))
+}
+
+fn put_rect(edit body: List<u8>, area: Rect) {
+  put_pair(edit body, area.left, area.top)
+  put_pair(edit body, area.width(), area.height())
+}
+
+fn put_color(edit body: List<u8>, color: Color) { body.extend(color.be_bytes()[1..]) }

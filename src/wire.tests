@@ -20,3 +20,28 @@ test "an empty or unknown message is malformed" { expect decode(each("", "?", "X
 test "whatever is accepted survives being written and read again" (body: List<u8>) {
   if decode(body) is some(message) { expect decode(encode(message)[2..]) == message }
 }
+
+test "the picture's messages have the bytes that PROTOCOL.md gives" {
+  area = Rect(3, 256, 2, 1)
+  place = "\0\x03\x01\0\0\x02\0\x01"
+  expect_bytes(:screen(1024, 768), "\0\x05S\x04\0\x03\0")
+  expect_bytes(:draw(:fill(area, 0x616263)), "\0\x0cF{place}abc")
+  expect_bytes(:draw(:block(Block { area, colors: [0x616263, 0x646566] })), "\0\x0fB{place}abcdef")
+  expect_bytes(
+    :draw(:area_copy(AreaCopy { source: Rect(5, 6, 2, 1), target: area })),
+    "\0\x0dC{place}\0\x05\0\x06",
+  )
+  expect_bytes(:credit(65_536), "\0\x05M\0\x01\0\0")
+  expect_bytes(:pointer(Point { x: 1, y: 2 }), "\0\x05P\0\x01\0\x02")
+}
+
+test "a message of the wrong size is malformed" {
+  expect decode(each("P\0\0\0", "P\0\0\0\0\0", "B\0\0\0\0\x20\0\x20\0abc")) is none
+}
+
+test "a place that no screen could have is malformed" {
+  expect decode("S\x20\0\x20\0") == :screen(8192, 8192)
+  expect decode("S\x20\x01\0\x01") is none
+  expect decode("F\x20\0\0\0\0\x01\0\x01abc") is none
+  expect decode("C\0\0\0\0\0\x01\0\x01\0\0\x20\0") is none
+}
