@@ -35,3 +35,24 @@ pub spec fn Rect.has(self, x: Int, y: Int) -> Bool { @left <= x < @right and @to
 pub fn Rect.contains(self, other: Rect) -> Bool {
   @left <= other.left and other.right <= @right and @top <= other.top and other.bottom <= @bottom
 }
+
+// Returns the part that's inside `bounds`, which may be empty.
+pub fn Rect.clipped_to(self, bounds: Rect) -> Rect {
+  Rect {
+    left: @left.clamp(bounds.left, bounds.right),
+    top: @top.clamp(bounds.top, bounds.bottom),
+    right: @right.clamp(bounds.left, bounds.right),
+    bottom: @bottom.clamp(bounds.top, bounds.bottom),
+  }
+}
+
+// Returns the smallest rectangle that contains this one, and the other if there is one.
+pub fn Rect.extended_over(self, other: Rect?) -> Rect {
+  Rect { left, top, right, bottom } = other else return self
+  Rect {
+    left: min(@left, left),
+    top: min(@top, top),
+    right: max(@right, right),
+    bottom: max(@bottom, bottom),
+  }
+}

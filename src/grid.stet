@@ -17,6 +17,15 @@ pub fn filled<T: Plain>(width: Coordinate, height: Coordinate, value: T) -> Grid
 
 pub fn Grid.bounds(self) -> Rect { Rect(0, 0, @width, @height) }
 
+// Returns the area's rows, one after another.
+pub fn Grid.values_in(self, area: Rect) -> List<T> {
+  require @bounds().contains(area)
+
+  var values = List<T>()
+  for y in area.top..area.bottom { values.extend(@rows[y][area.left..area.right]) }
+  values
+}
+
 pub fn Grid.fill(edit self, area: Rect, value: T) {
   require @bounds().contains(area)
 

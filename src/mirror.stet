@@ -1,0 +1,52 @@
+// Brings a viewer's picture up to date with the workstation's screen.
+//
+// The workstation's drawings aren't queued. They're drawn on `screen`, and what the viewer needs is
+// worked out from how `shown` differs. So painting that has been covered is never sent, and a slow
+// viewer costs no more memory than a fast one.
+import ./damage { Damage }
+import ./geometry { Coordinate, Point }
+import ./paint
+import ./picture { Drawing, Picture }
+
+pub type Mirror {
+  pub readonly screen: Picture,  // what the workstation shows
+  pub readonly shown: Picture,   // what the viewer shows, once it has drawn all that it was sent
+  damage: Damage,
+}
+
+pub fn Mirror.new(width: Coordinate, height: Coordinate) -> Mirror {
+  Mirror {
+    screen: picture.black(width, height),
+    shown: picture.black(width, height),
+    damage: Damage(),
+  }
+}
+
+// Starts again for a new viewer, whose picture is black.
+pub fn Mirror.reset_viewer(edit self) {
+  @shown.fill(@shown.bounds(), 0)
+  @damage.mark(@screen.bounds())
+}
+
+// Takes in one of the workstation's drawings.
+pub fn Mirror.draw(edit self, drawing: Drawing) {
+  require drawing.is_inside(@screen.bounds())
+
+  drawing.apply_to(edit @screen)
+  @damage.mark(drawing.target())
+}
+
+pub fn Mirror.is_settled(self) -> Bool { @damage.tiles.is_empty() }
+
+// Returns what the viewer should be sent next, or none if it's up to date. The caller needn't send
+// it, but has to call `record_sent` if it does.
+pub fn Mirror.next_drawing(edit self, pointer: Point) -> Drawing? {
+  loop {
+    tile = try @damage.nearest(pointer)
+    area = tile.area().clipped_to(@screen.bounds())
+    if paint.repair(@screen, @shown, area) is some(painting) { return painting }
+    @damage.clear(tile)
+  }
+}
+
+pub fn Mirror.record_sent(edit self, drawing: Drawing) { drawing.apply_to(edit @shown) }
