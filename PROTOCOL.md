@@ -22,9 +22,10 @@ the workstation has left since. A new connection replaces the desk's earlier one
 |-|-|
 | `bad_token` | The token is unknown, or is for the other end. |
 | `bad_message` | A frame is malformed, or isn't one that this end may send. |
+| `off_screen` | A drawing reaches outside the screen. |
 | `no_workstation` | The desk's workstation hasn't signed in since the relay started. |
 | `replaced` | A newer connection has taken this one's place. |
-| `try_later` | The relay is full or stopping, or this address has tried too many wrong tokens. |
+| `try_later` | The relay is full, short of memory or stopping, or this address has tried too many wrong tokens. |
 
 ## The picture
 
@@ -47,3 +48,15 @@ The viewer sends these to the relay.
 |-|-|-|
 | `M` credit | `bytes:4` | The relay may send this many more bytes of drawing. |
 | `P` pointer | `x:2 y:2` | The pointer is here. |
+
+The viewer sets the pace. It starts with no credit, and each frame of the picture costs its whole
+size, with the two bytes in front. The largest that the relay sends is 3,083 bytes. So a viewer
+should grant what its connection carries in one round trip, but at least that much, and then grant
+again whatever it receives. More than that only queues up old pictures in the network. Unspent
+credit has to fit in four bytes.
+
+A viewer's picture always begins with `S`, which is 0 by 0 until the workstation has sent one. The
+pointer is at the top left until the viewer says otherwise.
+
+The relay keeps the picture when the workstation leaves, but the last drawings may have been lost on
+the way. So a workstation begins each connection with `S`, and paints its whole screen.

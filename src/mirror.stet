@@ -8,6 +8,8 @@ import ./geometry { Coordinate, Point }
 import ./paint
 import ./picture { Drawing, Picture }
 
+pub const bytes_per_pixel = 8  // of a Mirror's memory
+
 pub type Mirror {
   pub readonly screen: Picture,  // what the workstation shows
   pub readonly shown: Picture,   // what the viewer shows, once it has drawn all that it was sent

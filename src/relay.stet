@@ -1,11 +1,12 @@
 // The state that all connections share: the desks, and which connection speaks for each end of one.
 import tasks
-import ./wire { Refusal }
+import ./desk { Desk }
+import ./wire { Message, Refusal }
 
 const desk_changed = tasks.Notify.new()
 
 // Desks are edited in place, since shared_state would copy a whole screen for each change.
-pub shared port Desks = Relay { join, is_current }
+pub shared port Desks = Relay { join, hear, has_output, take_output }
 
 pub type Role = workstation | viewer
 
@@ -16,7 +17,14 @@ pub type Session { desk_name: Text, role: Role, id: Int }
 pub fn Session.changes(self) -> tasks.Notify { desk_changed.derive_from_text(@desk_name) }
 
 // A desk, and the ids of its latest sessions.
-type Entry { workstation_id: Int = 0, viewer_id: Int = 0 }
+type Entry { desk: Desk, workstation_id: Int = 0, viewer_id: Int = 0 }
+
+fn Entry.belongs_to(self, session: Session) -> Bool {
+  match session.role {
+    :workstation => @workstation_id == session.id
+    :viewer => @viewer_id == session.id
+  }
+}
 
 pub type Relay { entries: Map<Text, Entry> = Map(), last_id: Int = 0 }
 
@@ -25,9 +33,13 @@ pub fn Relay.new() -> Relay { Relay {} }
 pub fn Relay.join(edit self, desk_name: Str, role: Role) -> Session fails Refusal {
   @last_id += 1
   match role {
-    :workstation => @entries.get_or_insert(desk_name, Entry {}).workstation_id = @last_id
+    :workstation => {
+      edit entry = @entries.get_or_insert(desk_name, Entry { desk: Desk() })
+      entry.workstation_id = @last_id
+    }
     :viewer => {
       edit entry = @entries.get(desk_name) else fail Refusal.no_workstation
+      entry.desk.admit_viewer()
       entry.viewer_id = @last_id
     }
   }
@@ -37,10 +49,35 @@ pub fn Relay.join(edit self, desk_name: Str, role: Role) -> Session fails Refusa
   session
 }
 
-pub fn Relay.is_current(self, session: Session) -> Bool {
-  entry = @entries.get(session.desk_name) else return false
+fn Relay.desk_of(self, session: Session) -> edit Desk? {
+  edit entry = try @entries.get(session.desk_name)
+  if entry.belongs_to(session) { entry.desk } else { none }
+}
+
+pub fn Relay.hear(edit self, session: Session, message: Message) fails Refusal {
+  edit desk = @desk_of(session) else fail Refusal.replaced
   match session.role {
-    :workstation => entry.workstation_id == session.id
-    :viewer => entry.viewer_id == session.id
+    :workstation => desk.hear_workstation(message)
+    :viewer => desk.hear_viewer(message)
+  }
+
+  session.changes().wake_all()
+}
+
+// This is true of a session that has been replaced, so that it wakes and is told.
+pub fn Relay.has_output(self, session: Session) -> Bool {
+  desk = @desk_of(session) else return true
+  match session.role {
+    :workstation => false
+    :viewer => desk.has_viewer_output()
+  }
+}
+
+// Returns frames that the session's connection now has to send.
+pub fn Relay.take_output(edit self, session: Session) -> List<u8> fails Refusal {
+  edit desk = @desk_of(session) else fail Refusal.replaced
+  match session.role {
+    :workstation => []
+    :viewer => desk.take_viewer_output()
   }
 }

@@ -4,14 +4,18 @@ import tasks
 import server/auth_throttle
 import server/config
 import server/listener { Connection }
+import ./mirror
 import ./relay { Desks, Session }
-import ./wire { Refusal }
+import ./wire { Message, Refusal }
 
 pub const options: listener.Options = listener.Options {
   shutdown_timeout: 4s,
   files_per_connection: 0,
   memory_per_connection: 256 << 10,
 }
+
+// A few bytes can repaint a whole screen, so a busy connection has to make way for the others.
+const turn_length = 2ms
 
 pub data Tokens { workstations: config.Tokens, viewers: config.Tokens }
 
@@ -47,10 +51,35 @@ fn desk_for_token(connection: Connection, token: Str, tokens: config.Tokens) -> 
 
 fn exchange_messages(edit connection: Connection, session: Session) {
   connection.send(wire.encode(:welcome))
-  connection.mark_idle()
-  event =
-    connection.wait_for_input_or(session.changes(), forever, () => not Desks.is_current(session))
-  fail if event is :input { Refusal.bad_message } else { Refusal.replaced }
+  loop {
+    connection.send(Desks.take_output(session))
+    connection.flush()
+    connection.mark_idle()
+    if listener.is_draining() { fail listener.EndReason.draining }
+
+    // Either end may be silent for hours. TCP keepalive drops one that's dead.
+    event =
+      connection.wait_for_more_input_or(session.changes(), forever, () => Desks.has_output(session))
+    if event is :input { handle_input(edit connection, session) }
+    _ = tasks.yield_now()
+  }
+}
+
+// Handles the whole frames that have arrived, or as many as one turn has time for.
+fn handle_input(edit connection: Connection, session: Session) {
+  deadline = Clock.monotonic() + turn_length
+  while wire.first_body(connection.buffered()) is some(body) {
+    message = wire.decode(body) else fail Refusal.bad_message
+    connection.skip(wire.header_size + body.size)
+    if not has_memory_for(message) { fail Refusal.try_later }
+    Desks.hear(session, message)
+    if Clock.monotonic() >= deadline { return }
+  }
+}
+
+fn has_memory_for(message: Message) -> Bool {
+  :screen(width, height) = message else return true
+  config.has_memory_for_growth(width * height * mirror.bytes_per_pixel)
 }
 
 // The listener calls this whenever a connection ends, unless handle_connection returned normally.

@@ -7,7 +7,7 @@ pub const header_size = 2
 const color_size = 3
 
 // Why the relay ends a connection. The client is sent the case's name.
-pub type Refusal = bad_token | bad_message | no_workstation | replaced | try_later
+pub type Refusal = bad_token | bad_message | off_screen | no_workstation | replaced | try_later
 
 pub type Message =
   | workstation(token: Text)

@@ -1,0 +1,83 @@
+// One workstation and its viewer: what their messages do, and what each is sent.
+import ./geometry { Point }
+import ./mirror { Mirror }
+import ./wire { Message, Refusal }
+
+// The viewer's input is read between batches, so that its pointer is followed closely.
+const batch_size = 16 << 10
+
+// What the relay knows of the viewer's current connection.
+type Viewer {
+  pointer: Point = Point { x: 0, y: 0 },
+  credit: u32 = 0,            // how many more bytes of picture it may be sent
+  needs_credit: Bool = true,  // Nothing is prepared for it until more credit arrives.
+  knows_size: Bool = false,
+}
+
+// Adds a frame to the batch, if the credit covers it.
+fn Viewer.spend(edit self, frame: [u8], edit batch: List<u8>) -> Bool {
+  if frame.size > @credit {
+    @needs_credit = true
+    return false
+  }
+
+  @credit -= u32(frame.size)
+  batch.extend(frame)
+  true
+}
+
+pub type Desk { mirror: Mirror, viewer: Viewer = Viewer {} }
+
+pub fn Desk.new() -> Desk { Desk { mirror: Mirror(0, 0) } }
+
+pub fn Desk.admit_viewer(edit self) {
+  @viewer = Viewer {}
+  @mirror.reset_viewer()
+}
+
+pub fn Desk.hear_workstation(edit self, message: Message) {
+  match message {
+    :screen(width, height) => {
+      @mirror = Mirror(width, height)
+      @viewer.knows_size = false
+    }
+    :draw(drawing) => {
+      if not drawing.is_inside(@mirror.screen.bounds()) { fail Refusal.off_screen }
+      @mirror.draw(drawing)
+    }
+    else => fail Refusal.bad_message
+  }
+}
+
+pub fn Desk.hear_viewer(edit self, message: Message) {
+  match message {
+    :pointer(point) => @viewer.pointer = point
+    :credit(bytes) => {
+      @viewer.credit = @viewer.credit.checked_add(bytes) else fail Refusal.bad_message
+      @viewer.needs_credit = false
+    }
+    else => fail Refusal.bad_message
+  }
+}
+
+pub fn Desk.has_viewer_output(self) -> Bool { @has_picture_output() }
+
+pub fn Desk.take_viewer_output(edit self) -> List<u8> { @take_picture_output() }
+
+fn Desk.has_picture_output(self) -> Bool {
+  not @viewer.needs_credit and not (@viewer.knows_size and @mirror.is_settled())
+}
+
+fn Desk.take_picture_output(edit self) -> List<u8> {
+  var batch = List<u8>()
+  while @has_picture_output() and batch.size < batch_size {
+    if not @viewer.knows_size {
+      frame = wire.encode(:screen(@mirror.screen.width, @mirror.screen.height))
+      @viewer.knows_size = @viewer.spend(frame, edit batch)
+    } else if @mirror.next_drawing(@viewer.pointer) is some(drawing) {
+      if @viewer.spend(wire.encode(:draw(drawing)), edit batch) { @mirror.record_sent(drawing) }
+    }
+  }
+
+  batch
+}
