@@ -10,10 +10,10 @@ of two bytes.
 
 | Message | Fields | Sent by |
 |-|-|-|
-| `W` workstation | token | the workstation, first |
-| `V` viewer | token | the viewer, first |
-| `O` welcome | | the relay, in answer |
-| `X` goodbye | reason | the relay, before it closes the connection |
+| `W` workstation | `handled:8 token` | the workstation, first |
+| `V` viewer | `token` | the viewer, first |
+| `O` welcome | `last_click:8` | the relay, in answer |
+| `X` goodbye | `reason` | the relay, before it closes the connection |
 
 The token says which desk is meant. A viewer can sign in once its workstation has done so, even if
 the workstation has left since. A new connection replaces the desk's earlier one of the same kind.
@@ -22,6 +22,7 @@ the workstation has left since. A new connection replaces the desk's earlier one
 |-|-|
 | `bad_token` | The token is unknown, or is for the other end. |
 | `bad_message` | A frame is malformed, or isn't one that this end may send. |
+| `bad_click` | A click is out of sequence, or the workstation has confirmed one that it was never sent. |
 | `off_screen` | A drawing reaches outside the screen. |
 | `no_workstation` | The desk's workstation hasn't signed in since the relay started. |
 | `replaced` | A newer connection has taken this one's place. |
@@ -60,3 +61,23 @@ pointer is at the top left until the viewer says otherwise.
 
 The relay keeps the picture when the workstation leaves, but the last drawings may have been lost on
 the way. So a workstation begins each connection with `S`, and paints its whole screen.
+
+## Clicks
+
+| Message | Fields | Goes from |
+|-|-|-|
+| `K` click | `number:8 x:2 y:2 button:1 press:1` | the viewer to the workstation |
+| `H` handled | `number:8` | the workstation to the viewer |
+
+`press` is 1 for a press and 0 for a release. The two ends agree on what `button` means. A click also
+moves the pointer. `H` confirms every click up to that number. Neither message costs credit.
+
+A desk's clicks are numbered from 1 to at most 2^56, with no gaps. That's what carries them across
+broken connections, and restarts of the relay:
+
+- The workstation signs in with the number of the last click that it handled, and is sent those after
+  it. If it has no record, it says 0, and is sent all that it hadn't confirmed.
+- The viewer keeps each click until it's confirmed. After a welcome, it goes on from `last_click` + 1,
+  beginning with any later clicks that it has kept.
+- The relay holds 1,024 unconfirmed clicks. At the next one, it stops serving the viewer until the
+  workstation confirms some.

@@ -1,4 +1,5 @@
 // One workstation and its viewer: what their messages do, and what each is sent.
+import ./clicks { Clicks }
 import ./geometry { Point }
 import ./mirror { Mirror }
 import ./wire { Message, Refusal }
@@ -12,6 +13,7 @@ type Viewer {
   credit: u32 = 0,            // how many more bytes of picture it may be sent
   needs_credit: Bool = true,  // Nothing is prepared for it until more credit arrives.
   knows_size: Bool = false,
+  known_handled: Size = 0,  // the last click that it has been told is handled
 }
 
 // Adds a frame to the batch, if the credit covers it.
@@ -26,9 +28,15 @@ fn Viewer.spend(edit self, frame: [u8], edit batch: List<u8>) -> Bool {
   true
 }
 
-pub type Desk { mirror: Mirror, viewer: Viewer = Viewer {} }
+pub type Desk { mirror: Mirror, pub readonly clicks: Clicks, viewer: Viewer = Viewer {} }
 
-pub fn Desk.new() -> Desk { Desk { mirror: Mirror(0, 0) } }
+// Clicks are numbered on from what the workstation has handled, so that the two ends still agree
+// after the relay restarts.
+pub fn Desk.new(handled: Size) -> Desk { Desk { mirror: Mirror(0, 0), clicks: Clicks(handled) } }
+
+pub fn Desk.admit_workstation(edit self, handled: Size) {
+  @clicks.resume(handled) catch _ { fail Refusal.bad_click }
+}
 
 pub fn Desk.admit_viewer(edit self) {
   @viewer = Viewer {}
@@ -45,6 +53,7 @@ pub fn Desk.hear_workstation(edit self, message: Message) {
       if not drawing.is_inside(@mirror.screen.bounds()) { fail Refusal.off_screen }
       @mirror.draw(drawing)
     }
+    :handled(number) => @clicks.confirm(number) catch _ { fail Refusal.bad_click }
     else => fail Refusal.bad_message
   }
 }
@@ -52,6 +61,10 @@ pub fn Desk.hear_workstation(edit self, message: Message) {
 pub fn Desk.hear_viewer(edit self, message: Message) {
   match message {
     :pointer(point) => @viewer.pointer = point
+    :click(click) => {
+      @clicks.accept(click) catch _ { fail Refusal.bad_click }
+      @viewer.pointer = click.point
+    }
     :credit(bytes) => {
       @viewer.credit = @viewer.credit.checked_add(bytes) else fail Refusal.bad_message
       @viewer.needs_credit = false
@@ -60,9 +73,21 @@ pub fn Desk.hear_viewer(edit self, message: Message) {
   }
 }
 
-pub fn Desk.has_viewer_output(self) -> Bool { @has_picture_output() }
+pub fn Desk.has_workstation_output(self) -> Bool { @clicks.has_unsent() }
 
-pub fn Desk.take_viewer_output(edit self) -> List<u8> { @take_picture_output() }
+pub fn Desk.take_workstation_output(edit self) -> List<u8> {
+  @clicks.take_unsent().flat_map(click => wire.encode(:click(click)))
+}
+
+pub fn Desk.has_viewer_output(self) -> Bool {
+  @viewer.known_handled != @clicks.handled or @has_picture_output()
+}
+
+pub fn Desk.take_viewer_output(edit self) -> List<u8> {
+  if @viewer.known_handled == @clicks.handled { return @take_picture_output() }
+  @viewer.known_handled = @clicks.handled
+  wire.encode(:handled(@clicks.handled)) + @take_picture_output()
+}
 
 fn Desk.has_picture_output(self) -> Bool {
   not @viewer.needs_credit and not (@viewer.knows_size and @mirror.is_settled())

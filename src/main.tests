@@ -1,7 +1,9 @@
 // These tests run the real main on a simulated network and clock.
 import random
+import tasks
 import server/scenarios { checkpoint, send_sigterm, wait, write_bytes }
 import ./canvas { Canvas, photo }
+import ./clicks { Click }
 import ./geometry { Point, Rect }
 import ./wire { Message }
 
@@ -45,13 +47,13 @@ fn receive(connection: Str) -> List<Message> { send(connection, []) }
 
 test "a token only opens its own end of its own desk" {
   with_server(() => {
-    expect send("office", [:workstation(office_token)]) == [:welcome]
+    expect send("office", [:workstation(0, office_token)]) == [:welcome(0)]
     expect send("guess", [:viewer("a-guess-0123456789")]) == [:goodbye(:bad_token)]
     expect send("empty", [:viewer("")]) == [:goodbye(:bad_token)]
     expect send("spy", [:viewer(office_token)]) == [:goodbye(:bad_token)]
-    expect send("forger", [:workstation(home_token)]) == [:goodbye(:bad_token)]
+    expect send("forger", [:workstation(0, home_token)]) == [:goodbye(:bad_token)]
     expect send("bob", [:viewer(other_home_token)]) == [:goodbye(:no_workstation)]
-    expect send("home", [:viewer(home_token)]) == [:welcome]
+    expect send("home", [:viewer(home_token)]) == [:welcome(0)]
   })
 }
 
@@ -65,16 +67,16 @@ test "a client that doesn't begin by signing in is disconnected" {
 
 test "a connection may be silent for long, but gives way to a newer one" {
   with_server(() => {
-    _ = send("office", [:workstation(office_token)])
+    _ = send("office", [:workstation(0, office_token)])
     wait(20m)
-    expect send("office again", [:workstation(office_token)]) == [:welcome]
+    expect send("office again", [:workstation(0, office_token)]) == [:welcome(0)]
     expect receive("office") == [:goodbye(:replaced)]
   })
 }
 
 test "a shutdown says goodbye to an idle client, and doesn't wait for it" {
   with_server(() => {
-    _ = send("office", [:workstation(office_token)])
+    _ = send("office", [:workstation(0, office_token)])
     since = checkpoint()
     send_sigterm()
     expect since.exit_codes() == [0]
@@ -85,7 +87,7 @@ test "a shutdown says goodbye to an idle client, and doesn't wait for it" {
 }
 
 fn sign_in_both(width: Int, height: Int) {
-  _ = send("office", [:workstation(office_token), :screen(width, height)])
+  _ = send("office", [:workstation(0, office_token), :screen(width, height)])
   _ = send("home", [:viewer(home_token)])
 }
 
@@ -117,7 +119,7 @@ test "a viewer with credit gets each change unasked, and only from its own desk"
     sign_in_both(50, 50)
     _ = send("home", [:credit(1000)])
     _ = send("bob", [
-      :workstation(other_office_token),
+      :workstation(0, other_office_token),
       :screen(9, 9),
       :draw(:fill(Rect(0, 0, 9, 9), 1)),
     ])
@@ -170,5 +172,118 @@ test "a slow viewer of a busy workstation ends up with the same picture" {
 
     for _ in 0..12 { show(edit home, send("home", [:credit(2000)])) }
     expect home == office
+  })
+}
+
+fn numbered_clicks(first: Size, last: Size) -> List<Message> {
+  List.filled_by(last + 1 - first, i => {
+    number = first + i
+    Message.click(Click {
+      number,
+      point: Point { x: 90, y: number },
+      button: 1,
+      is_press: number % 2 == 1,
+    })
+  })
+}
+
+test "clicks and their confirmations need no credit, and a click moves the pointer" {
+  with_server(() => {
+    sign_in_both(96, 32)
+    _ = send("office", [:draw(photo(Rect(0, 0, 96, 32)))])
+    expect send("home", numbered_clicks(1, 3)) == []
+    expect receive("office") == numbered_clicks(1, 3)
+    _ = send("office", [:handled(2)])
+    expect receive("home") == [:handled(2)]
+    expect targets_of(send("home", [:credit(4000)])) == [Rect(64, 0, 32, 32)]
+  })
+}
+
+test "clicks outlast both connections, and none is repeated" {
+  with_server(() => {
+    sign_in_both(9, 9)
+    _ = send("home", numbered_clicks(1, 3))
+    scenarios.close("office")
+    _ = send("home", numbered_clicks(4, 5))
+    scenarios.close("home")
+    expect send("office", [:workstation(1, office_token)])
+      == [Message.welcome(5)] + numbered_clicks(2, 5)
+    expect send("home", [:viewer(home_token)]) == [:welcome(5), :handled(1)]
+  })
+}
+
+test "after the relay is killed, the viewer is told which clicks to send again" {
+  with_server(() => {
+    sign_in_both(9, 9)
+    _ = send("home", numbered_clicks(1, 3))
+    scenarios.kill()
+    scenarios.start([])
+    _ = send("office again", [:workstation(2, office_token)])
+    expect send("home again", [:viewer(home_token)]) == [:welcome(2), :handled(2)]
+    _ = send("home again", numbered_clicks(3, 3))
+    expect receive("office again") == numbered_clicks(3, 3)
+  })
+}
+
+test "more clicks than the relay holds are delayed, and not dropped" {
+  with_server(() => {
+    sign_in_both(9, 9)
+    _ = send("home", numbered_clicks(1, 1500))
+    expect receive("office") == numbered_clicks(1, 1024)
+    wait(5m)
+    expect send("office", [:handled(1024)]) == numbered_clicks(1025, 1500)
+    expect receive("home") == [:handled(1024)]
+  })
+}
+
+test "a wrong click number ends the connection, and the clicks before it are kept" {
+  with_server(() => {
+    sign_in_both(9, 9)
+    expect send("home", numbered_clicks(1, 2) + numbered_clicks(4, 4)) == [:goodbye(:bad_click)]
+    expect send("ahead", [:workstation(3, office_token)]) == [:goodbye(:bad_click)]
+    expect receive("office") == numbered_clicks(1, 2)
+    expect send("office", [:handled(3)]) == [:goodbye(:bad_click)]
+  })
+}
+
+test "a click that arrives in pieces is passed on once it's whole" {
+  with_server(() => {
+    sign_in_both(9, 9)
+    frame = wire.encode(numbered_clicks(1, 1)[0])
+    for piece in frame.chunks(each(1, 6)) {
+      expect receive("office") == []
+      _ = write_bytes("home", piece, 10ms)
+    }
+
+    expect receive("office") == numbered_clicks(1, 1)
+  })
+}
+
+test "viewers that race to send the same clicks have them delivered once" {
+  with_server(() => {
+    sign_in_both(9, 9)
+    messages = [Message.viewer(home_token)] + numbered_clicks(1, 3)
+    _ = simulate(only: [], () => tasks.map_index(3, i => send("viewer {i}", messages)))
+    expect receive("office") == numbered_clicks(1, 3)
+  })
+}
+
+test "drawing and clicking at the same time loses neither" {
+  with_server(() => {
+    var office = Canvas(70, 40), home = Canvas(0, 0), rng = random.new(4)
+    sign_in_both(70, 40)
+    drawings = List.filled_by(6, _ => Message.draw(office.random_drawing(edit rng)))
+    (to_office, to_home) = simulate(
+      only: [],
+      () => tasks.all(
+        () => drawings.flat_map(drawing => send("office", [drawing])),
+        () => numbered_clicks(1, 6).flat_map(click => send("home", [click, :credit(1000)])),
+      ),
+    )
+
+    show(edit office, drawings)
+    show(edit home, to_home + send("home", [:credit(20_000)]))
+    expect home == office
+    expect to_office + receive("office") == numbered_clicks(1, 6)
   })
 }

@@ -6,7 +6,14 @@ import ./wire { Message, Refusal }
 const desk_changed = tasks.Notify.new()
 
 // Desks are edited in place, since shared_state would copy a whole screen for each change.
-pub shared port Desks = Relay { join, hear, has_output, take_output }
+pub shared port Desks = Relay {
+  join_workstation,
+  join_viewer,
+  has_room_for_click,
+  hear,
+  has_output,
+  take_output,
+}
 
 pub type Role = workstation | viewer
 
@@ -26,32 +33,40 @@ fn Entry.belongs_to(self, session: Session) -> Bool {
   }
 }
 
-pub type Relay { entries: Map<Text, Entry> = Map(), last_id: Int = 0 }
+pub type Relay { entries: Map<Text, Entry> = Map() }
 
 pub fn Relay.new() -> Relay { Relay {} }
 
-pub fn Relay.join(edit self, desk_name: Str, role: Role) -> Session fails Refusal {
-  @last_id += 1
-  match role {
-    :workstation => {
-      edit entry = @entries.get_or_insert(desk_name, Entry { desk: Desk() })
-      entry.workstation_id = @last_id
-    }
-    :viewer => {
-      edit entry = @entries.get(desk_name) else fail Refusal.no_workstation
-      entry.desk.admit_viewer()
-      entry.viewer_id = @last_id
-    }
-  }
+pub data Admission { session: Session, last_click: Size }
 
-  session = Session { desk_name, role, id: @last_id }
-  session.changes().wake_all()
-  session
+pub fn Relay.join_workstation(edit self, desk_name: Str, handled: Size) -> Admission fails Refusal {
+  edit entry = @entries.get_or_insert(desk_name, Entry { desk: Desk(handled) })
+  entry.desk.admit_workstation(handled)
+  entry.workstation_id += 1
+  entry.begin(Session { desk_name, role: :workstation, id: entry.workstation_id })
+}
+
+pub fn Relay.join_viewer(edit self, desk_name: Str) -> Admission fails Refusal {
+  edit entry = @entries.get(desk_name) else fail Refusal.no_workstation
+  entry.desk.admit_viewer()
+  entry.viewer_id += 1
+  entry.begin(Session { desk_name, role: :viewer, id: entry.viewer_id })
+}
+
+fn Entry.begin(self, take session: Session) -> Admission {
+  session.changes().wake_all()  // The session that it replaces has to find out.
+  Admission { session, last_click: @desk.clicks.accepted }
 }
 
 fn Relay.desk_of(self, session: Session) -> edit Desk? {
   edit entry = try @entries.get(session.desk_name)
   if entry.belongs_to(session) { entry.desk } else { none }
+}
+
+// This is true if `hear` would refuse the session's click anyway, so that it needn't wait.
+pub fn Relay.has_room_for_click(self, session: Session) -> Bool {
+  desk = @desk_of(session) else return true
+  session.role is :workstation or desk.clicks.has_room()
 }
 
 pub fn Relay.hear(edit self, session: Session, message: Message) fails Refusal {
@@ -68,7 +83,7 @@ pub fn Relay.hear(edit self, session: Session, message: Message) fails Refusal {
 pub fn Relay.has_output(self, session: Session) -> Bool {
   desk = @desk_of(session) else return true
   match session.role {
-    :workstation => false
+    :workstation => desk.has_workstation_output()
     :viewer => desk.has_viewer_output()
   }
 }
@@ -77,7 +92,7 @@ pub fn Relay.has_output(self, session: Session) -> Bool {
 pub fn Relay.take_output(edit self, session: Session) -> List<u8> fails Refusal {
   edit desk = @desk_of(session) else fail Refusal.replaced
   match session.role {
-    :workstation => []
+    :workstation => desk.take_workstation_output()
     :viewer => desk.take_viewer_output()
   }
 }

@@ -5,7 +5,7 @@ import server/auth_throttle
 import server/config
 import server/listener { Connection }
 import ./mirror
-import ./relay { Desks, Session }
+import ./relay { Admission, Desks, Session }
 import ./wire { Message, Refusal }
 
 pub const options: listener.Options = listener.Options {
@@ -21,22 +21,23 @@ pub data Tokens { workstations: config.Tokens, viewers: config.Tokens }
 
 pub fn handle_connection(edit connection: Connection, tokens: Tokens) {
   {
-    session = sign_in(edit connection, tokens)
+    Admission { session, last_click } = sign_in(edit connection, tokens)
+    connection.send(wire.encode(:welcome(last_click)))
     exchange_messages(edit connection, session)
   } catch Refusal(reason) {
     connection.send(wire.encode(:goodbye(reason)))
   }
 }
 
-fn sign_in(edit connection: Connection, tokens: Tokens) -> Session {
+fn sign_in(edit connection: Connection, tokens: Tokens) -> Admission {
   connection.mark_idle()
   size = connection.read_exact(wire.header_size).load_be16(0)
   hello = wire.decode(connection.read_exact(size)) else fail Refusal.bad_message
   match hello {
-    :workstation(token) => {
-      Desks.join(desk_for_token(connection, token, tokens.workstations), :workstation)
+    :workstation(handled, token) => {
+      Desks.join_workstation(desk_for_token(connection, token, tokens.workstations), handled)
     }
-    :viewer(token) => Desks.join(desk_for_token(connection, token, tokens.viewers), :viewer)
+    :viewer(token) => Desks.join_viewer(desk_for_token(connection, token, tokens.viewers))
     else => fail Refusal.bad_message
   }
 }
@@ -50,7 +51,6 @@ fn desk_for_token(connection: Connection, token: Str, tokens: config.Tokens) -> 
 }
 
 fn exchange_messages(edit connection: Connection, session: Session) {
-  connection.send(wire.encode(:welcome))
   loop {
     connection.send(Desks.take_output(session))
     connection.flush()
@@ -72,8 +72,17 @@ fn handle_input(edit connection: Connection, session: Session) {
     message = wire.decode(body) else fail Refusal.bad_message
     connection.skip(wire.header_size + body.size)
     if not has_memory_for(message) { fail Refusal.try_later }
+    if message is :click(_) { wait_for_click_room(edit connection, session) }
     Desks.hear(session, message)
     if Clock.monotonic() >= deadline { return }
+  }
+}
+
+// When the workstation is far behind, the viewer is made to wait, so that no click is dropped.
+fn wait_for_click_room(edit connection: Connection, session: Session) {
+  while not Desks.has_room_for_click(session) {
+    if listener.is_draining() { fail listener.EndReason.draining }
+    _ = connection.wait_for(session.changes(), 1s, () => Desks.has_room_for_click(session))
   }
 }
 

@@ -1,5 +1,6 @@
 // The messages of PROTOCOL.md, and their bytes.
 import cursor { Cursor }
+import ./clicks { Click }
 import ./geometry { AreaCopy, Coordinate, Point, Rect }
 import ./picture { Block, Color, Drawing }
 
@@ -7,17 +8,26 @@ pub const header_size = 2
 const color_size = 3
 
 // Why the relay ends a connection. The client is sent the case's name.
-pub type Refusal = bad_token | bad_message | off_screen | no_workstation | replaced | try_later
+pub type Refusal =
+  | bad_token
+  | bad_message
+  | bad_click
+  | off_screen
+  | no_workstation
+  | replaced
+  | try_later
 
 pub type Message =
-  | workstation(token: Text)
+  | workstation(handled: Size, token: Text)
   | viewer(token: Text)
-  | welcome
+  | welcome(last_click: Size)
   | goodbye(Refusal)
   | screen(width: Coordinate, height: Coordinate)
   | draw(Drawing)
   | credit(bytes: u32)
   | pointer(Point)
+  | click(Click)
+  | handled(number: Size)
 
 type Malformed {}
 
@@ -34,9 +44,9 @@ pub fn decode(body: [u8]) -> Message? {
 
 fn read_message(edit fields: Cursor) -> Message {
   match fields.u8() {
-    'W' => :workstation(read_text(edit fields))
+    'W' => :workstation(read_click_number(edit fields), read_text(edit fields))
     'V' => :viewer(read_text(edit fields))
-    'O' => :welcome
+    'O' => :welcome(read_click_number(edit fields))
     'X' => :goodbye(Refusal.from_name(read_text(edit fields)) else fail Malformed {})
     'S' => :screen(read_coordinate(edit fields), read_coordinate(edit fields))
     'F' => :draw(:fill(read_rect(edit fields), read_color(edit fields)))
@@ -44,6 +54,8 @@ fn read_message(edit fields: Cursor) -> Message {
     'C' => :draw(:area_copy(read_copy(edit fields)))
     'M' => :credit(fields.be32())
     'P' => :pointer(read_point(edit fields))
+    'K' => :click(read_click(edit fields))
+    'H' => :handled(read_click_number(edit fields))
     else => fail Malformed {}
   }
 }
@@ -79,13 +91,37 @@ fn read_copy(edit fields: Cursor) -> AreaCopy {
   AreaCopy { source, target }
 }
 
+fn read_click_number(edit fields: Cursor) -> Size {
+  Size.of(Int.of(fields.be64()) else fail Malformed {}) else fail Malformed {}
+}
+
+fn read_click(edit fields: Cursor) -> Click {
+  Click {
+    number: read_click_number(edit fields),
+    point: read_point(edit fields),
+    button: fields.u8(),
+    is_press: match fields.u8() {
+      0 => false
+      1 => true
+      else => fail Malformed {}
+    },
+  }
+}
+
 // Returns a whole frame.
 pub fn encode(message: Message) -> List<u8> {
   var body = List<u8>()
   match message {
-    :workstation(token) => body.extend("W{token}")
+    :workstation(handled, token) => {
+      body.push('W')
+      body.put_be64(u64(handled))
+      body.extend(token)
+    }
     :viewer(token) => body.extend("V{token}")
-    :welcome => body.push('O')
+    :welcome(last_click) => {
+      body.push('O')
+      body.put_be64(u64(last_click))
+    }
     :goodbye(reason) => body.extend("X{reason.name}")
     :screen(width, height) => {
       body.push('S')
@@ -99,6 +135,16 @@ pub fn encode(message: Message) -> List<u8> {
     :pointer(point) => {
       body.push('P')
       put_pair(edit body, point.x, point.y)
+    }
+    :click(click) => {
+      body.push('K')
+      body.put_be64(u64(click.number))
+      put_pair(edit body, click.point.x, click.point.y)
+      body.extend([click.button, u8(click.is_press)])
+    }
+    :handled(number) => {
+      body.push('H')
+      body.put_be64(u64(number))
     }
   }
 

@@ -4,9 +4,9 @@ fn expect_bytes(message: Message, frame: [u8]) {
 }
 
 test "the sign-in messages have the bytes that PROTOCOL.md gives" {
-  expect_bytes(:workstation("key"), "\0\x04Wkey")
+  expect_bytes(:workstation(5, "key"), "\0\x0cW\0\0\0\0\0\0\0\x05key")
   expect_bytes(:viewer("key"), "\0\x04Vkey")
-  expect_bytes(:welcome, "\0\x01O")
+  expect_bytes(:welcome(5), "\0\x09O\0\0\0\0\0\0\0\x05")
   expect_bytes(:goodbye(:replaced), "\0\x09Xreplaced")
 }
 
@@ -44,4 +44,15 @@ test "a place that no screen could have is malformed" {
   expect decode("S\x20\x01\0\x01") is none
   expect decode("F\x20\0\0\0\0\x01\0\x01abc") is none
   expect decode("C\0\0\0\0\0\x01\0\x01\0\0\x20\0") is none
+}
+
+test "the clicks' messages have the bytes that PROTOCOL.md gives" {
+  click = Click { number: 258, point: Point { x: 3, y: 4 }, button: 5, is_press: true }
+  expect_bytes(:click(click), "\0\x0fK\0\0\0\0\0\0\x01\x02\0\x03\0\x04\x05\x01")
+  expect_bytes(:handled(258), "\0\x09H\0\0\0\0\0\0\x01\x02")
+}
+
+test "a click's number and its press are checked" {
+  expect decode("H\x01\0\0\0\0\0\0\x01") is none
+  expect decode("K\0\0\0\0\0\0\0\x01\0\0\0\0\x01\x02") is none
 }

@@ -1,0 +1,77 @@
+// The clicks on their way to a workstation. Each is kept until the workstation says that it has
+// handled it, so a broken connection loses none.
+import ./geometry { Point }
+
+pub const max_waiting = 1024
+
+// A press or a release. A desk's clicks are numbered from 1, with no gaps.
+pub data Click { number: Size, point: Point, button: u8, is_press: Bool }
+
+pub data WrongNumber {}
+
+// The numbers here are those of the last click to have got that far.
+pub type Clicks {
+  pub readonly waiting: List<Click>,
+  pub readonly handled: Size,
+  pub readonly sent: Size,       // on the workstation's current connection
+  pub readonly ever_sent: Size,  // on any of its connections
+  pub readonly accepted: Size,
+}
+  claim @handled <= @sent <= @ever_sent <= @accepted
+
+  // Every click that was accepted and hasn't been handled is here, in order.
+  claim @waiting.size == @accepted - @handled
+  claim every i, click in @waiting { click.number == @handled + 1 + i }
+
+pub fn Clicks.new(handled: Size) -> Clicks {
+  Clicks { waiting: [], handled, sent: handled, ever_sent: handled, accepted: handled }
+}
+
+pub fn Clicks.has_room(self) -> Bool { @waiting.size < max_waiting }
+
+pub fn Clicks.accept(edit self, click: Click) {
+  claim succeeds == (click.number == old @accepted + 1)
+  claim @waiting == if succeeds { old @waiting + [click] } else { old @waiting }
+  claim @sent == old @sent
+
+  if click.number != @accepted + 1 { fail WrongNumber {} }
+  @waiting.push(click)
+  @accepted = click.number
+}
+
+pub fn Clicks.has_unsent(self) -> Bool { @sent < @accepted }
+
+pub fn Clicks.take_unsent(edit self) -> List<Click> {
+  // It carries on from the last click that was sent, and leaves none behind.
+  claim result == @waiting[old @sent - @handled..] and @sent == @accepted
+  claim every i, click in result { click.number == old @sent + 1 + i }
+  claim @waiting == old @waiting
+
+  unsent = copy @waiting[@sent - @handled..]
+  @sent = @accepted
+  @ever_sent = @accepted
+  unsent
+}
+
+// Forgets the clicks up to `number`, which the workstation has handled.
+pub fn Clicks.confirm(edit self, number: Size) {
+  claim succeeds == (number <= old @ever_sent)
+  claim @handled == if succeeds { max(number, old @handled) } else { old @handled }
+  claim @waiting == (old @waiting)[@handled - old @handled..]
+  claim @sent == max(old @sent, @handled)
+
+  if number > @ever_sent { fail WrongNumber {} }
+  if number <= @handled { return }
+  @waiting.remove_range(0, number - @handled)
+  @handled = number
+  @sent = max(@sent, number)
+}
+
+// Starts again for a new connection, whose workstation has handled the clicks up to `number`.
+pub fn Clicks.resume(edit self, number: Size) {
+  claim if succeeds { @sent == max(number, old @handled) and @handled == @sent }
+  claim @waiting == (old @waiting)[@handled - old @handled..]
+
+  @confirm(number)
+  @sent = @handled
+}

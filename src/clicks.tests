@@ -1,0 +1,41 @@
+fn click(number: Size) -> Click {
+  Click { number, point: Point { x: number % 100, y: 0 }, button: 1, is_press: number % 2 == 1 }
+}
+
+test "a click that skips or repeats a number is refused" {
+  var clicks = Clicks(5)
+  expect clicks.accept(click(each(0, 5, 7))) fails WrongNumber { .. }
+}
+
+test "a click that was never sent can't be confirmed" {
+  var clicks = Clicks(0)
+  clicks.accept(click(1))
+  expect clicks.confirm(1) fails WrongNumber { .. }
+  expect clicks.resume(1) fails WrongNumber { .. }
+  expect clicks.take_unsent() == [click(1)]
+}
+
+type Step = click | send | arrive | confirm | reconnect
+
+test "the workstation handles each click once and in order, however often its connection breaks" (
+  steps: List<Step>,
+) {
+  var clicks = Clicks(0), made = List<Click>(), in_flight = List<Click>(), handled = List<Click>()
+  for step in steps {
+    match step {
+      :click => {
+        made.push(click(made.size + 1))
+        clicks.accept(click(made.size))
+      }
+      :send => in_flight.append(clicks.take_unsent())
+      :arrive => if not in_flight.is_empty() { handled.push(in_flight.remove(0)) }
+      :confirm => clicks.confirm(handled.size)
+      :reconnect => {
+        in_flight.clear()
+        clicks.resume(handled.size)
+      }
+    }
+  }
+
+  expect handled + in_flight + clicks.take_unsent() == made
+}
