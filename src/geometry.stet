@@ -56,3 +56,23 @@ pub fn Rect.extended_over(self, other: Rect?) -> Rect {
     bottom: max(@bottom, bottom),
   }
 }
+
+// Returns one copy that stands for both, if `next` moves just as far and lies along the whole of
+// this one's right or bottom edge.
+pub fn AreaCopy.joined_with(self, next: AreaCopy) -> AreaCopy? {
+  is_beside = @source.has_on_right(next.source) and @target.has_on_right(next.target)
+  is_below = @source.has_below(next.source) and @target.has_below(next.target)
+  if not (is_beside or is_below) { return none }
+  AreaCopy {
+    source: @source.extended_over(next.source),
+    target: @target.extended_over(next.target),
+  }
+}
+
+fn Rect.has_on_right(self, next: Rect) -> Bool {
+  next.left == @right and next.top == @top and next.bottom == @bottom
+}
+
+fn Rect.has_below(self, next: Rect) -> Bool {
+  next.top == @bottom and next.left == @left and next.right == @right
+}

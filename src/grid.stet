@@ -32,6 +32,15 @@ pub fn Grid.fill(edit self, area: Rect, value: T) {
   for y in area.top..area.bottom { @rows[y][area.left..area.right].fill(value) }
 }
 
+pub fn Grid.fill_by(edit self, area: Rect, value_at: fn(Coordinate, Coordinate) -> T) {
+  require @bounds().contains(area)
+
+  for y in area.top..area.bottom {
+    edit row = @rows[y][..area.right]
+    for x in area.left..area.right { row[x] = value_at(x, y) }
+  }
+}
+
 // `values` has the area's rows, one after another.
 pub fn Grid.put(edit self, area: Rect, values: [T]) {
   require @bounds().contains(area), values.size == area.pixel_count()
