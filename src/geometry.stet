@@ -36,6 +36,11 @@ pub fn Rect.contains(self, other: Rect) -> Bool {
   @left <= other.left and other.right <= @right and @top <= other.top and other.bottom <= @bottom
 }
 
+pub fn Rect.overlaps(self, other: Rect) -> Bool {
+  max(@left, other.left) < min(@right, other.right)
+    and max(@top, other.top) < min(@bottom, other.bottom)
+}
+
 // Returns the part that's inside `bounds`, which may be empty.
 pub fn Rect.clipped_to(self, bounds: Rect) -> Rect {
   Rect {
@@ -55,6 +60,10 @@ pub fn Rect.extended_over(self, other: Rect?) -> Rect {
     right: max(@right, right),
     bottom: max(@bottom, bottom),
   }
+}
+
+pub fn AreaCopy.touches(self, area: Rect) -> Bool {
+  @source.overlaps(area) or @target.overlaps(area)
 }
 
 // Returns one copy that stands for both, if `next` moves just as far and lies along the whole of

@@ -3,17 +3,19 @@
 // The workstation's drawings aren't queued. They're drawn on `screen`, and what the viewer needs is
 // worked out from how `shown` differs. So painting that has been covered is never sent, and a slow
 // viewer costs no more memory than a fast one.
+import ./copies { Copies }
 import ./damage { Damage }
 import ./geometry { Coordinate, Point }
 import ./paint
 import ./picture { Drawing, Picture }
 
-pub const bytes_per_pixel = 8  // of a Mirror's memory
+pub const bytes_per_pixel = 12  // of a Mirror's memory
 
 pub type Mirror {
   pub readonly screen: Picture,  // what the workstation shows
   pub readonly shown: Picture,   // what the viewer shows, once it has drawn all that it was sent
   damage: Damage,
+  copies: Copies,
 }
 
 pub fn Mirror.new(width: Coordinate, height: Coordinate) -> Mirror {
@@ -21,6 +23,7 @@ pub fn Mirror.new(width: Coordinate, height: Coordinate) -> Mirror {
     screen: picture.black(width, height),
     shown: picture.black(width, height),
     damage: Damage(),
+    copies: Copies(width, height),
   }
 }
 
@@ -36,6 +39,7 @@ pub fn Mirror.draw(edit self, drawing: Drawing) {
 
   drawing.apply_to(edit @screen)
   @damage.mark(drawing.target())
+  @copies.follow(drawing)
 }
 
 pub fn Mirror.is_settled(self) -> Bool { @damage.tiles.is_empty() }
@@ -46,9 +50,14 @@ pub fn Mirror.next_drawing(edit self, pointer: Point) -> Drawing? {
   loop {
     tile = try @damage.nearest(pointer)
     area = tile.area().clipped_to(@screen.bounds())
+    if @copies.next_for(@screen, @shown, area) is some(area_copy) { return :area_copy(area_copy) }
     if paint.repair(@screen, @shown, area) is some(painting) { return painting }
+    @copies.settle(area)
     @damage.clear(tile)
   }
 }
 
-pub fn Mirror.record_sent(edit self, drawing: Drawing) { drawing.apply_to(edit @shown) }
+pub fn Mirror.record_sent(edit self, drawing: Drawing) {
+  drawing.apply_to(edit @shown)
+  @copies.settle(drawing.target())
+}

@@ -1,5 +1,5 @@
 import random
-import ./canvas { Canvas, photo }
+import ./canvas { Canvas, copy_to, photo }
 import ./geometry { Rect }
 
 // A mirror, between models of its two ends.
@@ -23,6 +23,10 @@ fn Bench.send_one(edit self) -> Drawing? {
   drawing = try @mirror.next_drawing(@pointer)
   wanted = @office.colors(drawing.target())
   expect @home.colors(drawing.target()) != wanted
+
+  // A copy's source is never out of date.
+  if drawing is :area_copy(area_copy) { expect @home.colors(area_copy.source) == wanted }
+
   @mirror.record_sent(drawing)
   @home.draw(drawing)
   expect @home.colors(drawing.target()) == wanted
@@ -65,6 +69,96 @@ test "a screen with no pixels needs nothing" {
   var bench = Bench(0, each(0, 5))
   bench.mirror.reset_viewer()
   expect bench.settle() == []
+}
+
+// Returns a bench whose viewer has a full screen of pixels that are all different.
+fn settled_bench(width: Int, height: Int) -> Bench {
+  var bench = Bench(width, height)
+  bench.draw(photo(Rect(0, 0, width, height)))
+  _ = bench.settle()
+  bench
+}
+
+fn painted_pixels(sent: [Drawing]) -> Int {
+  sent.sum(drawing => if drawing is :area_copy(_) { 0 } else { drawing.target().pixel_count() })
+}
+
+test "many scrolls are sent as one copy, and only the new lines are painted" {
+  var bench = settled_bench(100, 100)
+  for line in 0..10 {
+    bench.draw(copy_to(Rect(0, 3, 100, 97), 0, 0))
+    bench.draw(photo(Rect(0, 97, 100, 3), 2 + line))
+  }
+
+  bench.pointer = Point { x: 50, y: each(0, 99) }
+  sent = bench.settle()
+  expect sent[0] == copy_to(Rect(0, 30, 100, 70), 0, 0)
+  expect painted_pixels(sent) == 100 * 30
+}
+
+test "a scroll only copies what the viewer had received" {
+  var bench = Bench(32, 128)
+  bench.draw(photo(Rect(0, 0, 32, 128)))
+  for _ in 0..2 { _ = bench.send_one() }
+  bench.draw(copy_to(Rect(0, 10, 32, 118), 0, 0))
+  sent = bench.settle()
+  expect sent[0] == copy_to(Rect(0, 10, 32, 54), 0, 0)
+  expect painted_pixels(sent) == 32 * 74
+}
+
+test "the pieces of a scroll with a hole in it don't spoil each other" {
+  var bench = settled_bench(100, 100)
+  bench.draw(copy_to(Rect(5, 5, 90, 90), each(0, 5, 10), each(0, 10)))
+  bench.draw(:fill(Rect(40, 40, 10, 10), 1))
+  bench.pointer = each(Point { x: 0, y: 0 }, Point { x: 45, y: 45 }, Point { x: 99, y: 99 })
+  expect painted_pixels(bench.settle()) == 100
+}
+
+test "a dragged window is copied before the place that it left is painted" {
+  var bench = settled_bench(200, 32)
+  for x in 0..150 by 30 {
+    bench.draw(copy_to(Rect(x, 0, 30, 30), x + 30, 0))
+    bench.draw(:fill(Rect(x, 0, 30, 30), 1))
+  }
+
+  expect bench.settle()[0] == copy_to(Rect(0, 0, 30, 30), 150, 0)
+}
+
+test "a distant copy waits for the painting under the pointer" {
+  var bench = settled_bench(200, 32)
+  distant = copy_to(Rect(100, 0, 30, 30), 150, 0)
+  bench.draw(distant)
+  bench.draw(:fill(Rect(0, 0, 5, 5), 1))
+  expect bench.settle() == [:fill(Rect(0, 0, 5, 5), 1), distant]
+}
+
+test "when two areas swap places, one is copied and the other painted" {
+  var bench = Bench(96, 32)
+  bench.draw(photo(Rect(0, 0, 64, 32)))
+  _ = bench.settle()
+  for (from, to) in [(0, 64), (32, 0), (64, 32)] {
+    bench.draw(copy_to(Rect(from, 0, 32, 32), to, 0))
+  }
+
+  bench.draw(:fill(Rect(64, 0, 32, 32), 0))
+  sent = bench.settle()
+  expect sent.size == 2 and painted_pixels(sent) == 32 * 32
+}
+
+test "a copy becomes valid once its source has been sent" {
+  var bench = Bench(96, 32)
+  drawings: List<Drawing> = [photo(Rect(0, 0, 32, 32)), copy_to(Rect(0, 0, 32, 32), 64, 0)]
+  for drawing in drawings { bench.draw(drawing) }
+  expect bench.settle() == drawings
+}
+
+test "more copies than a plan holds still end in the right picture" {
+  var bench = settled_bench(160, 160), rng = random.new(1)
+  for cell in 0..400 {
+    bench.draw(copy_to(Rect(rng.below(152), rng.below(152), 8, 8), cell % 20 * 8, cell / 20 * 8))
+  }
+
+  _ = bench.settle()
 }
 
 type Step = draw | send | send_several | hold_back | move_pointer | settle | new_viewer

@@ -14,6 +14,14 @@ pub fn black(width: Coordinate, height: Coordinate) -> Picture {
   grid.filled(width, height, Color(0))
 }
 
+pub fn differ_in(first: Picture, second: Picture, area: Rect) -> Bool {
+  require first.bounds().contains(area), second.bounds().contains(area)
+
+  any y in area.top..area.bottom {
+    first.rows[y][area.left..area.right] != second.rows[y][area.left..area.right]
+  }
+}
+
 pub fn Drawing.target(self) -> Rect {
   match self {
     :fill(area, _) => area

@@ -1,0 +1,92 @@
+// Decides which copies the viewer is sent, and in what order. Whatever isn't copied gets painted,
+// so a poor choice here only costs bytes.
+import ./geometry { AreaCopy, Coordinate, Rect }
+import ./origins { Origins, is_source_current }
+import ./picture { Drawing, Picture }
+
+const min_pixels = 64    // A smaller copy saves next to nothing.
+const max_planned = 256  // Putting copies in order compares each with the others.
+
+pub type Copies {
+  origins: Origins,
+  planned: List<AreaCopy> = [],  // These were valid when found, and may have been spoiled since.
+  unsearched: Rect? = none,      // holds all that the workstation has copied to since then
+}
+
+pub fn Copies.new(width: Coordinate, height: Coordinate) -> Copies {
+  Copies { origins: Origins(width, height) }
+}
+
+pub fn Copies.bounds(self) -> Rect { @origins.bounds() }
+
+// Takes in one of the workstation's drawings.
+pub fn Copies.follow(edit self, drawing: Drawing) {
+  if drawing is :area_copy(area_copy) {
+    @origins.follow(area_copy)
+    @unsearched = area_copy.target.extended_over(@unsearched)
+  } else {
+    @origins.reset(drawing.target())
+  }
+}
+
+// The viewer has this area right, so later copies can start from it.
+pub fn Copies.settle(edit self, area: Rect) { @origins.reset(area) }
+
+// Returns a copy to send before `area` is painted. It brings pixels into the area, takes them out
+// before they're lost, or has to go ahead of a copy that does.
+pub fn Copies.next_for(edit self, screen: Picture, shown: Picture, area: Rect) -> AreaCopy? {
+  if @unsearched.take() is some(unsearched) { @plan_again(screen, shown, unsearched) }
+
+  while @planned.find_where(planned => planned.touches(area)) is some(wanted) {
+    at = first_to_send(@planned, wanted)
+    chosen = @planned[at]
+    if is_worth_sending(screen, shown, chosen) { return chosen }
+
+    // It has been sent, or spoiled. Part of it may still be valid.
+    _ = @planned.remove(at)
+    @plan(screen, shown, chosen.target)
+  }
+
+  // A source that was out of date when the plan was made may have been sent since.
+  @search(screen, shown, area).first()
+}
+
+fn Copies.plan_again(edit self, screen: Picture, shown: Picture, unsearched: Rect) {
+  var area = unsearched
+  for planned in @planned { area = area.extended_over(planned.target) }
+  @planned.clear()
+  @plan(screen, shown, area)
+}
+
+fn Copies.plan(edit self, screen: Picture, shown: Picture, area: Rect) {
+  @planned.append(@search(screen, shown, area))
+  @planned.sort_by_int(planned => -planned.target.pixel_count())
+  @planned.truncate(max_planned)
+}
+
+fn Copies.search(self, screen: Picture, shown: Picture, area: Rect) -> List<AreaCopy> {
+  found = @origins.find_copies(screen, shown, area, min_pixels)
+  found.filter(area_copy => is_worth_sending(screen, shown, area_copy))
+}
+
+fn is_worth_sending(screen: Picture, shown: Picture, area_copy: AreaCopy) -> Bool {
+  picture.differ_in(screen, shown, area_copy.target) and is_source_current(screen, shown, area_copy)
+}
+
+// A copy has to wait for any whose source it would overwrite. This follows that chain from the copy
+// at `wanted`, and returns the position of its end. In a circle, as when two areas have swapped
+// places, one copy goes anyway and spoils another.
+fn first_to_send(planned: [AreaCopy], wanted: Size) -> Size {
+  var is_waiting = List.filled(planned.size, false), at = wanted, other = 0
+  while other < planned.size {
+    is_waiting[at] = true
+    if not is_waiting[other] and planned[other].source.overlaps(planned[at].target) {
+      at = other
+      other = 0
+    } else {
+      other += 1
+    }
+  }
+
+  at
+}
