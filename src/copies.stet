@@ -32,6 +32,10 @@ pub fn Copies.follow(edit self, drawing: Drawing) {
 // The viewer has this area right, so later copies can start from it.
 pub fn Copies.settle(edit self, area: Rect) { @origins.reset(area) }
 
+pub fn Copies.has_plans_for(self, area: Rect) -> Bool {
+  @planned.any(planned => planned.touches(area))
+}
+
 // Returns a copy to send before `area` is painted. It brings pixels into the area, takes them out
 // before they're lost, or has to go ahead of a copy that does.
 pub fn Copies.next_for(edit self, screen: Picture, shown: Picture, area: Rect) -> AreaCopy? {

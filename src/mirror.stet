@@ -51,7 +51,10 @@ pub fn Mirror.next_drawing(edit self, pointer: Point) -> Drawing? {
     tile = try @damage.nearest(pointer)
     area = tile.area().clipped_to(@screen.bounds())
     if @copies.next_for(@screen, @shown, area) is some(area_copy) { return :area_copy(area_copy) }
-    if paint.repair(@screen, @shown, area) is some(painting) { return painting }
+
+    painting = paint.repair(@screen, @shown, area, beyond => @copies.has_plans_for(beyond))
+    if painting is not none { return painting }
+
     @copies.settle(area)
     @damage.clear(tile)
   }

@@ -161,6 +161,29 @@ test "more copies than a plan holds still end in the right picture" {
   _ = bench.settle()
 }
 
+test "a large fill is one message, wherever the pointer is" {
+  var bench = settled_bench(200, 150)
+  bench.draw(:fill(Rect(7, 9, 180, 130), 1))
+  bench.pointer = Point { x: each(0, 100, 199), y: each(0, 70, 149) }
+  expect bench.settle() == [:fill(Rect(7, 9, 180, 130), 1)]
+}
+
+test "erasing scattered marks is one message" {
+  var bench = Bench(128, 128)
+  for y in 0..128 by 12 { bench.draw(photo(Rect(0, y, 128, 8))) }
+  _ = bench.settle()
+  bench.draw(:fill(Rect(0, 0, 128, 128), 0))
+  expect bench.settle() == [:fill(Rect(0, 0, 128, 128), 0)]
+}
+
+test "a fill doesn't spread over the source of a copy that's waiting" {
+  var bench = settled_bench(200, 32)
+  moved = copy_to(Rect(70, 0, 30, 32), 150, 0)
+  bench.draw(moved)
+  bench.draw(:fill(Rect(0, 0, 120, 32), 1))
+  expect bench.settle() == [:fill(Rect(0, 0, 70, 32), 1), moved, :fill(Rect(70, 0, 50, 32), 1)]
+}
+
 type Step = draw | send | send_several | hold_back | move_pointer | settle | new_viewer
 
 test "the pictures end up identical, however drawing and sending interleave" (

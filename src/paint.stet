@@ -1,12 +1,22 @@
 // Chooses the fill or the block that puts part of the viewer's picture right.
-import ./geometry { Rect }
+import ./damage { tile_side }
+import ./geometry { Coordinate, Rect }
 import ./picture { Block, Color, Drawing, Picture }
 
-// Returns a painting that makes all of `area` right, or none if it already is.
-pub fn repair(screen: Picture, shown: Picture, area: Rect) -> Drawing? {
+// Returns a painting that makes all of `area` right, or none if it already is. A fill may spread
+// beyond the area, but not over anything for which `is_reserved` is true.
+pub fn repair(
+  screen: Picture,
+  shown: Picture,
+  area: Rect,
+  is_reserved: fn(Rect) -> Bool,
+) -> Drawing? {
   wrong = try wrong_part(screen, shown, area)
   color = screen.rows[wrong.top][wrong.left]
-  if is_solid(screen, wrong, color) { return :fill(wrong, color) }
+  if is_solid(screen, wrong, color) {
+    return :fill(spread(screen, shown, wrong, color, is_reserved), color)
+  }
+
   :block(Block { area: wrong, colors: screen.values_in(wrong) })
 }
 
@@ -29,5 +39,41 @@ fn wrong_part(screen: Picture, shown: Picture, area: Rect) -> Rect? {
 fn is_solid(screen: Picture, area: Rect, color: Color) -> Bool {
   every y in area.top..area.bottom {
     every x in area.left..area.right { screen.rows[y][x] == color }
+  }
+}
+
+type Side = left | right | top | bottom
+
+// Grows a solid area over the wrong pixels of its color, so that a large fill is one message.
+fn spread(
+  screen: Picture,
+  shown: Picture,
+  start: Rect,
+  color: Color,
+  is_reserved: fn(Rect) -> Bool,
+) -> Rect {
+  var area = start
+  for side in Side.all {
+    // Thick strips cross small gaps that are right already, as between lines of erased text.
+    for thickness in [tile_side, 1] {
+      while strip_beside(area, side, thickness) is some(strip)
+          and screen.bounds().contains(strip)
+          and is_solid(screen, strip, color)
+          and picture.differ_in(screen, shown, strip)
+          and not is_reserved(strip) {
+        area = area.extended_over(strip)
+      }
+    }
+  }
+
+  area
+}
+
+fn strip_beside(area: Rect, side: Side, thickness: Coordinate) -> Rect? {
+  match side {
+    :left => Rect.of(try Size.of(area.left - thickness), area.top, thickness, area.height())
+    :right => Rect.of(area.right, area.top, thickness, area.height())
+    :top => Rect.of(area.left, try Size.of(area.top - thickness), area.width(), thickness)
+    :bottom => Rect.of(area.left, area.bottom, area.width(), thickness)
   }
 }
