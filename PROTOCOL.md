@@ -41,6 +41,7 @@ in turn.
 | `S` screen | `width:2 height:2` | Start again with a black screen of this size. |
 | `F` fill | `area color` | Fill the area. |
 | `B` block | `area color…` | Set the area's pixels, row by row. Split a block that's too large for a frame. |
+| `R` runs | `area (count:1 color)…` | The same, with each color repeated `count` times. A run may go on into the next row. |
 | `C` copy | `area x:2 y:2` | Give the area the pixels that were in the same-sized one at x, y. They may overlap. |
 
 The viewer sends these to the relay.

@@ -6,6 +6,7 @@ import ./picture { Block, Color, Drawing }
 
 pub const header_size = 2
 const color_size = 3
+const run_size = 1 + color_size
 
 // Why the relay ends a connection. The client is sent the case's name.
 pub type Refusal =
@@ -51,6 +52,7 @@ fn read_message(edit fields: Cursor) -> Message {
     'S' => :screen(read_coordinate(edit fields), read_coordinate(edit fields))
     'F' => :draw(:fill(read_rect(edit fields), read_color(edit fields)))
     'B' => :draw(:block(read_block(edit fields)))
+    'R' => :draw(:block(read_runs(edit fields)))
     'C' => :draw(:area_copy(read_copy(edit fields)))
     'M' => :credit(fields.be32())
     'P' => :pointer(read_point(edit fields))
@@ -82,6 +84,14 @@ fn read_block(edit fields: Cursor) -> Block {
   area = read_rect(edit fields)
   if fields.remaining() != area.pixel_count() * color_size { fail Malformed {} }
   Block { area, colors: List.filled_by(area.pixel_count(), _ => read_color(edit fields)) }
+}
+
+fn read_runs(edit fields: Cursor) -> Block {
+  area = read_rect(edit fields)
+  var colors = List<Color>()
+  while not fields.is_at_end() { colors.grow_by(fields.u8(), read_color(edit fields)) }
+  if colors.size != area.pixel_count() { fail Malformed {} }
+  Block { area, colors }
 }
 
 fn read_copy(edit fields: Cursor) -> AreaCopy {
@@ -168,10 +178,36 @@ fn put_drawing(edit body: List<u8>, drawing: Drawing) {
   }
 }
 
+// Writes whichever form is shorter.
 fn put_block(edit body: List<u8>, block: Block) {
-  body.push('B')
-  put_rect(edit body, block.area)
-  for color in block.colors { put_color(edit body, color) }
+  runs = runs_of(block.colors)
+  if runs.size * run_size < block.colors.size * color_size {
+    body.push('R')
+    put_rect(edit body, block.area)
+    for run in runs {
+      body.push(run.count)
+      put_color(edit body, run.color)
+    }
+  } else {
+    body.push('B')
+    put_rect(edit body, block.area)
+    for color in block.colors { put_color(edit body, color) }
+  }
+}
+
+type Run { count: u8, color: Color }
+
+fn runs_of(colors: [Color]) -> List<Run> {
+  var runs = List<Run>()
+  for color in colors {
+    if edit runs.last() is some(run) and run.color == color and run.count < u8.max_value() {
+      run.count += 1
+    } else {
+      runs.push(Run { count: 1, color })
+    }
+  }
+
+  runs
 }
 
 fn put_pair(edit body: List<u8>, across: Coordinate, down: Coordinate) {

@@ -56,3 +56,19 @@ test "a click's number and its press are checked" {
   expect decode("H\x01\0\0\0\0\0\0\x01") is none
   expect decode("K\0\0\0\0\0\0\0\x01\0\0\0\0\x01\x02") is none
 }
+
+test "a block is written as runs when that's shorter" {
+  colors = List.filled(300, Color(0x616263)) + [Color(0x646566)]
+  frame = concat(["\0\x15R\0\0\0\0\0\x07\0\x2b", [255], "abc\x2dabc\x01def"])
+  expect_bytes(:draw(:block(Block { area: Rect(0, 0, 7, 43), colors })), frame)
+}
+
+test "runs have to cover their area exactly" {
+  expect decode("R\0\0\0\0\0\x02\0\x01" + each("", "\x01abc", "\x03abc", "\x02ab")) is none
+}
+
+test "a block survives being written and read" (first: Run, second: Run, third: Run) {
+  colors = [first, second, third].flat_map(run => List.filled(run.count, run.color))
+  message = Message.draw(:block(Block { area: Rect(0, 0, colors.size, 1), colors }))
+  expect decode(encode(message)[2..]) == message
+}
