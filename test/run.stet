@@ -1,0 +1,139 @@
+// Runs the built relay over real sockets, with the largest screen and the largest frames. The
+// workstation draws as fast as it can, while the viewer receives and clicks.
+import exec
+import net
+import random { Rng }
+import settings
+import tasks
+import server/listener { Connection }
+import /src/clicks { Click }
+import /src/geometry { AreaCopy, Point, Rect, max_side }
+import /src/picture { Block, Color, Drawing, Picture }
+import /src/wire { Message }
+
+const click_count = 3000
+const patience = 60s
+const never_woken = tasks.Notify.new()
+
+fn main() {
+  program = Env.get("PROGRAM") else panic("PROGRAM isn't set")
+  port = settings.port("PORT") else panic("PORT isn't set")
+  command = exec.any_program(program, ["--listen", "127.0.0.1:{port}"])
+  start = exec.Start {
+    output: :pipe,
+    error: :inherit,
+    settings: [
+      exec.EnvVar { name: "WORKSTATION_TOKENS", value: "ann:office-0123456789" },
+      exec.EnvVar { name: "VIEWER_TOKENS", value: "ann:home-0123456789ab" },
+    ],
+  }
+
+  :started(server) = exec.start(command, start) else panic("the relay didn't start")
+  if Exec.stream(server, :output)?.next() is none { panic("the relay didn't start") }
+
+  office = sign_in(port, :workstation(0, "office-0123456789"))
+  home = sign_in(port, :viewer("home-0123456789ab"))
+
+  drawings = busy_session()
+  var wanted = picture.black(max_side, max_side)
+  for drawing in drawings { drawing.apply_to(edit wanted) }
+
+  began = Clock.monotonic()
+  _ = tasks.all(() => play_workstation(office, drawings), () => play_viewer(home, wanted))
+  Console.print("the pictures were identical after {Clock.monotonic() - began}")
+
+  if exec.stop(server, :term, 10s) is not :exited(0) { panic("the relay didn't stop cleanly") }
+}
+
+fn sign_in(port: net.Port, hello: Message) -> net.Conn {
+  socket = net.connect("127.0.0.1", port)
+  var connection = listener.wrap_outgoing(socket.id(), patience)
+  send(edit connection, hello)
+  if receive(edit connection) != :welcome(0) { panic("a sign-in was refused") }
+  socket
+}
+
+fn send(edit connection: Connection, message: Message) { connection.send(wire.encode(message)) }
+
+fn receive(edit connection: Connection) -> Message {
+  size = connection.read_exact(wire.header_size).load_be16(0)
+  wire.decode(connection.read_exact(size)) else panic("the relay sent a malformed message")
+}
+
+fn busy_session() -> List<Drawing> {
+  var rng = random.new(1)
+  var drawings: List<Drawing> = [:fill(Rect(0, 0, max_side, max_side), 0xff_ff_ff)]
+  for _ in 0..5 {
+    for _ in 0..100 {
+      area = random_area(edit rng, 163, 134)  // This fills a frame to its last byte.
+      colors = List.filled_by(area.pixel_count(), _ => Color(rng.below(1 << 24)))
+      drawings.push(:block(Block { area, colors }))
+      drawings.push(:fill(random_area(edit rng, 2000, 1), 0))
+      drawings.push(:fill(random_area(edit rng, 1, 2000), 0))
+      source = random_area(edit rng, 300, 300)
+      drawings.push(:area_copy(AreaCopy { source, target: random_area(edit rng, 300, 300) }))
+    }
+
+    page = Rect(0, 0, max_side, max_side - 40)
+    drawings.push(:area_copy(AreaCopy {
+      source: Rect(0, 40, max_side, page.height()),
+      target: page,
+    }))
+  }
+
+  drawings
+}
+
+fn random_area(edit rng: Rng, width: Int, height: Int) -> Rect {
+  Rect(rng.below(max_side - width + 1), rng.below(max_side - height + 1), width, height)
+}
+
+fn click(number: Size) -> Message {
+  point = Point { x: number * 7 % max_side, y: number * 3 % max_side }
+  :click(Click { number, point, button: 1, is_press: number % 2 == 1 })
+}
+
+fn play_workstation(socket: net.Conn, drawings: [Drawing]) {
+  var connection = listener.wrap_outgoing(socket.id(), patience)
+  send(edit connection, :screen(max_side, max_side))
+  for drawing in drawings { send(edit connection, :draw(drawing)) }
+
+  for number in 1..=click_count {
+    if receive(edit connection) != click(number) {
+      panic("click {number} is missing or out of order")
+    }
+
+    send(edit connection, :handled(number))
+  }
+
+  connection.flush()
+}
+
+// If the picture never comes right, the last read times out.
+fn play_viewer(socket: net.Conn, wanted: Picture) {
+  var connection = listener.wrap_outgoing(socket.id(), patience)
+  var shown = picture.black(0, 0), clicked = 0, handled = 0
+  send(edit connection, :credit(64 << 10))
+  while not (handled == click_count and is_quiet(edit connection) and shown == wanted) {
+    message = receive(edit connection)
+    match message {
+      :screen(width, height) => shown = picture.black(width, height)
+      :draw(drawing) => drawing.apply_to(edit shown)
+      :handled(number) => handled = number
+      else => panic("the viewer got a message that isn't for it")
+    }
+
+    if message is :draw(_) {
+      send(edit connection, :credit(u32(wire.encode(message).size)))
+    }
+
+    if clicked < click_count {
+      clicked += 1
+      send(edit connection, click(clicked))
+    }
+  }
+}
+
+fn is_quiet(edit connection: Connection) -> Bool {
+  connection.wait_for_input_or(never_woken, 300ms, () => false) is :timed_out
+}
