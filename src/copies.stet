@@ -57,8 +57,10 @@ pub fn Copies.next_for(edit self, screen: Picture, shown: Picture, area: Rect) -
 
 fn Copies.plan_again(edit self, screen: Picture, shown: Picture, unsearched: Rect) {
   var area = unsearched
-  for planned in @planned { area = area.extended_over(planned.target) }
-  @planned.clear()
+  while @planned.find_where(planned => planned.target.overlaps(area)) is some(at) {
+    area = area.extended_over(@planned.remove(at).target)
+  }
+
   @plan(screen, shown, area)
 }
 

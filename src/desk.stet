@@ -6,6 +6,7 @@ import ./wire { Message, Refusal }
 
 // The viewer's input is read between batches, so that its pointer is followed closely.
 const batch_size = 16 << 10
+const steps_per_batch = 500  // A step can take time and find nothing to send.
 
 // What the relay knows of the viewer's current connection.
 type Viewer {
@@ -95,11 +96,12 @@ fn Desk.has_picture_output(self) -> Bool {
 
 fn Desk.take_picture_output(edit self) -> List<u8> {
   var batch = List<u8>()
-  while @has_picture_output() and batch.size < batch_size {
+  for _ in 0..steps_per_batch {
+    if batch.size >= batch_size or not @has_picture_output() { break }
     if not @viewer.knows_size {
       frame = wire.encode(:screen(@mirror.screen.width, @mirror.screen.height))
       @viewer.knows_size = @viewer.spend(frame, edit batch)
-    } else if @mirror.next_drawing(@viewer.pointer) is some(drawing) {
+    } else if @mirror.step(@viewer.pointer) is some(drawing) {
       if @viewer.spend(wire.encode(:draw(drawing)), edit batch) { @mirror.record_sent(drawing) }
     }
   }

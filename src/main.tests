@@ -287,3 +287,12 @@ test "drawing and clicking at the same time loses neither" {
     expect to_office + receive("office") == numbered_clicks(1, 6)
   })
 }
+
+test "a change beyond a batch's worth of unchanged tiles still arrives unasked" {
+  with_server(() => {
+    corner = Message.draw(:fill(Rect(8191, 64, 1, 1), 7))
+    sign_in_both(8192, 65)
+    _ = send("office", [corner])
+    expect send("home", [:credit(100)]) == [:screen(8192, 65), corner]
+  })
+}

@@ -44,20 +44,21 @@ pub fn Mirror.draw(edit self, drawing: Drawing) {
 
 pub fn Mirror.is_settled(self) -> Bool { @damage.tiles.is_empty() }
 
-// Returns what the viewer should be sent next, or none if it's up to date. The caller needn't send
-// it, but has to call `record_sent` if it does.
-pub fn Mirror.next_drawing(edit self, pointer: Point) -> Drawing? {
-  loop {
-    tile = try @damage.nearest(pointer)
-    area = tile.area().clipped_to(@screen.bounds())
-    if @copies.next_for(@screen, @shown, area) is some(area_copy) { return :area_copy(area_copy) }
+// Takes one step toward being settled. It returns what to send for the damaged tile that's nearest
+// to the pointer, or else strikes that tile off. The caller needn't send the drawing, but has to
+// call `record_sent` if it does.
+pub fn Mirror.step(edit self, pointer: Point) -> Drawing? {
+  tile = try @damage.nearest(pointer)
+  area = tile.area().clipped_to(@screen.bounds())
+  if @copies.next_for(@screen, @shown, area) is some(area_copy) { return :area_copy(area_copy) }
 
-    painting = paint.repair(@screen, @shown, area, beyond => @copies.has_plans_for(beyond))
-    if painting is not none { return painting }
-
+  painting = paint.repair(@screen, @shown, area, beyond => @copies.has_plans_for(beyond))
+  if painting is none {
     @copies.settle(area)
     @damage.clear(tile)
   }
+
+  painting
 }
 
 pub fn Mirror.record_sent(edit self, drawing: Drawing) {

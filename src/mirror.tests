@@ -18,6 +18,14 @@ fn Bench.draw(edit self, drawing: Drawing) {
   @mirror.draw(drawing)
 }
 
+fn Mirror.next_drawing(edit self, pointer: Point) -> Drawing? {
+  while not @is_settled() {
+    if @step(pointer) is some(drawing) { return drawing }
+  }
+
+  none
+}
+
 // Whatever is sent has to be needed, and has to leave all that it touches right.
 fn Bench.send_one(edit self) -> Drawing? {
   drawing = try @mirror.next_drawing(@pointer)

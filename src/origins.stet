@@ -8,6 +8,9 @@ import ./geometry { AreaCopy, Coordinate, Rect }
 import ./grid { Grid }
 import ./picture { Picture }
 
+// A tile that has been shredded finer than this takes long to search, and is better painted.
+const max_pieces_across_tile = 6
+
 type Origin { x: u16, y: u16 }
 
 pub type Origins { places: Grid<Origin> }
@@ -67,21 +70,30 @@ pub fn Origins.find_copies(
 fn Origins.find_spans(self, screen: Picture, shown: Picture, row: Rect) -> List<AreaCopy> {
   var spans = List<AreaCopy>(), x = row.left
   while x < row.right {
-    // A piece is judged whole. Pixel by pixel, an outdated source would match here and there by
-    // chance, and give a spray of tiny copies.
-    limit = min(row.right, (x / tile_side + 1) * tile_side)
-    piece = @first_piece(Rect { ..row, left: x, right: limit })
-    x = piece.target.right
-    if piece.source == piece.target or not is_source_current(screen, shown, piece) { continue }
-
-    if spans.last()?.joined_with(piece) is some(longer) {
-      spans[spans.size - 1] = longer
-    } else {
-      spans.push(piece)
+    // A piece is up to a tile wide, and is judged whole. Pixel by pixel, an outdated source would
+    // match here and there by chance, and give a spray of tiny copies.
+    tile_end = min(row.right, (x / tile_side + 1) * tile_side)
+    for _ in 0..max_pieces_across_tile {
+      if x >= tile_end { break }
+      piece = @first_piece(Rect { ..row, left: x, right: tile_end })
+      x = piece.target.right
+      if piece.source != piece.target and is_source_current(screen, shown, piece) {
+        join_or_push(edit spans, piece)
+      }
     }
+
+    x = tile_end
   }
 
   spans
+}
+
+fn join_or_push(edit spans: List<AreaCopy>, piece: AreaCopy) {
+  if spans.last()?.joined_with(piece) is some(longer) {
+    spans[spans.size - 1] = longer
+  } else {
+    spans.push(piece)
+  }
 }
 
 // Returns the pixels at the start of a row that moved together.

@@ -11,6 +11,7 @@ pub fn repair(
   area: Rect,
   is_reserved: fn(Rect) -> Bool,
 ) -> Drawing? {
+  if not picture.differ_in(screen, shown, area) { return none }  // This is the faster test.
   wrong = try wrong_part(screen, shown, area)
   color = screen.rows[wrong.top][wrong.left]
   if is_solid(screen, wrong, color) {

@@ -15,7 +15,7 @@ pub const options: listener.Options = listener.Options {
 }
 
 // A few bytes can repaint a whole screen, so a busy connection has to make way for the others.
-const turn_length = 2ms
+const turn_length = 10ms
 
 pub data Tokens { workstations: config.Tokens, viewers: config.Tokens }
 
