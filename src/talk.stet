@@ -71,7 +71,7 @@ fn handle_input(edit connection: Connection, session: Session) {
   while wire.first_body(connection.buffered()) is some(body) {
     message = wire.decode(body) else fail Refusal.bad_message
     connection.skip(wire.header_size + body.size)
-    if not has_memory_for(message) { fail Refusal.try_later }
+    if message is :screen(width, height) { make_room_for_screen(session, width * height) }
     if message is :click(_) { wait_for_click_room(edit connection, session) }
     Desks.hear(session, message)
     if Clock.monotonic() >= deadline { return }
@@ -86,9 +86,12 @@ fn wait_for_click_room(edit connection: Connection, session: Session) {
   }
 }
 
-fn has_memory_for(message: Message) -> Bool {
-  :screen(width, height) = message else return true
-  config.has_memory_for_growth(width * height * mirror.bytes_per_pixel)
+// The old screen goes first, or a workstation that reconnects would need memory for two.
+fn make_room_for_screen(session: Session, pixel_count: Size) {
+  Desks.hear(session, :screen(0, 0))
+  if not config.has_memory_for_growth(pixel_count * mirror.bytes_per_pixel) {
+    fail Refusal.try_later
+  }
 }
 
 // The listener calls this whenever a connection ends, unless handle_connection returned normally.

@@ -23,8 +23,12 @@ fn main() {
     output: :pipe,
     error: :inherit,
     settings: [
-      exec.EnvVar { name: "WORKSTATION_TOKENS", value: "ann:office-0123456789" },
+      exec.EnvVar {
+        name: "WORKSTATION_TOKENS",
+        value: "ann:office-0123456789,bob:annex-0123456789a",
+      },
       exec.EnvVar { name: "VIEWER_TOKENS", value: "ann:home-0123456789ab" },
+      exec.EnvVar { name: "STET_MEMORY", value: "1600M" },  // enough for one of the largest screens
     ],
   }
 
@@ -42,14 +46,33 @@ fn main() {
   _ = tasks.all(() => play_workstation(office, drawings), () => play_viewer(home, wanted))
   Console.print("the pictures were identical after {Clock.monotonic() - began}")
 
+  check_memory_limit(port)
+
   if exec.stop(server, :term, 10s) is not :exited(0) { panic("the relay didn't stop cleanly") }
+}
+
+// A second desk's screen doesn't fit, but the first desk can still replace its own.
+fn check_memory_limit(port: net.Port) {
+  annex = sign_in(port, :workstation(0, "annex-0123456789a"))
+  if answer_to_new_screen(annex) != :goodbye(:try_later) { panic("a second screen was let in") }
+
+  office = sign_in(port, :workstation(click_count, "office-0123456789"))
+  if answer_to_new_screen(office) != :goodbye(:bad_message) { panic("a new screen was refused") }
+}
+
+// A screen that's accepted gets no answer, so this follows it with a message that does.
+fn answer_to_new_screen(socket: net.Conn) -> Message {
+  var connection = listener.wrap_outgoing(socket.id(), patience)
+  send(edit connection, :screen(max_side, max_side))
+  send(edit connection, :credit(0))
+  receive(edit connection)
 }
 
 fn sign_in(port: net.Port, hello: Message) -> net.Conn {
   socket = net.connect("127.0.0.1", port)
   var connection = listener.wrap_outgoing(socket.id(), patience)
   send(edit connection, hello)
-  if receive(edit connection) != :welcome(0) { panic("a sign-in was refused") }
+  if receive(edit connection) is not :welcome(_) { panic("a sign-in was refused") }
   socket
 }
 
