@@ -32,6 +32,9 @@ pub fn Rect.pixel_count(self) -> Size { @width() * @height() }
 
 pub spec fn Rect.has(self, x: Int, y: Int) -> Bool { @left <= x < @right and @top <= y < @bottom }
 
+// Where a pixel comes when the rectangle's rows are put one after another.
+pub spec fn Rect.position_of(self, x: Int, y: Int) -> Int { (y - @top) * @width() + x - @left }
+
 pub fn Rect.contains(self, other: Rect) -> Bool {
   @left <= other.left and other.right <= @right and @top <= other.top and other.bottom <= @bottom
 }
@@ -61,6 +64,10 @@ pub fn Rect.extended_over(self, other: Rect?) -> Rect {
     bottom: max(@bottom, bottom),
   }
 }
+
+pub spec fn AreaCopy.source_x(self, x: Int) -> Int { x - @target.left + @source.left }
+
+pub spec fn AreaCopy.source_y(self, y: Int) -> Int { y - @target.top + @source.top }
 
 pub fn AreaCopy.touches(self, area: Rect) -> Bool {
   @source.overlaps(area) or @target.overlaps(area)

@@ -35,8 +35,29 @@ pub fn Drawing.is_inside(self, bounds: Rect) -> Bool {
   bounds.contains(@target())
 }
 
+// The color that the drawing gives a pixel of its target, when it's drawn on `before`.
+pub spec fn Drawing.color_at(self, before: Picture, x: Int, y: Int) -> Color {
+  match self {
+    :fill(_, color) => color
+    :block(block) => block.colors[block.area.position_of(x, y)]
+    :area_copy(area_copy) => before.rows[area_copy.source_y(y)][area_copy.source_x(x)]
+  }
+}
+
+pub spec fn Drawing.turns(self, before: Picture, after: Picture) -> Bool {
+  @is_inside(before.bounds())
+    and after.bounds() == before.bounds()
+    and every y in 0..before.height {
+      every x in 0..before.width {
+        after.rows[y][x]
+          == if @target().has(x, y) { @color_at(before, x, y) } else { before.rows[y][x] }
+      }
+    }
+}
+
 pub fn Drawing.apply_to(self, edit picture: Picture) {
   require @is_inside(picture.bounds())
+  claim @turns(old picture, picture)
 
   match self {
     :fill(area, color) => picture.fill(area, color)
