@@ -39,6 +39,8 @@ pub fn Copies.has_plans_for(self, area: Rect) -> Bool {
 // Returns a copy to send before `area` is painted. It brings pixels into the area, takes them out
 // before they're lost, or has to go ahead of a copy that does.
 pub fn Copies.next_for(edit self, screen: Picture, shown: Picture, area: Rect) -> AreaCopy? {
+  claim if result is some(area_copy) { Drawing.area_copy(area_copy).is_current(screen, shown) }
+
   if @unsearched.take() is some(unsearched) { @plan_again(screen, shown, unsearched) }
 
   while @planned.find_where(planned => planned.touches(area)) is some(wanted) {
@@ -52,7 +54,8 @@ pub fn Copies.next_for(edit self, screen: Picture, shown: Picture, area: Rect) -
   }
 
   // A source that was out of date when the plan was made may have been sent since.
-  @search(screen, shown, area).first()
+  found = @origins.find_copies(screen, shown, area, min_pixels)
+  found.first_where(area_copy => is_worth_sending(screen, shown, area_copy))
 }
 
 fn Copies.plan_again(edit self, screen: Picture, shown: Picture, unsearched: Rect) {
@@ -65,14 +68,10 @@ fn Copies.plan_again(edit self, screen: Picture, shown: Picture, unsearched: Rec
 }
 
 fn Copies.plan(edit self, screen: Picture, shown: Picture, area: Rect) {
-  @planned.append(@search(screen, shown, area))
+  found = @origins.find_copies(screen, shown, area, min_pixels)
+  @planned.append(found.filter(area_copy => is_worth_sending(screen, shown, area_copy)))
   @planned.sort_by_int(planned => -planned.target.pixel_count())
   @planned.truncate(max_planned)
-}
-
-fn Copies.search(self, screen: Picture, shown: Picture, area: Rect) -> List<AreaCopy> {
-  found = @origins.find_copies(screen, shown, area, min_pixels)
-  found.filter(area_copy => is_worth_sending(screen, shown, area_copy))
 }
 
 fn is_worth_sending(screen: Picture, shown: Picture, area_copy: AreaCopy) -> Bool {

@@ -2,6 +2,7 @@
 import ./clicks { Clicks }
 import ./geometry { Point }
 import ./mirror { Mirror }
+import ./picture
 import ./wire { Message, Refusal }
 
 // The viewer's input is read between batches, so that its pointer is followed closely.
@@ -91,10 +92,18 @@ pub fn Desk.take_viewer_output(edit self) -> List<u8> {
 }
 
 fn Desk.has_picture_output(self) -> Bool {
+  // The relay only stops sending for lack of credit, or because the pictures are identical.
+  claim result
+    or @viewer.needs_credit
+    or picture.agree_in(@mirror.screen, @mirror.shown, @mirror.screen.bounds())
+
   not @viewer.needs_credit and not (@viewer.knows_size and @mirror.is_settled())
 }
 
 fn Desk.take_picture_output(edit self) -> List<u8> {
+  // Every byte is paid for, out of a credit that can't go below zero.
+  claim result.size + @viewer.credit == old @viewer.credit
+
   var batch = List<u8>()
   for _ in 0..steps_per_batch {
     if batch.size >= batch_size or not @has_picture_output() { break }

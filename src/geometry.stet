@@ -69,6 +69,10 @@ pub spec fn AreaCopy.source_x(self, x: Int) -> Int { x - @target.left + @source.
 
 pub spec fn AreaCopy.source_y(self, y: Int) -> Int { y - @target.top + @source.top }
 
+pub fn AreaCopy.is_inside(self, bounds: Rect) -> Bool {
+  bounds.contains(@source) and bounds.contains(@target)
+}
+
 pub fn AreaCopy.touches(self, area: Rect) -> Bool {
   @source.overlaps(area) or @target.overlaps(area)
 }

@@ -74,7 +74,7 @@ pub fn Grid.put(edit self, area: Rect, values: [T]) {
 }
 
 pub fn Grid.copy_area(edit self, area_copy: AreaCopy) {
-  require @bounds().contains(area_copy.source), @bounds().contains(area_copy.target)
+  require area_copy.is_inside(@bounds())
   claim @width == old @width and @height == old @height
   claim every y in 0..@height {
     every x in 0..@width {

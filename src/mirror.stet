@@ -17,6 +17,14 @@ pub type Mirror {
   damage: Damage,
   copies: Copies,
 }
+  claim @shown.bounds() == @screen.bounds() and @copies.bounds() == @screen.bounds()
+
+  // No wrong pixel is ever forgotten.
+  claim every y in 0..@screen.height {
+    every x in 0..@screen.width {
+      @shown.rows[y][x] == @screen.rows[y][x] or @damage.covers(x, y)
+    }
+  }
 
 pub fn Mirror.new(width: Coordinate, height: Coordinate) -> Mirror {
   Mirror {
@@ -36,18 +44,26 @@ pub fn Mirror.reset_viewer(edit self) {
 // Takes in one of the workstation's drawings.
 pub fn Mirror.draw(edit self, drawing: Drawing) {
   require drawing.is_inside(@screen.bounds())
+  claim drawing.turns(old @screen, @screen) and identical(@shown, old @shown)
 
   drawing.apply_to(edit @screen)
   @damage.mark(drawing.target())
   @copies.follow(drawing)
 }
 
-pub fn Mirror.is_settled(self) -> Bool { @damage.tiles.is_empty() }
+pub fn Mirror.is_settled(self) -> Bool {
+  claim if result { picture.agree_in(@screen, @shown, @screen.bounds()) }
+
+  @damage.tiles.is_empty()
+}
 
 // Takes one step toward being settled. It returns what to send for the damaged tile that's nearest
 // to the pointer, or else strikes that tile off. The caller needn't send the drawing, but has to
 // call `record_sent` if it does.
 pub fn Mirror.step(edit self, pointer: Point) -> Drawing? {
+  claim identical(@screen, old @screen) and identical(@shown, old @shown)
+  claim if result is some(drawing) { drawing.is_current(@screen, @shown) }
+
   tile = try @damage.nearest(pointer)
   area = tile.area().clipped_to(@screen.bounds())
   if @copies.next_for(@screen, @shown, area) is some(area_copy) { return :area_copy(area_copy) }
@@ -62,6 +78,9 @@ pub fn Mirror.step(edit self, pointer: Point) -> Drawing? {
 }
 
 pub fn Mirror.record_sent(edit self, drawing: Drawing) {
+  proved require drawing.is_current(@screen, @shown)
+  claim drawing.turns(old @shown, @shown) and identical(@screen, old @screen)
+
   drawing.apply_to(edit @shown)
   @copies.settle(drawing.target())
 }

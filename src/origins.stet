@@ -6,7 +6,7 @@
 import ./damage { tile_side }
 import ./geometry { AreaCopy, Coordinate, Rect }
 import ./grid { Grid }
-import ./picture { Picture }
+import ./picture { Drawing, Picture }
 
 // A tile that has been shredded finer than this takes long to search, and is better painted.
 const max_pieces_across_tile = 6
@@ -31,7 +31,7 @@ pub fn Origins.reset(edit self, area: Rect) {
 }
 
 pub fn Origins.follow(edit self, area_copy: AreaCopy) {
-  require @bounds().contains(area_copy.source), @bounds().contains(area_copy.target)
+  require area_copy.is_inside(@bounds())
 
   @places.copy_area(area_copy)
 }
@@ -113,6 +113,9 @@ fn Origins.first_piece(self, row: Rect) -> AreaCopy {
 
 // Is true if the viewer has, at the source, just what the workstation has at the target.
 pub fn is_source_current(screen: Picture, shown: Picture, area_copy: AreaCopy) -> Bool {
+  require shown.bounds() == screen.bounds(), area_copy.is_inside(screen.bounds())
+  claim if result { Drawing.area_copy(area_copy).is_current(screen, shown) }
+
   AreaCopy { source, target } = area_copy
   every offset in 0..target.height() {
     shown.rows[source.top + offset][source.left..source.right]

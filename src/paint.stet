@@ -11,6 +11,13 @@ pub fn repair(
   area: Rect,
   is_reserved: fn(Rect) -> Bool,
 ) -> Drawing? {
+  proved require shown.bounds() == screen.bounds(), screen.bounds().contains(area)
+  claim if result is some(painting) {
+    painting.is_current(screen, shown)
+  } else {
+    picture.agree_in(screen, shown, area)
+  }
+
   if not picture.differ_in(screen, shown, area) { return none }  // This is the faster test.
   wrong = try wrong_part(screen, shown, area)
   color = screen.rows[wrong.top][wrong.left]
@@ -23,6 +30,13 @@ pub fn repair(
 
 // Returns the smallest rectangle that holds all of the area's wrong pixels.
 fn wrong_part(screen: Picture, shown: Picture, area: Rect) -> Rect? {
+  proved require shown.bounds() == screen.bounds(), screen.bounds().contains(area)
+  claim if result is some(part) {
+    area.contains(part) and part.width() > 0 and part.height() > 0
+  } else {
+    picture.agree_in(screen, shown, area)
+  }
+
   var wrong: Rect? = none
   for y in area.top..area.bottom {
     var left = area.left, right = area.right
@@ -38,6 +52,8 @@ fn wrong_part(screen: Picture, shown: Picture, area: Rect) -> Rect? {
 }
 
 fn is_solid(screen: Picture, area: Rect, color: Color) -> Bool {
+  require screen.bounds().contains(area)
+
   every y in area.top..area.bottom {
     every x in area.left..area.right { screen.rows[y][x] == color }
   }
@@ -53,6 +69,10 @@ fn spread(
   color: Color,
   is_reserved: fn(Rect) -> Bool,
 ) -> Rect {
+  proved require shown.bounds() == screen.bounds()
+  proved require screen.bounds().contains(start) and is_solid(screen, start, color)
+  claim screen.bounds().contains(result) and is_solid(screen, result, color)
+
   var area = start
   for side in Side.all {
     // Thick strips cross small gaps that are right already, as between lines of erased text.

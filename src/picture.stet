@@ -14,8 +14,17 @@ pub fn black(width: Coordinate, height: Coordinate) -> Picture {
   grid.filled(width, height, Color(0))
 }
 
+pub spec fn agree_in(first: Picture, second: Picture, area: Rect) -> Bool {
+  first.bounds().contains(area)
+    and second.bounds().contains(area)
+    and every y in area.top..area.bottom {
+      every x in area.left..area.right { first.rows[y][x] == second.rows[y][x] }
+    }
+}
+
 pub fn differ_in(first: Picture, second: Picture, area: Rect) -> Bool {
   require first.bounds().contains(area), second.bounds().contains(area)
+  claim result or agree_in(first, second, area)
 
   any y in area.top..area.bottom {
     first.rows[y][area.left..area.right] != second.rows[y][area.left..area.right]
@@ -31,8 +40,11 @@ pub fn Drawing.target(self) -> Rect {
 }
 
 pub fn Drawing.is_inside(self, bounds: Rect) -> Bool {
-  if self is :area_copy(area_copy) and not bounds.contains(area_copy.source) { return false }
-  bounds.contains(@target())
+  if self is :area_copy(area_copy) {
+    area_copy.is_inside(bounds)
+  } else {
+    bounds.contains(@target())
+  }
 }
 
 // The color that the drawing gives a pixel of its target, when it's drawn on `before`.
@@ -52,6 +64,16 @@ pub spec fn Drawing.turns(self, before: Picture, after: Picture) -> Bool {
         after.rows[y][x]
           == if @target().has(x, y) { @color_at(before, x, y) } else { before.rows[y][x] }
       }
+    }
+}
+
+// Is true if drawing this on `shown` gives every pixel that it touches the color it has on
+// `screen`. So a painting hasn't been covered since, and a copy's source isn't out of date.
+pub spec fn Drawing.is_current(self, screen: Picture, shown: Picture) -> Bool {
+  @is_inside(screen.bounds())
+    and @is_inside(shown.bounds())
+    and every y in @target().top..@target().bottom {
+      every x in @target().left..@target().right { @color_at(shown, x, y) == screen.rows[y][x] }
     }
 }
 
