@@ -12,6 +12,8 @@ pub type Copies {
   planned: List<AreaCopy> = [],  // These were valid when found, and may have been spoiled since.
   unsearched: Rect? = none,      // holds all that the workstation has copied to since then
 }
+  claim every area_copy in @planned { area_copy.is_inside(@origins.bounds()) }
+  claim if @unsearched is some(area) { @origins.bounds().contains(area) }
 
 pub fn Copies.new(width: Coordinate, height: Coordinate) -> Copies {
   Copies { origins: Origins(width, height) }
@@ -21,6 +23,8 @@ pub fn Copies.bounds(self) -> Rect { @origins.bounds() }
 
 // Takes in one of the workstation's drawings.
 pub fn Copies.follow(edit self, drawing: Drawing) {
+  require drawing.is_inside(@bounds())
+
   if drawing is :area_copy(area_copy) {
     @origins.follow(area_copy)
     @unsearched = area_copy.target.extended_over(@unsearched)
@@ -30,7 +34,11 @@ pub fn Copies.follow(edit self, drawing: Drawing) {
 }
 
 // The viewer has this area right, so later copies can start from it.
-pub fn Copies.settle(edit self, area: Rect) { @origins.reset(area) }
+pub fn Copies.settle(edit self, area: Rect) {
+  require @bounds().contains(area)
+
+  @origins.reset(area)
+}
 
 pub fn Copies.has_plans_for(self, area: Rect) -> Bool {
   @planned.any(planned => planned.touches(area))
@@ -39,6 +47,8 @@ pub fn Copies.has_plans_for(self, area: Rect) -> Bool {
 // Returns a copy to send before `area` is painted. It brings pixels into the area, takes them out
 // before they're lost, or has to go ahead of a copy that does.
 pub fn Copies.next_for(edit self, screen: Picture, shown: Picture, area: Rect) -> AreaCopy? {
+  proved require screen.bounds() == @bounds(), shown.bounds() == @bounds()
+  proved require @bounds().contains(area)
   claim if result is some(area_copy) { Drawing.area_copy(area_copy).is_current(screen, shown) }
 
   if @unsearched.take() is some(unsearched) { @plan_again(screen, shown, unsearched) }
@@ -59,6 +69,9 @@ pub fn Copies.next_for(edit self, screen: Picture, shown: Picture, area: Rect) -
 }
 
 fn Copies.plan_again(edit self, screen: Picture, shown: Picture, unsearched: Rect) {
+  proved require screen.bounds() == @bounds(), shown.bounds() == @bounds()
+  proved require @bounds().contains(unsearched)
+
   var area = unsearched
   while @planned.find_where(planned => planned.target.overlaps(area)) is some(at) {
     area = area.extended_over(@planned.remove(at).target)
@@ -68,6 +81,9 @@ fn Copies.plan_again(edit self, screen: Picture, shown: Picture, unsearched: Rec
 }
 
 fn Copies.plan(edit self, screen: Picture, shown: Picture, area: Rect) {
+  proved require screen.bounds() == @bounds(), shown.bounds() == @bounds()
+  proved require @bounds().contains(area)
+
   found = @origins.find_copies(screen, shown, area, min_pixels)
   @planned.append(found.filter(area_copy => is_worth_sending(screen, shown, area_copy)))
   @planned.sort_by_int(planned => -planned.target.pixel_count())
@@ -75,6 +91,8 @@ fn Copies.plan(edit self, screen: Picture, shown: Picture, area: Rect) {
 }
 
 fn is_worth_sending(screen: Picture, shown: Picture, area_copy: AreaCopy) -> Bool {
+  require shown.bounds() == screen.bounds(), area_copy.is_inside(screen.bounds())
+
   picture.differ_in(screen, shown, area_copy.target) and is_source_current(screen, shown, area_copy)
 }
 
@@ -82,6 +100,9 @@ fn is_worth_sending(screen: Picture, shown: Picture, area_copy: AreaCopy) -> Boo
 // at `wanted`, and returns the position of its end. In a circle, as when two areas have swapped
 // places, one copy goes anyway and spoils another.
 fn first_to_send(planned: [AreaCopy], wanted: Size) -> Size {
+  require wanted < planned.size
+  claim result < planned.size
+
   var is_waiting = List.filled(planned.size, false), at = wanted, other = 0
   while other < planned.size {
     is_waiting[at] = true

@@ -3,6 +3,9 @@
 // Relays each workstation's screen to a slow viewer, and the viewer's clicks back.
 // WORKSTATION_TOKENS and VIEWER_TOKENS each hold `desk:token` pairs, with commas between them.
 
+// A panic while a desk is being edited would end every connection.
+must only panic explicitly
+
 import cli
 import net
 import tasks

@@ -14,6 +14,11 @@ const max_pieces_across_tile = 6
 type Origin { x: u16, y: u16 }
 
 pub type Origins { places: Grid<Origin> }
+  claim every y in 0..@places.height {
+    every x in 0..@places.width {
+      @places.rows[y][x].x < @places.width and @places.rows[y][x].y < @places.height
+    }
+  }
 
 pub fn Origins.new(width: Coordinate, height: Coordinate) -> Origins {
   var origins = Origins { places: grid.filled(width, height, Origin { x: 0, y: 0 }) }
@@ -45,11 +50,21 @@ pub fn Origins.find_copies(
   area: Rect,
   min_pixels: Size,
 ) -> List<AreaCopy> {
+  proved require screen.bounds() == @bounds(), shown.bounds() == @bounds()
+  proved require @bounds().contains(area)
+  claim every area_copy in result { area_copy.is_inside(@bounds()) }
+
   var found = List<AreaCopy>()
   var open = Map<Coordinate, AreaCopy>()  // those that reach the row above, by their left edges
   for y in area.top..area.bottom {
+    invariant every ended in found { ended.is_inside(@bounds()) }
+    invariant every _, upper in open { upper.is_inside(@bounds()) }
+
     var above = replace(edit open, Map())
     for span in @find_spans(screen, shown, Rect { ..area, top: y, bottom: y + 1 }) {
+      invariant every _, upper in above { upper.is_inside(@bounds()) }
+      invariant every _, lower in open { lower.is_inside(@bounds()) }
+
       joined = if above.get(span.target.left) is some(upper) {
         upper.joined_with(span)
       } else {
@@ -68,6 +83,10 @@ pub fn Origins.find_copies(
 
 // Does the same for one row.
 fn Origins.find_spans(self, screen: Picture, shown: Picture, row: Rect) -> List<AreaCopy> {
+  proved require screen.bounds() == @bounds(), shown.bounds() == @bounds()
+  proved require @bounds().contains(row), row.height() == 1
+  claim every area_copy in result { area_copy.is_inside(@bounds()) }
+
   var spans = List<AreaCopy>(), x = row.left
   while x < row.right {
     // A piece is up to a tile wide, and is judged whole. Pixel by pixel, an outdated source would
@@ -98,6 +117,9 @@ fn join_or_push(edit spans: List<AreaCopy>, piece: AreaCopy) {
 
 // Returns the pixels at the start of a row that moved together.
 fn Origins.first_piece(self, row: Rect) -> AreaCopy {
+  require @bounds().contains(row), row.height() == 1, row.width() > 0
+  claim result.is_inside(@bounds())
+
   places = @places.rows[row.top][row.left..row.right]
   first = places[0]
   var width = 1
@@ -107,8 +129,10 @@ fn Origins.first_piece(self, row: Rect) -> AreaCopy {
     width += 1
   }
 
-  source = Rect.of(first.x, first.y, width, 1) else panic("an origin is off the screen")
-  AreaCopy { source, target: Rect(row.left, row.top, width, 1) }
+  AreaCopy {
+    source: Rect(Int(first.x), Int(first.y), width, 1),
+    target: Rect(row.left, row.top, width, 1),
+  }
 }
 
 // Is true if the viewer has, at the source, just what the workstation has at the target.
