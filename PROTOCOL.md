@@ -15,8 +15,9 @@ of two bytes.
 | `O` welcome | `last_click:8` | the relay, in answer |
 | `X` goodbye | `reason` | the relay, before it closes the connection |
 
-The token says which desk is meant. A viewer can sign in once its workstation has done so, even if
-the workstation has left since. A new connection replaces the desk's earlier one of the same kind.
+The first frame's size can be up to 1,024. Its token says which desk is meant. A viewer can sign in
+once its workstation has done so, even if the workstation has left since. A new connection replaces
+the desk's earlier one of the same kind.
 
 | Reason | Meaning |
 |-|-|

@@ -59,7 +59,7 @@ test "a token only opens its own end of its own desk" {
 
 test "a client that doesn't begin by signing in is disconnected" {
   with_server(() => {
-    reply = write_bytes("stranger", "\0\x01?", 1s)
+    reply = write_bytes("stranger", each("\0\x01?", "\0\x05P\0\0\0\0", "\x04\x01"), 1s)
     expect messages_in(reply.bytes()) == [:goodbye(:bad_message)]
     expect reply.is_closed()
   })

@@ -17,6 +17,9 @@ pub const options: listener.Options = listener.Options {
 // A few bytes can repaint a whole screen, so a busy connection has to make way for the others.
 const turn_length = 10ms
 
+// A full frame of runs takes megabytes to decode, which a stranger mustn't be able to ask for.
+const max_hello_size = 1024
+
 pub data Tokens { workstations: config.Tokens, viewers: config.Tokens }
 
 pub fn handle_connection(edit connection: Connection, tokens: Tokens) {
@@ -32,6 +35,7 @@ pub fn handle_connection(edit connection: Connection, tokens: Tokens) {
 fn sign_in(edit connection: Connection, tokens: Tokens) -> Admission {
   connection.mark_idle()
   size = connection.read_exact(wire.header_size).load_be16(0)
+  if size > max_hello_size { fail Refusal.bad_message }
   hello = wire.decode(connection.read_exact(size)) else fail Refusal.bad_message
   match hello {
     :workstation(handled, token) => {
