@@ -296,3 +296,19 @@ test "a change beyond a batch's worth of unchanged tiles still arrives unasked" 
     expect send("home", [:credit(100)]) == [:screen(8192, 65), corner]
   })
 }
+
+test "what a client sends just before it leaves still counts" {
+  with_server(() => {
+    fill = Message.draw(:fill(Rect(1, 1, 5, 5), 7))
+    sign_in_both(9, 9)
+    _ = write_bytes("office", wire.encode(fill), 0s)
+    scenarios.close("office")
+    expect send("home", [:credit(100)]) == [:screen(9, 9), fill]
+
+    _ = write_bytes("home", numbered_clicks(1, 1100).flat_map(wire.encode), 0s)
+    scenarios.close("home")
+    wait(10s)
+    expect send("office", [:workstation(0, office_token)])[1..] == numbered_clicks(1, 1024)
+    expect send("office", [:handled(1024)]) == numbered_clicks(1025, 1100)
+  })
+}

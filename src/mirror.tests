@@ -1,6 +1,7 @@
 import random
 import ./canvas { Canvas, copy_to, photo }
 import ./geometry { Rect }
+import ./wire
 
 // A mirror, between models of its two ends.
 type Bench { mirror: Mirror, office: Canvas, home: Canvas, pointer: Point = Point { x: 0, y: 0 } }
@@ -31,15 +32,35 @@ fn Bench.send_one(edit self) -> Drawing? {
   drawing = try @mirror.next_drawing(@pointer)
   wanted = @office.colors(drawing.target())
   expect @home.colors(drawing.target()) != wanted
+  if drawing is not :area_copy(_) { @expect_nothing_wrong_nearer_than(drawing.target()) }
 
   // A copy's source is never out of date.
   if drawing is :area_copy(area_copy) { expect @home.colors(area_copy.source) == wanted }
+
+  // PROTOCOL.md promises that this much credit is always enough.
+  expect wire.encode(:draw(drawing)).size <= 3083
 
   @mirror.record_sent(drawing)
   @home.draw(drawing)
   expect @home.colors(drawing.target()) == wanted
   drawing
 }
+
+// Distances are to the 32-pixel square that a pixel is in.
+fn Bench.expect_nothing_wrong_nearer_than(self, area: Rect) {
+  var nearest = Int.max_value(), nearest_in_area = Int.max_value()
+  for at, color in @office.pixels {
+    if @home.pixels[at] == color { continue }
+    (x, y) = (at % @office.width, at / @office.width)
+    distance = gap_to_square(@pointer.x, x).pow(2) + gap_to_square(@pointer.y, y).pow(2)
+    nearest = min(nearest, distance)
+    if area.contains(Rect(x, y, 1, 1)) { nearest_in_area = min(nearest_in_area, distance) }
+  }
+
+  expect nearest_in_area == nearest
+}
+
+fn gap_to_square(from: Int, to: Int) -> Int { from.clamp(to / 32 * 32, to / 32 * 32 + 31) - from }
 
 fn Bench.settle(edit self) -> List<Drawing> {
   var sent = List<Drawing>()
