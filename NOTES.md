@@ -12,3 +12,9 @@
 5. What's near my pointer arrives first.
 6. I'm never sent more than I said my connection can take.
 7. Nobody sees, paints or clicks on my screen without its token.
+
+## Other rules
+- Nearness is measured to 32-pixel tiles. A distant copy goes ahead of nearer painting only if that painting, or a nearer copy, would overwrite its source.
+- A valid copy may be sent as painting: if it's under 64 pixels, if it has been cut into slivers, or if more than 256 are waiting. Its edge may be trimmed to a tile where the source is partly out of date.
+- Pointer moves only steer the relay. The workstation is sent clicks alone, unchanged, even if one is outside a screen that has just shrunk.
+- Nothing is saved. After a restart, the picture and any unconfirmed clicks come from the two ends again.

@@ -55,8 +55,8 @@ The viewer sends these to the relay.
 The viewer sets the pace. It starts with no credit, and each frame of the picture costs its whole
 size, with the two bytes in front. The largest that the relay sends is 3,083 bytes. So a viewer
 should grant what its connection carries in one round trip, but at least that much, and then grant
-again whatever it receives. More than that only queues up old pictures in the network. Unspent
-credit has to fit in four bytes.
+again whatever it receives. More than that only queues up old pictures in the network, and once the
+network is full, the viewer's clicks wait too. Unspent credit has to fit in four bytes.
 
 A viewer's picture always begins with `S`, which is 0 by 0 until the workstation has sent one. The
 pointer is at the top left until the viewer says otherwise.
