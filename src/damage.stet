@@ -55,12 +55,6 @@ pub fn Damage.mark(edit self, area: Rect) {
   first_column = area.left / tile_side
   end_column = area.right.ceil_div(tile_side)
   for row in first_row..area.bottom.ceil_div(tile_side) {
-    invariant every tile: Tile {
-      if first_row <= tile.row < row and first_column <= tile.column < end_column {
-        @tiles.has(tile)
-      }
-    }
-
     for column in first_column..end_column {
       invariant every tile: Tile {
         is_done = tile.row < row or (tile.row == row and tile.column < column)
