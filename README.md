@@ -54,7 +54,8 @@ that size, and 1.4 s at the largest, 8192 by 8192.
 ## What's proved, and what's only tested
 
 The proofs are about the relay's record of the two pictures, and its queue of clicks. Turning
-messages into bytes and back, and carrying them over connections, is only tested.
+messages into bytes and back, and carrying them between the connections and that record, is only
+tested.
 
 | Rule | Proved | Only tested |
 |-|-|-|

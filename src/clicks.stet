@@ -70,6 +70,7 @@ pub fn Clicks.confirm(edit self, number: Size) {
 // Starts again for a new connection, whose workstation has handled the clicks up to `number`.
 pub fn Clicks.resume(edit self, number: Size) {
   claim if succeeds { @sent == max(number, old @handled) and @handled == @sent }
+  claim if fails { number > old @ever_sent and identical(self, old self) }
   claim @waiting == (old @waiting)[@handled - old @handled..]
 
   @confirm(number)

@@ -24,7 +24,7 @@ pub spec fn agree_in(first: Picture, second: Picture, area: Rect) -> Bool {
 
 pub fn differ_in(first: Picture, second: Picture, area: Rect) -> Bool {
   require first.bounds().contains(area), second.bounds().contains(area)
-  claim result or agree_in(first, second, area)
+  claim result == not agree_in(first, second, area)
 
   any y in area.top..area.bottom {
     first.rows[y][area.left..area.right] != second.rows[y][area.left..area.right]
