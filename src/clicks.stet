@@ -24,7 +24,16 @@ pub type Clicks {
   claim every i, click in @waiting { click.number == @handled + 1 + i }
 
 pub fn Clicks.new(handled: Size) -> Clicks {
+  claim result.handled == handled and result.waiting.is_empty()
+
   Clicks { waiting: [], handled, sent: handled, ever_sent: handled, accepted: handled }
+}
+
+// Is true if each click that was waiting `earlier` still is, unchanged, or has been handled since.
+pub spec fn Clicks.has_kept(self, earlier: Clicks) -> Bool {
+  @handled >= earlier.handled and every click in earlier.waiting {
+    click.number <= @handled or @waiting.get(click.number - @handled - 1) == click
+  }
 }
 
 pub fn Clicks.has_room(self) -> Bool { @waiting.size < max_waiting }
@@ -32,7 +41,8 @@ pub fn Clicks.has_room(self) -> Bool { @waiting.size < max_waiting }
 pub fn Clicks.accept(edit self, click: Click) {
   claim succeeds == (click.number == old @accepted + 1)
   claim @waiting == if succeeds { old @waiting + [click] } else { old @waiting }
-  claim @sent == old @sent
+  claim @sent == old @sent and @handled == old @handled
+  claim if fails { identical(self, old self) }
 
   if click.number != @accepted + 1 { fail WrongNumber {} }
   @waiting.push(click)
@@ -45,7 +55,7 @@ pub fn Clicks.take_unsent(edit self) -> List<Click> {
   // It carries on from the last click that was sent, and leaves none behind.
   claim result == @waiting[old @sent - @handled..] and @sent == @accepted
   claim every i, click in result { click.number == old @sent + 1 + i }
-  claim @waiting == old @waiting
+  claim @waiting == old @waiting and @handled == old @handled
 
   unsent = copy @waiting[@sent - @handled..]
   @sent = @accepted
@@ -59,6 +69,7 @@ pub fn Clicks.confirm(edit self, number: Size) {
   claim @handled == if succeeds { max(number, old @handled) } else { old @handled }
   claim @waiting == (old @waiting)[@handled - old @handled..]
   claim @sent == max(old @sent, @handled)
+  claim if fails { identical(self, old self) }
 
   if number > @ever_sent { fail WrongNumber {} }
   if number <= @handled { return }
@@ -69,8 +80,9 @@ pub fn Clicks.confirm(edit self, number: Size) {
 
 // Starts again for a new connection, whose workstation has handled the clicks up to `number`.
 pub fn Clicks.resume(edit self, number: Size) {
+  claim succeeds == (number <= old @ever_sent)
   claim if succeeds { @sent == max(number, old @handled) and @handled == @sent }
-  claim if fails { number > old @ever_sent and identical(self, old self) }
+  claim if fails { identical(self, old self) }
   claim @waiting == (old @waiting)[@handled - old @handled..]
 
   @confirm(number)

@@ -31,21 +31,49 @@ fn Viewer.spend(edit self, frame: [u8], edit batch: List<u8>) -> Bool {
 }
 
 pub type Desk { mirror: Mirror, pub readonly clicks: Clicks, viewer: Viewer = Viewer {} }
+  // Nothing drops or changes a click until it's handled, and only the workstation says that it is.
+  claim every method { @clicks.has_kept(old @clicks) }
+  claim every method except [admit_workstation, hear_workstation] {
+    @clicks.handled == old @clicks.handled
+  }
 
 // Clicks are numbered on from what the workstation has handled, so that the two ends still agree
 // after the relay restarts.
 pub fn Desk.new(handled: Size) -> Desk { Desk { mirror: Mirror(0, 0), clicks: Clicks(handled) } }
 
 pub fn Desk.admit_workstation(edit self, handled: Size) {
+  // It's sent the clicks again from the first that it hasn't handled.
+  claim succeeds == (handled <= old @clicks.ever_sent)
+  claim if succeeds {
+    @clicks.handled == max(handled, old @clicks.handled) and @clicks.sent == @clicks.handled
+  }
+
+  claim @clicks.accepted == old @clicks.accepted
+  claim if fails { identical(self, old self) }
+
   @clicks.resume(handled) catch _ { fail Refusal.bad_click }
 }
 
 pub fn Desk.admit_viewer(edit self) {
+  claim identical(@clicks, old @clicks)
+
   @viewer = Viewer {}
   @mirror.reset_viewer()
 }
 
 pub fn Desk.hear_workstation(edit self, message: Message) {
+  claim if fails { identical(self, old self) }
+
+  // Only a confirmation touches the clicks.
+  claim if message is :handled(number) {
+    succeeds == (number <= old @clicks.ever_sent)
+      and (fails or @clicks.handled == max(number, old @clicks.handled))
+      and @clicks.sent == max(old @clicks.sent, @clicks.handled)
+      and @clicks.accepted == old @clicks.accepted
+  } else {
+    identical(@clicks, old @clicks)
+  }
+
   match message {
     :screen(width, height) => {
       @mirror = Mirror(width, height)
@@ -61,6 +89,17 @@ pub fn Desk.hear_workstation(edit self, message: Message) {
 }
 
 pub fn Desk.hear_viewer(edit self, message: Message) {
+  claim if fails { identical(self, old self) }
+
+  // The next click is always accepted, and joins the end of the queue.
+  claim if message is :click(click) and click.number == old @clicks.accepted + 1 {
+    succeeds
+      and @clicks.waiting == old @clicks.waiting + [click]
+      and @clicks.sent == old @clicks.sent
+  } else {
+    identical(@clicks, old @clicks)
+  }
+
   match message {
     :pointer(point) => @viewer.pointer = point
     :click(click) => {
@@ -75,7 +114,11 @@ pub fn Desk.hear_viewer(edit self, message: Message) {
   }
 }
 
-pub fn Desk.has_workstation_output(self) -> Bool { @clicks.has_unsent() }
+pub fn Desk.has_workstation_output(self) -> Bool {
+  claim result == (@clicks.sent < @clicks.accepted)
+
+  @clicks.has_unsent()
+}
 
 pub fn Desk.take_workstation_output(edit self) -> List<u8> {
   @clicks.take_unsent().flat_map(click => wire.encode(:click(click)))
@@ -86,6 +129,8 @@ pub fn Desk.has_viewer_output(self) -> Bool {
 }
 
 pub fn Desk.take_viewer_output(edit self) -> List<u8> {
+  claim identical(@clicks, old @clicks)
+
   if @viewer.known_handled == @clicks.handled { return @take_picture_output() }
   @viewer.known_handled = @clicks.handled
   wire.encode(:handled(@clicks.handled)) + @take_picture_output()

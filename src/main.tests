@@ -246,6 +246,41 @@ test "a wrong click number ends the connection, and the clicks before it are kep
   })
 }
 
+test "a new screen, a drawing, a refused message and a new viewer leave the clicks waiting" {
+  with_server(() => {
+    sign_in_both(9, 9)
+    _ = send("home", numbered_clicks(1, 3))
+    _ = send("office", [:screen(5, 5), :draw(:fill(Rect(0, 0, 5, 5), 7))])
+    expect send("office", [:draw(:fill(Rect(0, 0, 9, 9), 7))]) == [:goodbye(:off_screen)]
+    expect messages_in(write_bytes("home", "\0\x01K", 1s).bytes()) == [:goodbye(:bad_message)]
+    expect send("laptop", [:viewer(home_token)]) == [:welcome(3)]
+    expect send("office again", [:workstation(0, office_token)])
+      == [Message.welcome(3)] + numbered_clicks(1, 3)
+  })
+}
+
+test "a viewer that's replaced while its clicks wait for room doesn't get them in" {
+  with_server(() => {
+    sign_in_both(9, 9)
+    _ = send("home", numbered_clicks(1, 1030))
+    expect send("laptop", [:viewer(home_token)]) == [:welcome(1024)]
+    expect receive("home") == [:goodbye(:replaced)]
+    expect receive("office") == numbered_clicks(1, 1024)
+    expect send("office", [:handled(1024)]) == []
+  })
+}
+
+test "a shutdown says goodbye to a viewer whose clicks wait for room" {
+  with_server(() => {
+    sign_in_both(9, 9)
+    _ = send("home", numbered_clicks(1, 1025))
+    since = checkpoint()
+    send_sigterm()
+    expect since.exit_codes() == [0]
+    expect receive("home") == [:goodbye(:try_later)]
+  })
+}
+
 test "a click that arrives in pieces is passed on once it's whole" {
   with_server(() => {
     sign_in_both(9, 9)
