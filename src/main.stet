@@ -14,6 +14,9 @@ import server/listener
 import ./relay { Desks, Relay }
 import ./talk
 
+// The desks are only reached through a connection, which has to sign in.
+claim never uses Desks except [talk.handle_connection]
+
 data Options is cli.Cli {
   listen: net.Address,  // where workstations and viewers connect
 }

@@ -1,4 +1,6 @@
 // The state that all connections share: the desks, and which connection speaks for each end of one.
+part proofs/privacy
+
 import tasks
 import ./desk { Desk }
 import ./wire { Message, Refusal }
@@ -34,12 +36,64 @@ fn Entry.belongs_to(self, session: Session) -> Bool {
 }
 
 pub type Relay { entries: Map<Text, Entry> = Map() }
+  // No desk is forgotten, and nor is a click that hasn't been handled.
+  claim every method except [desk_of] {
+    every name, earlier in old @entries {
+      @entries.get(name) is some(entry) and entry.desk.clicks.has_kept(earlier.desk.clicks)
+    }
+  }
+
+  // A session that has been replaced never gets its desk back.
+  claim every method except [desk_of] {
+    every session: Session {
+      if (old self).has_replaced(session) { @has_replaced(session) }
+    }
+  }
+
+spec fn Relay.latest_id(self, desk_name: Str, role: Role) -> Int? {
+  entry = try @entries.get(desk_name)
+  if role is :viewer { entry.viewer_id } else { entry.workstation_id }
+}
+
+spec fn Relay.serves(self, session: Session) -> Bool {
+  @latest_id(session.desk_name, session.role) == session.id
+}
+
+spec fn Relay.has_replaced(self, session: Session) -> Bool {
+  @latest_id(session.desk_name, session.role) is some(latest) and session.id < latest
+}
+
+spec fn Relay.differs_only_at(self, earlier: Relay, desk_name: Str) -> Bool {
+  every other: Text {
+    other == desk_name or identical(@entries.get(other), earlier.entries.get(other))
+  }
+}
+
+// Is true if `joined` has taken over its end of its desk, and every other session goes on as it
+// did.
+spec fn Relay.has_admitted(self, earlier: Relay, joined: Session) -> Bool {
+  @serves(joined) and every session: Session {
+    if session.desk_name == joined.desk_name and session.role == joined.role {
+      not earlier.serves(session) or @has_replaced(session)
+    } else {
+      not earlier.serves(session) or @serves(session)
+    }
+  }
+}
 
 pub fn Relay.new() -> Relay { Relay {} }
 
 pub data Admission { session: Session, last_click: Size }
 
 pub fn Relay.join_workstation(edit self, desk_name: Str, handled: Size) -> Admission fails Refusal {
+  claim @differs_only_at(old self, desk_name)
+  claim if fails { identical(self, old self) }
+  claim if succeeds {
+    result.session.desk_name == desk_name
+      and result.session.role is :workstation
+      and @has_admitted(old self, result.session)
+  }
+
   edit entry = @entries.get_or_insert(desk_name, Entry { desk: Desk(handled) })
   entry.desk.admit_workstation(handled)
   entry.workstation_id += 1
@@ -47,6 +101,14 @@ pub fn Relay.join_workstation(edit self, desk_name: Str, handled: Size) -> Admis
 }
 
 pub fn Relay.join_viewer(edit self, desk_name: Str) -> Admission fails Refusal {
+  claim @differs_only_at(old self, desk_name)
+  claim if fails { not @entries.has(desk_name) and identical(self, old self) }
+  claim if succeeds {
+    result.session.desk_name == desk_name
+      and result.session.role is :viewer
+      and @has_admitted(old self, result.session)
+  }
+
   edit entry = @entries.get(desk_name) else fail Refusal.no_workstation
   entry.desk.admit_viewer()
   entry.viewer_id += 1
@@ -70,6 +132,10 @@ pub fn Relay.has_room_for_click(self, session: Session) -> Bool {
 }
 
 pub fn Relay.hear(edit self, session: Session, message: Message) fails Refusal {
+  claim @differs_only_at(old self, session.desk_name)
+  claim (fails :replaced) == not (old self).serves(session)
+  claim if fails { identical(self, old self) }
+
   edit desk = @desk_of(session) else fail Refusal.replaced
   match session.role {
     :workstation => desk.hear_workstation(message)
@@ -90,6 +156,13 @@ pub fn Relay.has_output(self, session: Session) -> Bool {
 
 // Returns frames that the session's connection now has to send.
 pub fn Relay.take_output(edit self, session: Session) -> List<u8> fails Refusal {
+  claim @differs_only_at(old self, session.desk_name)
+  claim if (old self).serves(session) {
+    succeeds
+  } else {
+    fails :replaced and identical(self, old self)
+  }
+
   edit desk = @desk_of(session) else fail Refusal.replaced
   match session.role {
     :workstation => desk.take_workstation_output()

@@ -23,6 +23,28 @@ const max_hello_size = 1024
 pub data Tokens { workstations: config.Tokens, viewers: config.Tokens }
 
 pub fn handle_connection(edit connection: Connection, tokens: Tokens) {
+  // It only joins the end and the desk that a token was verified for.
+  claim before Desks.join_workstation(desk_name, _) {
+    last auth_throttle.verify_token_text(_, _, list) returned :valid(owner)
+      and owner == desk_name
+      and identical(list, tokens.workstations)
+  }
+
+  claim before Desks.join_viewer(desk_name) {
+    last auth_throttle.verify_token_text(_, _, list) returned :valid(owner)
+      and owner == desk_name
+      and identical(list, tokens.viewers)
+  }
+
+  // It only speaks and listens with the session that it was given.
+  claim before Desks.hear(session, _) {
+    last sign_in returned admission and admission.session == session
+  }
+
+  claim before Desks.take_output(session) {
+    last sign_in returned admission and admission.session == session
+  }
+
   {
     Admission { session, last_click } = sign_in(edit connection, tokens)
     connection.send(wire.encode(:welcome(last_click)))
@@ -55,6 +77,15 @@ fn desk_for_token(connection: Connection, token: Str, tokens: config.Tokens) -> 
 }
 
 fn exchange_messages(edit connection: Connection, session: Session) {
+  // What's taken from the desk is sent, before any more is taken, and nothing else is.
+  claim before Connection.send(_, bytes) {
+    last Desks.take_output returned taken
+      and taken == bytes
+      and Desks.take_output.calls.size == Connection.send.calls.size + 1
+  }
+
+  claim before Desks.take_output(_) { Desks.take_output.calls.size == Connection.send.calls.size }
+
   loop {
     connection.send(Desks.take_output(session))
     connection.flush()
@@ -71,6 +102,11 @@ fn exchange_messages(edit connection: Connection, session: Session) {
 
 // Handles the whole frames that have arrived, or as many as one turn has time for.
 fn handle_input(edit connection: Connection, session: Session) {
+  // The desk hears each message that's read.
+  claim if succeeds {
+    after wire.decode(_) returned some(message) { Desks.hear(session, message) returned _ }
+  }
+
   deadline = Clock.monotonic() + turn_length
   while wire.first_body(connection.buffered()) is some(body) {
     message = wire.decode(body) else fail Refusal.bad_message

@@ -1,0 +1,95 @@
+// Proves that what a connection is told doesn't depend on any desk but its own. Nothing calls this
+// code. It makes the same call on two relays, and compares the answers, even if they're refusals.
+part of relay
+
+// The operations of `Desks` that take a session. Add a case for each new one.
+pub type Call = has_room_for_click | hear(Message) | has_output | take_output
+
+type Answer = done | truth(Bool) | bytes(List<u8>) | admitted(Admission) | refused(Refusal)
+
+inline fn Relay.answer(edit self, session: Session, call: Call) -> Answer {
+  match call {
+    :has_room_for_click => :truth(@has_room_for_click(session))
+    :hear(message) => {
+      @hear(session, message) catch reason { return :refused(reason) }
+      :done
+    }
+    :has_output => :truth(@has_output(session))
+    :take_output => :bytes(@take_output(session) catch reason { return :refused(reason) })
+  }
+}
+
+inline fn Relay.answer_join(edit self, desk_name: Str, role: Role, handled: Size) -> Answer {
+  admission = match role {
+    :workstation => @join_workstation(desk_name, handled)
+    :viewer => @join_viewer(desk_name)
+  } catch reason {
+    return :refused(reason)
+  }
+
+  :admitted(admission)
+}
+
+spec fn agree_on(first: Relay, second: Relay, desk_name: Str) -> Bool {
+  identical(first.entries.get(desk_name), second.entries.get(desk_name))
+}
+
+// Two relays that agree on a session's desk answer it alike, whatever their other desks hold. They
+// still agree afterward, so nothing can leak later either.
+pub fn other_desks_change_no_answer(
+  edit first: Relay,
+  edit second: Relay,
+  session: Session,
+  call: Call,
+) -> ProofOnly<Bool> fails nothing {
+  proved require agree_on(first, second, session.desk_name)
+  claim result
+
+  first_answer = first.answer(session, call)
+  second_answer = second.answer(session, call)
+  prove if call is :has_room_for_click { identical(first_answer, second_answer) }
+  prove if call is :has_output { identical(first_answer, second_answer) }
+  prove if call is :hear(_) { identical(first_answer, second_answer) }
+  prove if call is :take_output { identical(first_answer, second_answer) }
+  prove if call is :hear(_) { agree_on(first, second, session.desk_name) }
+  prove if call is :take_output { agree_on(first, second, session.desk_name) }
+  proof_only(identical(first_answer, second_answer) and agree_on(first, second, session.desk_name))
+}
+
+// The same goes for signing in.
+pub fn other_desks_change_no_admission(
+  edit first: Relay,
+  edit second: Relay,
+  desk_name: Str,
+  role: Role,
+  handled: Size,
+) -> ProofOnly<Bool> fails nothing {
+  proved require agree_on(first, second, desk_name)
+  claim result
+
+  first_answer = first.answer_join(desk_name, role, handled)
+  second_answer = second.answer_join(desk_name, role, handled)
+  prove if role is :viewer { identical(first_answer, second_answer) }
+  prove if role is :workstation { identical(first_answer, second_answer) }
+  prove if role is :viewer { agree_on(first, second, desk_name) }
+  prove if role is :workstation { agree_on(first, second, desk_name) }
+  proof_only(identical(first_answer, second_answer) and agree_on(first, second, desk_name))
+}
+
+// A session that has been replaced changes nothing, and learns nothing but that.
+pub fn replaced_session_is_shut_out(
+  edit relay: Relay,
+  session: Session,
+  call: Call,
+) -> ProofOnly<Bool> fails nothing {
+  proved require relay.has_replaced(session)
+  claim result
+
+  expected: Answer = match call {
+    :has_room_for_click | :has_output => :truth(true)
+    :hear(_) | :take_output => :refused(:replaced)
+  }
+
+  answer = relay.answer(session, call)
+  proof_only(identical(answer, expected) and identical(relay, old relay))
+}
