@@ -39,6 +39,20 @@ pub fn photo(area: Rect, seed: Int = 1) -> Drawing {
   :block(Block { area, colors })
 }
 
+// Part of an architect's plan that has been scrolled up by `scrolled` pixels. It's white with thin
+// black lines, so unrelated areas often match.
+pub fn plan(area: Rect, scrolled: Int = 0) -> Drawing {
+  colors = List.filled_by(area.pixel_count(), at => {
+    (x, y) = (area.left + at % area.width(), area.top + at / area.width() + scrolled)
+    is_upright = x % 47 == 5 and (y + x * 7) % 111 < 50
+    is_level = y % 13 == 7 and (x + y * 31) % 301 < 120
+    is_slanted = (x + y) % 389 == 0
+    Color(if is_upright or is_level or is_slanted { 0 } else { 0xff_ff_ff })
+  })
+
+  :block(Block { area, colors })
+}
+
 pub fn copy_to(source: Rect, x: Int, y: Int) -> Drawing {
   :area_copy(AreaCopy { source, target: Rect(x, y, source.width(), source.height()) })
 }
@@ -47,13 +61,28 @@ pub fn Canvas.random_point(self, edit rng: Rng) -> Point {
   Point { x: rng.below(@width + 1), y: rng.below(@height + 1) }
 }
 
+fn Canvas.random_area(self, edit rng: Rng) -> Rect {
+  Point { x: width, y: height } = @random_point(edit rng)
+  Rect(rng.below(@width - width + 1), rng.below(@height - height + 1), width, height)
+}
+
 // Fills have only three colors, so that different areas often look alike.
 pub fn Canvas.random_drawing(self, edit rng: Rng) -> Drawing {
-  Point { x: width, y: height } = @random_point(edit rng)
-  area = Rect(rng.below(@width - width + 1), rng.below(@height - height + 1), width, height)
+  area = @random_area(edit rng)
   match rng.below(4) {
     0 => :fill(area, Color(rng.below(3)))
     1 => photo(area, rng.below(1 << 30))
-    else => copy_to(area, rng.below(@width - width + 1), rng.below(@height - height + 1))
+    else =>
+      copy_to(area, rng.below(@width - area.width() + 1), rng.below(@height - area.height() + 1))
+  }
+}
+
+// Draws or erases part of a plan, or pans the whole screen a little.
+pub fn Canvas.random_drafting(self, edit rng: Rng) -> Drawing {
+  match rng.below(5) {
+    0 => :fill(@random_area(edit rng), 0xff_ff_ff)
+    1 | 2 => plan(@random_area(edit rng), rng.below(1000))
+    else =>
+      copy_to(Rect(rng.below(7), rng.below(7), @width - 6, @height - 6), rng.below(7), rng.below(7))
   }
 }

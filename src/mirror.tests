@@ -1,5 +1,5 @@
 import random
-import ./canvas { Canvas, copy_to, photo }
+import ./canvas { Canvas, copy_to, photo, plan }
 import ./geometry { Rect }
 import ./wire
 
@@ -213,16 +213,67 @@ test "a fill doesn't spread over the source of a copy that's waiting" {
   expect bench.settle() == [:fill(Rect(0, 0, 70, 32), 1), moved, :fill(Rect(70, 0, 50, 32), 1)]
 }
 
-type Step = draw | send | send_several | hold_back | move_pointer | settle | new_viewer
+fn bytes_of(sent: [Drawing]) -> Int { sent.sum(drawing => wire.encode(:draw(drawing)).size) }
 
-test "the pictures end up identical, however drawing and sending interleave" (
-  steps: List<Step>,
-  seed: u32,
-) {
+// Returns what's sent when a plan moves up by 120 pixels in that many scrolls, or is just
+// repainted.
+fn sent_for_scrolled_plan(scrolls: Int, pointer: Point) -> List<Drawing> {
+  var bench = Bench(160, 288)
+  bench.draw(plan(Rect(0, 0, 160, 288)))
+  _ = bench.settle()
+  if scrolls == 0 { bench.draw(plan(Rect(0, 0, 160, 288), 120)) }
+  for done in 1..=scrolls {
+    step = 120 / scrolls
+    bench.draw(copy_to(Rect(0, step, 160, 288 - step), 0, 0))
+    bench.draw(plan(Rect(0, 288 - step, 160, step), done * step))
+  }
+
+  bench.pointer = pointer
+  bench.settle()
+}
+
+test "a plan's scrolls merge into one copy, and cost under half as much as painting it again" {
+  pointer = Point { x: 80, y: each(0, 287) }
+  sent = sent_for_scrolled_plan(10, pointer)
+  kept = Rect(0, 0, 160, 168)
+  expect sent.filter(drawing => drawing.target().overlaps(kept))
+    == [copy_to(Rect(0, 120, 160, 168), 0, 0)]
+
+  // Parts of the new lines happen to match what the viewer has where they came on screen. Those
+  // small copies leave less to paint, though not always by enough to pay for themselves.
+  expect sent.count(drawing => drawing is :area_copy(_)) > 1
+  expect painted_pixels(sent) < painted_pixels(sent_for_scrolled_plan(1, pointer))
+  expect bytes_of(sent) * 2 < bytes_of(sent_for_scrolled_plan(0, pointer))
+}
+
+test "a white area isn't copied if the viewer lacks a single dot of it" {
+  var bench = Bench(96, 32)
+  bench.draw(:fill(Rect(0, 0, 40, 32), 0xff_ff_ff))
+  _ = bench.settle()
+  (x, y) = (each(0, 20, 39), each(0, 15, 31))
+  bench.draw(:fill(Rect(x, y, 1, 1), 1))
+  bench.draw(copy_to(Rect(0, 0, 40, 32), 56, 0))
+  bench.draw(:fill(Rect(x, y, 1, 1), 0xff_ff_ff))
+  dot = Rect(56 + x, y, 1, 1)
+  sent = bench.settle()
+  expect sent[0] is :area_copy(_)
+  expect not sent.any(drawing => drawing is :area_copy(_) and drawing.target().contains(dot))
+}
+
+type Step = draw | send | send_several | hold_back | move_pointer | settle | new_viewer
+type Work = photos | plans
+
+fn interleave(work: Work, steps: [Step], seed: u32) {
   var bench = Bench(75, 40), rng = random.new(seed)
+  if work is :plans { bench.draw(plan(Rect(0, 0, 75, 40))) }
   for step in steps {
     match step {
-      :draw => for _ in 0..=rng.below(3) { bench.draw(bench.office.random_drawing(edit rng)) }
+      :draw => for _ in 0..=rng.below(3) {
+        bench.draw(match work {
+          :photos => bench.office.random_drawing(edit rng)
+          :plans => bench.office.random_drafting(edit rng)
+        })
+      }
       :send => _ = bench.send_one()
       :send_several => for _ in 0..4 { _ = bench.send_one() }
       :hold_back => _ = bench.mirror.next_drawing(bench.pointer)
@@ -236,4 +287,15 @@ test "the pictures end up identical, however drawing and sending interleave" (
   }
 
   _ = bench.settle()
+}
+
+test "the pictures end up identical, however drawing and sending interleave" (
+  steps: List<Step>,
+  seed: u32,
+) {
+  interleave(:photos, steps, seed)
+}
+
+test "so do plans, whose areas match by chance" (steps: List<Step>, seed: u32) {
+  interleave(:plans, steps, seed)
 }
