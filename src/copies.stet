@@ -44,16 +44,22 @@ pub fn Copies.has_plans_for(self, area: Rect) -> Bool {
   @planned.any(planned => planned.touches(area))
 }
 
-// Returns a copy to send before `area` is painted. It brings pixels into the area, takes them out
-// before they're lost, or has to go ahead of a copy that does.
-pub fn Copies.next_for(edit self, screen: Picture, shown: Picture, area: Rect) -> AreaCopy? {
+// Returns a copy to send before the `wrong` part of `area` is painted. It brings pixels into the
+// area, takes them out of that part before they're lost, or has to go ahead of a copy that does.
+pub fn Copies.next_for(
+  edit self,
+  screen: Picture,
+  shown: Picture,
+  area: Rect,
+  wrong: Rect?,
+) -> AreaCopy? {
   proved require screen.bounds() == @bounds(), shown.bounds() == @bounds()
   proved require @bounds().contains(area)
   claim if result is some(area_copy) { Drawing.area_copy(area_copy).is_current(screen, shown) }
 
   if @unsearched.take() is some(unsearched) { @plan_again(screen, shown, unsearched) }
 
-  while @planned.find_where(planned => planned.touches(area)) is some(wanted) {
+  while @planned.find_where(planned => is_due(planned, area, wrong)) is some(wanted) {
     at = first_to_send(@planned, wanted)
     chosen = @planned[at]
     if is_worth_sending(screen, shown, chosen) { return chosen }
@@ -66,6 +72,10 @@ pub fn Copies.next_for(edit self, screen: Picture, shown: Picture, area: Rect) -
   // A source that was out of date when the plan was made may have been sent since.
   found = @origins.find_copies(screen, shown, area, min_pixels)
   found.first_where(area_copy => is_worth_sending(screen, shown, area_copy))
+}
+
+fn is_due(area_copy: AreaCopy, area: Rect, wrong: Rect?) -> Bool {
+  area_copy.target.overlaps(area) or (wrong is some(part) and area_copy.source.overlaps(part))
 }
 
 fn Copies.plan_again(edit self, screen: Picture, shown: Picture, unsearched: Rect) {

@@ -66,15 +66,18 @@ pub fn Mirror.step(edit self, pointer: Point) -> Drawing? {
 
   tile = try @damage.nearest(pointer)
   area = tile.area().clipped_to(@screen.bounds())
-  if @copies.next_for(@screen, @shown, area) is some(area_copy) { return :area_copy(area_copy) }
-
-  painting = paint.repair(@screen, @shown, area, beyond => @copies.has_plans_for(beyond))
-  if painting is none {
-    @copies.settle(area)
-    @damage.clear(tile)
+  wrong = paint.wrong_part(@screen, @shown, area)
+  if @copies.next_for(@screen, @shown, area, wrong) is some(area_copy) {
+    return :area_copy(area_copy)
   }
 
-  painting
+  if wrong is some(part) {
+    return paint.repair(@screen, @shown, part, beyond => @copies.has_plans_for(beyond))
+  }
+
+  @copies.settle(area)
+  @damage.clear(tile)
+  none
 }
 
 pub fn Mirror.record_sent(edit self, drawing: Drawing) {

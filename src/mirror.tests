@@ -161,6 +161,23 @@ test "a distant copy waits for the painting under the pointer" {
   expect bench.settle() == [:fill(Rect(0, 0, 5, 5), 1), distant]
 }
 
+test "a distant copy waits for painting that's beside its source, but doesn't overwrite it" {
+  var bench = settled_bench(200, 32)
+  distant = copy_to(Rect(10, 10, 20, 20), 150, 0)
+  bench.draw(distant)
+  bench.draw(:fill(Rect(0, 0, 5, 5), 1))
+  expect bench.settle() == [:fill(Rect(0, 0, 5, 5), 1), distant]
+}
+
+test "a distant copy isn't hurried when its source is painted again just as it was" {
+  var bench = settled_bench(200, 32)
+  source = Rect(0, 0, 30, 30)
+  bench.draw(copy_to(source, 150, 0))
+  bench.draw(:block(picture.Block { area: source, colors: bench.office.colors(source) }))
+  bench.draw(:fill(Rect(40, 0, 5, 5), 1))
+  expect bench.settle() == [:fill(Rect(40, 0, 5, 5), 1), copy_to(source, 150, 0)]
+}
+
 test "when two areas swap places, one is copied and the other painted" {
   var bench = Bench(96, 32)
   bench.draw(photo(Rect(0, 0, 64, 32)))

@@ -3,23 +3,18 @@ import ./damage { tile_side }
 import ./geometry { Coordinate, Rect }
 import ./picture { Block, Color, Drawing, Picture }
 
-// Returns a painting that makes all of `area` right, or none if it already is. A fill may spread
-// beyond the area, but not over anything for which `is_reserved` is true.
+// Returns a painting that makes all of `wrong` right. A fill may spread beyond it, but not over
+// anything for which `is_reserved` is true.
 pub fn repair(
   screen: Picture,
   shown: Picture,
-  area: Rect,
+  wrong: Rect,
   is_reserved: fn(Rect) -> Bool,
-) -> Drawing? {
-  proved require shown.bounds() == screen.bounds(), screen.bounds().contains(area)
-  claim if result is some(painting) {
-    painting.is_current(screen, shown)
-  } else {
-    picture.agree_in(screen, shown, area)
-  }
+) -> Drawing {
+  proved require shown.bounds() == screen.bounds(), screen.bounds().contains(wrong)
+  proved require wrong.width() > 0, wrong.height() > 0
+  claim result.is_current(screen, shown)
 
-  if not picture.differ_in(screen, shown, area) { return none }  // This is the faster test.
-  wrong = try wrong_part(screen, shown, area)
   color = screen.rows[wrong.top][wrong.left]
   if is_solid(screen, wrong, color) {
     return :fill(spread(screen, shown, wrong, color, is_reserved), color)
@@ -29,13 +24,15 @@ pub fn repair(
 }
 
 // Returns the smallest rectangle that holds all of the area's wrong pixels.
-fn wrong_part(screen: Picture, shown: Picture, area: Rect) -> Rect? {
+pub fn wrong_part(screen: Picture, shown: Picture, area: Rect) -> Rect? {
   proved require shown.bounds() == screen.bounds(), screen.bounds().contains(area)
   claim if result is some(part) {
     area.contains(part) and part.width() > 0 and part.height() > 0
   } else {
     picture.agree_in(screen, shown, area)
   }
+
+  if not picture.differ_in(screen, shown, area) { return none }  // This is the faster test.
 
   var wrong: Rect? = none
   for y in area.top..area.bottom {
