@@ -56,6 +56,7 @@ pub fn Copies.next_for(
   proved require screen.bounds() == @bounds(), shown.bounds() == @bounds()
   proved require @bounds().contains(area)
   claim if result is some(area_copy) { Drawing.area_copy(area_copy).is_current(screen, shown) }
+  claim if result is some(area_copy) { Drawing.area_copy(area_copy).is_needed(screen, shown) }
 
   if @unsearched.take() is some(unsearched) { @plan_again(screen, shown, unsearched) }
 

@@ -14,9 +14,24 @@ pub fn Tile.area(self) -> Rect {
 
 // The square of the distance to the tile's nearest pixel.
 pub fn Tile.distance_from(self, point: Point) -> Int {
+  claim every pixel: Point {
+    if @area().has(pixel.x, pixel.y) { result <= pixel.squared_distance_to(point) }
+  }
+
+  claim any pixel: Point {
+    @area().has(pixel.x, pixel.y) and result == pixel.squared_distance_to(point)
+  }
+
   area = @area()
   across = max(0, max(area.left - point.x, point.x - (area.right - 1)))
   down = max(0, max(area.top - point.y, point.y - (area.bottom - 1)))
+  spec nearest = Point {
+    x: point.x.clamp(area.left, area.right - 1),
+    y: point.y.clamp(area.top, area.bottom - 1),
+  }
+
+  prove area.has(nearest.x, nearest.y)
+    and nearest.squared_distance_to(point) == across * across + down * down
   across * across + down * down
 }
 

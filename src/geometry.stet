@@ -13,6 +13,10 @@ pub data Rect { left: Coordinate, top: Coordinate, right: Coordinate, bottom: Co
 pub data AreaCopy { source: Rect, target: Rect }
   where source.width() == target.width() and source.height() == target.height()
 
+pub spec fn Point.squared_distance_to(self, other: Point) -> Int {
+  (@x - other.x) * (@x - other.x) + (@y - other.y) * (@y - other.y)
+}
+
 pub fn Rect.new(x: Coordinate, y: Coordinate, width: Coordinate, height: Coordinate) -> Rect {
   require x + width <= max_side, y + height <= max_side
 

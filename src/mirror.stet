@@ -4,8 +4,8 @@
 // worked out from how `shown` differs. So painting that has been covered is never sent, and a slow
 // viewer costs no more memory than a fast one.
 import ./copies { Copies }
-import ./damage { Damage }
-import ./geometry { Coordinate, Point }
+import ./damage { Damage, Tile }
+import ./geometry { Coordinate, Point, Rect }
 import ./paint
 import ./picture { Drawing, Picture }
 
@@ -57,12 +57,39 @@ pub fn Mirror.is_settled(self) -> Bool {
   @damage.tiles.is_empty()
 }
 
+spec fn is_wrong(screen: Picture, shown: Picture, tile: Tile) -> Bool {
+  not picture.agree_in(screen, shown, tile.area().clipped_to(screen.bounds()))
+}
+
+// Is true if `target` holds all the wrong pixels of a tile that has some, and no tile that's nearer
+// to the pointer has any.
+pub spec fn holds_nearest_wrong_tile(
+  screen: Picture,
+  shown: Picture,
+  target: Rect,
+  pointer: Point,
+) -> Bool {
+  any tile: Tile {
+    is_wrong(screen, shown, tile)
+      and picture.differ_only_in(screen, shown, tile.area().clipped_to(screen.bounds()), target)
+      and every other: Tile {
+        if is_wrong(screen, shown, other) {
+          tile.distance_from(pointer) <= other.distance_from(pointer)
+        }
+      }
+  }
+}
+
 // Takes one step toward being settled. It returns what to send for the damaged tile that's nearest
 // to the pointer, or else strikes that tile off. The caller needn't send the drawing, but has to
 // call `record_sent` if it does.
 pub fn Mirror.step(edit self, pointer: Point) -> Drawing? {
   claim identical(@screen, old @screen) and identical(@shown, old @shown)
   claim if result is some(drawing) { drawing.is_current(@screen, @shown) }
+  claim if result is some(drawing) { drawing.is_needed(@screen, @shown) }
+  claim if result is some(drawing) and drawing is not :area_copy(_) {
+    holds_nearest_wrong_tile(@screen, @shown, drawing.target(), pointer)
+  }
 
   tile = try @damage.nearest(pointer)
   area = tile.area().clipped_to(@screen.bounds())

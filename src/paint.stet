@@ -13,7 +13,8 @@ pub fn repair(
 ) -> Drawing {
   proved require shown.bounds() == screen.bounds(), screen.bounds().contains(wrong)
   proved require wrong.width() > 0, wrong.height() > 0
-  claim result.is_current(screen, shown)
+  claim result.is_current(screen, shown) and result.target().contains(wrong)
+  claim result is :fill(_, _) or (result is :block(block) and block.area == wrong)
 
   color = screen.rows[wrong.top][wrong.left]
   if is_solid(screen, wrong, color) {
@@ -27,7 +28,11 @@ pub fn repair(
 pub fn wrong_part(screen: Picture, shown: Picture, area: Rect) -> Rect? {
   proved require shown.bounds() == screen.bounds(), screen.bounds().contains(area)
   claim if result is some(part) {
-    area.contains(part) and part.width() > 0 and part.height() > 0
+    area.contains(part)
+      and part.width() > 0
+      and part.height() > 0
+      and not picture.agree_in(screen, shown, part)
+      and picture.differ_only_in(screen, shown, area, part)
   } else {
     picture.agree_in(screen, shown, area)
   }
@@ -36,6 +41,17 @@ pub fn wrong_part(screen: Picture, shown: Picture, area: Rect) -> Rect? {
 
   var wrong: Rect? = none
   for y in area.top..area.bottom {
+    spec done = Rect { ..area, bottom: y }
+
+    invariant if wrong is some(part) {
+      area.contains(part) and part.width() > 0 and part.height() > 0
+    } else {
+      picture.agree_in(screen, shown, done)
+    }
+
+    invariant if wrong is some(part) { not picture.agree_in(screen, shown, part) }
+    invariant if wrong is some(part) { picture.differ_only_in(screen, shown, done, part) }
+
     var left = area.left, right = area.right
     while left < right and screen.rows[y][left] == shown.rows[y][left] { left += 1 }
     while left < right and screen.rows[y][right - 1] == shown.rows[y][right - 1] { right -= 1 }
@@ -69,6 +85,7 @@ fn spread(
   proved require shown.bounds() == screen.bounds()
   proved require screen.bounds().contains(start) and is_solid(screen, start, color)
   claim screen.bounds().contains(result) and is_solid(screen, result, color)
+  claim result.contains(start)
 
   var area = start
   for side in Side.all {

@@ -22,6 +22,15 @@ pub spec fn agree_in(first: Picture, second: Picture, area: Rect) -> Bool {
     }
 }
 
+// Is true if `part` holds every pixel of `area` at which the pictures differ.
+pub spec fn differ_only_in(first: Picture, second: Picture, area: Rect, part: Rect) -> Bool {
+  first.bounds().contains(area)
+    and second.bounds().contains(area)
+    and every y in area.top..area.bottom {
+      every x in area.left..area.right { first.rows[y][x] == second.rows[y][x] or part.has(x, y) }
+    }
+}
+
 pub fn differ_in(first: Picture, second: Picture, area: Rect) -> Bool {
   require first.bounds().contains(area), second.bounds().contains(area)
   claim result == not agree_in(first, second, area)
@@ -75,6 +84,11 @@ pub spec fn Drawing.is_current(self, screen: Picture, shown: Picture) -> Bool {
     and every y in @target().top..@target().bottom {
       every x in @target().left..@target().right { @color_at(shown, x, y) == screen.rows[y][x] }
     }
+}
+
+// Is true if it touches a pixel that's wrong on `shown`.
+pub spec fn Drawing.is_needed(self, screen: Picture, shown: Picture) -> Bool {
+  not agree_in(screen, shown, @target())
 }
 
 pub fn Drawing.apply_to(self, edit picture: Picture) {
