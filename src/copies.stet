@@ -61,6 +61,8 @@ pub fn Copies.next_for(
   if @unsearched.take() is some(unsearched) { @plan_again(screen, shown, unsearched) }
 
   while @planned.find_where(planned => is_due(planned, area, wrong)) is some(wanted) {
+    decreases @planned.count(planned => is_useless(screen, shown, planned))
+
     at = first_to_send(@planned, wanted)
     chosen = @planned[at]
     if is_worth_sending(screen, shown, chosen) { return chosen }
@@ -94,15 +96,30 @@ fn Copies.plan_again(edit self, screen: Picture, shown: Picture, unsearched: Rec
 fn Copies.plan(edit self, screen: Picture, shown: Picture, area: Rect) {
   proved require screen.bounds() == @bounds(), shown.bounds() == @bounds()
   proved require @bounds().contains(area)
+  claim @planned.count(planned => is_useless(screen, shown, planned))
+    <= (old @planned).count(planned => is_useless(screen, shown, planned))
 
   found = @origins.find_copies(screen, shown, area, min_pixels)
   @planned.append(found.filter(area_copy => is_worth_sending(screen, shown, area_copy)))
+  spec useless = (old @planned).count(planned => is_useless(screen, shown, planned))
+  prove every added in @planned[old @planned.size..] { not is_useless(screen, shown, added) }
+  proof count_range(@planned[old @planned.size..], planned => is_useless(screen, shown, planned))
+  prove @planned.count(planned => is_useless(screen, shown, planned)) == useless
   @planned.sort_by_int(planned => -planned.target.pixel_count())
+  prove @planned.count(planned => is_useless(screen, shown, planned)) == useless
   @planned.truncate(max_planned)
+}
+
+spec fn is_useless(screen: Picture, shown: Picture, area_copy: AreaCopy) -> Bool {
+  opaque
+
+  drawing = Drawing.area_copy(area_copy)
+  not (drawing.is_current(screen, shown) and drawing.is_needed(screen, shown))
 }
 
 fn is_worth_sending(screen: Picture, shown: Picture, area_copy: AreaCopy) -> Bool {
   require shown.bounds() == screen.bounds(), area_copy.is_inside(screen.bounds())
+  claim result == not is_useless(screen, shown, area_copy)
 
   picture.differ_in(screen, shown, area_copy.target) and is_source_current(screen, shown, area_copy)
 }
@@ -116,6 +133,8 @@ fn first_to_send(planned: [AreaCopy], wanted: Size) -> Size {
 
   var is_waiting = List.filled(planned.size, false), at = wanted, other = 0
   while other < planned.size {
+    decreases (is_waiting.with_item_at(at, true).count(is_set => not is_set), planned.size - other)
+
     is_waiting[at] = true
     if not is_waiting[other] and planned[other].source.overlaps(planned[at].target) {
       at = other

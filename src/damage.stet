@@ -116,6 +116,8 @@ pub fn Damage.clear(edit self, tile: Tile) {
     @tiles.has(other) == (other != tile and (old @tiles).has(other))
   }
 
+  claim if (old @tiles).has(tile) { @tiles.size == old @tiles.size - 1 }
+
   @tiles.swap_remove(tile)
   if @queue.find_last_where(queued => queued == tile) is some(at) { _ = @queue.remove(at) }
 }

@@ -57,6 +57,13 @@ pub fn Mirror.is_settled(self) -> Bool {
   @damage.tiles.is_empty()
 }
 
+// This bounds the steps that it can take to settle, if every drawing is sent.
+pub spec fn Mirror.work_left(self) -> Int {
+  claim result >= 0
+
+  picture.differing_pixels(@screen, @shown) + @damage.tiles.size
+}
+
 spec fn is_wrong(screen: Picture, shown: Picture, tile: Tile) -> Bool {
   not picture.agree_in(screen, shown, tile.area().clipped_to(screen.bounds()))
 }
@@ -91,6 +98,11 @@ pub fn Mirror.step(edit self, pointer: Point) -> Drawing? {
     holds_nearest_wrong_tile(@screen, @shown, drawing.target(), pointer)
   }
 
+  // A step that has nothing to send makes progress by itself.
+  claim terminates
+  claim @work_left() <= (old self).work_left()
+  claim if result is none and not (old self).is_settled() { @work_left() < (old self).work_left() }
+
   tile = try @damage.nearest(pointer)
   area = tile.area().clipped_to(@screen.bounds())
   wrong = paint.wrong_part(@screen, @shown, area)
@@ -108,9 +120,11 @@ pub fn Mirror.step(edit self, pointer: Point) -> Drawing? {
 }
 
 pub fn Mirror.record_sent(edit self, drawing: Drawing) {
-  proved require drawing.is_current(@screen, @shown)
+  proved require drawing.is_current(@screen, @shown), drawing.is_needed(@screen, @shown)
   claim drawing.turns(old @shown, @shown) and identical(@screen, old @screen)
+  claim @work_left() < (old self).work_left()
 
   drawing.apply_to(edit @shown)
+  proof picture.needed_drawing_makes_progress(drawing, @screen, old @shown, @shown)
   @copies.settle(drawing.target())
 }

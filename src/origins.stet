@@ -138,7 +138,7 @@ fn Origins.first_piece(self, row: Rect) -> AreaCopy {
 // Is true if the viewer has, at the source, just what the workstation has at the target.
 pub fn is_source_current(screen: Picture, shown: Picture, area_copy: AreaCopy) -> Bool {
   require shown.bounds() == screen.bounds(), area_copy.is_inside(screen.bounds())
-  claim if result { Drawing.area_copy(area_copy).is_current(screen, shown) }
+  claim result == Drawing.area_copy(area_copy).is_current(screen, shown)
 
   AreaCopy { source, target } = area_copy
   every offset in 0..target.height() {

@@ -96,6 +96,8 @@ fn spread(
           and is_solid(screen, strip, color)
           and picture.differ_in(screen, shown, strip)
           and not is_reserved(strip) {
+        decreases screen.width - area.width() + screen.height - area.height()
+
         area = area.extended_over(strip)
       }
     }

@@ -1,4 +1,6 @@
 // Pictures, and the three ways to draw on one.
+part proofs/counting
+
 import ./geometry { AreaCopy, Coordinate, Rect }
 import ./grid { Grid }
 
@@ -38,6 +40,20 @@ pub fn differ_in(first: Picture, second: Picture, area: Rect) -> Bool {
   any y in area.top..area.bottom {
     first.rows[y][area.left..area.right] != second.rows[y][area.left..area.right]
   }
+}
+
+pub spec fn differing_pixels(first: Picture, second: Picture) -> Int {
+  require first.bounds() == second.bounds()
+  claim result >= 0
+
+  range_list(0, first.height).sum(y => differing_in_row(first, second, y))
+}
+
+spec fn differing_in_row(first: Picture, second: Picture, y: Int) -> Int {
+  require first.bounds() == second.bounds(), 0 <= y < first.height
+  claim result >= 0
+
+  range_list(0, first.width).count(x => first.rows[y][x] != second.rows[y][x])
 }
 
 pub fn Drawing.target(self) -> Rect {
