@@ -1,4 +1,6 @@
 // The messages of PROTOCOL.md, and their bytes.
+part layout, proofs/frames
+
 import cursor { Cursor }
 import ./clicks { Click }
 import ./geometry { AreaCopy, Coordinate, Point, Rect }
@@ -120,6 +122,8 @@ fn read_click(edit fields: Cursor) -> Click {
 
 // Returns a whole frame.
 pub fn encode(message: Message) -> List<u8> {
+  claim result == frame_of(message)
+
   var body = List<u8>()
   match message {
     :workstation(handled, token) => {
@@ -163,6 +167,8 @@ pub fn encode(message: Message) -> List<u8> {
 }
 
 fn put_drawing(edit body: List<u8>, drawing: Drawing) {
+  claim body == old body + drawing_body(drawing)
+
   match drawing {
     :fill(area, color) => {
       body.push('F')
@@ -180,26 +186,39 @@ fn put_drawing(edit body: List<u8>, drawing: Drawing) {
 
 // Writes whichever form is shorter.
 fn put_block(edit body: List<u8>, block: Block) {
+  claim body == old body + block_body(block)
+
   runs = runs_of(block.colors)
   if runs.size * run_size < block.colors.size * color_size {
     body.push('R')
     put_rect(edit body, block.area)
-    for run in runs {
+    for done, run in runs {
+      invariant body == old body + ['R'] + rect_bytes(block.area) + runs[..done].flat_map(run_bytes)
+
       body.push(run.count)
       put_color(edit body, run.color)
     }
   } else {
     body.push('B')
     put_rect(edit body, block.area)
-    for color in block.colors { put_color(edit body, color) }
+    for done, color in block.colors {
+      invariant body
+        == old body + ['B'] + rect_bytes(block.area) + block.colors[..done].flat_map(color_bytes)
+
+      put_color(edit body, color)
+    }
   }
 }
 
 type Run { count: u8, color: Color }
 
 fn runs_of(colors: [Color]) -> List<Run> {
+  claim result == longest_runs(colors)
+
   var runs = List<Run>()
-  for color in colors {
+  for done, color in colors {
+    invariant runs == longest_runs(colors[..done])
+
     if edit runs.last() is some(run) and run.color == color and run.count < u8.max_value() {
       run.count += 1
     } else {
@@ -211,13 +230,21 @@ fn runs_of(colors: [Color]) -> List<Run> {
 }
 
 fn put_pair(edit body: List<u8>, across: Coordinate, down: Coordinate) {
+  claim body == old body + pair_bytes(across, down)
+
   body.put_be16(u16(across))
   body.put_be16(u16(down))
 }
 
 fn put_rect(edit body: List<u8>, area: Rect) {
+  claim body == old body + rect_bytes(area)
+
   put_pair(edit body, area.left, area.top)
   put_pair(edit body, area.width(), area.height())
 }
 
-fn put_color(edit body: List<u8>, color: Color) { body.extend(color.be_bytes()[1..]) }
+fn put_color(edit body: List<u8>, color: Color) {
+  claim body == old body + color_bytes(color)
+
+  body.extend(color.be_bytes()[1..])
+}
