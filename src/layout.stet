@@ -21,6 +21,14 @@ pub spec fn body_of(message: Message) -> List<u8> {
   }
 }
 
+// A block has several spellings, since a workstation may break it into any runs that it likes.
+pub spec fn spells(body: [u8], message: Message) -> Bool {
+  :draw(:block(block)) = message else return body == body_of(message)
+  body == ['B'] + block_bytes(block) or any runs: List<Run> {
+    body == ['R'] + runs_bytes(block.area, runs) and runs.flat_map(run_colors) == block.colors
+  }
+}
+
 spec fn drawing_body(drawing: Drawing) -> List<u8> {
   match drawing {
     :fill(area, color) => ['F'] + rect_bytes(area) + color_bytes(color)
@@ -29,7 +37,7 @@ spec fn drawing_body(drawing: Drawing) -> List<u8> {
   }
 }
 
-// The relay sends whichever form is shorter. A workstation may send either.
+// The relay sends whichever form is shorter.
 spec fn block_body(block: Block) -> List<u8> {
   runs = longest_runs(block.colors)
   if runs.size * 4 < block.colors.size * 3 {

@@ -36,16 +36,32 @@ type Malformed {}
 
 // Returns the body of the frame that `input` begins with, or none if it hasn't all arrived.
 pub fn first_body(input: [u8]) -> [u8]? {
+  claim every body: List<u8> {
+    if body.size <= 0xff_ff and input.starts_with(big_endian_bytes(body.size, 2) + body) {
+      result == body
+    }
+  }
+
   input.slice(header_size, header_size + Int(try input.be16(0)))
 }
 
 pub fn decode(body: [u8]) -> Message? {
+  claim every message: Message {
+    if spells(body, message) { result == message }
+  }
+
   var fields = cursor.new(body)
   message = read_message(edit fields) catch _ { return none }
   if fields.is_at_end() { message } else { none }
 }
 
 fn read_message(edit fields: Cursor) -> Message {
+  claim every message: Message {
+    if spells(old fields.rest, message) {
+      succeeds and result == message and fields.rest.is_empty()
+    }
+  }
+
   match fields.u8() {
     'W' => :workstation(read_click_number(edit fields), read_text(edit fields))
     'V' => :viewer(read_text(edit fields))
@@ -65,38 +81,136 @@ fn read_message(edit fields: Cursor) -> Message {
 }
 
 fn read_text(edit fields: Cursor) -> Text {
+  claim every text: Text {
+    if old fields.rest == text.bytes { succeeds and result == text and fields.rest.is_empty() }
+  }
+
   fields.bytes(fields.remaining()).utf8() else fail Malformed {}
 }
 
 fn read_coordinate(edit fields: Cursor) -> Coordinate {
+  claim every coordinate: Coordinate {
+    if (old fields.rest).starts_with(big_endian_bytes(coordinate, 2)) {
+      succeeds
+        and result == coordinate
+        and old fields.rest == big_endian_bytes(coordinate, 2) + fields.rest
+    }
+  }
+
   Coordinate.of(Int(fields.be16())) else fail Malformed {}
 }
 
 fn read_point(edit fields: Cursor) -> Point {
+  claim every point: Point {
+    if (old fields.rest).starts_with(pair_bytes(point.x, point.y)) {
+      succeeds and result == point and old fields.rest == pair_bytes(point.x, point.y) + fields.rest
+    }
+  }
+
   Point { x: read_coordinate(edit fields), y: read_coordinate(edit fields) }
 }
 
 fn read_rect(edit fields: Cursor) -> Rect {
+  claim every area: Rect {
+    if (old fields.rest).starts_with(rect_bytes(area)) {
+      succeeds and result == area and old fields.rest == rect_bytes(area) + fields.rest
+    }
+  }
+
   Rect.of(fields.be16(), fields.be16(), fields.be16(), fields.be16()) else fail Malformed {}
 }
 
-fn read_color(edit fields: Cursor) -> Color { fields.be24() }
+fn read_color(edit fields: Cursor) -> Color {
+  claim every color: Color {
+    if (old fields.rest).starts_with(color_bytes(color)) {
+      succeeds and result == color and old fields.rest == color_bytes(color) + fields.rest
+    }
+  }
+
+  fields.be24()
+}
 
 fn read_block(edit fields: Cursor) -> Block {
+  claim every block: Block {
+    if old fields.rest == block_bytes(block) {
+      succeeds and result == block and fields.rest.is_empty()
+    }
+  }
+
   area = read_rect(edit fields)
-  if fields.remaining() != area.pixel_count() * color_size { fail Malformed {} }
-  Block { area, colors: List.filled_by(area.pixel_count(), _ => read_color(edit fields)) }
+  pixels = fields.bytes(fields.remaining())
+  if pixels.size != area.pixel_count() * color_size { fail Malformed {} }
+  colors = List.filled_by(area.pixel_count(), at => nth_color(pixels, at))
+  prove every block: Block {
+    if old fields.rest == block_bytes(block) { colors == block.colors }
+  } by {
+    each_color_has_its_place(block.colors)
+    prove pixels == block.colors.flat_map(color_bytes)
+    prove every at in 0..colors.size { colors[at] == block.colors[at] }
+  }
+
+  Block { area, colors }
+}
+
+fn nth_color(pixels: [u8], at: Size) -> Color {
+  require (at + 1) * color_size <= pixels.size
+  claim result == big_endian(pixels[at * 3..at * 3 + 3])
+
+  start = at * color_size
+  u32(pixels[start]) * 0x1_00_00 + u32(pixels[start + 1]) * 0x1_00 + u32(pixels[start + 2])
 }
 
 fn read_runs(edit fields: Cursor) -> Block {
+  claim every block: Block {
+    every runs: List<Run> {
+      if old fields.rest == runs_bytes(block.area, runs)
+          and runs.flat_map(run_colors) == block.colors {
+        succeeds and result == block and fields.rest.is_empty()
+      }
+    }
+  }
+
   area = read_rect(edit fields)
   var colors = List<Color>()
-  while not fields.is_at_end() { colors.grow_by(fields.u8(), read_color(edit fields)) }
+  spec var done = 0
+  while not fields.is_at_end() {
+    invariant every place: Rect {
+      every runs: List<Run> {
+        if old fields.rest == runs_bytes(place, runs) {
+          0 <= done <= runs.size
+            and colors == runs[..done].flat_map(run_colors)
+            and fields.rest == runs[done..].flat_map(run_bytes)
+        }
+      }
+    }
+
+    read_run(edit fields, edit colors)
+    spec done += 1
+  }
+
   if colors.size != area.pixel_count() { fail Malformed {} }
   Block { area, colors }
 }
 
+fn read_run(edit fields: Cursor, edit colors: List<Color>) {
+  claim every run: Run {
+    if (old fields.rest).starts_with(run_bytes(run)) {
+      succeeds
+        and colors == old colors + run_colors(run)
+        and old fields.rest == run_bytes(run) + fields.rest
+    }
+  }
+
+  colors.grow_by(fields.u8(), read_color(edit fields))
+}
+
 fn read_copy(edit fields: Cursor) -> AreaCopy {
+  claim every area_copy: AreaCopy {
+    if (old fields.rest).starts_with(copy_bytes(area_copy)) {
+      succeeds and result == area_copy and old fields.rest == copy_bytes(area_copy) + fields.rest
+    }
+  }
+
   target = read_rect(edit fields)
   Point { x, y } = read_point(edit fields)
   source = Rect.of(x, y, target.width(), target.height()) else fail Malformed {}
@@ -104,10 +218,22 @@ fn read_copy(edit fields: Cursor) -> AreaCopy {
 }
 
 fn read_click_number(edit fields: Cursor) -> Size {
+  claim every number: Size {
+    if (old fields.rest).starts_with(big_endian_bytes(number, 8)) {
+      succeeds and result == number and old fields.rest == big_endian_bytes(number, 8) + fields.rest
+    }
+  }
+
   Size.of(Int.of(fields.be64()) else fail Malformed {}) else fail Malformed {}
 }
 
 fn read_click(edit fields: Cursor) -> Click {
+  claim every click: Click {
+    if (old fields.rest).starts_with(click_bytes(click)) {
+      succeeds and result == click and old fields.rest == click_bytes(click) + fields.rest
+    }
+  }
+
   Click {
     number: read_click_number(edit fields),
     point: read_point(edit fields),
