@@ -1,8 +1,9 @@
 // One workstation and its viewer: what their messages do, and what each is sent.
 import ./clicks { Clicks }
-import ./geometry { Point }
+import ./geometry { Point, Rect }
 import ./mirror { Mirror }
 import ./picture
+import ./replay
 import ./wire { Message, Refusal }
 
 // The viewer's input is read between batches, so that its pointer is followed closely.
@@ -16,21 +17,45 @@ type Viewer {
   needs_credit: Bool = true,  // Nothing is prepared for it until more credit arrives.
   knows_size: Bool = false,
   known_handled: Size = 0,  // the last click that it has been told is handled
+  sent: ProofOnly<List<Message>> = proof_only([]),  // all that it has been sent since its welcome
 }
 
-// Adds a frame to the batch, if the credit covers it.
-fn Viewer.spend(edit self, frame: [u8], edit batch: List<u8>) -> Bool {
+// Is true if `bytes` are the frames of the messages that have been recorded since `earlier`.
+spec fn Viewer.was_sent(self, bytes: [u8], earlier: Viewer) -> Bool {
+  earlier.sent.is_prefix_of(@sent) and bytes == @sent[earlier.sent.size..].flat_map(wire.frame_of)
+}
+
+// Adds a message's frame to the batch, if the credit covers it.
+fn Viewer.spend(edit self, message: Message, edit batch: List<u8>) -> Bool {
+  frame = wire.encode(message)
   if frame.size > @credit {
     @needs_credit = true
     return false
   }
 
   @credit -= u32(frame.size)
+  @sent = proof_only(@sent + [message])
   batch.extend(frame)
   true
 }
 
 pub type Desk { mirror: Mirror, pub readonly clicks: Clicks, viewer: Viewer = Viewer {} }
+  // `shown` is what the messages that went out would draw, or is black until a screen has gone out.
+  claim replay.can_draw(@viewer.sent)
+  claim if @viewer.knows_size {
+    replay.draws(@viewer.sent, @mirror.shown)
+  } else {
+    picture.is_black(@mirror.shown)
+  }
+
+  // Only the workstation changes its screen.
+  claim every method except [hear_workstation] { identical(@mirror.screen, old @mirror.screen) }
+
+  // A message is only recorded as sent when its frame is handed out.
+  claim every method except [admit_viewer, take_viewer_output, take_picture_output, take_step] {
+    @viewer.sent == old @viewer.sent
+  }
+
   // Nothing drops or changes a click until it's handled, and only the workstation says that it is.
   claim every method { @clicks.has_kept(old @clicks) }
   claim every method except [admit_workstation, hear_workstation] {
@@ -55,6 +80,7 @@ pub fn Desk.admit_workstation(edit self, handled: Size) {
 }
 
 pub fn Desk.admit_viewer(edit self) {
+  claim @viewer.sent.is_empty() and @viewer.credit == 0
   claim identical(@clicks, old @clicks)
 
   @viewer = Viewer {}
@@ -63,6 +89,17 @@ pub fn Desk.admit_viewer(edit self) {
 
 pub fn Desk.hear_workstation(edit self, message: Message) {
   claim if fails { identical(self, old self) }
+  claim match message {
+    :screen(width, height) => succeeds
+      and @mirror.screen.bounds() == Rect(0, 0, width, height)
+      and picture.is_black(@mirror.screen)
+    :draw(drawing) => if drawing.is_inside((old @mirror.screen).bounds()) {
+      succeeds and drawing.turns(old @mirror.screen, @mirror.screen)
+    } else {
+      fails
+    }
+    else => identical(@mirror.screen, old @mirror.screen)
+  }
 
   // Only a confirmation touches the clicks.
   claim if message is :handled(number) {
@@ -121,6 +158,11 @@ pub fn Desk.has_workstation_output(self) -> Bool {
 }
 
 pub fn Desk.take_workstation_output(edit self) -> List<u8> {
+  claim result == @clicks.waiting[old @clicks.sent - @clicks.handled..].flat_map(
+    click => wire.frame_of(:click(click))
+  )
+  claim @clicks.waiting == old @clicks.waiting and @clicks.sent == @clicks.accepted
+
   @clicks.take_unsent().flat_map(click => wire.encode(:click(click)))
 }
 
@@ -129,11 +171,14 @@ pub fn Desk.has_viewer_output(self) -> Bool {
 }
 
 pub fn Desk.take_viewer_output(edit self) -> List<u8> {
+  claim @viewer.was_sent(result, old @viewer)
   claim identical(@clicks, old @clicks)
 
   if @viewer.known_handled == @clicks.handled { return @take_picture_output() }
   @viewer.known_handled = @clicks.handled
-  wire.encode(:handled(@clicks.handled)) + @take_picture_output()
+  confirmation = Message.handled(@clicks.handled)
+  @viewer.sent = proof_only(@viewer.sent + [confirmation])
+  wire.encode(confirmation) + @take_picture_output()
 }
 
 fn Desk.has_picture_output(self) -> Bool {
@@ -146,19 +191,36 @@ fn Desk.has_picture_output(self) -> Bool {
 }
 
 fn Desk.take_picture_output(edit self) -> List<u8> {
+  claim @viewer.was_sent(result, old @viewer)
+  claim identical(@clicks, old @clicks)
+
   // Every byte is paid for, out of a credit that can't go below zero.
   claim result.size + @viewer.credit == old @viewer.credit
 
   var batch = List<u8>()
   for _ in 0..steps_per_batch {
+    invariant @viewer.was_sent(batch, old @viewer)
+
     if batch.size >= batch_size or not @has_picture_output() { break }
-    if not @viewer.knows_size {
-      frame = wire.encode(:screen(@mirror.screen.width, @mirror.screen.height))
-      @viewer.knows_size = @viewer.spend(frame, edit batch)
-    } else if @mirror.step(@viewer.pointer) is some(drawing) {
-      if @viewer.spend(wire.encode(:draw(drawing)), edit batch) { @mirror.record_sent(drawing) }
-    }
+    @take_step(edit batch)
   }
 
   batch
+}
+
+// Adds the picture's next frame to the batch, if this step finds one and the credit covers it.
+fn Desk.take_step(edit self, edit batch: List<u8>) {
+  claim (old batch).is_prefix_of(batch) and @viewer.was_sent(batch[old batch.size..], old @viewer)
+  claim batch.size + @viewer.credit == old batch.size + old @viewer.credit
+  claim identical(@clicks, old @clicks)
+
+  if not @viewer.knows_size {
+    @viewer.knows_size =
+      @viewer.spend(:screen(@mirror.screen.width, @mirror.screen.height), edit batch)
+  } else if @mirror.step(@viewer.pointer) is some(drawing) {
+    if @viewer.spend(:draw(drawing), edit batch) {
+      @mirror.record_sent(drawing)
+      proof replay.one_more_drawing(old @viewer.sent, drawing, old @mirror.shown, @mirror.shown)
+    }
+  }
 }

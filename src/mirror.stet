@@ -27,6 +27,9 @@ pub type Mirror {
   }
 
 pub fn Mirror.new(width: Coordinate, height: Coordinate) -> Mirror {
+  claim result.screen.width == width and result.screen.height == height
+  claim picture.is_black(result.screen) and picture.is_black(result.shown)
+
   Mirror {
     screen: picture.black(width, height),
     shown: picture.black(width, height),
@@ -37,6 +40,8 @@ pub fn Mirror.new(width: Coordinate, height: Coordinate) -> Mirror {
 
 // Starts again for a new viewer, whose picture is black.
 pub fn Mirror.reset_viewer(edit self) {
+  claim picture.is_black(@shown) and identical(@screen, old @screen)
+
   @shown.fill(@shown.bounds(), 0)
   @damage.mark(@screen.bounds())
 }

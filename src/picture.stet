@@ -16,6 +16,12 @@ pub fn black(width: Coordinate, height: Coordinate) -> Picture {
   grid.filled(width, height, Color(0))
 }
 
+pub spec fn is_black(picture: Picture) -> Bool {
+  every y in 0..picture.height {
+    every x in 0..picture.width { picture.rows[y][x] == 0 }
+  }
+}
+
 pub spec fn agree_in(first: Picture, second: Picture, area: Rect) -> Bool {
   first.bounds().contains(area)
     and second.bounds().contains(area)
