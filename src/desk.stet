@@ -1,4 +1,6 @@
 // One workstation and its viewer: what their messages do, and what each is sent.
+part proofs/catching_up
+
 import ./clicks { Clicks }
 import ./geometry { Point, Rect }
 import ./mirror { Mirror }
@@ -48,6 +50,12 @@ pub type Desk { mirror: Mirror, pub readonly clicks: Clicks, viewer: Viewer = Vi
     picture.is_black(@mirror.shown)
   }
 
+  // The relay never waits for credit while it has what PROTOCOL.md says is enough.
+  claim not @viewer.needs_credit or @viewer.credit < 3083
+
+  // Only the viewer adds to its credit.
+  claim every method except [hear_viewer] { @viewer.credit <= old @viewer.credit }
+
   // Only the workstation changes its screen.
   claim every method except [hear_workstation] { identical(@mirror.screen, old @mirror.screen) }
 
@@ -61,6 +69,12 @@ pub type Desk { mirror: Mirror, pub readonly clicks: Clicks, viewer: Viewer = Vi
   claim every method except [admit_workstation, hear_workstation] {
     @clicks.handled == old @clicks.handled
   }
+
+// Each step that isn't short of credit makes this smaller, and only the workstation or a new viewer
+// makes it larger.
+spec fn Desk.work_left(self) -> Int {
+  @mirror.work_left() + Int(not @viewer.knows_size) + Int(@viewer.known_handled != @clicks.handled)
+}
 
 // Clicks are numbered on from what the workstation has handled, so that the two ends still agree
 // after the relay restarts.
@@ -137,6 +151,20 @@ pub fn Desk.hear_viewer(edit self, message: Message) {
     identical(@clicks, old @clicks)
   }
 
+  claim match message {
+    :pointer(point) => succeeds and @viewer.pointer == point
+    :click(click) => fails or @viewer.pointer == click.point
+    else => @viewer.pointer == old @viewer.pointer
+  }
+
+  claim if message is :credit(bytes) and old @viewer.credit + bytes <= 0xff_ff_ff_ff {
+    succeeds and @viewer.credit == old @viewer.credit + bytes and not @viewer.needs_credit
+  } else {
+    @viewer.credit == old @viewer.credit
+  }
+
+  claim @work_left() == (old self).work_left()
+
   match message {
     :pointer(point) => @viewer.pointer = point
     :click(click) => {
@@ -173,6 +201,11 @@ pub fn Desk.has_viewer_output(self) -> Bool {
 pub fn Desk.take_viewer_output(edit self) -> List<u8> {
   claim @viewer.was_sent(result, old @viewer)
   claim identical(@clicks, old @clicks)
+  claim terminates
+  claim @work_left() <= (old self).work_left()
+  claim if (old self).has_viewer_output() and old @viewer.credit >= 3083 {
+    @work_left() < (old self).work_left()
+  }
 
   if @viewer.known_handled == @clicks.handled { return @take_picture_output() }
   @viewer.known_handled = @clicks.handled
@@ -197,9 +230,19 @@ fn Desk.take_picture_output(edit self) -> List<u8> {
   // Every byte is paid for, out of a credit that can't go below zero.
   claim result.size + @viewer.credit == old @viewer.credit
 
+  claim @work_left() <= (old self).work_left()
+  claim if (old self).has_picture_output() and old @viewer.credit >= 3083 {
+    @work_left() < (old self).work_left()
+  }
+
   var batch = List<u8>()
-  for _ in 0..steps_per_batch {
+  for steps in 0..steps_per_batch {
     invariant @viewer.was_sent(batch, old @viewer)
+    invariant @work_left() <= (old self).work_left()
+    invariant if (old self).has_picture_output() and old @viewer.credit >= 3083 {
+      @work_left() < (old self).work_left()
+        or (steps == 0 and batch.is_empty() and identical(self, old self))
+    }
 
     if batch.size >= batch_size or not @has_picture_output() { break }
     @take_step(edit batch)
@@ -208,16 +251,46 @@ fn Desk.take_picture_output(edit self) -> List<u8> {
   batch
 }
 
+// The screen comes first. After that, each drawing is up to date and puts some pixel right, and
+// painting goes to the nearest tile that needs it.
+spec fn Desk.may_send(self, message: Message) -> Bool {
+  (screen, shown) = (@mirror.screen, @mirror.shown)
+  if not @viewer.knows_size { return message == :screen(screen.width, screen.height) }
+
+  :draw(drawing) = message else return false
+  drawing.is_current(screen, shown)
+    and drawing.is_needed(screen, shown)
+    and (drawing is :area_copy(_)
+      or mirror.holds_nearest_wrong_tile(screen, shown, drawing.target(), @viewer.pointer))
+}
+
 // Adds the picture's next frame to the batch, if this step finds one and the credit covers it.
 fn Desk.take_step(edit self, edit batch: List<u8>) {
+  proved require @has_picture_output()
   claim (old batch).is_prefix_of(batch) and @viewer.was_sent(batch[old batch.size..], old @viewer)
   claim batch.size + @viewer.credit == old batch.size + old @viewer.credit
   claim identical(@clicks, old @clicks)
+
+  // It makes progress, unless the frame that it found really is more than the credit.
+  claim @work_left() <= (old self).work_left()
+  claim if @viewer.needs_credit {
+    batch == old batch and any message: Message {
+      (old self).may_send(message) and wire.frame_of(message).size > @viewer.credit
+    }
+  } else {
+    @work_left() < (old self).work_left()
+  }
+
+  claim @viewer.sent == old @viewer.sent
+    or (@viewer.sent.last() is some(message)
+      and @viewer.sent == old @viewer.sent + [message]
+      and (old self).may_send(message))
 
   if not @viewer.knows_size {
     @viewer.knows_size =
       @viewer.spend(:screen(@mirror.screen.width, @mirror.screen.height), edit batch)
   } else if @mirror.step(@viewer.pointer) is some(drawing) {
+    proof wire.tile_fits_in_frame(drawing)
     if @viewer.spend(:draw(drawing), edit batch) {
       @mirror.record_sent(drawing)
       proof replay.one_more_drawing(old @viewer.sent, drawing, old @mirror.shown, @mirror.shown)

@@ -175,6 +175,35 @@ test "a slow viewer of a busy workstation ends up with the same picture" {
   })
 }
 
+test "a viewer that grants the least it should, and then what it receives, gets the whole picture" {
+  with_server(() => {
+    var office = Canvas(100, 70), home = Canvas(0, 0), grant = 3083
+    sign_in_both(100, 70)
+    drawings = [Message.draw(photo(Rect(0, 0, 100, 70)))]
+    show(edit office, drawings)
+    _ = send("office", drawings)
+    while grant > 0 {
+      received = send("home", [:credit(u32(grant))])
+      show(edit home, received)
+      grant = received.flat_map(wire.encode).size
+    }
+
+    expect home == office
+  })
+}
+
+test "once a frame hasn't fitted, even a smaller one waits for the next grant" {
+  with_server(() => {
+    fill = Message.draw(:fill(Rect(0, 0, 32, 32), 7))
+    sign_in_both(32, 32)
+    _ = send("office", [:draw(photo(Rect(0, 0, 32, 32)))])
+    expect send("home", [:credit(100)]) == [:screen(32, 32)]
+    _ = send("office", [fill])
+    expect receive("home") == []
+    expect send("home", [:credit(0)]) == [fill]
+  })
+}
+
 fn numbered_clicks(first: Size, last: Size) -> List<Message> {
   List.filled_by(last + 1 - first, i => {
     number = first + i

@@ -103,6 +103,8 @@ pub fn Mirror.step(edit self, pointer: Point) -> Drawing? {
     holds_nearest_wrong_tile(@screen, @shown, drawing.target(), pointer)
   }
 
+  claim if result is some(:block(block)) { block.area.width() <= 32 and block.area.height() <= 32 }
+
   // A step that has nothing to send makes progress by itself.
   claim terminates
   claim @work_left() <= (old self).work_left()
