@@ -42,6 +42,11 @@ fn Viewer.spend(edit self, message: Message, edit batch: List<u8>) -> Bool {
 }
 
 pub type Desk { mirror: Mirror, pub readonly clicks: Clicks, viewer: Viewer = Viewer {} }
+  // The viewer forgets a click once it's confirmed, so none is confirmed before it's handled.
+  claim every message in @viewer.sent {
+    if message is :handled(number) { number <= @clicks.handled }
+  }
+
   // `shown` is what the messages that went out would draw, or is black until a screen has gone out.
   claim replay.can_draw(@viewer.sent)
   claim if @viewer.knows_size {

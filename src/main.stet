@@ -13,9 +13,13 @@ import server/config
 import server/listener
 import ./relay { Desks, Relay }
 import ./talk
+import ./wire
 
 // The desks are only reached through a connection, which has to sign in.
 claim never uses Desks except [talk.handle_connection]
+
+// Every message fits in a frame, so `encode` never reaches its panic.
+claim before wire.encode(message) { wire.body_of(message).size <= 0xff_ff }
 
 data Options is cli.Cli {
   listen: net.Address,  // where workstations and viewers connect

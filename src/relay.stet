@@ -69,16 +69,19 @@ spec fn Relay.differs_only_at(self, earlier: Relay, desk_name: Str) -> Bool {
   }
 }
 
-// Is true if `joined` has taken over its end of its desk, and every other session goes on as it
-// did.
-spec fn Relay.has_admitted(self, earlier: Relay, joined: Session) -> Bool {
-  @serves(joined) and every session: Session {
-    if session.desk_name == joined.desk_name and session.role == joined.role {
-      not earlier.serves(session) or @has_replaced(session)
-    } else {
-      not earlier.serves(session) or @serves(session)
+// Is true if the new session has taken over its end of its desk, and is told the last click that's
+// there. Every other session goes on as it did.
+spec fn Relay.has_admitted(self, earlier: Relay, admission: Admission) -> Bool {
+  joined = admission.session
+  @serves(joined)
+    and admission.last_click == @entries[joined.desk_name].desk.clicks.accepted
+    and every session: Session {
+      if session.desk_name == joined.desk_name and session.role == joined.role {
+        not earlier.serves(session) or @has_replaced(session)
+      } else {
+        not earlier.serves(session) or @serves(session)
+      }
     }
-  }
 }
 
 pub fn Relay.new() -> Relay { Relay {} }
@@ -91,7 +94,7 @@ pub fn Relay.join_workstation(edit self, desk_name: Str, handled: Size) -> Admis
   claim if succeeds {
     result.session.desk_name == desk_name
       and result.session.role is :workstation
-      and @has_admitted(old self, result.session)
+      and @has_admitted(old self, result)
   }
 
   edit entry = @entries.get_or_insert(desk_name, Entry { desk: Desk(handled) })
@@ -106,7 +109,7 @@ pub fn Relay.join_viewer(edit self, desk_name: Str) -> Admission fails Refusal {
   claim if succeeds {
     result.session.desk_name == desk_name
       and result.session.role is :viewer
-      and @has_admitted(old self, result.session)
+      and @has_admitted(old self, result)
   }
 
   edit entry = @entries.get(desk_name) else fail Refusal.no_workstation
@@ -136,6 +139,13 @@ pub fn Relay.hear(edit self, session: Session, message: Message) fails Refusal {
   claim (fails :replaced) == not (old self).serves(session)
   claim if fails { identical(self, old self) }
 
+  // The message is heard, and only as coming from the session's own end.
+  claim before Desk.hear_workstation(_, heard) { session.role is :workstation and heard == message }
+  claim before Desk.hear_viewer(_, heard) { session.role is :viewer and heard == message }
+  claim if succeeds {
+    Desk.hear_workstation returned _ or Desk.hear_viewer returned _
+  }
+
   edit desk = @desk_of(session) else fail Refusal.replaced
   match session.role {
     :workstation => desk.hear_workstation(message)
@@ -147,6 +157,15 @@ pub fn Relay.hear(edit self, session: Session, message: Message) fails Refusal {
 
 // This is true of a session that has been replaced, so that it wakes and is told.
 pub fn Relay.has_output(self, session: Session) -> Bool {
+  claim if not result {
+    @entries.get(session.desk_name) is some(entry)
+      and not if session.role is :viewer {
+        entry.desk.has_viewer_output()
+      } else {
+        entry.desk.has_workstation_output()
+      }
+  }
+
   desk = @desk_of(session) else return true
   match session.role {
     :workstation => desk.has_workstation_output()
@@ -162,6 +181,12 @@ pub fn Relay.take_output(edit self, session: Session) -> List<u8> fails Refusal 
   } else {
     fails :replaced and identical(self, old self)
   }
+
+  // Each end gets its own output, whole.
+  claim before Desk.take_workstation_output(_) { session.role is :workstation }
+  claim before Desk.take_viewer_output(_) { session.role is :viewer }
+  claim every Desk.take_workstation_output(_) returned bytes { succeeds and result == bytes }
+  claim every Desk.take_viewer_output(_) returned bytes { succeeds and result == bytes }
 
   edit desk = @desk_of(session) else fail Refusal.replaced
   match session.role {
