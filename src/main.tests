@@ -377,6 +377,87 @@ test "what a client sends just before it leaves still counts" {
   })
 }
 
+type Event = draw | new_screen | click | confirm | office_drops | home_drops | relay_restarts
+type Events = List<Event> where it.size <= 12
+
+// Both ends of a desk, as PROTOCOL.md says that they should behave.
+type Pair {
+  office: Canvas,
+  home: Canvas,
+  made: Size = 0,               // how many clicks the viewer has made
+  confirmed: Size = 0,          // and how many of them it has been told are handled
+  handled: List<Message> = [],  // by the workstation
+}
+
+fn Pair.office_says(edit self, messages: [Message]) {
+  show(edit @office, messages)
+  @handled.append(send("office", messages).filter(message => message is not :welcome(_)))
+}
+
+fn Pair.home_says(edit self, messages: [Message]) {
+  received = send("home", messages)
+  show(edit @home, received)
+  for message in received {
+    if message is :handled(number) { @confirmed = number }
+    if message is :welcome(last_click) { @home_says(numbered_clicks(last_click + 1, @made)) }
+  }
+}
+
+fn Pair.connect_office(edit self) {
+  scenarios.close("office")
+  @office_says([
+    :workstation(@handled.size, office_token),
+    :screen(40, 8),
+    :draw(photo(Rect(0, 0, 40, 8), @made)),
+  ])
+}
+
+fn Pair.connect_home(edit self) {
+  scenarios.close("home")
+  @home = Canvas(0, 0)
+  @home_says([:viewer(home_token), :credit(1 << 20)])
+}
+
+test "after any event, each end is brought up to date without having to ask" (
+  events: Events,
+  seed: u32,
+) {
+  with_server(() => {
+    var pair = Pair { office: Canvas(0, 0), home: Canvas(0, 0) }, rng = random.new(seed)
+    sign_in_both(0, 0)
+    pair.connect_office()
+    pair.connect_home()
+    for event in events {
+      // A click is on its way whenever a connection breaks.
+      if event is :click | :office_drops | :home_drops | :relay_restarts {
+        pair.made += 1
+        pair.home_says(numbered_clicks(pair.made, pair.made))
+      }
+
+      match event {
+        :draw => pair.office_says([:draw(pair.office.random_drawing(edit rng))])
+        :new_screen => pair.office_says([:screen(rng.below(50), rng.below(10))])
+        :click => {}
+        :confirm => pair.office_says([:handled(pair.handled.size)])
+        :office_drops => pair.connect_office()
+        :home_drops => pair.connect_home()
+        :relay_restarts => {
+          scenarios.kill()
+          scenarios.start([])
+          pair.connect_office()
+          pair.connect_home()
+        }
+      }
+
+      pair.office_says([])
+      pair.home_says([])
+      expect pair.home == pair.office
+      expect pair.handled == numbered_clicks(1, pair.made)
+      if event is :confirm { expect pair.confirmed == pair.made }
+    }
+  })
+}
+
 table Owner | office_token: Str  | home_token: Str {
   ann       | office_token       | home_token
   bob       | other_office_token | other_home_token
