@@ -103,10 +103,8 @@ fn Copies.plan(edit self, screen: Picture, shown: Picture, area: Rect) {
   @planned.append(found.filter(area_copy => is_worth_sending(screen, shown, area_copy)))
   spec useless = (old @planned).count(planned => is_useless(screen, shown, planned))
   prove every added in @planned[old @planned.size..] { not is_useless(screen, shown, added) }
-  proof count_range(@planned[old @planned.size..], planned => is_useless(screen, shown, planned))
   prove @planned.count(planned => is_useless(screen, shown, planned)) == useless
   @planned.sort_by_int(planned => -planned.target.pixel_count())
-  prove @planned.count(planned => is_useless(screen, shown, planned)) == useless
   @planned.truncate(max_planned)
 }
 

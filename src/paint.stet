@@ -49,7 +49,6 @@ pub fn wrong_part(screen: Picture, shown: Picture, area: Rect) -> Rect? {
       picture.agree_in(screen, shown, done)
     }
 
-    invariant if wrong is some(part) { not picture.agree_in(screen, shown, part) }
     invariant if wrong is some(part) { picture.differ_only_in(screen, shown, done, part) }
 
     var left = area.left, right = area.right

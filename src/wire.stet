@@ -145,8 +145,6 @@ fn read_block(edit fields: Cursor) -> Block {
     if old fields.rest == block_bytes(block) { colors == block.colors }
   } by {
     each_color_has_its_place(block.colors)
-    prove pixels == block.colors.flat_map(color_bytes)
-    prove every at in 0..colors.size { colors[at] == block.colors[at] }
   }
 
   Block { area, colors }
@@ -342,9 +340,7 @@ fn runs_of(colors: [Color]) -> List<Run> {
   claim result == longest_runs(colors)
 
   var runs = List<Run>()
-  for done, color in colors {
-    invariant runs == longest_runs(colors[..done])
-
+  for color in colors {
     if edit runs.last() is some(run) and run.color == color and run.count < u8.max_value() {
       run.count += 1
     } else {

@@ -11,8 +11,8 @@ pub fn viewer_catches_up(edit desk: Desk, take pointers: List<Point>) -> ProofOn
   claim succeeds and result
 
   while desk.has_viewer_output() {
+    // Each batch begins with enough credit to make progress.
     invariant desk.viewer.credit >= 3083
-    invariant identical(desk.mirror.screen, old desk.mirror.screen)
     decreases desk.work_left()
 
     credit = desk.viewer.credit

@@ -7,8 +7,6 @@ pub proof fn reads_back(message: Message, input: [u8]) {
   claim first_body(input) is some(body)
     and decode(body) == message
     and header_size + body.size == frame_of(message).size
-
-  prove spells(body_of(message), message)
 }
 
 // A viewer that has this much credit can always be sent something.
