@@ -56,7 +56,7 @@ pub type Desk { mirror: Mirror, pub readonly clicks: Clicks, viewer: Viewer = Vi
   }
 
   // The relay never waits for credit while it has what PROTOCOL.md says is enough.
-  claim not @viewer.needs_credit or @viewer.credit < 3083
+  claim not @viewer.needs_credit or @viewer.credit < wire.enough_credit
 
   // Only the viewer adds to its credit.
   claim every method except [hear_viewer] { @viewer.credit <= old @viewer.credit }
@@ -83,7 +83,11 @@ spec fn Desk.work_left(self) -> Int {
 
 // Clicks are numbered on from what the workstation has handled, so that the two ends still agree
 // after the relay restarts.
-pub fn Desk.new(handled: Size) -> Desk { Desk { mirror: Mirror(0, 0), clicks: Clicks(handled) } }
+pub fn Desk.new(handled: Size) -> Desk {
+  claim result.clicks.handled == handled and result.clicks.waiting.is_empty()
+
+  Desk { mirror: Mirror(0, 0), clicks: Clicks(handled) }
+}
 
 pub fn Desk.admit_workstation(edit self, handled: Size) {
   // It's sent the clicks again from the first that it hasn't handled.
@@ -206,9 +210,18 @@ pub fn Desk.has_viewer_output(self) -> Bool {
 pub fn Desk.take_viewer_output(edit self) -> List<u8> {
   claim @viewer.was_sent(result, old @viewer)
   claim identical(@clicks, old @clicks)
+
+  // All of it is paid for, apart from a confirmation, which comes first if one is due.
+  claim if old @viewer.known_handled == @clicks.handled {
+    result.size == old @viewer.credit - @viewer.credit
+  } else {
+    frame = wire.frame_of(:handled(@clicks.handled))
+    frame.is_prefix_of(result) and result.size == frame.size + old @viewer.credit - @viewer.credit
+  }
+
   claim terminates
   claim @work_left() <= (old self).work_left()
-  claim if (old self).has_viewer_output() and old @viewer.credit >= 3083 {
+  claim if (old self).has_viewer_output() and old @viewer.credit >= wire.enough_credit {
     @work_left() < (old self).work_left()
   }
 
@@ -236,7 +249,7 @@ fn Desk.take_picture_output(edit self) -> List<u8> {
   claim result.size + @viewer.credit == old @viewer.credit
 
   claim @work_left() <= (old self).work_left()
-  claim if (old self).has_picture_output() and old @viewer.credit >= 3083 {
+  claim if (old self).has_picture_output() and old @viewer.credit >= wire.enough_credit {
     @work_left() < (old self).work_left()
   }
 
@@ -244,7 +257,7 @@ fn Desk.take_picture_output(edit self) -> List<u8> {
   for steps in 0..steps_per_batch {
     invariant @viewer.was_sent(batch, old @viewer)
     invariant @work_left() <= (old self).work_left()
-    invariant if (old self).has_picture_output() and old @viewer.credit >= 3083 {
+    invariant if (old self).has_picture_output() and old @viewer.credit >= wire.enough_credit {
       @work_left() < (old self).work_left()
         or (steps == 0 and batch.is_empty() and identical(self, old self))
     }
@@ -295,7 +308,7 @@ fn Desk.take_step(edit self, edit batch: List<u8>) {
     @viewer.knows_size =
       @viewer.spend(:screen(@mirror.screen.width, @mirror.screen.height), edit batch)
   } else if @mirror.step(@viewer.pointer) is some(drawing) {
-    proof wire.tile_fits_in_frame(drawing)
+    proof wire.credit_covers_a_tile(drawing)
     if @viewer.spend(:draw(drawing), edit batch) {
       @mirror.record_sent(drawing)
       proof replay.one_more_drawing(old @viewer.sent, drawing, old @mirror.shown, @mirror.shown)

@@ -2,6 +2,9 @@
 // keep the two apart.
 part of wire
 
+// PROTOCOL.md promises that no frame of the viewer's picture is larger.
+pub const enough_credit = 3083
+
 pub spec fn frame_of(message: Message) -> List<u8> {
   big_endian_bytes(body_of(message).size, 2) + body_of(message)
 }

@@ -55,6 +55,19 @@ pub fn handle_connection(edit connection: Connection, tokens: Tokens) {
 }
 
 fn sign_in(edit connection: Connection, tokens: Tokens) -> Admission {
+  // The token that's verified is the client's, and its session is the one that the desk gave.
+  claim before auth_throttle.verify_token_text(_, verified, _) {
+    last wire.decode returned some(first) and match first {
+      :workstation(_, token) | :viewer(token) => token == verified
+      else => false
+    }
+  }
+
+  claim if succeeds {
+    (any Desks.join_workstation(_, _) returned given { given == result })
+      or any Desks.join_viewer(_) returned given { given == result }
+  }
+
   connection.mark_idle()
   size = connection.read_exact(wire.header_size).load_be16(0)
   if size > max_hello_size { fail Refusal.bad_message }

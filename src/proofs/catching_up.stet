@@ -6,13 +6,13 @@ part of desk
 // The desk may be in any state, so long as the viewer has granted enough for the largest frame. She
 // then grants again whatever she receives, and her pointer may be anywhere at each batch.
 pub fn viewer_catches_up(edit desk: Desk, take pointers: List<Point>) -> ProofOnly<Bool> {
-  proved require desk.viewer.credit >= 3083
+  proved require desk.viewer.credit >= wire.enough_credit
   claim terminates
   claim succeeds and result
 
   while desk.has_viewer_output() {
     // Each batch begins with enough credit to make progress.
-    invariant desk.viewer.credit >= 3083
+    invariant desk.viewer.credit >= wire.enough_credit
     decreases desk.work_left()
 
     credit = desk.viewer.credit

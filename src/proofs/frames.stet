@@ -9,10 +9,9 @@ pub proof fn reads_back(message: Message, input: [u8]) {
     and header_size + body.size == frame_of(message).size
 }
 
-// A viewer that has this much credit can always be sent something.
-pub proof fn tile_fits_in_frame(drawing: Drawing) {
+pub proof fn credit_covers_a_tile(drawing: Drawing) {
   require if drawing is :block(block) { block.colors.size <= 32 * 32 }
-  claim frame_of(:draw(drawing)).size <= 3083
+  claim frame_of(:draw(drawing)).size <= enough_credit
 }
 
 proof fn colors_take_three_bytes(colors: [Color]) {
