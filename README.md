@@ -53,25 +53,34 @@ that size, and 1.4 s at the largest, 8192 by 8192.
 
 ## What's proved, and what's only tested
 
-The proofs are about the relay's record of the two pictures, and its queue of clicks. Turning
-messages into bytes and back, and carrying them between the connections and that record, is only
-tested.
+The proofs go from the frames that a connection has read to the bytes that it's told to send. They
+take the network and the library's listener on trust, and suppose that both ends follow PROTOCOL.md.
+That a connection is woken when there's something to send, and reads all of its input in order, is
+only tested.
 
 | Rule | Proved | Only tested |
 |-|-|-|
-| The pictures end up identical | Each drawing changes exactly the pixels that it should. Unless the relay is waiting for credit, it has work to do for as long as any pixel differs. | That the work comes to an end. |
-| No copy has an outdated source | On the viewer, a copy's source holds exactly what its target should now show. Each copy is checked for this just before it's sent, and one that fails is cut down or painted. | That copies are found and merged, and ordered so that they don't spoil each other. |
-| Clicks arrive once, in order | The queue keeps each click that it accepts, unchanged and in order, until it's confirmed. It hands them out with no gap, and a new connection resumes after the last one confirmed. | The whole trip, through broken connections, a full queue, racing viewers and a killed relay. |
-| Covered painting isn't sent | Every pixel that's sent has the color that the workstation shows at that moment. | That each message puts some pixel right. |
-| The pointer's area goes first | Of the 32-pixel tiles that are waiting, the one that's picked is nearest to the pointer. | That the painting which is sent follows that order. |
-| No more is sent than fits | Each byte of picture comes out of the viewer's credit, which can't go below zero. | That credit is added as it's granted. |
-| A desk needs its token | | All of it. |
+| The pictures end up identical | Each of the workstation's drawings changes exactly the pixels that it should. Once it's quiet, sending comes to an end, and the frames that the viewer was sent draw the workstation's screen. That's for a viewer that grants at least 3,083 bytes, and then whatever it receives. | That the connection's loop goes on asking for frames, as the proof's loop does. It doesn't while a click is waiting for room in a full queue. |
+| No copy has an outdated source | In the picture that the earlier frames draw, a copy's source holds exactly what its target should now show. Each copy is checked for this just before it's sent, and one that fails is cut down or painted. A new viewer is sent a screen before any drawing. | That copies are found and merged, save bytes, and are ordered so that they don't spoil each other. |
+| Clicks arrive once, in order | A desk accepts the next click, and keeps it unchanged and in order until the workstation confirms it, whatever else either end does. It writes them out with no gap, and a new connection resumes after the last one confirmed. The viewer is never told too early that one is handled. | The whole trip, through broken connections, a full queue, racing viewers and a killed relay. |
+| Covered painting isn't sent | Every pixel that's sent has the color that the workstation last gave it, and each drawing puts some pixel right. | |
+| The pointer's area goes first | Each fill or block finishes a 32-pixel tile that was wrong, and no tile nearer to the viewer's last pointer or click has a wrong pixel. | Which copies go ahead of that painting. |
+| No more is sent than fits | Credit starts at zero, grows by just what's granted, and pays for each byte of picture. The relay only waits for more before the first grant, or after a frame that didn't fit. No frame of the picture is over 3,083 bytes. | |
+| A desk needs its token | A connection only joins the desk and the end that its token was verified for. It can't change another desk, and what its desk answers doesn't depend on any other. Once replaced, it can change nothing and is only told so. | Reading the tokens from the environment, and verifying one. |
 
-It's also proved that no index or sum in the relay's own code goes out of range, apart from the
-64-bit counts of connections. That each message fits in a frame is checked at run time.
+Desks share a core and memory, so one can tell that another is busy, or has too large a screen to
+leave room for its own.
+
+It's also proved that each message is written as PROTOCOL.md lays it out, that all those the relay
+sends fit in a frame, and that every well-formed frame is read as the message that it stands for.
+That malformed ones are refused is only tested. No index or sum in the relay's own code goes out of
+range, apart from the 64-bit counts of connections, which are checked at run time.
 
 ## The code
 
 In src/, talk.stet runs a connection, relay.stet finds its desk, and desk.stet says what each message
 does. mirror.stet is the core: it asks damage.stet where to work, copies.stet and origins.stet what
 can be copied, and paint.stet for the rest. test/run.stet tries the built relay at its largest sizes.
+
+layout.stet and replay.stet restate PROTOCOL.md for the claims: a message's bytes, and what a viewer
+draws. src/proofs/ has the longer arguments, such as catching_up.stet and privacy.stet.
