@@ -58,15 +58,21 @@ pub type Desk { mirror: Mirror, pub readonly clicks: Clicks, viewer: Viewer = Vi
   // The relay never waits for credit while it has what PROTOCOL.md says is enough.
   claim not @viewer.needs_credit or @viewer.credit < wire.enough_credit
 
-  // Only the viewer adds to its credit.
+  // After the first grant, it only begins to wait at a frame that doesn't fit.
+  claim every method except [admit_viewer] {
+    if @viewer.needs_credit and not old @viewer.needs_credit { @is_short_of_credit() }
+  }
+
+  // Only the viewer moves its pointer, or adds to its credit.
+  claim every method except [admit_viewer, hear_viewer] { @viewer.pointer == old @viewer.pointer }
   claim every method except [hear_viewer] { @viewer.credit <= old @viewer.credit }
 
   // Only the workstation changes its screen.
   claim every method except [hear_workstation] { identical(@mirror.screen, old @mirror.screen) }
 
-  // A message is only recorded as sent when its frame is handed out.
+  // A message is only recorded as sent, and credit only spent, when a frame is handed out.
   claim every method except [admit_viewer, take_viewer_output, take_picture_output, take_step] {
-    @viewer.sent == old @viewer.sent
+    @viewer.sent == old @viewer.sent and @viewer.credit >= old @viewer.credit
   }
 
   // Nothing drops or changes a click until it's handled, and only the workstation says that it is.
@@ -282,6 +288,12 @@ spec fn Desk.may_send(self, message: Message) -> Bool {
       or mirror.holds_nearest_wrong_tile(screen, shown, drawing.target(), @viewer.pointer))
 }
 
+spec fn Desk.is_short_of_credit(self) -> Bool {
+  any message: Message {
+    @may_send(message) and wire.frame_of(message).size > @viewer.credit
+  }
+}
+
 // Adds the picture's next frame to the batch, if this step finds one and the credit covers it.
 fn Desk.take_step(edit self, edit batch: List<u8>) {
   proved require @has_picture_output()
@@ -292,9 +304,7 @@ fn Desk.take_step(edit self, edit batch: List<u8>) {
   // It makes progress, unless the frame that it found really is more than the credit.
   claim @work_left() <= (old self).work_left()
   claim if @viewer.needs_credit {
-    batch == old batch and any message: Message {
-      (old self).may_send(message) and wire.frame_of(message).size > @viewer.credit
-    }
+    batch == old batch and @is_short_of_credit()
   } else {
     @work_left() < (old self).work_left()
   }
