@@ -228,6 +228,15 @@ test "clicks and their confirmations need no credit, and a click moves the point
   })
 }
 
+test "a drag that ends beyond the widest screen still delivers its release" {
+  with_server(() => {
+    sign_in_both(8192, 1)
+    release = "\0\x0fK\0\0\0\0\0\0\0\x01\x20\x01\0\0\x01\0"  // at 8193, 0
+    expect messages_in(write_bytes("home", release, 200ms).bytes()) == []
+    expect receive("office").flat_map(wire.encode) == release.bytes
+  })
+}
+
 test "clicks outlast both connections, and none is repeated" {
   with_server(() => {
     sign_in_both(9, 9)
