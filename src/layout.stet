@@ -32,6 +32,12 @@ pub spec fn spells(body: [u8], message: Message) -> Bool {
   }
 }
 
+spec fn is_pointer_body(body: [u8]) -> Bool { body.size == 5 and body[0] == 'P' }
+
+spec fn is_click_body(body: [u8]) -> Bool {
+  body.size == 15 and body[0] == 'K' and big_endian(body[1..9]) <= 1 << 56 and body[14] <= 1
+}
+
 spec fn drawing_body(drawing: Drawing) -> List<u8> {
   match drawing {
     :fill(area, color) => ['F'] + rect_bytes(area) + color_bytes(color)

@@ -50,6 +50,10 @@ pub fn decode(body: [u8]) -> Message? {
     if spells(body, message) { result == message }
   }
 
+  // These go by the bytes alone, since a type that's too narrow would also narrow the claim above.
+  claim if is_pointer_body(body) { result is some(:pointer(_)) }
+  claim if is_click_body(body) { result is some(:click(_)) }
+
   var fields = cursor.new(body)
   message = read_message(edit fields) catch _ { return none }
   if fields.is_at_end() { message } else { none }
