@@ -18,5 +18,5 @@
 - A valid copy may be sent as painting: if it's under 64 pixels, if it has been cut into slivers, or if more than 256 are waiting. Its edge may be trimmed to a tile where the source is partly out of date.
 - A source is up to date if the viewer has the right pixels there, even by chance. So a scroll of a mostly white plan may come with many small copies.
 - Once a frame hasn't fitted the viewer's credit, no more of the picture is sent until its next grant, even if a later frame would fit.
-- Pointer moves only steer the relay. The workstation is sent clicks alone, unchanged, even if one is outside a screen that has just shrunk.
+- Pointer moves only steer the relay. The workstation is sent clicks alone, unchanged, even if one is outside the screen.
 - Nothing is saved. After a restart, the picture and any unconfirmed clicks come from the two ends again.

@@ -32,7 +32,8 @@ the desk's earlier one of the same kind.
 ## The picture
 
 An `area` is `x:2 y:2 width:2 height:2`, in pixels from the top left. A `color` is three bytes: red,
-green and blue. A screen can be up to 8192 pixels on a side.
+green and blue. A screen can be up to 8192 pixels on a side, and an area that reaches beyond that is
+malformed.
 
 The workstation sends these to the relay, and the relay sends them to the viewer. Each takes effect
 in turn.
@@ -50,7 +51,7 @@ The viewer sends these to the relay.
 | Message | Fields | Meaning |
 |-|-|-|
 | `M` credit | `bytes:4` | The relay may send this many more bytes of drawing. |
-| `P` pointer | `x:2 y:2` | The pointer is here. |
+| `P` pointer | `x:2 y:2` | The pointer is here, which may be off the screen. |
 
 The viewer sets the pace. It starts with no credit, and each frame of the picture costs its whole
 size, with the two bytes in front. The largest that the relay sends is 3,083 bytes. So a viewer

@@ -3,7 +3,10 @@
 pub const max_side = 8192
 
 pub type Coordinate = Int where 0 <= it <= max_side
-pub data Point { x: Coordinate, y: Coordinate }
+
+// A point needn't be on any screen, since a drag can take the pointer past the edge.
+pub type Offset = Int where 0 <= it <= 0xff_ff
+pub data Point { x: Offset, y: Offset }
 
 // `right` and `bottom` are just outside it.
 pub data Rect { left: Coordinate, top: Coordinate, right: Coordinate, bottom: Coordinate }

@@ -98,7 +98,7 @@ spec fn rect_bytes(area: Rect) -> List<u8> {
   pair_bytes(area.left, area.top) + pair_bytes(area.right - area.left, area.bottom - area.top)
 }
 
-spec fn pair_bytes(across: Coordinate, down: Coordinate) -> List<u8> {
+spec fn pair_bytes(across: Offset, down: Offset) -> List<u8> {
   big_endian_bytes(across, 2) + big_endian_bytes(down, 2)
 }
 

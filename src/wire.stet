@@ -3,7 +3,7 @@ part layout, proofs/frames
 
 import cursor { Cursor }
 import ./clicks { Click }
-import ./geometry { AreaCopy, Coordinate, Point, Rect }
+import ./geometry { AreaCopy, Coordinate, Offset, Point, Rect }
 import ./picture { Block, Color, Drawing }
 
 pub const header_size = 2
@@ -111,7 +111,7 @@ fn read_point(edit fields: Cursor) -> Point {
     }
   }
 
-  Point { x: read_coordinate(edit fields), y: read_coordinate(edit fields) }
+  Point { x: fields.be16(), y: fields.be16() }
 }
 
 fn read_rect(edit fields: Cursor) -> Rect {
@@ -355,7 +355,7 @@ fn runs_of(colors: [Color]) -> List<Run> {
   runs
 }
 
-fn put_pair(edit body: List<u8>, across: Coordinate, down: Coordinate) {
+fn put_pair(edit body: List<u8>, across: Offset, down: Offset) {
   claim body == old body + pair_bytes(across, down)
 
   body.put_be16(u16(across))
