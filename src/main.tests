@@ -274,6 +274,17 @@ test "more clicks than the relay holds are delayed, and not dropped" {
   })
 }
 
+test "the picture still arrives while a hung workstation leaves over 1,024 clicks unconfirmed" {
+  with_server(() => {
+    fill = Message.draw(:fill(Rect(1, 1, 5, 5), 7))
+    sign_in_both(9, 9)
+    _ = send("office", [fill])
+    var messages = numbered_clicks(1, 1025)
+    messages.insert(each(1024, 1025), :credit(100))
+    expect send("home", messages) == [:screen(9, 9), fill]
+  })
+}
+
 test "a wrong click number ends the connection, and the clicks before it are kept" {
   with_server(() => {
     sign_in_both(9, 9)
