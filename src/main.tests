@@ -175,20 +175,32 @@ test "a slow viewer of a busy workstation ends up with the same picture" {
   })
 }
 
+// Plays a viewer that grants the least it should, and then what it receives, until no more comes.
+fn picture_on_least_credit() -> Canvas {
+  var home = Canvas(0, 0), grant = 3083
+  while grant > 0 {
+    received = send("home", [:credit(u32(grant))])
+    show(edit home, received)
+    grant = received.flat_map(wire.encode).size
+  }
+
+  home
+}
+
+// Covers the workstation's screen with a photo, and returns what it then shows.
+fn paint_office(width: Int, height: Int) -> Canvas {
+  var office = Canvas(width, height)
+  drawings = [Message.draw(photo(Rect(0, 0, width, height)))]
+  show(edit office, drawings)
+  _ = send("office", drawings)
+  office
+}
+
 test "a viewer that grants the least it should, and then what it receives, gets the whole picture" {
   with_server(() => {
-    var office = Canvas(100, 70), home = Canvas(0, 0), grant = 3083
     sign_in_both(100, 70)
-    drawings = [Message.draw(photo(Rect(0, 0, 100, 70)))]
-    show(edit office, drawings)
-    _ = send("office", drawings)
-    while grant > 0 {
-      received = send("home", [:credit(u32(grant))])
-      show(edit home, received)
-      grant = received.flat_map(wire.encode).size
-    }
-
-    expect home == office
+    office = paint_office(100, 70)
+    expect picture_on_least_credit() == office
   })
 }
 
@@ -282,6 +294,33 @@ test "the picture still arrives while a hung workstation leaves over 1,024 click
     var messages = numbered_clicks(1, 1025)
     messages.insert(each(1024, 1025), :credit(100))
     expect send("home", messages) == [:screen(9, 9), fill]
+  })
+}
+
+type Burst = Int where 0 <= it <= 1500
+type Reaction = ignores | confirms_one | leaves
+type Bursts = List<(Burst, Reaction)> where it.size <= 3
+
+test "the picture becomes identical, whatever becomes of the clicks" (bursts: Bursts) {
+  with_server(() => {
+    sign_in_both(70, 32)
+    office = paint_office(70, 32)
+    var made = 0, handled = 0
+    for (count, reaction) in bursts {
+      _ = send("home", numbered_clicks(made + 1, made + count))
+      made += count
+      if reaction is :confirms_one {
+        handled = min(made, handled + 1)
+        _ = send("office", [:handled(handled)])
+      }
+
+      if reaction is :leaves {
+        scenarios.close("office")
+        break
+      }
+    }
+
+    expect picture_on_least_credit() == office
   })
 }
 
