@@ -82,5 +82,6 @@ broken connections, and restarts of the relay:
   it. If it has no record, it says 0, and is sent all that it hadn't confirmed.
 - The viewer keeps each click until it's confirmed. After a welcome, it goes on from `last_click` + 1,
   beginning with any later clicks that it has kept.
-- The relay holds 1,024 unconfirmed clicks. At the next one, it stops serving the viewer until the
-  workstation confirms some.
+- The workstation is sent at most 1,024 clicks beyond the last that it has confirmed.
+- The relay holds 65,536 unconfirmed clicks. While it has that many, it goes on sending to the viewer,
+  but reads nothing from it, not even credit. A viewer that holds back its 65,536th never meets this.

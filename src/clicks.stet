@@ -2,7 +2,12 @@
 // handled it, so a broken connection loses none.
 import ./geometry { Point }
 
-pub const max_waiting = 1024
+// The viewer's grants come behind its clicks, so a full queue holds up its picture. This is far
+// more than a person makes at a workstation that doesn't respond.
+const max_waiting = 65_536
+
+// These fit in a socket's buffer, so a workstation can paint its whole screen before it reads any.
+const max_in_flight = 1024
 
 // A press or a release. A desk's clicks are numbered from 1, with no gaps.
 pub data Click { number: Size, point: Point, button: u8, is_press: Bool }
@@ -18,6 +23,7 @@ pub type Clicks {
   pub readonly accepted: Size,
 }
   claim @handled <= @sent <= @ever_sent <= @accepted
+  claim @ever_sent <= @handled + 1024
 
   // Every click that was accepted and hasn't been handled is here, in order.
   claim @waiting.size == @accepted - @handled
@@ -49,18 +55,27 @@ pub fn Clicks.accept(edit self, click: Click) {
   @accepted = click.number
 }
 
-pub fn Clicks.has_unsent(self) -> Bool { @sent < @accepted }
+// The number of the last click that can be sent before the workstation confirms any more.
+pub fn Clicks.last_due(self) -> Size {
+  claim result == min(@accepted, @handled + 1024)
 
-pub fn Clicks.take_unsent(edit self) -> List<Click> {
-  // It carries on from the last click that was sent, and leaves none behind.
-  claim result == @waiting[old @sent - @handled..] and @sent == @accepted
+  @handled + min(@waiting.size, max_in_flight)
+}
+
+pub fn Clicks.has_due(self) -> Bool { @sent < @last_due() }
+
+pub fn Clicks.take_due(edit self) -> List<Click> {
+  // It carries on from the last click that was sent, and leaves none behind that's due.
+  claim result == @waiting[old @sent - @handled..@sent - @handled]
+  claim @sent == @last_due() and @ever_sent == @sent
   claim every i, click in result { click.number == old @sent + 1 + i }
   claim @waiting == old @waiting and @handled == old @handled
 
-  unsent = copy @waiting[@sent - @handled..]
-  @sent = @accepted
-  @ever_sent = @accepted
-  unsent
+  last = @last_due()
+  due = copy @waiting[@sent - @handled..last - @handled]
+  @sent = last
+  @ever_sent = last
+  due
 }
 
 // Forgets the clicks up to `number`, which the workstation has handled.

@@ -12,7 +12,7 @@ test "a click that was never sent can't be confirmed" {
   clicks.accept(click(1))
   expect clicks.confirm(1) fails WrongNumber { .. }
   expect clicks.resume(1) fails WrongNumber { .. }
-  expect clicks.take_unsent() == [click(1)]
+  expect clicks.take_due() == [click(1)]
 }
 
 type Step = click | send | arrive | confirm | reconnect
@@ -27,7 +27,7 @@ test "the workstation handles each click once and in order, however often its co
         made.push(click(made.size + 1))
         clicks.accept(click(made.size))
       }
-      :send => in_flight.append(clicks.take_unsent())
+      :send => in_flight.append(clicks.take_due())
       :arrive => if not in_flight.is_empty() { handled.push(in_flight.remove(0)) }
       :confirm => clicks.confirm(handled.size)
       :reconnect => {
@@ -37,5 +37,5 @@ test "the workstation handles each click once and in order, however often its co
     }
   }
 
-  expect handled + in_flight + clicks.take_unsent() == made
+  expect handled + in_flight + clicks.take_due() == made
 }

@@ -195,18 +195,19 @@ pub fn Desk.hear_viewer(edit self, message: Message) {
 }
 
 pub fn Desk.has_workstation_output(self) -> Bool {
-  claim result == (@clicks.sent < @clicks.accepted)
+  claim result == (@clicks.sent < @clicks.last_due())
 
-  @clicks.has_unsent()
+  @clicks.has_due()
 }
 
 pub fn Desk.take_workstation_output(edit self) -> List<u8> {
-  claim result == @clicks.waiting[old @clicks.sent - @clicks.handled..].flat_map(
-    click => wire.frame_of(:click(click))
-  )
-  claim @clicks.waiting == old @clicks.waiting and @clicks.sent == @clicks.accepted
+  claim result
+    == @clicks.waiting[old @clicks.sent - @clicks.handled..@clicks.sent - @clicks.handled].flat_map(
+      click => wire.frame_of(:click(click))
+    )
+  claim @clicks.waiting == old @clicks.waiting and @clicks.sent == @clicks.last_due()
 
-  @clicks.take_unsent().flat_map(click => wire.encode(:click(click)))
+  @clicks.take_due().flat_map(click => wire.encode(:click(click)))
 }
 
 pub fn Desk.has_viewer_output(self) -> Bool {

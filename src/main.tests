@@ -221,7 +221,7 @@ fn numbered_clicks(first: Size, last: Size) -> List<Message> {
     number = first + i
     Message.click(Click {
       number,
-      point: Point { x: 90, y: number },
+      point: Point { x: 90, y: number % 0x1_00_00 },
       button: 1,
       is_press: number % 2 == 1,
     })
@@ -275,7 +275,7 @@ test "after the relay is killed, the viewer is told which clicks to send again" 
   })
 }
 
-test "more clicks than the relay holds are delayed, and not dropped" {
+test "more clicks than a workstation is sent at once are delayed, and not dropped" {
   with_server(() => {
     sign_in_both(9, 9)
     _ = send("home", numbered_clicks(1, 1500))
@@ -347,21 +347,60 @@ test "a new screen, a drawing, a refused message and a new viewer leave the clic
   })
 }
 
+const full_queue = 65_536
+
+// Signs both ends in, and leaves room for just one more click.
+fn nearly_fill_queue() {
+  sign_in_both(9, 9)
+  expect send("home", numbered_clicks(1, full_queue - 1)) == []
+  expect receive("office") == numbered_clicks(1, 1024)
+}
+
+// Plays a workstation that has been sent the clicks up to `seen`, and returns all the rest.
+fn confirm_and_receive(seen: Size) -> List<Message> {
+  var rest = List<Message>()
+  loop {
+    received = send("office", [:handled(seen + rest.size)])
+    if received.is_empty() { return rest }
+    rest.append(received)
+  }
+}
+
+test "more clicks than the relay holds are delayed, and not dropped, even if the viewer leaves" {
+  with_server(() => {
+    nearly_fill_queue()
+    _ = send("home", numbered_clicks(full_queue, full_queue + 100))
+    if each(false, true) { scenarios.close("home") }
+    wait(5m)
+    expect confirm_and_receive(1024) == numbered_clicks(1025, full_queue + 100)
+  })
+}
+
+test "a viewer whose clicks wait for room still gets confirmations, and what it had granted" {
+  with_server(() => {
+    fill = Message.draw(:fill(Rect(1, 1, 5, 5), 7))
+    nearly_fill_queue()
+    expect send("home", [Message.credit(100)] + numbered_clicks(full_queue, full_queue + 5))
+      == [:screen(9, 9)]
+    expect send("office", [:handled(1), fill]) == numbered_clicks(1025, 1025)
+    expect receive("home") == [:handled(1), fill]
+  })
+}
+
 test "a viewer that's replaced while its clicks wait for room doesn't get them in" {
   with_server(() => {
-    sign_in_both(9, 9)
-    _ = send("home", numbered_clicks(1, 1030))
-    expect send("laptop", [:viewer(home_token)]) == [:welcome(1024)]
+    nearly_fill_queue()
+    _ = send("home", numbered_clicks(full_queue, full_queue + 6))
+    expect send("laptop", [:viewer(home_token)]) == [:welcome(full_queue)]
     expect receive("home") == [:goodbye(:replaced)]
-    expect receive("office") == numbered_clicks(1, 1024)
-    expect send("office", [:handled(1024)]) == []
+    expect confirm_and_receive(1024) == numbered_clicks(1025, full_queue)
   })
 }
 
 test "a shutdown says goodbye to a viewer whose clicks wait for room" {
   with_server(() => {
-    sign_in_both(9, 9)
-    _ = send("home", numbered_clicks(1, 1025))
+    nearly_fill_queue()
+    _ = send("home", numbered_clicks(full_queue, full_queue + 1))
     since = checkpoint()
     send_sigterm()
     expect since.exit_codes() == [0]

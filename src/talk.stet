@@ -105,12 +105,23 @@ fn exchange_messages(edit connection: Connection, session: Session) {
     connection.mark_idle()
     if listener.is_draining() { fail listener.EndReason.draining }
 
-    // Either end may be silent for hours. TCP keepalive drops one that's dead.
-    event =
-      connection.wait_for_more_input_or(session.changes(), forever, () => Desks.has_output(session))
-    if event is :input { handle_input(edit connection, session) }
+    if wait_for_work(edit connection, session) { handle_input(edit connection, session) }
     _ = tasks.yield_now()
   }
+}
+
+// Waits until there's something to read or to send, and returns whether there may be input.
+fn wait_for_work(edit connection: Connection, session: Session) -> Bool {
+  // Nothing is read from a viewer whose next click would have to be dropped. Only a confirmation
+  // makes room, and that's output too. A shutdown doesn't end this wait, so it's short.
+  if not Desks.has_room_for_click(session) {
+    _ = connection.wait_for(session.changes(), 1s, () => Desks.has_output(session))
+    return true
+  }
+
+  // Either end may be silent for hours. TCP keepalive drops one that's dead.
+  connection.wait_for_more_input_or(session.changes(), forever, () => Desks.has_output(session))
+    is :input
 }
 
 // Handles the whole frames that have arrived, or as many as one turn has time for.
@@ -120,22 +131,15 @@ fn handle_input(edit connection: Connection, session: Session) {
     after wire.decode(_) returned some(message) { Desks.hear(session, message) returned _ }
   }
 
+  claim before Desks.hear(_, _) { last Desks.has_room_for_click(session) returned true }
+
   deadline = Clock.monotonic() + turn_length
-  while wire.first_body(connection.buffered()) is some(body) {
+  while Desks.has_room_for_click(session) and wire.first_body(connection.buffered()) is some(body) {
     message = wire.decode(body) else fail Refusal.bad_message
     connection.skip(wire.header_size + body.size)
     if message is :screen(width, height) { make_room_for_screen(session, width * height) }
-    if message is :click(_) { wait_for_click_room(edit connection, session) }
     Desks.hear(session, message)
     if Clock.monotonic() >= deadline { return }
-  }
-}
-
-// When the workstation is far behind, the viewer is made to wait, so that no click is dropped.
-fn wait_for_click_room(edit connection: Connection, session: Session) {
-  while not Desks.has_room_for_click(session) {
-    if listener.is_draining() { fail listener.EndReason.draining }
-    _ = connection.wait_for(session.changes(), 1s, () => Desks.has_room_for_click(session))
   }
 }
 
