@@ -226,6 +226,11 @@ pub fn Desk.take_viewer_output(edit self) -> List<u8> {
     frame.is_prefix_of(result) and result.size == frame.size + old @viewer.credit - @viewer.credit
   }
 
+  // However busy the workstation is, each turn sends some of the picture if any is wrong and fits.
+  claim @viewer.credit < old @viewer.credit
+    or @viewer.needs_credit
+    or picture.agree_in(@mirror.screen, @mirror.shown, @mirror.screen.bounds())
+
   claim terminates
   claim @work_left() <= (old self).work_left()
   claim if (old self).has_viewer_output() and old @viewer.credit >= wire.enough_credit {
