@@ -72,6 +72,8 @@ pub fn Copies.next_for(
     @plan(screen, shown, chosen.target)
   }
 
+  if wrong is none { return none }
+
   // A source that was out of date when the plan was made may have been sent since.
   found = @origins.find_copies(screen, shown, area, min_pixels)
   found.first_where(area_copy => is_worth_sending(screen, shown, area_copy))

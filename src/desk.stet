@@ -9,8 +9,7 @@ import ./replay
 import ./wire { Message, Refusal }
 
 // The viewer's input is read between batches, so that its pointer is followed closely.
-const batch_size = 16 << 10
-const steps_per_batch = 500  // A step can take time and find nothing to send.
+const batch_size = 8 << 10
 
 // What the relay knows of the viewer's current connection.
 type Viewer {
@@ -260,21 +259,26 @@ fn Desk.take_picture_output(edit self) -> List<u8> {
   // Every byte is paid for, out of a credit that can't go below zero.
   claim result.size + @viewer.credit == old @viewer.credit
 
+  claim result.size >= batch_size or not @has_picture_output()
+
+  claim terminates
   claim @work_left() <= (old self).work_left()
   claim if (old self).has_picture_output() and old @viewer.credit >= wire.enough_credit {
     @work_left() < (old self).work_left()
   }
 
+  // Steps that find nothing to send don't count, or a workstation that keeps repainting the same
+  // pixels could use up every turn.
   var batch = List<u8>()
-  for steps in 0..steps_per_batch {
+  while batch.size < batch_size and @has_picture_output() {
     invariant @viewer.was_sent(batch, old @viewer)
     invariant @work_left() <= (old self).work_left()
     invariant if (old self).has_picture_output() and old @viewer.credit >= wire.enough_credit {
-      @work_left() < (old self).work_left()
-        or (steps == 0 and batch.is_empty() and identical(self, old self))
+      @work_left() < (old self).work_left() or (batch.is_empty() and identical(self, old self))
     }
 
-    if batch.size >= batch_size or not @has_picture_output() { break }
+    decreases @work_left() + Int(not @viewer.needs_credit)
+
     @take_step(edit batch)
   }
 

@@ -1,5 +1,3 @@
-import ./picture { Drawing }
-
 // Returns a desk whose viewer has ample credit, and has been sent a black screen.
 fn watched_desk(width: Int, height: Int) -> Desk {
   var desk = Desk(0)

@@ -450,7 +450,17 @@ test "drawing and clicking at the same time loses neither" {
   })
 }
 
-test "a change beyond a batch's worth of unchanged tiles still arrives unasked" {
+test "a picture of several batches arrives on one grant" {
+  with_server(() => {
+    var home = Canvas(0, 0)
+    sign_in_both(140, 140)
+    office = paint_office(140, 140)
+    show(edit home, send("home", [:credit(1 << 20)]))
+    expect home == office
+  })
+}
+
+test "a change beyond hundreds of unchanged tiles still arrives unasked" {
   with_server(() => {
     corner = Message.draw(:fill(Rect(8191, 64, 1, 1), 7))
     sign_in_both(8192, 65)
