@@ -1,5 +1,6 @@
 // Runs the built relay over real sockets, with the largest screen and the largest frames. The
 // workstation draws as fast as it can, while the viewer receives and clicks.
+import error
 import exec
 import net
 import random { Rng }
@@ -16,8 +17,17 @@ const patience = 60s
 const never_woken = tasks.Notify.new()
 
 fn main() {
-  program = Env.get("PROGRAM") else panic("PROGRAM isn't set")
   port = settings.port("PORT") else panic("PORT isn't set")
+  with_relay(port, "1600M", () => {  // enough for one of the largest screens
+    check_busy_session(port)
+    check_memory_limit(port)
+  })
+
+  with_relay(port, "150M", () => check_short_memory(port))
+}
+
+fn with_relay(port: net.Port, memory: Setting, check: fn() fails listener.EndReason | error.Error) {
+  program = Env.get("PROGRAM") else panic("PROGRAM isn't set")
   command = exec.any_program(program, ["--listen", "127.0.0.1:{port}"])
   start = exec.Start {
     output: :pipe,
@@ -28,13 +38,18 @@ fn main() {
         value: "ann:office-0123456789,bob:annex-0123456789a",
       },
       exec.EnvVar { name: "VIEWER_TOKENS", value: "ann:home-0123456789ab" },
-      exec.EnvVar { name: "STET_MEMORY", value: "1600M" },  // enough for one of the largest screens
+      exec.EnvVar { name: "STET_MEMORY", value: memory },
     ],
   }
 
   :started(server) = exec.start(command, start) else panic("the relay didn't start")
   if Exec.stream(server, :output)?.next() is none { panic("the relay didn't start") }
 
+  check()
+  if exec.stop(server, :term, 10s) is not :exited(0) { panic("the relay didn't stop cleanly") }
+}
+
+fn check_busy_session(port: net.Port) {
   office = sign_in(port, :workstation(0, "office-0123456789"))
   home = sign_in(port, :viewer("home-0123456789ab"))
 
@@ -45,25 +60,52 @@ fn main() {
   began = Clock.monotonic()
   _ = tasks.all(() => play_workstation(office, drawings), () => play_viewer(home, wanted))
   Console.print("the pictures were identical after {Clock.monotonic() - began}")
-
-  check_memory_limit(port)
-
-  if exec.stop(server, :term, 10s) is not :exited(0) { panic("the relay didn't stop cleanly") }
 }
 
 // A second desk's screen doesn't fit, but the first desk can still replace its own.
 fn check_memory_limit(port: net.Port) {
   annex = sign_in(port, :workstation(0, "annex-0123456789a"))
-  if answer_to_new_screen(annex) != :goodbye(:try_later) { panic("a second screen was let in") }
+  if answer_to_new_screen(annex, max_side, max_side) != :goodbye(:try_later) {
+    panic("a second screen was let in")
+  }
 
   office = sign_in(port, :workstation(click_count, "office-0123456789"))
-  if answer_to_new_screen(office) != :goodbye(:bad_message) { panic("a new screen was refused") }
+  if answer_to_new_screen(office, max_side, max_side) != :goodbye(:bad_message) {
+    panic("a new screen was refused")
+  }
+}
+
+fn check_short_memory(port: net.Port) {
+  if not gets_screen(port, "office-0123456789", 64, 64) { panic("a small screen was refused") }
+  _ = gets_screen(port, "annex-0123456789a", 4097, 2100)
+  if not gets_screen(port, "office-0123456789", 64, 64) { panic("a desk lost its place") }
+
+  if gets_screen(port, "office-0123456789", max_side, max_side) {
+    panic("a huge screen was let in")
+  }
+
+  if screen_at_home(port) != :screen(64, 64) { panic("a refused screen wiped the picture") }
+}
+
+fn gets_screen(port: net.Port, token: Str, width: Int, height: Int) -> Bool {
+  match answer_to_new_screen(sign_in(port, :workstation(0, token)), width, height) {
+    :goodbye(:bad_message) => true
+    :goodbye(:try_later) => false
+    else => panic("a screen got an unexpected answer")
+  }
+}
+
+fn screen_at_home(port: net.Port) -> Message {
+  home = sign_in(port, :viewer("home-0123456789ab"))
+  var connection = listener.wrap_outgoing(home.id(), patience)
+  send(edit connection, :credit(100))
+  receive(edit connection)
 }
 
 // A screen that's accepted gets no answer, so this follows it with a message that does.
-fn answer_to_new_screen(socket: net.Conn) -> Message {
+fn answer_to_new_screen(socket: net.Conn, width: Int, height: Int) -> Message {
   var connection = listener.wrap_outgoing(socket.id(), patience)
-  send(edit connection, :screen(max_side, max_side))
+  send(edit connection, :screen(width, height))
   send(edit connection, :credit(0))
   receive(edit connection)
 }
