@@ -126,7 +126,8 @@ fn wait_for_work(edit connection: Connection, session: Session) -> Bool {
 
 // Handles the whole frames that have arrived, or as many as one turn has time for.
 fn handle_input(edit connection: Connection, session: Session) {
-  // The desk hears each message that's read.
+  // The desk hears each message that's read, and no other.
+  claim before Desks.hear(_, heard) { last wire.decode returned some(message) and message == heard }
   claim if succeeds {
     after wire.decode(_) returned some(message) { Desks.hear(session, message) returned _ }
   }

@@ -24,6 +24,7 @@ fn main() {
   })
 
   with_relay(port, "150M", () => check_short_memory(port))
+  with_relay(port, "150M", () => check_rival_screens(port))
 }
 
 fn with_relay(port: net.Port, memory: Setting, check: fn() fails listener.EndReason | error.Error) {
@@ -85,6 +86,29 @@ fn check_short_memory(port: net.Port) {
   }
 
   if screen_at_home(port) != :screen(64, 64) { panic("a refused screen wiped the picture") }
+}
+
+// Two desks ask for screens of any size. Each can always have again what it has, and a refusal
+// changes nothing.
+fn check_rival_screens(port: net.Port) {
+  tokens = ["office-0123456789", "annex-0123456789a"]
+  var rng = random.new(2), sizes = [(0, 0), (0, 0)], refusals = 0
+  for turn in 0..20 {
+    asker = turn % 2
+    (width, height) = (rng.below(max_side + 1), rng.below(3000))
+    if gets_screen(port, tokens[asker], width, height) {
+      sizes[asker] = (width, height)
+    } else {
+      refusals += 1
+    }
+
+    if screen_at_home(port) != :screen(sizes[0].0, sizes[0].1) { panic("a picture was wiped") }
+    for at, size in sizes {
+      if not gets_screen(port, tokens[at], size.0, size.1) { panic("a desk lost its place") }
+    }
+  }
+
+  if refusals is 0 | 20 { panic("the screens didn't reach both sides of the limit") }
 }
 
 fn gets_screen(port: net.Port, token: Str, width: Int, height: Int) -> Bool {
