@@ -19,4 +19,5 @@
 - A source is up to date if the viewer has the right pixels there, even by chance. So a scroll of a mostly white plan may come with many small copies.
 - Once a frame hasn't fitted the viewer's credit, no more of the picture is sent until its next grant, even if a later frame would fit.
 - Pointer moves only steer the relay. The workstation is sent clicks alone, unchanged, even if one is outside the screen.
+- A screen is only refused for lack of memory if it has more pixels than the desk's present one, and then the picture stays as it was.
 - Nothing is saved. After a restart, the picture and any unconfirmed clicks come from the two ends again.

@@ -47,7 +47,7 @@ print(struct.unpack(">c2H", receive(home)))    # (b'S', 64, 48)
 print(struct.unpack(">c4H3B", receive(home)))  # (b'F', 0, 0, 64, 48, 200, 0, 0)
 ```
 
-A desk takes 12 bytes of memory for each pixel, which is 25 MB at 1920 by 1080, and keeps it until
+A desk takes 12 to 15 bytes of memory for each pixel, or 27 MB at 1920 by 1080, and keeps it until
 the relay stops. All desks share one core. Under heavy drawing, a click waited up to about 60 ms at
 that size, and 1.4 s at the largest, 8192 by 8192.
 

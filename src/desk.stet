@@ -94,6 +94,8 @@ pub fn Desk.new(handled: Size) -> Desk {
   Desk { mirror: Mirror(0, 0), clicks: Clicks(handled) }
 }
 
+pub fn Desk.pixel_count(self) -> Size { @mirror.screen.bounds().pixel_count() }
+
 pub fn Desk.admit_workstation(edit self, handled: Size) {
   // It's sent the clicks again from the first that it hasn't handled.
   claim succeeds == (handled <= old @clicks.ever_sent)
@@ -141,6 +143,7 @@ pub fn Desk.hear_workstation(edit self, message: Message) {
 
   match message {
     :screen(width, height) => {
+      @mirror = Mirror(0, 0)  // The old screen goes first, so that there needn't be room for two.
       @mirror = Mirror(width, height)
       @viewer.knows_size = false
     }

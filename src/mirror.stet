@@ -9,7 +9,8 @@ import ./geometry { Coordinate, Point, Rect }
 import ./paint
 import ./picture { Drawing, Picture }
 
-pub const bytes_per_pixel = 12  // of a Mirror's memory
+// A Mirror holds 12 bytes for a pixel, and the allocator adds up to a quarter to each row.
+pub const max_bytes_per_pixel = 15
 
 pub type Mirror {
   pub readonly screen: Picture,  // what the workstation shows

@@ -12,6 +12,7 @@ pub shared port Desks = Relay {
   join_workstation,
   join_viewer,
   has_room_for_click,
+  added_pixels,
   hear,
   has_output,
   take_output,
@@ -132,6 +133,12 @@ fn Relay.desk_of(self, session: Session) -> edit Desk? {
 pub fn Relay.has_room_for_click(self, session: Session) -> Bool {
   desk = @desk_of(session) else return true
   session.role is :workstation or desk.clicks.has_room()
+}
+
+// How many pixels the desk would gain from a new screen, which is 0 if `hear` would refuse it.
+pub fn Relay.added_pixels(self, session: Session, pixel_count: Size) -> Size {
+  desk = @desk_of(session) else return 0
+  if session.role is :workstation { max(pixel_count - desk.pixel_count(), 0) } else { 0 }
 }
 
 pub fn Relay.hear(edit self, session: Session, message: Message) fails Refusal {

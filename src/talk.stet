@@ -138,16 +138,16 @@ fn handle_input(edit connection: Connection, session: Session) {
   while Desks.has_room_for_click(session) and wire.first_body(connection.buffered()) is some(body) {
     message = wire.decode(body) else fail Refusal.bad_message
     connection.skip(wire.header_size + body.size)
-    if message is :screen(width, height) { make_room_for_screen(session, width * height) }
+    if message is :screen(width, height) { check_room_for_screen(session, width * height) }
     Desks.hear(session, message)
     if Clock.monotonic() >= deadline { return }
   }
 }
 
-// The old screen goes first, or a workstation that reconnects would need memory for two.
-fn make_room_for_screen(session: Session, pixel_count: Size) {
-  Desks.hear(session, :screen(0, 0))
-  if not config.has_memory_for_growth(pixel_count * mirror.bytes_per_pixel) {
+// A screen that's no larger than the desk has now always fits, so a workstation can reconnect.
+fn check_room_for_screen(session: Session, pixel_count: Size) {
+  added = Desks.added_pixels(session, pixel_count)
+  if added > 0 and not config.has_memory_for_growth(added * mirror.max_bytes_per_pixel) {
     fail Refusal.try_later
   }
 }

@@ -24,7 +24,7 @@ fn main() {
   })
 
   with_relay(port, "150M", () => check_short_memory(port))
-  with_relay(port, "150M", () => check_rival_screens(port))
+  with_relay(port, "60M", () => check_rival_screens(port))
 }
 
 fn with_relay(port: net.Port, memory: Setting, check: fn() fails listener.EndReason | error.Error) {
@@ -95,7 +95,7 @@ fn check_rival_screens(port: net.Port) {
   var rng = random.new(2), sizes = [(0, 0), (0, 0)], refusals = 0
   for turn in 0..20 {
     asker = turn % 2
-    (width, height) = (rng.below(max_side + 1), rng.below(3000))
+    (width, height) = (rng.below(max_side + 1), rng.below(1200))
     if gets_screen(port, tokens[asker], width, height) {
       sizes[asker] = (width, height)
     } else {

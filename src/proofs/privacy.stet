@@ -3,13 +3,20 @@
 part of relay
 
 // The operations of `Desks` that take a session. Add a case for each new one.
-pub type Call = has_room_for_click | hear(Message) | has_output | take_output
+pub type Call = has_room_for_click | added_pixels(Size) | hear(Message) | has_output | take_output
 
-type Answer = done | truth(Bool) | bytes(List<u8>) | admitted(Admission) | refused(Refusal)
+type Answer =
+  | done
+  | truth(Bool)
+  | count(Size)
+  | bytes(List<u8>)
+  | admitted(Admission)
+  | refused(Refusal)
 
 inline fn Relay.answer(edit self, session: Session, call: Call) -> Answer {
   match call {
     :has_room_for_click => :truth(@has_room_for_click(session))
+    :added_pixels(pixel_count) => :count(@added_pixels(session, pixel_count))
     :hear(message) => {
       @hear(session, message) catch reason { return :refused(reason) }
       :done
@@ -86,6 +93,7 @@ pub fn replaced_session_is_shut_out(
 
   expected: Answer = match call {
     :has_room_for_click | :has_output => :truth(true)
+    :added_pixels(_) => :count(0)
     :hear(_) | :take_output => :refused(:replaced)
   }
 
