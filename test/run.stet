@@ -25,6 +25,7 @@ fn main() {
 
   with_relay(port, "150M", () => check_short_memory(port))
   with_relay(port, "60M", () => check_rival_screens(port))
+  with_relay(port, "60M", () => check_strangers(port))  // room for 120 connections
 }
 
 fn with_relay(port: net.Port, memory: Setting, check: fn() fails listener.EndReason | error.Error) {
@@ -109,6 +110,26 @@ fn check_rival_screens(port: net.Port) {
   }
 
   if refusals is 0 | 20 { panic("the screens didn't reach both sides of the limit") }
+}
+
+// Strangers take every free place, and each stops somewhere in its first frame. They have to give
+// way to a newcomer, and a workstation that has been silent for just as long mustn't.
+fn check_strangers(port: net.Port) {
+  office = sign_in(port, :workstation(0, "office-0123456789"))
+  hello = wire.encode(:viewer("a-guess"))
+  var strangers = List<net.Conn>()
+  for count in 0..150 {
+    socket = net.connect("127.0.0.1", port)
+    _ = Net.write(socket, hello[..wire.header_size + count % (hello.size - wire.header_size)])
+    strangers.push(socket)
+    _ = tasks.sleep(2ms)
+  }
+
+  _ = tasks.sleep(6s)  // The listener allows 5 s for a first frame.
+  home = sign_in(port, :viewer("home-0123456789ab"))
+  _ = Net.write(home, wire.encode(click(1)))
+  var connection = listener.wrap_outgoing(office.id(), patience)
+  if receive(edit connection) != click(1) { panic("a silent workstation lost its place") }
 }
 
 fn gets_screen(port: net.Port, token: Str, width: Int, height: Int) -> Bool {
