@@ -69,9 +69,12 @@ fn sign_in(edit connection: Connection, tokens: Tokens) -> Admission {
   }
 
   connection.mark_idle()
-  size = connection.read_exact(wire.header_size).load_be16(0)
+
+  // Nothing is consumed until the frame is whole, so that a full listener can evict a stranger.
+  size = connection.peek(wire.header_size).load_be16(0)
   if size > max_hello_size { fail Refusal.bad_message }
-  hello = wire.decode(connection.read_exact(size)) else fail Refusal.bad_message
+  frame = connection.read_exact(wire.header_size + size)
+  hello = wire.decode(frame[wire.header_size..]) else fail Refusal.bad_message
   match hello {
     :workstation(handled, token) => {
       Desks.join_workstation(desk_for_token(connection, token, tokens.workstations), handled)
