@@ -190,6 +190,10 @@ pub fn Relay.take_output(edit self, session: Session) -> List<u8> fails Refusal 
   }
 
   // Each end gets its own output, whole.
+  claim if succeeds {
+    Desk.take_workstation_output returned _ or Desk.take_viewer_output returned _
+  }
+
   claim before Desk.take_workstation_output(_) { session.role is :workstation }
   claim before Desk.take_viewer_output(_) { session.role is :viewer }
   claim every Desk.take_workstation_output(_) returned bytes { succeeds and result == bytes }

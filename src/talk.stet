@@ -36,6 +36,12 @@ pub fn handle_connection(edit connection: Connection, tokens: Tokens) {
       and identical(list, tokens.viewers)
   }
 
+  // The welcome has the desk's last click, which is where the viewer goes on from.
+  claim before Connection.send(_, bytes) {
+    Connection.send called
+      or every sign_in returned admission { bytes == wire.frame_of(:welcome(admission.last_click)) }
+  }
+
   // It only speaks and listens with the session that it was given.
   claim before Desks.hear(session, _) {
     last sign_in returned admission and admission.session == session
@@ -61,6 +67,11 @@ fn sign_in(edit connection: Connection, tokens: Tokens) -> Admission {
       :workstation(_, token) | :viewer(token) => token == verified
       else => false
     }
+  }
+
+  // A wrong number here would repeat clicks, or drop them.
+  claim before Desks.join_workstation(_, passed) {
+    last wire.decode returned some(:workstation(handled, _)) and handled == passed
   }
 
   claim if succeeds {
