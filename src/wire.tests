@@ -72,3 +72,59 @@ test "a block survives being written and read" (first: Run, second: Run, third: 
   message = Message.draw(:block(Block { area: Rect(0, 0, colors.size, 1), colors }))
   expect decode(encode(message)[2..]) == message
 }
+
+// Judges a frame that may follow a sign-in from PROTOCOL.md alone, with none of the relay's types.
+fn is_well_formed(body: [u8]) -> Bool {
+  match body.first() else 0 {
+    'S' => body.size == 5 and body.load_be16(1) <= 8192 and body.load_be16(3) <= 8192
+    'M' | 'P' => body.size == 5
+    'H' => body.size == 9 and body.load_be64(1) <= 1 << 56
+    'K' => body.size == 15 and body.load_be64(1) <= 1 << 56 and body[14] <= 1
+    'F' => body.size == 12 and fits_from(body, 1)
+    'C' => body.size == 13 and fits_from(body, 1) and fits_from(body, 9)
+    'B' => body.size >= 9 and fits_from(body, 1) and body.size == 9 + 3 * pixels_in(body)
+    'R' => body.size >= 9
+      and body.size % 4 == 1
+      and fits_from(body, 1)
+      and body[9..].chunks(4).map(run => Int(run[0])).sum() == pixels_in(body)
+    else => false
+  }
+}
+
+// Is true if a drawing's width and height fit on the largest screen, from the x and y at `corner`.
+fn fits_from(body: [u8], corner: Int) -> Bool {
+  [0, 2].all(axis => Int(body.load_be16(corner + axis)) + body.load_be16(5 + axis) <= 8192)
+}
+
+fn pixels_in(body: [u8]) -> Int { Int(body.load_be16(5)) * body.load_be16(7) }
+
+fn damaged_versions(body: [u8]) -> List<List<u8>> {
+  var versions = List.filled_by(body.size + 5, size => copy concat([body, "\0\0\0\0"])[..size])
+  for at in 1..body.size {
+    for byte in 0..256 {
+      versions.push(concat([body[..at], [u8(byte)], body[at + 1..]]))
+    }
+  }
+
+  versions
+}
+
+test "a frame that's cut, padded or changed in any byte is refused just when it's malformed" {
+  area = "\0\0\0\x01\0\x02\0\x01"
+  number = "\0\0\0\0\0\0\0\0"
+  body: Text = each(
+    "S\0\0\0\x01",
+    "M\0\0\0\x01",
+    "P\0\0\0\x01",
+    "H{number}",
+    "K{number}\0\0\0\x01\x01\x01",
+    "F{area}abc",
+    "C{area}\0\0\0\0",
+    "B{area}abcdef",
+    "R{area}\x02abc",
+  )
+
+  for damaged in damaged_versions(body) {
+    expect (decode(damaged) is not none) == is_well_formed(damaged)
+  }
+}
