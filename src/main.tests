@@ -275,6 +275,21 @@ test "after the relay is killed, the viewer is told which clicks to send again" 
   })
 }
 
+test "if the relay and the workstation both start afresh, clicks are numbered from 1 again" {
+  with_server(() => {
+    sign_in_both(9, 9)
+    _ = send("home", numbered_clicks(1, 3))
+    _ = send("office", [:handled(2)])
+    scenarios.kill()
+    scenarios.start([])
+    _ = send("office again", [:workstation(0, office_token)])
+    expect send("stubborn", [Message.viewer(home_token)] + numbered_clicks(3, 3))
+      == [:welcome(0), :goodbye(:bad_click)]
+    expect send("home again", [Message.viewer(home_token)] + numbered_clicks(1, 1)) == [:welcome(0)]
+    expect receive("office again") == numbered_clicks(1, 1)
+  })
+}
+
 test "more clicks than a workstation is sent at once are delayed, and not dropped" {
   with_server(() => {
     sign_in_both(9, 9)
