@@ -14,7 +14,8 @@ This is only the relay. [PROTOCOL.md](PROTOCOL.md) has what you need to write th
     tmp/main --listen 127.0.0.1:5900
 
 Each variable holds `desk:token` pairs, with commas between them. Make real tokens from 16 random
-bytes. Nothing is encrypted, so cross the Internet through a VPN or an SSH tunnel.
+bytes, and keep them under 1,000 characters. Nothing is encrypted, and a flood of connections can
+keep others from signing in, so cross the Internet through a VPN or an SSH tunnel.
 
 Here a workstation paints its screen 200 times, and the viewer is sent one fill:
 
@@ -60,16 +61,16 @@ only tested.
 
 | Rule | Proved | Only tested |
 |-|-|-|
-| The pictures end up identical | Each of the workstation's drawings changes exactly the pixels that it should. Once it's quiet, sending comes to an end, and the frames that the viewer was sent draw the workstation's screen. That's for a viewer that grants at least 3,083 bytes, and then whatever it receives. | That the connection's loop goes on asking for frames, as the proof's loop does. With 65,536 clicks unconfirmed, it reads no more grants until the workstation confirms one. |
+| The pictures end up identical | Each of the workstation's drawings changes exactly the pixels that it should. Once it's quiet, sending comes to an end, and the frames that the viewer was sent draw the workstation's screen. That's for a viewer that grants at least 3,083 bytes, and then whatever it receives. However busy the workstation is, each of the viewer's turns sends some of the picture, unless it's all right or the relay is waiting for credit. | That the connection's loop goes on asking for frames, as the proof's loop does. With 65,536 clicks unconfirmed, it reads no more grants until the workstation confirms one. |
 | No copy has an outdated source | In the picture that the earlier frames draw, a copy's source holds exactly what its target should now show. Each copy is checked for this just before it's sent, and one that fails is cut down or painted. A new viewer is sent a screen before any drawing. | That copies are found and merged, save bytes, and are ordered so that they don't spoil each other. |
 | Clicks arrive once, in order | A desk accepts the next click, and keeps it unchanged and in order until the workstation confirms it, whatever else either end does. It writes them out with no gap, up to 1,024 ahead of the confirmations, and a new connection resumes after the last one confirmed. The viewer is never told too early that one is handled. | The whole trip, through broken connections, a full queue, racing viewers and a killed relay. |
 | Covered painting isn't sent | Every pixel that's sent has the color that the workstation last gave it, and each drawing puts some pixel right. | |
 | The pointer's area goes first | Each fill or block finishes a 32-pixel tile that was wrong, and no tile nearer to the viewer's last pointer or click has a wrong pixel. | Which copies go ahead of that painting. |
 | No more is sent than fits | Credit starts at zero, grows by just what's granted, and pays for each byte of picture. The relay only waits for more before the first grant, or after a frame that didn't fit. No frame of the picture is over 3,083 bytes. | |
-| A desk needs its token | A connection only joins the desk and the end that its token was verified for. It can't change another desk, and what its desk answers doesn't depend on any other. Once replaced, it can change nothing and is only told so. | Reading the tokens from the environment, and verifying one. |
+| A desk needs its token | A connection only joins the desk and the end that its token was verified for. It can't change another desk, and what its desk answers doesn't depend on any other. Once replaced, it can change nothing and is only told so. | Reading the tokens from the environment, and verifying one. That a stranger who stalls gives way to a newcomer. |
 
 Desks share a core and memory, so one can tell that another is busy, or has too large a screen to
-leave room for its own.
+leave room for its own. That a desk can always keep the size it has is only tested.
 
 It's also proved that each message is written as PROTOCOL.md lays it out, that all those the relay
 sends fit in a frame, and that every well-formed frame is read as the message that it stands for.
