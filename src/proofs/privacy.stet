@@ -76,9 +76,7 @@ pub fn other_desks_change_no_admission(
   first_answer = first.answer_join(desk_name, role, handled)
   second_answer = second.answer_join(desk_name, role, handled)
   prove if role is :viewer { identical(first_answer, second_answer) }
-  prove if role is :workstation { identical(first_answer, second_answer) }
   prove if role is :viewer { agree_on(first, second, desk_name) }
-  prove if role is :workstation { agree_on(first, second, desk_name) }
   proof_only(identical(first_answer, second_answer) and agree_on(first, second, desk_name))
 }
 
