@@ -3,6 +3,18 @@
 import random { Rng }
 import ./geometry { AreaCopy, Point, Rect }
 import ./picture { Block, Color, Drawing }
+import ./wire { Message }
+
+pub fn messages_in(bytes: [u8]) -> List<Message> {
+  var messages = List<Message>(), rest = bytes
+  while not rest.is_empty() {
+    body = wire.first_body(rest) else panic("the relay sent part of a frame")
+    messages.push(wire.decode(body) else panic("the relay sent a malformed message"))
+    rest = rest[wire.header_size + body.size..]
+  }
+
+  messages
+}
 
 pub data Canvas { width: Int, height: Int, pixels: List<Color> }
 

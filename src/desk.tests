@@ -1,3 +1,6 @@
+import ./canvas { copy_to, messages_in, photo }
+import ./picture { Drawing, Picture }
+
 // Returns a desk whose viewer has ample credit, and has been sent a black screen.
 fn watched_desk(width: Int, height: Int) -> Desk {
   var desk = Desk(0)
@@ -17,4 +20,77 @@ test "a change is sent even while a large area that's nearer is painted over and
   }
 
   expect sent == wire.encode(change)
+}
+
+// A desk, with what its viewer shows and how many bytes of picture that has taken.
+type Line { desk: Desk, home: Picture, bytes: Int = 0 }
+
+// Returns a line whose viewer has all of `background`, and no credit left.
+fn Line.new(width: Int, height: Int, pointer: Point, background: [Drawing] = []) -> Line {
+  var line = Line { desk: Desk(0), home: picture.black(width, height) }
+  line.desk.hear_workstation(:screen(width, height))
+  line.draw(background)
+  line.point_at(pointer)
+  _ = line.catch_up()
+  line.desk.viewer.credit = 0
+  line.bytes = 0
+  line
+}
+
+fn Line.draw(edit self, drawings: [Drawing]) {
+  for drawing in drawings { @desk.hear_workstation(:draw(drawing)) }
+}
+
+fn Line.point_at(edit self, pointer: Point) { @desk.hear_viewer(:pointer(pointer)) }
+
+// Returns the drawings that the viewer is then sent.
+fn Line.grant(edit self, credit: u32) -> List<Drawing> {
+  var sent = List<Drawing>()
+  @desk.hear_viewer(:credit(credit))
+  while @desk.has_viewer_output() {
+    batch = @desk.take_viewer_output()
+    @bytes += batch.size
+    for message in messages_in(batch) {
+      :draw(drawing) = message else continue
+      drawing.apply_to(edit @home)
+      expect @has_right(drawing.target())  // So no copy had an outdated source.
+      sent.push(drawing)
+    }
+  }
+
+  sent
+}
+
+fn Line.has_right(self, area: Rect) -> Bool {
+  not picture.differ_in(@home, @desk.mirror.screen, area)
+}
+
+fn Line.catch_up(edit self) -> List<Drawing> {
+  var sent = @grant(8192)
+  while @desk.viewer.needs_credit { sent.append(@grant(8192)) }
+  expect @has_right(@home.bounds())
+  sent
+}
+
+const red = 0xff_00_00
+
+fn dots(count: Int) -> List<Drawing> {
+  List.filled_by(count, i => :fill(Rect(10 + 733 * i % 1900, 10 + 389 * i % 1020, 2, 2), red))
+}
+
+fn diagonal() -> List<Drawing> {
+  List.filled_by(1000, i => :fill(Rect(200 + i, 20 + i, 2, 1), red))
+}
+
+test "marks on a scrolled photo don't cost the photo again" {
+  set_time_limit(120s)
+  settled = Line(1920, 1080, Point { x: 960, y: 540 }, [photo(Rect(0, 0, 1920, 1080))])
+  cases = [(dots(200), 100_000), (dots(500), 150_000), (dots(2000), 600_000), (diagonal(), 200_000)]
+  for (marks, max_bytes) in cases {
+    var line = copy settled
+    line.draw([copy_to(Rect(0, 8, 1920, 1072), 0, 0), photo(Rect(0, 1072, 1920, 8), 2)])
+    line.draw(marks)
+    _ = line.catch_up()
+    expect line.bytes < max_bytes
+  }
 }

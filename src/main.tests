@@ -2,7 +2,7 @@
 import random
 import tasks
 import server/scenarios { checkpoint, send_sigterm, wait, write_bytes }
-import ./canvas { Canvas, photo }
+import ./canvas { Canvas, messages_in, photo }
 import ./clicks { Click }
 import ./geometry { Point, Rect }
 import ./wire { Message }
@@ -25,17 +25,6 @@ fn with_server(scenario: fn()) {
     ],
     scenario,
   )
-}
-
-fn messages_in(bytes: [u8]) -> List<Message> {
-  var messages = List<Message>(), rest = bytes
-  while not rest.is_empty() {
-    body = wire.first_body(rest) else panic("the relay sent part of a frame")
-    messages.push(wire.decode(body) else panic("the relay sent a malformed message"))
-    rest = rest[wire.header_size + body.size..]
-  }
-
-  messages
 }
 
 // Sends messages on the named connection, which stays open, and returns those that arrive.
