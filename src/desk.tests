@@ -1,4 +1,5 @@
-import ./canvas { copy_to, messages_in, photo }
+import random
+import ./canvas { copy_to, messages_in, photo, plan }
 import ./picture { Drawing, Picture }
 
 // Returns a desk whose viewer has ample credit, and has been sent a black screen.
@@ -93,4 +94,41 @@ test "marks on a scrolled photo don't cost the photo again" {
     _ = line.catch_up()
     expect line.bytes < max_bytes
   }
+}
+
+type Background = photo | plan
+type MarkCount = Int where 0 <= it <= 600
+type Shift = Int where 0 <= it <= 16
+
+// Each mark cuts a scroll into more copies. It may leave a sliver too, which is painted, and which
+// now and then takes most of a tile or two with it.
+fn max_extra_bytes(mark_count: Int) -> Int { 200 * mark_count + 2 * 3083 }
+
+test "marks on a scroll cost about what they and the scroll cost apart" (
+  background: Background,
+  count: MarkCount,
+  x: Shift,
+  y: Shift,
+  seed: u32,
+) {
+  var rng = random.new(seed)
+  whole = Rect(0, 0, 1024, 768)
+  pointer = Point { x: rng.below(1024), y: rng.below(768) }
+  settled =
+    Line(1024, 768, pointer, [if background is :photo { photo(whole) } else { plan(whole) }])
+  scroll = [copy_to(Rect(8, 8, 1008, 752), x, y)]
+  marks = List.filled_by(count, _ => {
+    area = Rect(rng.below(1020), rng.below(764), 1 + rng.below(4), 1 + rng.below(4))
+    Drawing.fill(area, red)
+  })
+
+  apart = settled.cost_of(scroll) + settled.cost_of(marks)
+  expect settled.cost_of(scroll + marks) <= apart + max_extra_bytes(count)
+}
+
+fn Line.cost_of(self, drawings: [Drawing]) -> Int {
+  var line = copy self
+  line.draw(drawings)
+  _ = line.catch_up()
+  line.bytes - @bytes
 }
