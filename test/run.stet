@@ -1,19 +1,16 @@
 // Runs the built relay over real sockets, with the largest screen and the largest frames. The
 // workstation draws as fast as it can, while the viewer receives and clicks.
-import error
-import exec
 import net
 import random { Rng }
 import settings
 import tasks
 import server/listener { Connection }
-import /src/clicks { Click }
-import /src/geometry { AreaCopy, Point, Rect, max_side }
+import ./ends { click, patience, receive, send, sign_in, with_relay }
+import /src/geometry { AreaCopy, Rect, max_side }
 import /src/picture { Block, Color, Drawing, Picture }
 import /src/wire { Message }
 
 const click_count = 3000
-const patience = 60s
 const never_woken = tasks.Notify.new()
 
 fn main() {
@@ -26,29 +23,6 @@ fn main() {
   with_relay(port, "150M", () => check_short_memory(port))
   with_relay(port, "60M", () => check_rival_screens(port))
   with_relay(port, "60M", () => check_strangers(port))  // room for 120 connections
-}
-
-fn with_relay(port: net.Port, memory: Setting, check: fn() fails listener.EndReason | error.Error) {
-  program = Env.get("PROGRAM") else panic("PROGRAM isn't set")
-  command = exec.any_program(program, ["--listen", "127.0.0.1:{port}"])
-  start = exec.Start {
-    output: :pipe,
-    error: :inherit,
-    settings: [
-      exec.EnvVar {
-        name: "WORKSTATION_TOKENS",
-        value: "ann:office-0123456789,bob:annex-0123456789a",
-      },
-      exec.EnvVar { name: "VIEWER_TOKENS", value: "ann:home-0123456789ab" },
-      exec.EnvVar { name: "STET_MEMORY", value: memory },
-    ],
-  }
-
-  :started(server) = exec.start(command, start) else panic("the relay didn't start")
-  if Exec.stream(server, :output)?.next() is none { panic("the relay didn't start") }
-
-  check()
-  if exec.stop(server, :term, 10s) is not :exited(0) { panic("the relay didn't stop cleanly") }
 }
 
 fn check_busy_session(port: net.Port) {
@@ -155,21 +129,6 @@ fn answer_to_new_screen(socket: net.Conn, width: Int, height: Int) -> Message {
   receive(edit connection)
 }
 
-fn sign_in(port: net.Port, hello: Message) -> net.Conn {
-  socket = net.connect("127.0.0.1", port)
-  var connection = listener.wrap_outgoing(socket.id(), patience)
-  send(edit connection, hello)
-  if receive(edit connection) is not :welcome(_) { panic("a sign-in was refused") }
-  socket
-}
-
-fn send(edit connection: Connection, message: Message) { connection.send(wire.encode(message)) }
-
-fn receive(edit connection: Connection) -> Message {
-  size = connection.read_exact(wire.header_size).load_be16(0)
-  wire.decode(connection.read_exact(size)) else panic("the relay sent a malformed message")
-}
-
 fn busy_session() -> List<Drawing> {
   var rng = random.new(1)
   var drawings: List<Drawing> = [:fill(Rect(0, 0, max_side, max_side), 0xff_ff_ff)]
@@ -196,11 +155,6 @@ fn busy_session() -> List<Drawing> {
 
 fn random_area(edit rng: Rng, width: Int, height: Int) -> Rect {
   Rect(rng.below(max_side - width + 1), rng.below(max_side - height + 1), width, height)
-}
-
-fn click(number: Size) -> Message {
-  point = Point { x: number * 7 % max_side, y: number * 3 % max_side }
-  :click(Click { number, point, button: 1, is_press: number % 2 == 1 })
 }
 
 fn play_workstation(socket: net.Conn, drawings: [Drawing]) {
