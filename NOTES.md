@@ -4,7 +4,6 @@
 - **Should a busy area under the pointer be allowed to hold up the rest of the screen?** The spec says that the pointer's area goes first, so it always does. A video there that fills the connection leaves the rest as it was, until the video stops or the pointer moves.
 - **Should an old click ever expire?** The spec says that none is dropped, so a workstation that comes back after an hour gets the clicks that were made meanwhile.
 - **What should give way at 65,536 unconfirmed clicks?** Memory is finite, so it's the picture: it stops once the viewer's credit runs out, until a click is confirmed. Letting clicks expire would keep it moving.
-- **Should more than 256 copies be able to wait?** At 1920 by 1080, a photo that's scrolled and then marked with 500 dots costs over 4 MB. A limit of 4,096 made that 51 KB, but in the worst pattern tried, at 4096 by 4096, a click waited 0.8 s and not 0.3 s.
 - **Should the viewer keep her picture when the workstation reconnects?** Its `S` blanks her screen, and all of it is sent again, which is 6 MB for that photo. The relay could instead send only what differs, but would have to be told when the repainting is over.
 - **Will a desk have more than one viewing device?** Clicks are numbered for one. If one device loses its connection with a click on the way, and another then clicks, the first takes its own click for delivered when it returns.
 
@@ -19,7 +18,7 @@
 
 ## Other rules
 - Nearness is measured to 32-pixel tiles. A distant copy goes ahead of nearer painting only if that painting, or a nearer copy, would overwrite its source.
-- A valid copy may be sent as painting: if it's under 64 pixels, if it has been cut into slivers, or if more than 256 are waiting. Its edge may be trimmed to a tile where the source is partly out of date.
+- A valid copy may be sent as painting: if it's under 64 pixels, if it has been cut into slivers, or if more than 32,768 are waiting. Its edge may be trimmed to a tile where the source is partly out of date.
 - A source is up to date if the viewer has the right pixels there, even by chance. So a scroll of a mostly white plan may come with many small copies.
 - Once a frame hasn't fitted the viewer's credit, no more of the picture is sent until its next grant, even if a later frame would fit.
 - Pointer moves only steer the relay. The workstation is sent clicks alone, unchanged, even if one is outside the screen.

@@ -3,16 +3,19 @@
 import ./geometry { AreaCopy, Coordinate, Rect }
 import ./origins { Origins, is_source_current }
 import ./picture { Drawing, Picture }
+import ./plan { Plan }
 
-const min_pixels = 64    // A smaller copy saves next to nothing.
-const max_planned = 256  // Putting copies in order compares each with the others.
+const min_pixels = 64  // A smaller copy saves next to nothing.
+
+// This bounds a plan's memory. A screen of 1920 by 1080 has no room for so many.
+const max_planned = 32_768
 
 pub type Copies {
   origins: Origins,
-  planned: List<AreaCopy> = [],  // These were valid when found, and may have been spoiled since.
-  unsearched: Rect? = none,      // holds all that the workstation has copied to since then
+  planned: Plan = Plan(),    // These were valid when found, and may have been spoiled since.
+  unsearched: Rect? = none,  // holds all that the workstation has copied to since then
 }
-  claim every area_copy in @planned { area_copy.is_inside(@origins.bounds()) }
+  claim every _, area_copy in @planned.copies { area_copy.is_inside(@origins.bounds()) }
   claim if @unsearched is some(area) { @origins.bounds().contains(area) }
 
 pub fn Copies.new(width: Coordinate, height: Coordinate) -> Copies {
@@ -40,9 +43,7 @@ pub fn Copies.settle(edit self, area: Rect) {
   @origins.reset(area)
 }
 
-pub fn Copies.has_plans_for(self, area: Rect) -> Bool {
-  @planned.any(planned => planned.touches(area))
-}
+pub fn Copies.has_plans_for(self, area: Rect) -> Bool { @planned.touches(area) }
 
 // Returns a copy to send before the `wrong` part of `area` is painted. It brings pixels into the
 // area, takes them out of that part before they're lost, or has to go ahead of a copy that does.
@@ -60,15 +61,13 @@ pub fn Copies.next_for(
 
   if @unsearched.take() is some(unsearched) { @plan_again(screen, shown, unsearched) }
 
-  while @planned.find_where(planned => is_due(planned, area, wrong)) is some(wanted) {
-    decreases @planned.count(planned => is_useless(screen, shown, planned))
+  while @planned.first_for(area, wrong) is some(chosen) {
+    decreases @useless_count(screen, shown)
 
-    at = first_to_send(@planned, wanted)
-    chosen = @planned[at]
     if is_worth_sending(screen, shown, chosen) { return chosen }
 
     // It has been sent, or spoiled. Part of it may still be valid.
-    _ = @planned.remove(at)
+    @planned.remove(chosen)
     @plan(screen, shown, chosen.target)
   }
 
@@ -79,35 +78,49 @@ pub fn Copies.next_for(
   found.first_where(area_copy => is_worth_sending(screen, shown, area_copy))
 }
 
-fn is_due(area_copy: AreaCopy, area: Rect, wrong: Rect?) -> Bool {
-  area_copy.target.overlaps(area) or (wrong is some(part) and area_copy.source.overlaps(part))
-}
-
 fn Copies.plan_again(edit self, screen: Picture, shown: Picture, unsearched: Rect) {
   proved require screen.bounds() == @bounds(), shown.bounds() == @bounds()
   proved require @bounds().contains(unsearched)
 
-  var area = unsearched
-  while @planned.find_where(planned => planned.target.overlaps(area)) is some(at) {
-    area = area.extended_over(@planned.remove(at).target)
+  // Copies that reach into the area are found again whole. If that draws in more, or if a large new
+  // copy might be left out for lack of room, it's simplest to start afresh.
+  var area = @extended_over_targets(unsearched, unsearched)
+  if @extended_over_targets(area, area) != area or @planned.copies.size > max_planned / 2 {
+    area = @extended_over_targets(area, @bounds())
   }
 
+  @planned.clear(area)
   @plan(screen, shown, area)
+}
+
+// Extends `area` over each of the plan's targets that overlaps `within`.
+fn Copies.extended_over_targets(self, area: Rect, within: Rect) -> Rect {
+  proved require @bounds().contains(area)
+  claim @bounds().contains(result)
+
+  var extended = area
+  for _, planned in @planned.copies {
+    if planned.target.overlaps(within) { extended = extended.extended_over(planned.target) }
+  }
+
+  extended
 }
 
 fn Copies.plan(edit self, screen: Picture, shown: Picture, area: Rect) {
   proved require screen.bounds() == @bounds(), shown.bounds() == @bounds()
   proved require @bounds().contains(area)
-  claim @planned.count(planned => is_useless(screen, shown, planned))
-    <= (old @planned).count(planned => is_useless(screen, shown, planned))
+  claim @useless_count(screen, shown) <= (old self).useless_count(screen, shown)
 
-  found = @origins.find_copies(screen, shown, area, min_pixels)
-  @planned.append(found.filter(area_copy => is_worth_sending(screen, shown, area_copy)))
-  spec useless = (old @planned).count(planned => is_useless(screen, shown, planned))
-  prove every added in @planned[old @planned.size..] { not is_useless(screen, shown, added) }
-  prove @planned.count(planned => is_useless(screen, shown, planned)) == useless
-  @planned.sort_by_int(planned => -planned.target.pixel_count())
-  @planned.truncate(max_planned)
+  var found = @origins.find_copies(screen, shown, area, min_pixels)
+  found.sort_by_int(area_copy => -area_copy.target.pixel_count())
+  for area_copy in found {
+    if @planned.copies.size >= max_planned { break }
+    if is_worth_sending(screen, shown, area_copy) { @planned.add(area_copy) }
+  }
+}
+
+spec fn Copies.useless_count(self, screen: Picture, shown: Picture) -> Int {
+  @planned.copies.values().count(planned => is_useless(screen, shown, planned))
 }
 
 spec fn is_useless(screen: Picture, shown: Picture, area_copy: AreaCopy) -> Bool {
@@ -122,27 +135,4 @@ fn is_worth_sending(screen: Picture, shown: Picture, area_copy: AreaCopy) -> Boo
   claim result == not is_useless(screen, shown, area_copy)
 
   picture.differ_in(screen, shown, area_copy.target) and is_source_current(screen, shown, area_copy)
-}
-
-// A copy has to wait for any whose source it would overwrite. This follows that chain from the copy
-// at `wanted`, and returns the position of its end. In a circle, as when two areas have swapped
-// places, one copy goes anyway and spoils another.
-fn first_to_send(planned: [AreaCopy], wanted: Size) -> Size {
-  require wanted < planned.size
-  claim result < planned.size
-
-  var is_waiting = List.filled(planned.size, false), at = wanted, other = 0
-  while other < planned.size {
-    decreases (is_waiting.with_item_at(at, true).count(is_set => not is_set), planned.size - other)
-
-    is_waiting[at] = true
-    if not is_waiting[other] and planned[other].source.overlaps(planned[at].target) {
-      at = other
-      other = 0
-    } else {
-      other += 1
-    }
-  }
-
-  at
 }

@@ -132,3 +132,19 @@ fn Line.cost_of(self, drawings: [Drawing]) -> Int {
   _ = line.catch_up()
   line.bytes - @bytes
 }
+
+test "only the smallest copies are painted when more than 32,768 are waiting" {
+  set_time_limit(120s)
+  var line = Line(2048, 1152, Point { x: 0, y: 0 }, [photo(Rect(0, 0, 2048, 120))])
+  for y in 120..1152 by 8 {
+    for x in 0..2048 by 8 { line.draw([copy_to(Rect(0, 0, 8, 8), x, y)]) }
+  }
+
+  // With the plan full, the workstation wipes the small copies' source, and makes a large one.
+  large = copy_to(Rect(100, 1, 1900, 119), 100, 0)
+  expect line.grant(0) == []
+  line.draw([:fill(Rect(0, 0, 8, 8), red), large])
+  sent = line.catch_up()
+  expect sent.has(large)
+  expect sent.count(drawing => drawing is :area_copy(_)) == 32_768
+}

@@ -80,10 +80,6 @@ pub fn AreaCopy.is_inside(self, bounds: Rect) -> Bool {
   bounds.contains(@source) and bounds.contains(@target)
 }
 
-pub fn AreaCopy.touches(self, area: Rect) -> Bool {
-  @source.overlaps(area) or @target.overlaps(area)
-}
-
 // Returns one copy that stands for both, if `next` moves just as far and lies along the whole of
 // this one's right or bottom edge.
 pub fn AreaCopy.joined_with(self, next: AreaCopy) -> AreaCopy? {

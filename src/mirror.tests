@@ -198,13 +198,23 @@ test "a copy becomes valid once its source has been sent" {
   expect bench.settle() == drawings
 }
 
-test "more copies than a plan holds still end in the right picture" {
+test "hundreds of copies that cross each other end in the right picture" {
   var bench = settled_bench(160, 160), rng = random.new(1)
   for cell in 0..400 {
     bench.draw(copy_to(Rect(rng.below(152), rng.below(152), 8, 8), cell % 20 * 8, cell / 20 * 8))
   }
 
   _ = bench.settle()
+}
+
+test "a scroll with holes in it is still copied if another copy lands on it partway through" {
+  var bench = settled_bench(200, 200)
+  bench.pointer = Point { x: 100, y: 199 }
+  bench.draw(copy_to(Rect(0, 4, 200, 196), 0, 0))
+  for y in 0..180 by 12 { bench.draw(:fill(Rect(40 + y % 7 * 16, y, 1, 4), 1)) }
+  for _ in 0..each(1, 10) { _ = bench.send_one() }
+  bench.draw(copy_to(Rect(10, 186, 10, 10), each(10, 150), each(12, 100, 180)))
+  expect painted_pixels(bench.settle()) < 500
 }
 
 test "a large fill is one message, wherever the pointer is" {

@@ -9,7 +9,11 @@ import /src/wire { Message }
 
 pub const patience = 60s
 
-pub fn with_relay(port: net.Port, memory: Setting, check: fn() fails listener.EndReason | error.Error) {
+pub fn with_relay(
+  port: net.Port,
+  memory: Setting,
+  check: fn() fails listener.EndReason | error.Error,
+) {
   program = Env.get("PROGRAM") else panic("PROGRAM isn't set")
   command = exec.any_program(program, ["--listen", "127.0.0.1:{port}"])
   start = exec.Start {

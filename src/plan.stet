@@ -1,0 +1,86 @@
+// Holds the copies that are waiting to be sent, and orders them so that they don't spoil each
+// other.
+import ./geometry { AreaCopy, Rect, max_side }
+import ./rect_index { Id, RectIndex, cell_side }
+
+// No two of the targets overlap, so a target's corner tells its copy apart.
+fn id_of(area_copy: AreaCopy) -> Id { Id(area_copy.target.top * max_side + area_copy.target.left) }
+
+// Copies that each wait for the next, since they would overwrite its source. Each has the part of
+// its target that may still hold such sources. Entries are only removed from the end.
+type Chain = Map<Id, Rect>
+
+pub type Plan {
+  pub readonly copies: Map<Id, AreaCopy> = Map(),
+  sources: RectIndex = RectIndex(),
+  targets: RectIndex = RectIndex(),
+  chain: Chain = Map(),  // It's kept between frames, since it can be thousands long.
+}
+  claim every id, area_copy in @copies { id == id_of(area_copy) }
+
+pub fn Plan.new() -> Plan { Plan {} }
+
+pub fn Plan.add(edit self, area_copy: AreaCopy) {
+  id = id_of(area_copy)
+  @copies[id] = area_copy
+  @sources.add(id, area_copy.source)
+  @targets.add(id, area_copy.target)
+}
+
+pub fn Plan.remove(edit self, area_copy: AreaCopy) {
+  id = id_of(area_copy)
+  @copies.swap_remove(id)
+  @sources.remove(id, area_copy.source)
+  @targets.remove(id, area_copy.target)
+  if last_of(@chain) == id { @chain.swap_remove(id) }
+}
+
+// Removes the copies whose targets overlap the area, so that it can be planned afresh.
+pub fn Plan.clear(edit self, area: Rect) {
+  for area_copy in @copies.values() {
+    if area_copy.target.overlaps(area) { @remove(area_copy) }
+  }
+
+  @chain.clear()
+}
+
+pub fn Plan.touches(self, area: Rect) -> Bool {
+  @sources.find(area, _ => true) is not none or @targets.find(area, _ => true) is not none
+}
+
+// Returns the copy that goes first, of those that have to go before the `wrong` part of `area` is
+// painted. In a circle, as when two areas have swapped places, one goes anyway and spoils another.
+pub fn Plan.first_for(edit self, area: Rect, wrong: Rect?) -> AreaCopy? {
+  claim identical(@copies, old @copies)
+  claim if result is some(area_copy) { @copies.get(id_of(area_copy)) == area_copy }
+
+  if not @leads_to(@chain, area, wrong) {
+    id = try (@targets.find(area, _ => true) else @sources.find(try wrong, _ => true))
+    @chain = Map.of_pairs([(id, (try @copies.get(id)).target)])
+  }
+
+  for _ in 0..@copies.size {
+    last = try last_of(@chain)
+    rest = try @chain.get(last)
+    id = @sources.find(rest, other => not @chain.has(other)) else break
+    ahead = try @copies.get(id)
+
+    // The search found nothing in the rows of cells above that source.
+    top = ahead.source.top / cell_side * cell_side
+    if rest.top < top < rest.bottom { @chain[last] = Rect { ..rest, top } }
+    @chain[id] = ahead.target
+  }
+
+  @copies.get(try last_of(@chain))
+}
+
+// Is true if the chain's first copy brings pixels into the area, or takes some out of `wrong`.
+fn Plan.leads_to(self, chain: Chain, area: Rect, wrong: Rect?) -> Bool {
+  if chain.is_empty() { return false }
+  first = @copies.get(chain.key_at(0)) else return false
+  first.target.overlaps(area) or (wrong is some(part) and first.source.overlaps(part))
+}
+
+fn last_of(chain: Chain) -> Id? {
+  if chain.is_empty() { none } else { chain.key_at(chain.size - 1) }
+}
