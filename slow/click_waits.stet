@@ -8,7 +8,7 @@ import random { Rng }
 import settings
 import tasks
 import server/listener { Connection }
-import /src/geometry { AreaCopy, Rect }
+import /src/geometry { AreaCopy, Point, Rect }
 import /src/picture { Block, Color, Drawing }
 import /test/ends { click, patience, receive, send, sign_in, with_relay }
 
@@ -20,7 +20,8 @@ type Pattern =
   | rows      // that each move down by one, and aside, so that each waits for the next
   | slivers   // too small to copy, and as many as are searched
   | shuffle   // of small squares, so that copies wait for each other in long circles
-  | stamps    // that all have their sources in one tile
+  | shreds    // the same, with as many pieces across a tile as are searched
+  | stamps    // that all have their sources in two tiles, under the pointer
   | gather    // small copies out of an area that one large copy then overwrites
 
 // What the workstation does after the pattern.
@@ -81,6 +82,7 @@ fn longest_wait(
     }
 
     office.flush()
+    if pattern is :stamps { send(edit home, :pointer(Point { x: 0, y: 0 })) }
     send(edit home, :credit(if round == 0 { 15 } else { 32 << 10 }))
     home.flush()
     _ = tasks.sleep(1ms)
@@ -122,6 +124,21 @@ fn random_area(screen: Rect, width: Int, height: Int, edit rng: Rng) -> Rect {
   Rect(rng.below(screen.width() - width), rng.below(screen.height() - height), width, height)
 }
 
+// Swaps pieces of that size at random, by way of the top left corner.
+fn shuffled(screen: Rect, width: Int, height: Int, edit rng: Rng) -> List<Drawing> {
+  (columns, rows) = (screen.width() / width, screen.height() / height)
+  var drawings = List<Drawing>()
+  for _ in 0..2 * columns * rows {
+    first = Rect(rng.below(columns) * width, rng.below(rows) * height, width, height)
+    second = Rect(rng.below(columns) * width, rng.below(rows) * height, width, height)
+    drawings.push(moved(first, 0, 0))
+    drawings.push(moved(second, first.left, first.top))
+    drawings.push(moved(Rect(0, 0, width, height), second.left, second.top))
+  }
+
+  drawings
+}
+
 fn Pattern.drawings(self, screen: Rect, edit rng: Rng) -> List<Drawing> {
   (width, height) = (screen.width(), screen.height())
   var drawings = List<Drawing>()
@@ -144,19 +161,10 @@ fn Pattern.drawings(self, screen: Rect, edit rng: Rng) -> List<Drawing> {
 
       for y in 0..height by 2 { drawings.push(moved(Rect(1, y, width - 1, 1), 0, y)) }
     }
-    :shuffle => for _ in 0..width * height / 64 {
-      (x, y) = (rng.below(width / 8) * 8, rng.below(height / 8) * 8)
-      (other_x, other_y) = (rng.below(width / 8) * 8, rng.below(height / 8) * 8)
-      drawings.push(moved(Rect(x, y, 8, 8), 0, 0))
-      drawings.push(moved(Rect(other_x, other_y, 8, 8), x, y))
-      drawings.push(moved(Rect(0, 0, 8, 8), other_x, other_y))
-    }
-    :stamps => {
-      for y in 32..height by 8 {
-        for x in 0..width by 8 { drawings.push(moved(Rect(0, y / 8 % 2 * 16, 8, 8), x, y)) }
-      }
-
-      drawings.push(:fill(Rect(0, 16, 8, 8), 0))
+    :shuffle => drawings.append(shuffled(screen, 8, 8, edit rng))
+    :shreds => drawings.append(shuffled(screen, 5, 13, edit rng))
+    :stamps => for y in 32..height by 8 {
+      for x in 0..width by 8 { drawings.push(moved(Rect(y / 8 % 2 * 32, 0, 8, 8), x, y)) }
     }
     :gather => {
       half = height / 16 * 8

@@ -114,12 +114,29 @@ fn exchange_messages(edit connection: Connection, session: Session) {
   claim before Desks.take_output(_) { Desks.take_output.calls.size == Connection.send.calls.size }
 
   loop {
-    connection.send(Desks.take_output(session))
+    began = Clock.monotonic()
+    output = Desks.take_output(session)
+    elapsed = Clock.monotonic() - began
+    connection.send(output)
     connection.flush()
     connection.mark_idle()
     if listener.is_draining() { fail listener.EndReason.draining }
 
+    // A yield isn't enough to get a click through, so it would wait for several slow turns.
+    if elapsed > turn_length { only_listen(edit connection, session, elapsed / 4) }
     if wait_for_work(edit connection, session) { handle_input(edit connection, session) }
+    _ = tasks.yield_now()
+  }
+}
+
+// Handles input for a while, and sends nothing. That leaves the core to the other connections.
+fn only_listen(edit connection: Connection, session: Session, length: Duration) {
+  end = Clock.monotonic() + length
+  while Clock.monotonic() < end and Desks.has_room_for_click(session) {
+    waited =
+      connection.wait_for_more_input_or(session.changes(), end - Clock.monotonic(), () => false)
+    if waited is not :input { return }
+    handle_input(edit connection, session)
     _ = tasks.yield_now()
   }
 }
