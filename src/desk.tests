@@ -148,3 +148,48 @@ test "only the smallest copies are painted when more than 32,768 are waiting" {
   expect sent.has(large)
   expect sent.count(drawing => drawing is :area_copy(_)) == 32_768
 }
+
+fn size_of(drawing: Drawing) -> Int { wire.encode(:draw(drawing)).size }
+
+const preview: Rect = Rect(800, 450, 400, 300)
+const status_bar: Rect = Rect(20, 1050, 100, 20)
+
+test "a change far from the pointer arrives while a preview plays under it" {
+  set_time_limit(120s)
+  var line = Line(1920, 1080, Point { x: 1000, y: 600 }), round = 0, near_bytes = 0
+  while line.home.values_in(status_bar).any(color => color != red) {
+    round += 1
+    line.draw([photo(preview, round)])
+    if round == 5 { line.draw([:fill(status_bar, red)]) }
+    for drawing in line.grant(8192) {
+      if drawing.target().overlaps(Rect(955, 555, 91, 91)) { near_bytes += size_of(drawing) }
+    }
+
+    expect line.bytes < 2_000_000
+  }
+
+  expect near_bytes * 3 >= line.bytes * 2
+  _ = line.catch_up()
+}
+
+test "so does one that's painted again and again, while the pointer moves" {
+  set_time_limit(120s)
+  var line = Line(1920, 1080, Point { x: 1000, y: 600 }), round = 0
+  while line.home.values_in(status_bar).has(0) {
+    round += 1
+    line.draw([photo(preview, round), :fill(status_bar, picture.Color(round))])
+    line.point_at(Point { x: 1000 + round % 2 * 40, y: 600 })
+    _ = line.grant(8192)
+    expect line.bytes < 2_000_000
+  }
+
+  _ = line.catch_up()
+}
+
+test "drawing that was all done before any was sent goes nearest first, however it has waited" {
+  var line = Line(1920, 1080, Point { x: 0, y: 0 })
+  near = Rect(0, 0, 320, 320)
+  line.draw([photo(Rect(1600, 704, 320, 320)), photo(near)])
+  expect line.catch_up().map(drawing => near.contains(drawing.target()))
+    == List.filled(100, true) + List.filled(100, false)
+}
