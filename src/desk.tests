@@ -193,3 +193,82 @@ test "drawing that was all done before any was sent goes nearest first, however 
   expect line.catch_up().map(drawing => near.contains(drawing.target()))
     == List.filled(100, true) + List.filled(100, false)
 }
+
+// Ways to keep the area around the pointer busy for ever.
+type Activity = plays | flashes | scrolls | scrolls_with_marks | drags | draws_ahead_of_pointer
+
+fn Line.keep_busy(edit self, activity: Activity, round: Int) {
+  scroll = copy_to(Rect(0, 1, 96, 95), 0, 0)
+  match activity {
+    :plays => @draw([photo(Rect(0, 0, 96, 96), round)])
+    :flashes => @draw(List.filled_by(48, i => {
+      Drawing.fill(Rect(0, i * 2, 96, 1), picture.Color(round * 48 + i))
+    }))
+    :scrolls => @draw([scroll, photo(Rect(0, 95, 96, 1), round)])
+    :scrolls_with_marks => {
+      @point_at(Point { x: 0, y: 95 })
+      @draw([scroll, photo(Rect(0, 95, 96, 1), round), :fill(Rect(round * 7 % 30, 94, 1, 1), red)])
+    }
+    :drags => @draw(List.filled_by(48, i => copy_to(Rect(100 + round % 50, i, 96, 1), 0, i * 2)))
+    :draws_ahead_of_pointer => {
+      @point_at(Point { x: round % 2 * 127, y: 0 })
+      @draw([photo(Rect(64 - round % 2 * 64, 0, 64, 96), round)])
+    }
+  }
+}
+
+type Grant = u32 where 200 <= it <= 10_000
+
+test "however the workstation goes on drawing, every wrong tile gets its turn" (
+  grant: Grant,
+  rounds_before: u8,
+) {
+  set_time_limit(120s)
+  activity = each(Activity.all)
+  var line = Line(256, 96, Point { x: 0, y: 0 }, [photo(Rect(0, 0, 256, 96))]), round = 2
+  for _ in 0..=rounds_before % 8 {
+    round += 1
+    line.keep_busy(activity, round)
+    _ = line.grant(grant)
+  }
+
+  line.draw([photo(Rect(200, 20, 56, 76), 2)])
+  line.bytes = 0
+  tiles = List.filled_by(24, at => Rect(at % 8 * 32, at / 8 * 32, 32, 32))
+  var waiting = tiles.filter(tile => not line.has_right(tile))
+
+  // A fifth of the bytes are enough to paint each of them, and to spend as much again on copies.
+  max_bytes = 5 * (waiting.size + 1) * 2 * 3083
+  while not waiting.is_empty() {
+    round += 1
+    line.keep_busy(activity, round)
+    _ = line.grant(grant)
+    waiting.retain(tile => not line.has_right(tile))
+    expect line.bytes < max_bytes
+  }
+
+  _ = line.catch_up()
+}
+
+type LargeGrant = u32 where 3083 <= it <= 65_536
+
+test "the oldest tiles get a fifth to a third of the bytes, and 16 KB once the drawing stops" (
+  grant: LargeGrant,
+) {
+  set_time_limit(120s)
+  (near, far) = (Rect(0, 0, 192, 192), Rect(400, 0, 320, 320))
+  var line = Line(720, 320, Point { x: 0, y: 0 }), round = 0, far_bytes = 0
+  line.draw([photo(far)])
+  while line.bytes < 600_000 {
+    round += 1
+    line.draw([photo(near, round)])
+    far_bytes += line.grant(grant).filter(drawing => far.overlaps(drawing.target())).sum(size_of)
+  }
+
+  expect line.bytes / 5 <= far_bytes <= line.bytes / 3
+
+  line.draw([photo(near, 0)])
+  sent = line.catch_up()
+  last_near = sent.find_last_where(drawing => near.overlaps(drawing.target())) else panic("none")
+  expect sent[..last_near].filter(drawing => far.overlaps(drawing.target())).sum(size_of) <= 16_000
+}
