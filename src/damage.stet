@@ -35,6 +35,31 @@ pub fn Tile.distance_from(self, point: Point) -> Int {
   across * across + down * down
 }
 
+pub fn tiles_in(area: Rect) -> List<Tile> {
+  claim every tile: Tile {
+    if tile.area().overlaps(area) { result.has(tile) }
+  }
+
+  var tiles = List<Tile>()
+  first_row = area.top / tile_side
+  first_column = area.left / tile_side
+  end_column = area.right.ceil_div(tile_side)
+  for row in first_row..area.bottom.ceil_div(tile_side) {
+    for column in first_column..end_column {
+      invariant every tile: Tile {
+        is_done = tile.row < row or (tile.row == row and tile.column < column)
+        if is_done and first_row <= tile.row and first_column <= tile.column < end_column {
+          tiles.has(tile)
+        }
+      }
+
+      tiles.push(Tile { column, row })
+    }
+  }
+
+  tiles
+}
+
 pub type Damage {
   pub readonly tiles: Set<Tile> = Set(),
   queue: List<Tile> = [],     // the same tiles
@@ -66,21 +91,7 @@ pub fn Damage.mark(edit self, area: Rect) {
     every x in area.left..area.right { @covers(x, y) }
   }
 
-  first_row = area.top / tile_side
-  first_column = area.left / tile_side
-  end_column = area.right.ceil_div(tile_side)
-  for row in first_row..area.bottom.ceil_div(tile_side) {
-    for column in first_column..end_column {
-      invariant every tile: Tile {
-        is_done = tile.row < row or (tile.row == row and tile.column < column)
-        if is_done and first_row <= tile.row and first_column <= tile.column < end_column {
-          @tiles.has(tile)
-        }
-      }
-
-      @mark_tile(Tile { column, row })
-    }
-  }
+  for tile in tiles_in(area) { @mark_tile(tile) }
 }
 
 fn Damage.mark_tile(edit self, tile: Tile) {

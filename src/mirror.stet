@@ -8,14 +8,16 @@ import ./damage { Damage, Tile }
 import ./geometry { Coordinate, Point, Rect }
 import ./paint
 import ./picture { Drawing, Picture }
+import ./waits { Waits, is_wrong }
 
 // A Mirror holds 12 bytes for a pixel, and the allocator adds up to a quarter to each row.
 pub const max_bytes_per_pixel = 15
 
 pub type Mirror {
   pub readonly screen: Picture,  // what the workstation shows
-  pub readonly shown: Picture,   // what the viewer shows, once it has drawn all that it was sent
-  damage: Damage,
+  pub readonly shown: Picture,  // what the viewer shows, once it has drawn all that it was sent
+  pub readonly waits: Waits,  // the tiles that are wrong
+  damage: Damage,  // those, and any others that have been drawn on since they had a turn
   copies: Copies,
 }
   claim @shown.bounds() == @screen.bounds() and @copies.bounds() == @screen.bounds()
@@ -27,6 +29,10 @@ pub type Mirror {
     }
   }
 
+  // A tile waits for just as long as it's wrong, and keeps its place all that time.
+  claim @waits.fits(@screen, @shown)
+  claim every method except [reset_viewer] { @waits.follows(old @waits) }
+
 pub fn Mirror.new(width: Coordinate, height: Coordinate) -> Mirror {
   claim result.screen.width == width and result.screen.height == height
   claim picture.is_black(result.screen) and picture.is_black(result.shown)
@@ -34,6 +40,7 @@ pub fn Mirror.new(width: Coordinate, height: Coordinate) -> Mirror {
   Mirror {
     screen: picture.black(width, height),
     shown: picture.black(width, height),
+    waits: Waits(),
     damage: Damage(),
     copies: Copies(width, height),
   }
@@ -45,6 +52,8 @@ pub fn Mirror.reset_viewer(edit self) {
 
   @shown.fill(@shown.bounds(), 0)
   @damage.mark(@screen.bounds())
+  @waits = Waits()
+  @waits.note_drawing(@screen, @shown, @screen.bounds())
 }
 
 // Takes in one of the workstation's drawings.
@@ -54,6 +63,7 @@ pub fn Mirror.draw(edit self, drawing: Drawing) {
 
   drawing.apply_to(edit @screen)
   @damage.mark(drawing.target())
+  @waits.note_drawing(@screen, @shown, drawing.target())
   @copies.follow(drawing)
 }
 
@@ -68,10 +78,6 @@ pub spec fn Mirror.work_left(self) -> Int {
   claim result >= 0
 
   picture.differing_pixels(@screen, @shown) + @damage.tiles.size
-}
-
-spec fn is_wrong(screen: Picture, shown: Picture, tile: Tile) -> Bool {
-  not picture.agree_in(screen, shown, tile.area().clipped_to(screen.bounds()))
 }
 
 // Is true if `target` holds all the wrong pixels of a tile that has some, and no tile that's nearer
@@ -113,7 +119,7 @@ pub fn Mirror.step(edit self, pointer: Point) -> Drawing? {
 
   tile = try @damage.nearest(pointer)
   area = tile.area().clipped_to(@screen.bounds())
-  wrong = paint.wrong_part(@screen, @shown, area)
+  wrong = if @waits.tiles.has(tile) { paint.wrong_part(@screen, @shown, area) } else { none }
   if @copies.next_for(@screen, @shown, area, wrong) is some(area_copy) {
     return :area_copy(area_copy)
   }
@@ -134,5 +140,6 @@ pub fn Mirror.record_sent(edit self, drawing: Drawing) {
 
   drawing.apply_to(edit @shown)
   proof picture.needed_drawing_makes_progress(drawing, @screen, old @shown, @shown)
+  @waits.note_frame(@screen, @shown, drawing.target())
   @copies.settle(drawing.target())
 }
