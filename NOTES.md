@@ -1,7 +1,6 @@
 # Notes
 
 ## Open questions
-- **Should a busy area under the pointer be allowed to hold up the rest of the screen?** The spec says that the pointer's area goes first, so it always does. A video there that fills the connection leaves the rest as it was, until the video stops or the pointer moves.
 - **Should an old click ever expire?** The spec says that none is dropped, so a workstation that comes back after an hour gets the clicks that were made meanwhile.
 - **What should give way at 65,536 unconfirmed clicks?** Memory is finite, so it's the picture: it stops once the viewer's credit runs out, until a click is confirmed. Letting clicks expire would keep it moving.
 - **Should the viewer keep her picture when the workstation reconnects?** Its `S` blanks her screen, and all of it is sent again, which is 6 MB for that photo. The relay could instead send only what differs, but would have to be told when the repainting is over.
@@ -9,15 +8,20 @@
 
 ## What must always hold
 1. When the workstation goes quiet, my picture becomes identical to it, pixel for pixel.
-2. I'm never told to copy from a part of my picture that's out of date.
+2. I'm never told to copy from a part of my picture that's out of date, whichever tile's turn it is.
 3. My clicks reach the workstation once each, in the order that I made them.
 4. My connection isn't spent on painting that has since been painted over.
-5. What's near my pointer arrives first.
+5. What's near my pointer arrives first, apart from a bounded share for the tiles that have waited longest.
 6. I'm never sent more than I said my connection can take.
 7. Nobody sees, paints or clicks on my screen without its token.
+8. However long the workstation goes on drawing, every wrong tile gets its turn, so long as I go on granting credit.
 
 ## Other rules
-- Nearness is measured to 32-pixel tiles. A distant copy goes ahead of nearer painting only if that painting, or a nearer copy, would overwrite its source.
+- Nearness is measured to 32-pixel tiles. A copy goes ahead of the tile whose turn it is only if that tile's painting, or a copy that it needs, would overwrite its source.
+- While the workstation keeps spoiling nearer tiles, so that farther ones go on waiting, about a quarter of the picture's bytes go to the tiles that have waited longest. Over a long run that's a fifth to a third. The share begins when something is sent that was drawn after a tile, still waiting, had been passed over.
+- A tile has waited since the drawing that made it wrong. Painting it again or moving the pointer doesn't change that, and among equals the nearest goes first. For a new viewer, all have waited equally long.
+- No share is saved up. At most 16,000 bytes go out of turn after any one drawing. If all the drawing was done before any of it was sent, none do.
+- Once the share has spent 3,083 bytes on copies in a row, it paints the oldest tile, even if a copy would do.
 - A valid copy may be sent as painting: if it's under 64 pixels, if it has been cut into slivers, or if more than 32,768 are waiting. Its edge may be trimmed to a tile where the source is partly out of date.
 - A source is up to date if the viewer has the right pixels there, even by chance. So a scroll of a mostly white plan may come with many small copies.
 - Once a frame hasn't fitted the viewer's credit, no more of the picture is sent until its next grant, even if a later frame would fit.

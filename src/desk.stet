@@ -289,7 +289,7 @@ fn Desk.take_picture_output(edit self) -> List<u8> {
 }
 
 // The screen comes first. After that, each drawing is up to date and puts some pixel right, and
-// painting goes to the nearest tile that needs it.
+// painting goes to the tile whose turn it is.
 spec fn Desk.may_send(self, message: Message) -> Bool {
   (screen, shown) = (@mirror.screen, @mirror.shown)
   if not @viewer.knows_size { return message == :screen(screen.width, screen.height) }
@@ -297,8 +297,7 @@ spec fn Desk.may_send(self, message: Message) -> Bool {
   :draw(drawing) = message else return false
   drawing.is_current(screen, shown)
     and drawing.is_needed(screen, shown)
-    and (drawing is :area_copy(_)
-      or mirror.holds_nearest_wrong_tile(screen, shown, drawing.target(), @viewer.pointer))
+    and @mirror.has_its_turn(drawing, @viewer.pointer)
 }
 
 spec fn Desk.is_short_of_credit(self) -> Bool {
@@ -332,8 +331,9 @@ fn Desk.take_step(edit self, edit batch: List<u8>) {
       @viewer.spend(:screen(@mirror.screen.width, @mirror.screen.height), edit batch)
   } else if @mirror.step(@viewer.pointer) is some(drawing) {
     proof wire.credit_covers_a_tile(drawing)
+    start = batch.size
     if @viewer.spend(:draw(drawing), edit batch) {
-      @mirror.record_sent(drawing)
+      @mirror.record_sent(drawing, batch.size - start)
       proof replay.one_more_drawing(old @viewer.sent, drawing, old @mirror.shown, @mirror.shown)
     }
   }

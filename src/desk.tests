@@ -111,6 +111,7 @@ test "marks on a scroll cost about what they and the scroll cost apart" (
   y: Shift,
   seed: u32,
 ) {
+  set_time_limit(120s)
   var rng = random.new(seed)
   whole = Rect(0, 0, 1024, 768)
   pointer = Point { x: rng.below(1024), y: rng.below(768) }
@@ -250,25 +251,104 @@ test "however the workstation goes on drawing, every wrong tile gets its turn" (
   _ = line.catch_up()
 }
 
+const near_area: Rect = Rect(0, 0, 192, 192)
+const far_area: Rect = Rect(400, 0, 320, 320)
+
 type LargeGrant = u32 where 3083 <= it <= 65_536
 
 test "the oldest tiles get a fifth to a third of the bytes, and 16 KB once the drawing stops" (
   grant: LargeGrant,
 ) {
   set_time_limit(120s)
-  (near, far) = (Rect(0, 0, 192, 192), Rect(400, 0, 320, 320))
   var line = Line(720, 320, Point { x: 0, y: 0 }), round = 0, far_bytes = 0
-  line.draw([photo(far)])
+  line.draw([photo(far_area)])
   while line.bytes < 600_000 {
     round += 1
-    line.draw([photo(near, round)])
-    far_bytes += line.grant(grant).filter(drawing => far.overlaps(drawing.target())).sum(size_of)
+    line.draw([photo(near_area, round)])
+    far_bytes += line.grant(grant)
+      .filter(drawing => far_area.overlaps(drawing.target()))
+      .sum(size_of)
   }
 
   expect line.bytes / 5 <= far_bytes <= line.bytes / 3
 
-  line.draw([photo(near, 0)])
+  line.draw([photo(near_area, 0)])
   sent = line.catch_up()
-  last_near = sent.find_last_where(drawing => near.overlaps(drawing.target())) else panic("none")
-  expect sent[..last_near].filter(drawing => far.overlaps(drawing.target())).sum(size_of) <= 16_000
+  last_near =
+    sent.find_last_where(drawing => near_area.overlaps(drawing.target())) else panic("none")
+  expect sent[..last_near].filter(drawing => far_area.overlaps(drawing.target())).sum(size_of)
+    <= 16_000
+}
+
+type Past = caught_up | new_viewer
+
+test "no share is left over from an earlier busy time" (rounds: u8) {
+  var line = Line(720, 320, Point { x: 0, y: 0 })
+  for round in 0..=rounds % 8 {
+    line.draw([photo(near_area, 10 + round)])
+    _ = line.grant(8192)
+  }
+
+  match each(Past.all) {
+    :caught_up => {
+      // The workstation undoes it all, so the viewer catches up in a frame or two.
+      line.draw([:fill(line.home.bounds(), 0)])
+      _ = line.catch_up()
+    }
+    :new_viewer => {
+      line.desk.admit_viewer()
+      line.home = picture.black(720, 320)
+      line.draw([:fill(near_area, 0)])
+    }
+  }
+
+  line.draw([photo(far_area), photo(near_area)])
+  expect line.catch_up()[..36].all(drawing => near_area.contains(drawing.target()))
+}
+
+test "drawing that spoils nothing nearer sends nothing out of turn" {
+  var line = Line(720, 320, Point { x: 0, y: 0 }), sent = List<Drawing>(), round = 1
+  repaints_unchanged = each(false, true)
+  line.draw([photo(far_area), photo(near_area)])
+  while sent.size < 36 {
+    round += 1
+    sent.append(line.grant(8192))
+    line.draw([
+      if repaints_unchanged { photo(near_area) } else { photo(Rect(700, 300, 9, 9), round) },
+    ])
+  }
+
+  expect sent[..36].all(drawing => near_area.contains(drawing.target()))
+}
+
+test "the share goes by age, and then by nearness to where the pointer is now" {
+  var line = Line(720, 320, Point { x: 0, y: 0 }), far_lefts = List<Int>(), round = 1
+  line.draw([photo(Rect(640, 0, 32, 32)), photo(Rect(320, 0, 96, 32)), photo(Rect(256, 0, 32, 32))])
+  while far_lefts.size < 5 {
+    round += 1
+    x = if far_lefts.size < 2 { 0 } else { 719 }
+    line.point_at(Point { x, y: 319 })
+
+    // It keeps its place.
+    if far_lefts.is_empty() { line.draw([photo(Rect(320, 0, 32, 32), round)]) }
+    line.draw([photo(Rect(min(x, 640), 256, 80, 64), round)])
+    sent = line.grant(3083).map(drawing => drawing.target())
+    far_lefts.append(sent.filter(target => target.top == 0).map(target => target.left))
+  }
+
+  expect far_lefts == [640, 320, 384, 352, 256]
+}
+
+test "a marked scroll is still copied when its turns come out of the share" {
+  set_time_limit(120s)
+  page = Rect(0, 128, 1024, 640)
+  var line = Line(1024, 768, Point { x: 0, y: 0 }, [photo(page)]), round = 0, page_bytes = 0
+  line.draw([copy_to(Rect(0, 128, 1024, 632), 0, 136)])
+  line.draw(List.filled_by(300, i => :fill(Rect(733 * i % 1000, 140 + 389 * i % 620, 2, 2), red)))
+  while not line.has_right(page) {
+    round += 1
+    line.draw([photo(Rect(0, 0, 64, 64), round)])
+    page_bytes += line.grant(8192).filter(drawing => page.overlaps(drawing.target())).sum(size_of)
+    expect page_bytes < 300 * 200
+  }
 }

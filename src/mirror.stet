@@ -8,6 +8,7 @@ import ./damage { Damage, Tile }
 import ./geometry { Coordinate, Point, Rect }
 import ./paint
 import ./picture { Drawing, Picture }
+import ./share { FrameSize, Share }
 import ./waits { Waits, is_wrong }
 
 // A Mirror holds 12 bytes for a pixel, and the allocator adds up to a quarter to each row.
@@ -19,6 +20,7 @@ pub type Mirror {
   pub readonly waits: Waits,  // the tiles that are wrong
   damage: Damage,  // those, and any others that have been drawn on since they had a turn
   copies: Copies,
+  pub readonly share: Share,
 }
   claim @shown.bounds() == @screen.bounds() and @copies.bounds() == @screen.bounds()
 
@@ -43,6 +45,7 @@ pub fn Mirror.new(width: Coordinate, height: Coordinate) -> Mirror {
     waits: Waits(),
     damage: Damage(),
     copies: Copies(width, height),
+    share: Share(),
   }
 }
 
@@ -53,7 +56,8 @@ pub fn Mirror.reset_viewer(edit self) {
   @shown.fill(@shown.bounds(), 0)
   @damage.mark(@screen.bounds())
   @waits = Waits()
-  @waits.note_drawing(@screen, @shown, @screen.bounds())
+  @waits.note_drawing(@screen, @shown, :fill(@screen.bounds(), 0))
+  @share = Share()
 }
 
 // Takes in one of the workstation's drawings.
@@ -61,9 +65,11 @@ pub fn Mirror.draw(edit self, drawing: Drawing) {
   require drawing.is_inside(@screen.bounds())
   claim drawing.turns(old @screen, @screen) and identical(@shown, old @shown)
 
+  if @waits.tiles.is_empty() { @share = Share() }  // Nobody is owed anything.
+  @share.note_drawing()
   drawing.apply_to(edit @screen)
   @damage.mark(drawing.target())
-  @waits.note_drawing(@screen, @shown, drawing.target())
+  @waits.note_drawing(@screen, @shown, drawing)
   @copies.follow(drawing)
 }
 
@@ -99,17 +105,35 @@ pub spec fn holds_nearest_wrong_tile(
   }
 }
 
-// Takes one step toward being settled. It returns what to send for the damaged tile that's nearest
-// to the pointer, or else strikes that tile off. The caller needn't send the drawing, but has to
-// call `record_sent` if it does.
-pub fn Mirror.step(edit self, pointer: Point) -> Drawing? {
-  claim identical(@screen, old @screen) and identical(@shown, old @shown)
-  claim if result is some(drawing) { drawing.is_current(@screen, @shown) }
-  claim if result is some(drawing) { drawing.is_needed(@screen, @shown) }
-  claim if result is some(drawing) and drawing is not :area_copy(_) {
+// Is true if `target` holds all the wrong pixels of the tile that has waited longest.
+spec fn Mirror.holds_longest_waiting_tile(self, target: Rect, pointer: Point) -> Bool {
+  any tile: Tile {
+    @waits.is_longest(tile, pointer)
+      and picture.differ_only_in(@screen, @shown, tile.area().clipped_to(@screen.bounds()), target)
+  }
+}
+
+// Painting finishes the nearest tile that needs it, or the one that has waited longest if the share
+// is due. The share's copies have a limit, and others aren't judged here.
+pub spec fn Mirror.has_its_turn(self, drawing: Drawing, pointer: Point) -> Bool {
+  if drawing is :area_copy(_) { return not @share.is_due() or @share.may_copy() }
+
+  if @share.is_due() {
+    @holds_longest_waiting_tile(drawing.target(), pointer)
+  } else {
     holds_nearest_wrong_tile(@screen, @shown, drawing.target(), pointer)
   }
+}
 
+// Takes one step toward being settled. It returns what to send for the tile whose turn it is, or
+// else strikes that tile off. The caller needn't send the drawing, but has to call `record_sent` if
+// it does.
+pub fn Mirror.step(edit self, pointer: Point) -> Drawing? {
+  claim identical(@screen, old @screen) and identical(@shown, old @shown)
+  claim identical(@waits, old @waits) and identical(@share, old @share)
+  claim if result is some(drawing) { drawing.is_current(@screen, @shown) }
+  claim if result is some(drawing) { drawing.is_needed(@screen, @shown) }
+  claim if result is some(drawing) { @has_its_turn(drawing, pointer) }
   claim if result is some(:block(block)) { block.area.width() <= 32 and block.area.height() <= 32 }
 
   // A step that has nothing to send makes progress by itself.
@@ -117,10 +141,12 @@ pub fn Mirror.step(edit self, pointer: Point) -> Drawing? {
   claim @work_left() <= (old self).work_left()
   claim if result is none and not (old self).is_settled() { @work_left() < (old self).work_left() }
 
-  tile = try @damage.nearest(pointer)
+  oldest = if @share.is_due() { @waits.longest(pointer) } else { none }
+  tile = try (oldest else @damage.nearest(pointer))
   area = tile.area().clipped_to(@screen.bounds())
   wrong = if @waits.tiles.has(tile) { paint.wrong_part(@screen, @shown, area) } else { none }
-  if @copies.next_for(@screen, @shown, area, wrong) is some(area_copy) {
+  may_copy = oldest is none or @share.may_copy()
+  if may_copy and @copies.next_for(@screen, @shown, area, wrong) is some(area_copy) {
     return :area_copy(area_copy)
   }
 
@@ -133,13 +159,20 @@ pub fn Mirror.step(edit self, pointer: Point) -> Drawing? {
   none
 }
 
-pub fn Mirror.record_sent(edit self, drawing: Drawing) {
+pub fn Mirror.record_sent(edit self, drawing: Drawing, size: FrameSize) {
   proved require drawing.is_current(@screen, @shown), drawing.is_needed(@screen, @shown)
+  proved require drawing is not :area_copy(_) or not @share.is_due() or @share.may_copy()
   claim drawing.turns(old @shown, @shown) and identical(@screen, old @screen)
   claim @work_left() < (old self).work_left()
 
   drawing.apply_to(edit @shown)
   proof picture.needed_drawing_makes_progress(drawing, @screen, old @shown, @shown)
-  @waits.note_frame(@screen, @shown, drawing.target())
   @copies.settle(drawing.target())
+
+  has_overtaken = @waits.note_frame(@screen, @shown, drawing)
+  if @share.is_due() {
+    @share.count_out_of_turn(size, is_copy: drawing is :area_copy(_))
+  } else {
+    @share.count_in_turn(size, has_overtaken)
+  }
 }

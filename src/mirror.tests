@@ -32,15 +32,22 @@ fn Bench.send_one(edit self) -> Drawing? {
   drawing = try @mirror.next_drawing(@pointer)
   wanted = @office.colors(drawing.target())
   expect @home.colors(drawing.target()) != wanted
-  if drawing is not :area_copy(_) { @expect_nothing_wrong_nearer_than(drawing.target()) }
+  if drawing is not :area_copy(_) {
+    if @mirror.share.is_due() {
+      expect @mirror.waits.longest(@pointer)?.area().overlaps(drawing.target()) == true
+    } else {
+      @expect_nothing_wrong_nearer_than(drawing.target())
+    }
+  }
 
   // A copy's source is never out of date.
   if drawing is :area_copy(area_copy) { expect @home.colors(area_copy.source) == wanted }
 
   // PROTOCOL.md promises that this much credit is always enough.
-  expect wire.encode(:draw(drawing)).size <= 3083
+  size = wire.encode(:draw(drawing)).size
+  expect size <= 3083
 
-  @mirror.record_sent(drawing)
+  @mirror.record_sent(drawing, size)
   @home.draw(drawing)
   expect @home.colors(drawing.target()) == wanted
   drawing

@@ -14,7 +14,11 @@ pub type Plan {
   pub readonly copies: Map<Id, AreaCopy> = Map(),
   sources: RectIndex = RectIndex(),
   targets: RectIndex = RectIndex(),
-  chain: Chain = Map(),  // It's kept between frames, since it can be thousands long.
+
+  // A chain can be thousands long, so it's kept between frames. The nearest tile and the oldest
+  // take turns, and each needs its own.
+  chain: Chain = Map(),
+  other_chain: Chain = Map(),
 }
   claim every id, area_copy in @copies { id == id_of(area_copy) }
 
@@ -32,7 +36,8 @@ pub fn Plan.remove(edit self, area_copy: AreaCopy) {
   @copies.swap_remove(id)
   @sources.remove(id, area_copy.source)
   @targets.remove(id, area_copy.target)
-  if last_of(@chain) == id { @chain.swap_remove(id) }
+  cut_at(edit @chain, id)
+  cut_at(edit @other_chain, id)
 }
 
 // Removes the copies whose targets overlap the area, so that it can be planned afresh.
@@ -42,6 +47,7 @@ pub fn Plan.clear(edit self, area: Rect) {
   }
 
   @chain.clear()
+  @other_chain.clear()
 }
 
 pub fn Plan.touches(self, area: Rect) -> Bool {
@@ -54,9 +60,12 @@ pub fn Plan.first_for(edit self, area: Rect, wrong: Rect?) -> AreaCopy? {
   claim identical(@copies, old @copies)
   claim if result is some(area_copy) { @copies.get(id_of(area_copy)) == area_copy }
 
+  if @leads_to(@other_chain, area, wrong) { swap(edit @chain, edit @other_chain) }
   if not @leads_to(@chain, area, wrong) {
     id = try (@targets.find(area, _ => true) else @sources.find(try wrong, _ => true))
-    @chain = Map.of_pairs([(id, (try @copies.get(id)).target)])
+    target = (try @copies.get(id)).target
+    if not @chain.is_empty() { swap(edit @chain, edit @other_chain) }
+    @chain = Map.of_pairs([(id, target)])
   }
 
   for _ in 0..@copies.size {
@@ -79,6 +88,11 @@ fn Plan.leads_to(self, chain: Chain, area: Rect, wrong: Rect?) -> Bool {
   if chain.is_empty() { return false }
   first = @copies.get(chain.key_at(0)) else return false
   first.target.overlaps(area) or (wrong is some(part) and first.source.overlaps(part))
+}
+
+// Removes that copy, and those that it was waiting for.
+fn cut_at(edit chain: Chain, id: Id) {
+  while chain.has(id) and last_of(chain) is some(last) { chain.swap_remove(last) }
 }
 
 fn last_of(chain: Chain) -> Id? {

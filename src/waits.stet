@@ -4,16 +4,26 @@
 // long.
 import ./damage { Tile }
 import ./geometry { Point, Rect }
-import ./picture { Picture }
+import ./picture { Drawing, Picture }
 
 pub spec fn is_wrong(screen: Picture, shown: Picture, tile: Tile) -> Bool {
   not picture.agree_in(screen, shown, tile.area().clipped_to(screen.bounds()))
 }
 
-pub data Wait { began: Size }
+// When something was drawn, and when the viewer had last been sent a frame before that.
+pub data Wait { began: Size, last_frame: Size }
 
-pub type Waits { pub readonly tiles: Map<Tile, Wait> = Map(), pub readonly now: Size = 0 }
-  claim every _, wait in @tiles { wait.began <= @now }
+pub type Waits {
+  pub readonly tiles: Map<Tile, Wait> = Map(),
+  pub readonly now: Size = 0,
+  last_frame: Size = 0,
+  last_frame_before_copy: Size = 0,  // before the workstation's latest copy
+  all_later_than: Size = 0,          // This saves most searches for an older tile.
+}
+  claim @last_frame <= @now and @last_frame_before_copy <= @now and @all_later_than <= @now
+  claim every _, wait in @tiles {
+    @all_later_than < wait.began <= @now and wait.last_frame <= @now
+  }
 
 pub fn Waits.new() -> Waits { Waits {} }
 
@@ -40,37 +50,58 @@ pub spec fn Waits.follows(self, earlier: Waits) -> Bool {
   }
 }
 
-// The workstation has drawn on `area`.
-pub fn Waits.note_drawing(edit self, screen: Picture, shown: Picture, area: Rect) {
-  proved require shown.bounds() == screen.bounds(), @fits_outside(screen, shown, area)
+// The workstation has drawn this on `screen`.
+pub fn Waits.note_drawing(edit self, screen: Picture, shown: Picture, drawing: Drawing) {
+  proved require shown.bounds() == screen.bounds(), @fits_outside(screen, shown, drawing.target())
   claim @fits(screen, shown) and @follows(old self)
 
   @now += 1
-  @check_again(screen, shown, area)
+  if drawing is :area_copy(_) { @last_frame_before_copy = @last_frame }
+  _ = @check_again(screen, shown, drawing.target())
 }
 
-// The viewer has been sent a frame that makes `area` right.
-pub fn Waits.note_frame(edit self, screen: Picture, shown: Picture, area: Rect) {
-  proved require shown.bounds() == screen.bounds(), @fits_outside(screen, shown, area)
-  proved require picture.agree_in(screen, shown, area)
+// The viewer has been sent this. Returns whether it has overtaken: whether it's for something that
+// was drawn when a tile that's still waiting had already been passed over.
+pub fn Waits.note_frame(edit self, screen: Picture, shown: Picture, drawing: Drawing) -> Bool {
+  proved require shown.bounds() == screen.bounds(), @fits_outside(screen, shown, drawing.target())
+  proved require picture.agree_in(screen, shown, drawing.target())
   claim @fits(screen, shown) and @follows(old self)
 
-  @check_again(screen, shown, area)
+  // A copy may finish no tile, or go into one that has been wrong for long.
+  ended = @check_again(screen, shown, drawing.target())
+  passed_over = if drawing is :area_copy(_) { max(ended, @last_frame_before_copy) } else { ended }
+  @last_frame = @now
+  @has_any_from(passed_over)
 }
 
-fn Waits.check_again(edit self, screen: Picture, shown: Picture, area: Rect) {
+// Returns the latest `last_frame` of the waits that end, or 0.
+fn Waits.check_again(edit self, screen: Picture, shown: Picture, area: Rect) -> Size {
   proved require shown.bounds() == screen.bounds(), @fits_outside(screen, shown, area)
   claim @fits(screen, shown)
-  claim every tile, wait in @tiles { wait == ((old @tiles).get(tile) else Wait { began: @now }) }
 
+  var latest: Size = 0
   for tile in damage.tiles_in(area) {
     whole = tile.area().clipped_to(screen.bounds())
     if picture.differ_in(screen, shown, area.clipped_to(whole)) {
-      _ = @tiles.get_or_insert(tile, Wait { began: @now })
-    } else if @tiles.has(tile) and not picture.differ_in(screen, shown, whole) {
+      _ = @tiles.get_or_insert(tile, Wait { began: @now, last_frame: @last_frame })
+    } else if @tiles.get(tile) is some(wait) and not picture.differ_in(screen, shown, whole) {
+      latest = max(latest, wait.last_frame)
       @tiles.swap_remove(tile)
     }
   }
+
+  latest
+}
+
+// Is true if some tile has been waiting since `time` or before.
+fn Waits.has_any_from(edit self, time: Size) -> Bool {
+  proved require time <= @now
+  claim result == any _, wait in @tiles { wait.began <= time }
+
+  if time <= @all_later_than { return false }
+  if @tiles.any((_, wait) => wait.began <= time) { return true }
+  @all_later_than = time
+  false
 }
 
 // Is true if no tile has waited longer, and none that has waited as long is nearer to the pointer.

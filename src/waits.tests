@@ -19,12 +19,12 @@ test "a tile has waited since it last went wrong, and the nearest of the oldest 
     if step is :send {
       home.draw(current)
       current.apply_to(edit shown)
-      waits.note_frame(screen, shown, area)
+      _ = waits.note_frame(screen, shown, current)
     } else {
       drawn = if step is :draw { drawing } else { current }
       office.draw(drawn)
       drawn.apply_to(edit screen)
-      waits.note_drawing(screen, shown, area)
+      waits.note_drawing(screen, shown, drawn)
     }
 
     var wrong = Map<Tile, Int>()
