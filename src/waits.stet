@@ -53,6 +53,7 @@ pub spec fn Waits.follows(self, earlier: Waits) -> Bool {
 // The workstation has drawn this on `screen`.
 pub fn Waits.note_drawing(edit self, screen: Picture, shown: Picture, drawing: Drawing) {
   proved require shown.bounds() == screen.bounds(), @fits_outside(screen, shown, drawing.target())
+  proved require drawing.is_inside(screen.bounds())
   claim @fits(screen, shown) and @follows(old self)
 
   @now += 1
@@ -65,6 +66,7 @@ pub fn Waits.note_drawing(edit self, screen: Picture, shown: Picture, drawing: D
 pub fn Waits.note_frame(edit self, screen: Picture, shown: Picture, drawing: Drawing) -> Bool {
   proved require shown.bounds() == screen.bounds(), @fits_outside(screen, shown, drawing.target())
   proved require picture.agree_in(screen, shown, drawing.target())
+  proved require drawing.is_inside(screen.bounds())
   claim @fits(screen, shown) and @follows(old self)
 
   // A copy may finish no tile, or go into one that has been wrong for long.
@@ -77,20 +79,60 @@ pub fn Waits.note_frame(edit self, screen: Picture, shown: Picture, drawing: Dra
 // Returns the latest `last_frame` of the waits that end, or 0.
 fn Waits.check_again(edit self, screen: Picture, shown: Picture, area: Rect) -> Size {
   proved require shown.bounds() == screen.bounds(), @fits_outside(screen, shown, area)
-  claim @fits(screen, shown)
+  proved require @all_later_than < @now or picture.agree_in(screen, shown, area)
+  proved require screen.bounds().contains(area)
+  claim @fits(screen, shown) and result <= @now
+  claim identical(self, Waits { ..old self, tiles: @tiles })
+  claim every tile, wait in @tiles {
+    if (old @tiles).get(tile) is some(same) { wait == same } else { wait.began == @now }
+  }
 
   var latest: Size = 0
-  for tile in damage.tiles_in(area) {
-    whole = tile.area().clipped_to(screen.bounds())
-    if picture.differ_in(screen, shown, area.clipped_to(whole)) {
+  touched = damage.tiles_in(area)
+  for done, tile in touched {
+    invariant latest <= @now and identical(self, Waits { ..old self, tiles: @tiles })
+    invariant every _, wait in @tiles {
+      @all_later_than < wait.began <= @now and wait.last_frame <= @now
+    }
+
+    invariant every other: Tile {
+      if touched[..done].has(other) {
+        @tiles.has(other) == is_wrong(screen, shown, other)
+      } else {
+        @tiles.has(other) == (old @tiles).has(other)
+      }
+    }
+
+    invariant every other, wait in @tiles {
+      if (old @tiles).get(other) is some(same) { wait == same } else { wait.began == @now }
+    }
+
+    if is_wrong_now(screen, shown, tile, area, was_wrong: @tiles.has(tile)) {
       _ = @tiles.get_or_insert(tile, Wait { began: @now, last_frame: @last_frame })
-    } else if @tiles.get(tile) is some(wait) and not picture.differ_in(screen, shown, whole) {
-      latest = max(latest, wait.last_frame)
-      @tiles.swap_remove(tile)
+    } else if @tiles.swap_remove(tile) is some(ended) {
+      latest = max(latest, ended.last_frame)
     }
   }
 
   latest
+}
+
+// A tile that was right can only be wrong where it has changed, and that's quicker to compare.
+fn is_wrong_now(
+  screen: Picture,
+  shown: Picture,
+  tile: Tile,
+  changed: Rect,
+  was_wrong: Bool,
+) -> Bool {
+  proved require shown.bounds() == screen.bounds()
+  proved require was_wrong
+    or picture.differ_only_in(screen, shown, tile.area().clipped_to(screen.bounds()), changed)
+  claim result == is_wrong(screen, shown, tile)
+
+  whole = tile.area().clipped_to(screen.bounds())
+  picture.differ_in(screen, shown, changed.clipped_to(whole))
+    or (was_wrong and picture.differ_in(screen, shown, whole))
 }
 
 // Is true if some tile has been waiting since `time` or before.
@@ -116,15 +158,7 @@ pub spec fn Waits.is_longest(self, tile: Tile, pointer: Point) -> Bool {
 pub fn Waits.longest(self, pointer: Point) -> Tile? {
   claim if result is some(tile) { @is_longest(tile, pointer) } else { @tiles.is_empty() }
 
-  var best: (Size, Int, Tile)? = none
-  for tile, wait in @tiles {
-    if best is some((began, distance, _))
-        and (began, distance) <= (wait.began, tile.distance_from(pointer)) {
-      continue
-    }
-
-    best = (wait.began, tile.distance_from(pointer), tile)
-  }
-
-  best?.2
+  oldest = try @tiles.values().map(wait => wait.began).min()
+  tied = @tiles.filter_map((tile, wait) => if wait.began == oldest { tile } else { none })
+  tied.min_by(tile => tile.distance_from(pointer))
 }
