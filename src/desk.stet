@@ -66,6 +66,11 @@ pub type Desk { mirror: Mirror, pub readonly clicks: Clicks, viewer: Viewer = Vi
   claim every method except [admit_viewer, hear_viewer] { @viewer.pointer == old @viewer.pointer }
   claim every method except [hear_viewer] { @viewer.credit <= old @viewer.credit }
 
+  // Only a drawing, a new screen or a new viewer lets another 16 KB go out of turn.
+  claim every method except [admit_viewer, hear_workstation] {
+    @mirror.share.has_counted_since(old @mirror.share)
+  }
+
   // Only the workstation changes its screen.
   claim every method except [hear_workstation] { identical(@mirror.screen, old @mirror.screen) }
 
@@ -130,6 +135,8 @@ pub fn Desk.hear_workstation(edit self, message: Message) {
     }
     else => identical(@mirror.screen, old @mirror.screen)
   }
+
+  claim message is :screen(_, _) | :draw(_) or identical(@mirror, old @mirror)
 
   // Only a confirmation touches the clicks.
   claim if message is :handled(number) {
@@ -312,6 +319,12 @@ fn Desk.take_step(edit self, edit batch: List<u8>) {
   claim (old batch).is_prefix_of(batch) and @viewer.was_sent(batch[old batch.size..], old @viewer)
   claim batch.size + @viewer.credit == old batch.size + old @viewer.credit
   claim identical(@clicks, old @clicks)
+
+  // The share is told of every byte of drawing.
+  claim @mirror.share.has_counted_frame(
+    old @mirror.share,
+    if old @viewer.knows_size { batch.size - old batch.size } else { 0 },
+  )
 
   // It makes progress, unless the frame that it found really is more than the credit.
   claim @work_left() <= (old self).work_left()

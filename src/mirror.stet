@@ -35,6 +35,9 @@ pub type Mirror {
   claim @waits.fits(@screen, @shown)
   claim every method except [reset_viewer] { @waits.follows(old @waits) }
 
+  // Only sending a frame can open the share.
+  claim every method except [record_sent] { @share.since_overtaking >= old @share.since_overtaking }
+
 pub fn Mirror.new(width: Coordinate, height: Coordinate) -> Mirror {
   claim result.screen.width == width and result.screen.height == height
   claim picture.is_black(result.screen) and picture.is_black(result.shown)
@@ -164,6 +167,14 @@ pub fn Mirror.record_sent(edit self, drawing: Drawing, size: FrameSize) {
   proved require drawing is not :area_copy(_) or not @share.is_due() or @share.may_copy()
   claim drawing.turns(old @shown, @shown) and identical(@screen, old @screen)
   claim @work_left() < (old self).work_left()
+  claim @share.has_counted_frame(old @share, size)
+
+  // The share opens when a frame in turn overtakes, and at no other time.
+  claim if not (old @share).is_due() and @waits.is_overtaken_by(drawing, old @waits) {
+    @share.since_overtaking == 0
+  } else {
+    @share.since_overtaking >= old @share.since_overtaking
+  }
 
   drawing.apply_to(edit @shown)
   proof picture.needed_drawing_makes_progress(drawing, @screen, old @shown, @shown)

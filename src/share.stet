@@ -27,6 +27,22 @@ pub type Share {
   claim 3 * @totals.out_of_turn + @earned <= @totals.in_turn
   claim 0 <= @earned < 4 * max_frame_size
 
+  // Only the workstation's drawing makes room for another run.
+  claim every method except [note_drawing] { @has_counted_since(old self) }
+
+// Is true if all that has gone out of turn since `earlier` counts toward the run.
+pub spec fn Share.has_counted_since(self, earlier: Share) -> Bool {
+  @since_drawing - earlier.since_drawing == @totals.out_of_turn - earlier.totals.out_of_turn
+}
+
+// Is true if one frame of this size has been counted since `earlier`, on the side that was due.
+pub spec fn Share.has_counted_frame(self, earlier: Share, size: Int) -> Bool {
+  out_of_turn = if earlier.is_due() { size } else { 0 }
+  @totals.out_of_turn == earlier.totals.out_of_turn + out_of_turn
+    and @totals.in_turn == earlier.totals.in_turn + size - out_of_turn
+    and @has_counted_since(earlier)
+}
+
 pub fn Share.new() -> Share { Share {} }
 
 // Is true if the next frame goes out of turn. It's earned first, whatever its size turns out to be.

@@ -61,19 +61,36 @@ pub fn Waits.note_drawing(edit self, screen: Picture, shown: Picture, drawing: D
   _ = @check_again(screen, shown, drawing.target())
 }
 
-// The viewer has been sent this. Returns whether it has overtaken: whether it's for something that
-// was drawn when a tile that's still waiting had already been passed over.
+// Is true if `sent` is for something that was drawn when a tile that's still waiting had already
+// been passed over. A copy may finish no tile, so it also dates from the workstation's latest.
+pub spec fn Waits.is_overtaken_by(self, sent: Drawing, earlier: Waits) -> Bool {
+  any _, wait in @tiles {
+    (sent is :area_copy(_) and wait.began <= earlier.last_frame_before_copy)
+      or any tile, ended in earlier.tiles {
+        not @tiles.has(tile) and wait.began <= ended.last_frame
+      }
+  }
+}
+
+// The viewer has been sent this. Returns whether it has overtaken.
 pub fn Waits.note_frame(edit self, screen: Picture, shown: Picture, drawing: Drawing) -> Bool {
   proved require shown.bounds() == screen.bounds(), @fits_outside(screen, shown, drawing.target())
   proved require picture.agree_in(screen, shown, drawing.target())
   proved require drawing.is_inside(screen.bounds())
   claim @fits(screen, shown) and @follows(old self)
+  claim result == @is_overtaken_by(drawing, old self)
 
-  // A copy may finish no tile, or go into one that has been wrong for long.
   ended = @check_again(screen, shown, drawing.target())
   passed_over = if drawing is :area_copy(_) { max(ended, @last_frame_before_copy) } else { ended }
   @last_frame = @now
   @has_any_from(passed_over)
+}
+
+// Is true if `time` is the latest `last_frame` of the waits that have ended, or 0 if none has.
+spec fn Waits.is_latest_to_end(self, time: Int, earlier: Waits) -> Bool {
+  (every tile, wait in earlier.tiles { @tiles.has(tile) or wait.last_frame <= time })
+    and (time == 0
+      or any tile, wait in earlier.tiles { not @tiles.has(tile) and wait.last_frame == time })
 }
 
 // Returns the latest `last_frame` of the waits that end, or 0.
@@ -82,6 +99,7 @@ fn Waits.check_again(edit self, screen: Picture, shown: Picture, area: Rect) -> 
   proved require @all_later_than < @now or picture.agree_in(screen, shown, area)
   proved require screen.bounds().contains(area)
   claim @fits(screen, shown) and result <= @now
+  claim @is_latest_to_end(result, old self)
   claim identical(self, Waits { ..old self, tiles: @tiles })
   claim every tile, wait in @tiles {
     if (old @tiles).get(tile) is some(same) { wait == same } else { wait.began == @now }
@@ -90,6 +108,7 @@ fn Waits.check_again(edit self, screen: Picture, shown: Picture, area: Rect) -> 
   var latest: Size = 0
   touched = damage.tiles_in(area)
   for done, tile in touched {
+    invariant @is_latest_to_end(latest, old self)
     invariant latest <= @now and identical(self, Waits { ..old self, tiles: @tiles })
     invariant every _, wait in @tiles {
       @all_later_than < wait.began <= @now and wait.last_frame <= @now
