@@ -24,8 +24,8 @@ type Pattern =
   | stamps    // that all have their sources in two tiles, under the pointer
   | gather    // small copies out of an area that one large copy then overwrites
 
-// What the workstation does after the pattern.
-type Sequel = rests | scrolls | erases
+// What the workstation does after the pattern. A flash under the pointer brings in the share.
+type Sequel = rests | scrolls | erases | flashes
 
 fn main() -> u8 {
   port = settings.port("PORT") else panic("PORT isn't set")
@@ -81,8 +81,12 @@ fn longest_wait(
       if sequel is :erases and round == 1 { send(edit office, :draw(:fill(screen, 0))) }
     }
 
+    if sequel is :flashes {
+      send(edit office, :draw(:fill(Rect(0, 0, 4, 4), Color(round))))
+    }
+
     office.flush()
-    if pattern is :stamps { send(edit home, :pointer(Point { x: 0, y: 0 })) }
+    if pattern is :stamps or sequel is :flashes { send(edit home, :pointer(Point { x: 0, y: 0 })) }
     send(edit home, :credit(if round == 0 { 15 } else { 32 << 10 }))
     home.flush()
     _ = tasks.sleep(1ms)
