@@ -1,10 +1,7 @@
 # Notes
 
 ## Open questions
-- **Should an old click ever expire?** The spec says that none is dropped, so a workstation that comes back after an hour gets the clicks that were made meanwhile.
-- **What should give way at 65,536 unconfirmed clicks?** Memory is finite, so it's the picture: it stops once the viewer's credit runs out, until a click is confirmed. Letting clicks expire would keep it moving.
-- **Should the viewer keep her picture when the workstation reconnects?** Its `S` blanks her screen, and all of it is sent again, which is 6 MB for that photo. The relay could instead send only what differs, but would have to be told when the repainting is over.
-- **Will a desk have more than one viewing device?** Clicks are numbered for one. If one device loses its connection with a click on the way, and another then clicks, the first takes its own click for delivered when it returns.
+- **Which gives way if a busy area is redrawn only rarely: the fifth, or the 16 KB?** The relay can't tell which drawing is the last, so it sends at most 16 KB out of turn after each. If over about 64 KB goes out between one drawing and the next, the oldest tiles can get under a fifth. They still get their turns.
 
 ## What must always hold
 1. When the workstation goes quiet, my picture becomes identical to it, pixel for pixel.
@@ -25,6 +22,9 @@
 - A valid copy may be sent as painting: if it's under 64 pixels, if it has been cut into slivers, or if more than 32,768 are waiting. Its edge may be trimmed to a tile where the source is partly out of date.
 - A source is up to date if the viewer has the right pixels there, even by chance. So a scroll of a mostly white plan may come with many small copies.
 - Once a frame hasn't fitted the viewer's credit, no more of the picture is sent until its next grant, even if a later frame would fit.
+- Clicks never expire. At 65,536 unconfirmed clicks, the picture gives way: it stops once the viewer's credit runs out, until a click is confirmed.
+- A desk has one viewing device at a time.
+- A workstation's `S` blanks the viewer, even when it's only reconnecting, and the whole picture is sent again.
 - Pointer moves only steer the relay. The workstation is sent clicks alone, unchanged, even if one is outside the screen.
 - A screen is only refused for lack of memory if it has more pixels than the desk's present one, and then the picture stays as it was.
 - Nothing is saved. After a restart, the picture and any unconfirmed clicks come from the two ends again.

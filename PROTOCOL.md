@@ -83,6 +83,9 @@ broken connections, and restarts of the relay:
 - The viewer keeps each click until it's confirmed. After a welcome, it goes on from `last_click` + 1,
   beginning with any later clicks that it has kept. If the relay has restarted and the workstation had
   no record, `last_click` is 0 again, and the viewer has to renumber those clicks from 1.
+- The numbers are for one viewing device at a time. A device that returns after another has clicked
+  can't tell whether its own unconfirmed clicks arrived.
 - The workstation is sent at most 1,024 clicks beyond the last that it has confirmed.
-- The relay holds 65,536 unconfirmed clicks. While it has that many, it goes on sending to the viewer,
-  but reads nothing from it, not even credit. A viewer that holds back its 65,536th never meets this.
+- The relay holds 65,536 unconfirmed clicks, and they never expire. While it has that many, it goes on
+  sending to the viewer, but reads nothing from it, not even credit. A viewer that holds back its
+  65,536th never meets this.
