@@ -23,7 +23,7 @@ the desk's earlier one of the same kind.
 |-|-|
 | `bad_token` | The token is unknown, or is for the other end. |
 | `bad_message` | A frame is malformed, or isn't one that this end may send. |
-| `bad_click` | A click is out of sequence, or the workstation has confirmed one that it was never sent. |
+| `bad_click` | A click or key is out of sequence, or the workstation has confirmed one that it was never sent. |
 | `off_screen` | A drawing reaches outside the screen. |
 | `no_workstation` | The desk's workstation hasn't signed in since the relay started. |
 | `replaced` | A newer connection has taken this one's place. |
@@ -65,15 +65,20 @@ pointer is at the top left until the viewer says otherwise.
 The relay keeps the picture when the workstation leaves, but the last drawings may have been lost on
 the way. So a workstation begins each connection with `S`, and paints its whole screen.
 
-## Clicks
+## Clicks and keys
 
 | Message | Fields | Goes from |
 |-|-|-|
 | `K` click | `number:8 x:2 y:2 button:1 press:1` | the viewer to the workstation |
+| `T` key | `number:8 x:2 y:2 key:2 press:1` | the viewer to the workstation |
 | `H` handled | `number:8` | the workstation to the viewer |
 
 `press` is 1 for a press and 0 for a release. The two ends agree on what `button` means. A click also
-moves the pointer. `H` confirms every click up to that number. Neither message costs credit.
+moves the pointer. `H` confirms every click up to that number. None of these messages costs credit.
+
+Keys and clicks share one sequence of numbers, and all that this page says of clicks covers both
+together. The two ends agree on what `key` means, and x, y is where the pointer was. Repeated presses
+are passed on, and so are releases of keys that aren't down.
 
 A desk's clicks are numbered from 1 to at most 2^56, with no gaps. That's what carries them across
 broken connections, and restarts of the relay:

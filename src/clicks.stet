@@ -1,5 +1,6 @@
 // The clicks on their way to a workstation. Each is kept until the workstation says that it has
-// handled it, so a broken connection loses none.
+// handled it, so a broken connection loses none. Keys follow all the same rules, so in this program
+// a key's press or release is a click too.
 import ./geometry { Point }
 
 // The viewer's grants come behind its clicks, so a full queue holds up its picture. This is far
@@ -9,8 +10,10 @@ const max_waiting = 65_536
 // These fit in a socket's buffer, so a workstation can paint its whole screen before it reads any.
 const max_in_flight = 1024
 
+pub type Control = button(u8) | key(u16)
+
 // A press or a release. A desk's clicks are numbered from 1, with no gaps.
-pub data Click { number: Size, point: Point, button: u8, is_press: Bool }
+pub data Click { number: Size, point: Point, control: Control, is_press: Bool }
 
 pub data WrongNumber {}
 

@@ -1,5 +1,10 @@
 fn click(number: Size) -> Click {
-  Click { number, point: Point { x: number % 100, y: 0 }, button: 1, is_press: number % 2 == 1 }
+  Click {
+    number,
+    point: Point { x: number % 100, y: 0 },
+    control: :button(1),
+    is_press: number % 2 == 1,
+  }
 }
 
 test "a click that skips or repeats a number is refused" {

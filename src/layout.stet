@@ -19,7 +19,10 @@ pub spec fn body_of(message: Message) -> List<u8> {
     :draw(drawing) => drawing_body(drawing)
     :credit(bytes) => ['M'] + big_endian_bytes(bytes, 4)
     :pointer(point) => ['P'] + pair_bytes(point.x, point.y)
-    :click(click) => ['K'] + click_bytes(click)
+    :click(click) => match click.control {
+      :button(_) => ['K'] + click_bytes(click)
+      :key(_) => ['T'] + click_bytes(click)
+    }
     :handled(number) => ['H'] + big_endian_bytes(number, 8)
   }
 }
@@ -36,6 +39,10 @@ spec fn is_pointer_body(body: [u8]) -> Bool { body.size == 5 and body[0] == 'P' 
 
 spec fn is_click_body(body: [u8]) -> Bool {
   body.size == 15 and body[0] == 'K' and big_endian(body[1..9]) <= 1 << 56 and body[14] <= 1
+}
+
+spec fn is_key_body(body: [u8]) -> Bool {
+  body.size == 16 and body[0] == 'T' and big_endian(body[1..9]) <= 1 << 56 and body[15] <= 1
 }
 
 spec fn drawing_body(drawing: Drawing) -> List<u8> {
@@ -91,7 +98,15 @@ spec fn copy_bytes(area_copy: AreaCopy) -> List<u8> {
 spec fn click_bytes(click: Click) -> List<u8> {
   big_endian_bytes(click.number, 8)
     + pair_bytes(click.point.x, click.point.y)
-    + [click.button, if click.is_press { 1 } else { 0 }]
+    + control_bytes(click.control)
+    + [if click.is_press { 1 } else { 0 }]
+}
+
+spec fn control_bytes(control: Control) -> List<u8> {
+  match control {
+    :button(button) => [button]
+    :key(key) => big_endian_bytes(key, 2)
+  }
 }
 
 spec fn rect_bytes(area: Rect) -> List<u8> {

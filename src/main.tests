@@ -211,7 +211,7 @@ fn numbered_clicks(first: Size, last: Size) -> List<Message> {
     Message.click(Click {
       number,
       point: Point { x: 90, y: number % 0x1_00_00 },
-      button: 1,
+      control: :button(1),
       is_press: number % 2 == 1,
     })
   })
@@ -663,5 +663,63 @@ test "neither another desk nor a replaced connection changes what a desk's ends 
     alone = heard_by_ann("alone", moves.filter(move => move.owner is :ann), is_meddling: false)
     expect in_company == alone
     expect alone.any(reply => not targets_of(reply).is_empty())
+  })
+}
+
+const usual_point: Point = Point { x: 10, y: 10 }
+
+fn key_press(number: Size, key: u16, point: Point = usual_point) -> Message {
+  :click(Click { number, point, control: :key(key), is_press: true })
+}
+
+fn key_release(number: Size, key: u16, point: Point = usual_point) -> Message {
+  :click(Click { number, point, control: :key(key), is_press: false })
+}
+
+fn button_press(number: Size, point: Point = usual_point) -> Message {
+  :click(Click { number, point, control: :button(1), is_press: true })
+}
+
+test "keys and clicks share one sequence, which is resumed and confirmed as one" {
+  with_server(() => {
+    sign_in_both(9, 9)
+    typed = [
+      key_press(1, 225),
+      button_press(2),
+      key_press(3, 4),
+      key_press(4, 4),
+      key_release(5, 4),
+      key_release(6, 225),
+    ]
+    expect send("home", typed) == []
+    expect receive("office") == typed
+    expect send("office again", [:workstation(2, office_token)])
+      == [Message.welcome(6)] + typed[2..]
+    expect receive("home") == [:handled(2)]
+    expect send("office again", [:handled(6)]) == []
+    expect receive("home") == [:handled(6)]
+    scenarios.close("home")
+    expect receive("office again") == []
+    expect send("laptop", [:viewer(home_token)]) == [:welcome(6), :handled(6)]
+    expect send("laptop", [key_press(8, 4)]) == [:goodbye(:bad_click)]
+    expect receive("office again") == []
+  })
+}
+
+test "a key steers the picture as a click does" {
+  with_server(() => {
+    (corner, far) = (Rect(0, 0, 32, 32), Rect(1600, 800, 32, 32))
+    point = Point { x: 1610, y: 810 }
+    sign_in_both(1920, 1080)
+    _ = send("office", [:draw(photo(corner)), :draw(photo(far))])
+    expect send("home", [key_press(1, 4, point), key_release(2, 4, point), :credit(8192)])
+      == [:screen(1920, 1080), :draw(photo(far)), :draw(photo(corner))]
+  })
+}
+
+test "a workstation may not send a key" {
+  with_server(() => {
+    sign_in_both(9, 9)
+    expect send("office", [key_press(1, 4)]) == [:goodbye(:bad_message)]
   })
 }

@@ -2,7 +2,7 @@
 part layout, proofs/frames
 
 import cursor { Cursor }
-import ./clicks { Click }
+import ./clicks { Click, Control }
 import ./geometry { AreaCopy, Coordinate, Offset, Point, Rect }
 import ./picture { Block, Color, Drawing }
 
@@ -52,7 +52,7 @@ pub fn decode(body: [u8]) -> Message? {
 
   // These go by the bytes alone, since a type that's too narrow would also narrow the claim above.
   claim if is_pointer_body(body) { result is some(:pointer(_)) }
-  claim if is_click_body(body) { result is some(:click(_)) }
+  claim if is_click_body(body) or is_key_body(body) { result is some(:click(_)) }
 
   var fields = cursor.new(body)
   message = read_message(edit fields) catch _ { return none }
@@ -78,7 +78,8 @@ fn read_message(edit fields: Cursor) -> Message {
     'C' => :draw(:area_copy(read_copy(edit fields)))
     'M' => :credit(fields.be32())
     'P' => :pointer(read_point(edit fields))
-    'K' => :click(read_click(edit fields))
+    'K' => :click(read_click(edit fields, is_key: false))
+    'T' => :click(read_click(edit fields, is_key: true))
     'H' => :handled(read_click_number(edit fields))
     else => fail Malformed {}
   }
@@ -229,9 +230,9 @@ fn read_click_number(edit fields: Cursor) -> Size {
   Size.of(Int.of(fields.be64()) else fail Malformed {}) else fail Malformed {}
 }
 
-fn read_click(edit fields: Cursor) -> Click {
+fn read_click(edit fields: Cursor, is_key: Bool) -> Click {
   claim every click: Click {
-    if (old fields.rest).starts_with(click_bytes(click)) {
+    if is_key == (click.control is :key(_)) and (old fields.rest).starts_with(click_bytes(click)) {
       succeeds and result == click and old fields.rest == click_bytes(click) + fields.rest
     }
   }
@@ -239,7 +240,7 @@ fn read_click(edit fields: Cursor) -> Click {
   Click {
     number: read_click_number(edit fields),
     point: read_point(edit fields),
-    button: fields.u8(),
+    control: if is_key { Control.key(fields.be16()) } else { Control.button(fields.u8()) },
     is_press: match fields.u8() {
       0 => false
       1 => true
@@ -279,10 +280,15 @@ pub fn encode(message: Message) -> List<u8> {
       put_pair(edit body, point.x, point.y)
     }
     :click(click) => {
-      body.push('K')
+      body.push(if click.control is :key(_) { 'T' } else { 'K' })
       body.put_be64(u64(click.number))
       put_pair(edit body, click.point.x, click.point.y)
-      body.extend([click.button, u8(click.is_press)])
+      match click.control {
+        :button(button) => body.push(button)
+        :key(key) => body.put_be16(key)
+      }
+
+      body.push(u8(click.is_press))
     }
     :handled(number) => {
       body.push('H')

@@ -47,9 +47,14 @@ test "a place that no screen could have is malformed" {
 }
 
 test "the clicks' messages have the bytes that PROTOCOL.md gives" {
-  click = Click { number: 258, point: Point { x: 3, y: 4 }, button: 5, is_press: true }
+  click = Click { number: 258, point: Point { x: 3, y: 4 }, control: :button(5), is_press: true }
   expect_bytes(:click(click), "\0\x0fK\0\0\0\0\0\0\x01\x02\0\x03\0\x04\x05\x01")
   expect_bytes(:handled(258), "\0\x09H\0\0\0\0\0\0\x01\x02")
+}
+
+test "a key has the bytes that PROTOCOL.md gives" {
+  key = Click { number: 258, point: Point { x: 3, y: 4 }, control: :key(0x05_06), is_press: true }
+  expect_bytes(:click(key), "\0\x10T\0\0\0\0\0\0\x01\x02\0\x03\0\x04\x05\x06\x01")
 }
 
 test "a click's number and its press are checked" {
@@ -80,6 +85,7 @@ fn is_well_formed(body: [u8]) -> Bool {
     'M' | 'P' => body.size == 5
     'H' => body.size == 9 and body.load_be64(1) <= 1 << 56
     'K' => body.size == 15 and body.load_be64(1) <= 1 << 56 and body[14] <= 1
+    'T' => body.size == 16 and body.load_be64(1) <= 1 << 56 and body[15] <= 1
     'F' => body.size == 12 and fits_from(body, 1)
     'C' => body.size == 13 and fits_from(body, 1) and fits_from(body, 9)
     'B' => body.size >= 9 and fits_from(body, 1) and body.size == 9 + 3 * pixels_in(body)
@@ -118,6 +124,7 @@ test "a frame that's cut, padded or changed in any byte is refused just when it'
     "P\0\0\0\x01",
     "H{number}",
     "K{number}\0\0\0\x01\x01\x01",
+    "T{number}\0\0\0\x01\0\x01\x01",
     "F{area}abc",
     "C{area}\0\0\0\0",
     "B{area}abcdef",

@@ -53,5 +53,5 @@ pub fn receive(edit connection: Connection) -> Message {
 
 pub fn click(number: Size) -> Message {
   point = Point { x: number * 7 % max_side, y: number * 3 % max_side }
-  :click(Click { number, point, button: 1, is_press: number % 2 == 1 })
+  :click(Click { number, point, control: :button(1), is_press: number % 2 == 1 })
 }
