@@ -94,3 +94,21 @@ broken connections, and restarts of the relay:
 - The relay holds 65,536 unconfirmed clicks, and they never expire. While it has that many, it goes on
   sending to the viewer, but reads nothing from it, not even credit. A viewer that holds back its
   65,536th never meets this.
+
+## Moves
+
+| Message | Fields | Goes from |
+|-|-|-|
+| `Q` next move | none | the workstation to the relay |
+| `P` pointer | `x:2 y:2` | the relay to the workstation, in answer |
+
+The answer is one `P`, with the latest position that the viewer gave in a `P`, `K` or `T`, even if
+that's off the screen. It goes as soon as all of these are true:
+
+- No click or key is still to be sent on the workstation's connection.
+- A viewer is connected, and has given a position on its present connection.
+- That position isn't the last one that the workstation's connection was sent, in a `P`, `K` or `T`.
+
+So a busy workstation skips old moves. Several `Q`s before an answer count as one, and a `Q` ends with
+its connection. Moves have no number, and cost no credit. After a welcome, a viewer should send the
+clicks that it has kept before any `P`, or the move could overtake them.

@@ -67,6 +67,8 @@ pub fn Clicks.last_due(self) -> Size {
 
 pub fn Clicks.has_due(self) -> Bool { @sent < @last_due() }
 
+pub fn Clicks.has_sent_all(self) -> Bool { @sent == @accepted }
+
 pub fn Clicks.take_due(edit self) -> List<Click> {
   // It carries on from the last click that was sent, and leaves none behind that's due.
   claim result == @waiting[old @sent - @handled..@sent - @handled]

@@ -13,13 +13,16 @@ const batch_size = 8 << 10
 
 // What the relay knows of the viewer's current connection.
 type Viewer {
-  pointer: Point = Point { x: 0, y: 0 },
+  position: Point? = none,    // the latest that it gave, for as long as it's connected
   credit: u32 = 0,            // how many more bytes of picture it may be sent
   needs_credit: Bool = true,  // Nothing is prepared for it until more credit arrives.
   knows_size: Bool = false,
   known_handled: Size = 0,  // the last click that it has been told is handled
   sent: ProofOnly<List<Message>> = proof_only([]),  // all that it has been sent since its welcome
 }
+
+// Where the picture is sent first.
+fn Viewer.pointer(self) -> Point { @position else Point { x: 0, y: 0 } }
 
 // Is true if `bytes` are the frames of the messages that have been recorded since `earlier`.
 spec fn Viewer.was_sent(self, bytes: [u8], earlier: Viewer) -> Bool {
@@ -40,7 +43,18 @@ fn Viewer.spend(edit self, message: Message, edit batch: List<u8>) -> Bool {
   true
 }
 
-pub type Desk { mirror: Mirror, pub readonly clicks: Clicks, viewer: Viewer = Viewer {} }
+// What the relay knows of the workstation's current connection.
+type Workstation {
+  wants_move: Bool = false,
+  known_position: Point? = none,  // the last that it was sent, in a move or a click
+}
+
+pub type Desk {
+  mirror: Mirror,
+  pub readonly clicks: Clicks,
+  viewer: Viewer = Viewer {},
+  workstation: Workstation = Workstation {},
+}
   // The viewer forgets a click once it's confirmed, so none is confirmed before it's handled.
   claim every message in @viewer.sent {
     if message is :handled(number) { number <= @clicks.handled }
@@ -63,8 +77,19 @@ pub type Desk { mirror: Mirror, pub readonly clicks: Clicks, viewer: Viewer = Vi
   }
 
   // Only the viewer moves its pointer, or adds to its credit.
-  claim every method except [admit_viewer, hear_viewer] { @viewer.pointer == old @viewer.pointer }
+  claim every method except [admit_viewer, dismiss_viewer, hear_viewer] {
+    @viewer.position == old @viewer.position
+  }
   claim every method except [hear_viewer] { @viewer.credit <= old @viewer.credit }
+
+  // A request for a move stands until it's answered, and a position is only known once it's sent.
+  claim every method except [admit_workstation, hear_workstation, take_workstation_output] {
+    @workstation.wants_move == old @workstation.wants_move
+  }
+
+  claim every method except [admit_workstation, take_workstation_output] {
+    @workstation.known_position == old @workstation.known_position
+  }
 
   // Only a drawing, a new screen or a new viewer lets another 16 KB go out of turn.
   claim every method except [admit_viewer, hear_workstation] {
@@ -111,15 +136,28 @@ pub fn Desk.admit_workstation(edit self, handled: Size) {
   claim @clicks.accepted == old @clicks.accepted
   claim if fails { identical(self, old self) }
 
+  // It hasn't asked for a move, and knows no position.
+  claim if succeeds {
+    not @workstation.wants_move and @workstation.known_position is none
+  }
+
   @clicks.resume(handled) catch _ { fail Refusal.bad_click }
+  @workstation = Workstation {}
 }
 
 pub fn Desk.admit_viewer(edit self) {
-  claim @viewer.sent.is_empty() and @viewer.credit == 0
+  claim @viewer.sent.is_empty() and @viewer.credit == 0 and @viewer.position is none
   claim identical(@clicks, old @clicks)
 
   @viewer = Viewer {}
   @mirror.reset_viewer()
+}
+
+// The viewer's connection has ended.
+pub fn Desk.dismiss_viewer(edit self) {
+  claim @viewer.position is none
+
+  @viewer.position = none
 }
 
 pub fn Desk.hear_workstation(edit self, message: Message) {
@@ -148,6 +186,9 @@ pub fn Desk.hear_workstation(edit self, message: Message) {
     identical(@clicks, old @clicks)
   }
 
+  claim @workstation.wants_move == (old @workstation.wants_move or message is :next_move)
+  claim if message is :next_move { succeeds }
+
   match message {
     :screen(width, height) => {
       @mirror = Mirror(0, 0)  // The old screen goes first, so that there needn't be room for two.
@@ -159,6 +200,7 @@ pub fn Desk.hear_workstation(edit self, message: Message) {
       @mirror.draw(drawing)
     }
     :handled(number) => @clicks.confirm(number) catch _ { fail Refusal.bad_click }
+    :next_move => @workstation.wants_move = true
     else => fail Refusal.bad_message
   }
 }
@@ -176,9 +218,9 @@ pub fn Desk.hear_viewer(edit self, message: Message) {
   }
 
   claim match message {
-    :pointer(point) => succeeds and @viewer.pointer == point
-    :click(click) => fails or @viewer.pointer == click.point
-    else => @viewer.pointer == old @viewer.pointer
+    :pointer(point) => succeeds and @viewer.position == point
+    :click(click) => fails or @viewer.position == click.point
+    else => @viewer.position == old @viewer.position
   }
 
   claim if message is :credit(bytes) and old @viewer.credit + bytes <= 0xff_ff_ff_ff {
@@ -190,10 +232,10 @@ pub fn Desk.hear_viewer(edit self, message: Message) {
   claim @work_left() == (old self).work_left()
 
   match message {
-    :pointer(point) => @viewer.pointer = point
+    :pointer(point) => @viewer.position = point
     :click(click) => {
       @clicks.accept(click) catch _ { fail Refusal.bad_click }
-      @viewer.pointer = click.point
+      @viewer.position = click.point
     }
     :credit(bytes) => {
       @viewer.credit = @viewer.credit.checked_add(bytes) else fail Refusal.bad_message
@@ -204,19 +246,43 @@ pub fn Desk.hear_viewer(edit self, message: Message) {
 }
 
 pub fn Desk.has_workstation_output(self) -> Bool {
-  claim result == (@clicks.sent < @clicks.last_due())
+  claim result == (@clicks.sent < @clicks.last_due() or @due_move() is not none)
 
-  @clicks.has_due()
+  @clicks.has_due() or @due_move() is not none
+}
+
+// Moves aren't queued. The latest position is newer than every click, so it waits for them all.
+fn Desk.due_move(self) -> Point? {
+  if not @workstation.wants_move or not @clicks.has_sent_all() { return none }
+  if @viewer.position == @workstation.known_position { none } else { @viewer.position }
 }
 
 pub fn Desk.take_workstation_output(edit self) -> List<u8> {
-  claim result
-    == @clicks.waiting[old @clicks.sent - @clicks.handled..@clicks.sent - @clicks.handled].flat_map(
-      click => wire.frame_of(:click(click))
-    )
+  spec queue = old @clicks
+  spec sent = queue.waiting[queue.sent - queue.handled..queue.last_due() - queue.handled]
+  spec frames = sent.flat_map(click => wire.frame_of(:click(click)))
+  spec known = sent.last()?.point else old @workstation.known_position
+
+  // A move comes last, and just when it's been asked for, no click is left behind, and it's news.
+  claim if old @workstation.wants_move
+      and @clicks.sent == @clicks.accepted
+      and @viewer.position is some(point)
+      and point != known {
+    result == frames + wire.frame_of(:pointer(point))
+      and @workstation == Workstation { wants_move: false, known_position: point }
+  } else {
+    result == frames and @workstation == Workstation { ..old @workstation, known_position: known }
+  }
+
   claim @clicks.waiting == old @clicks.waiting and @clicks.sent == @clicks.last_due()
 
-  @clicks.take_due().flat_map(click => wire.encode(:click(click)))
+  due = @clicks.take_due()
+  if due.last() is some(click) { @workstation.known_position = click.point }
+  output = due.flat_map(click => wire.encode(:click(click)))
+
+  point = @due_move() else return output
+  @workstation = Workstation { wants_move: false, known_position: point }
+  output + wire.encode(:pointer(point))
 }
 
 pub fn Desk.has_viewer_output(self) -> Bool {
@@ -304,7 +370,7 @@ spec fn Desk.may_send(self, message: Message) -> Bool {
   :draw(drawing) = message else return false
   drawing.is_current(screen, shown)
     and drawing.is_needed(screen, shown)
-    and @mirror.has_its_turn(drawing, @viewer.pointer)
+    and @mirror.has_its_turn(drawing, @viewer.pointer())
 }
 
 spec fn Desk.is_short_of_credit(self) -> Bool {
@@ -342,7 +408,7 @@ fn Desk.take_step(edit self, edit batch: List<u8>) {
   if not @viewer.knows_size {
     @viewer.knows_size =
       @viewer.spend(:screen(@mirror.screen.width, @mirror.screen.height), edit batch)
-  } else if @mirror.step(@viewer.pointer) is some(drawing) {
+  } else if @mirror.step(@viewer.pointer()) is some(drawing) {
     proof wire.credit_covers_a_tile(drawing)
     start = batch.size
     if @viewer.spend(:draw(drawing), edit batch) {

@@ -19,6 +19,7 @@ pub spec fn body_of(message: Message) -> List<u8> {
     :draw(drawing) => drawing_body(drawing)
     :credit(bytes) => ['M'] + big_endian_bytes(bytes, 4)
     :pointer(point) => ['P'] + pair_bytes(point.x, point.y)
+    :next_move => ['Q']
     :click(click) => match click.control {
       :button(_) => ['K'] + click_bytes(click)
       :key(_) => ['T'] + click_bytes(click)

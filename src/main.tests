@@ -4,7 +4,7 @@ import tasks
 import server/scenarios { checkpoint, send_sigterm, wait, write_bytes }
 import ./canvas { Canvas, messages_in, photo }
 import ./clicks { Click }
-import ./geometry { Point, Rect }
+import ./geometry { Offset, Point, Rect }
 import ./wire { Message }
 
 with scenarios
@@ -721,5 +721,87 @@ test "a workstation may not send a key" {
   with_server(() => {
     sign_in_both(9, 9)
     expect send("office", [key_press(1, 4)]) == [:goodbye(:bad_message)]
+  })
+}
+
+fn move_to(x: Offset, y: Offset) -> Message { :pointer(Point { x, y }) }
+
+test "the workstation gets just the latest position, and only when it has asked" {
+  with_server(() => {
+    sign_in_both(9, 9)
+    _ = send("home", List.filled_by(1000, i => move_to(i + 1, 50)))
+    expect receive("office") == []
+    expect send("office", [:next_move]) == [move_to(1000, 50)]
+    expect send("office", [:next_move, :next_move, :next_move]) == []
+    _ = send("home", [move_to(1000, 50)])
+    expect receive("office") == []
+    _ = send("home", [move_to(65_535, 7)])
+    expect receive("office") == [move_to(65_535, 7)]
+    _ = send("home", [move_to(8, 8)])
+    expect receive("office") == []
+    expect send("office", [:next_move]) == [move_to(8, 8)]
+  })
+}
+
+test "no move is sent before the viewer gives a position, or if a click has carried it" {
+  with_server(() => {
+    click = button_press(1, Point { x: 9, y: 9 })
+    sign_in_both(9, 9)
+    expect send("office", [:next_move]) == []
+    _ = send("home", [move_to(5, 5)])
+    expect receive("office") == [move_to(5, 5)]
+    _ = send("home", [move_to(6, 6), click])
+    expect receive("office") == [click]
+    expect send("office", [:next_move]) == []
+    _ = send("home", [move_to(5, 5)])
+    expect receive("office") == [move_to(5, 5)]
+  })
+}
+
+test "a move waits behind a click that can't be sent yet" {
+  with_server(() => {
+    sign_in_both(9, 9)
+    _ = send("office", [:next_move])
+    _ = send("home", numbered_clicks(1, 1025) + [move_to(300, 200)])
+    expect receive("office") == numbered_clicks(1, 1024)
+    expect send("office", [:handled(1)]) == numbered_clicks(1025, 1025) + [move_to(300, 200)]
+  })
+}
+
+test "a new workstation connection hasn't asked for a move, and hasn't been sent one" {
+  with_server(() => {
+    sign_in_both(9, 9)
+    _ = send("home", [move_to(0, 0)])
+    expect send("office", [:next_move]) == [move_to(0, 0)]
+    expect send("office", [:next_move]) == []
+    expect send("office again", [:workstation(0, office_token)]) == [:welcome(0)]
+    expect send("office again", [:next_move]) == [move_to(0, 0)]
+  })
+}
+
+type Ending = closes | is_replaced | misnumbers | garbles | asks_for_move
+
+fn end_home(ending: Ending) {
+  match ending {
+    :closes => scenarios.close("home")
+    :is_replaced => _ = send("laptop", [:viewer(home_token)])
+    :misnumbers => expect send("home", [key_release(0, 76)]) == [:goodbye(:bad_click)]
+    :garbles => {
+      expect messages_in(write_bytes("home", "\0\x01T", 200ms).bytes()) == [:goodbye(:bad_message)]
+    }
+    :asks_for_move => expect send("home", [:next_move]) == [:goodbye(:bad_message)]
+  }
+
+  wait(10ms)
+}
+
+test "a viewer's position ends with its connection" {
+  with_server(() => {
+    sign_in_both(9, 9)
+    _ = send("home", [move_to(5, 5)])
+    end_home(each(Ending.all))
+    expect send("office", [:next_move]) == []
+    _ = send("tablet", [:viewer(home_token), move_to(5, 5)])
+    expect receive("office") == [move_to(5, 5)]
   })
 }

@@ -11,6 +11,7 @@ const desk_changed = tasks.Notify.new()
 pub shared port Desks = Relay {
   join_workstation,
   join_viewer,
+  leave,
   has_room_for_click,
   added_pixels,
   hear,
@@ -122,6 +123,23 @@ pub fn Relay.join_viewer(edit self, desk_name: Str) -> Admission fails Refusal {
 fn Entry.begin(self, take session: Session) -> Admission {
   session.changes().wake_all()  // The session that it replaces has to find out.
   Admission { session, last_click: @desk.clicks.accepted }
+}
+
+// The session's connection is ending. It's safe to say so more than once.
+pub fn Relay.leave(edit self, session: Session) {
+  claim @differs_only_at(old self, session.desk_name)
+
+  // A viewer that has been replaced doesn't take its successor with it.
+  claim if session.role is :viewer and (old self).serves(session) {
+    Desk.dismiss_viewer called
+  } else {
+    identical(self, old self)
+  }
+
+  if session.role is :viewer and edit @desk_of(session) is some(desk) {
+    desk.dismiss_viewer()
+    session.changes().wake_all()
+  }
 }
 
 fn Relay.desk_of(self, session: Session) -> edit Desk? {

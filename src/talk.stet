@@ -103,6 +103,9 @@ fn desk_for_token(connection: Connection, token: Str, tokens: config.Tokens) -> 
   }
 }
 
+// Tells the desk when a connection ends, even by a panic, and before any goodbye can hold that up.
+unique type Presence { session: Session } cleanup Desks.leave(session)
+
 fn exchange_messages(edit connection: Connection, session: Session) {
   // What's taken from the desk is sent, before any more is taken, and nothing else is.
   claim before Connection.send(_, bytes) {
@@ -113,6 +116,7 @@ fn exchange_messages(edit connection: Connection, session: Session) {
 
   claim before Desks.take_output(_) { Desks.take_output.calls.size == Connection.send.calls.size }
 
+  _presence = Presence { session }
   loop {
     began = Clock.monotonic()
     output = Desks.take_output(session)

@@ -29,6 +29,7 @@ pub type Message =
   | draw(Drawing)
   | credit(bytes: u32)
   | pointer(Point)
+  | next_move
   | click(Click)
   | handled(number: Size)
 
@@ -78,6 +79,7 @@ fn read_message(edit fields: Cursor) -> Message {
     'C' => :draw(:area_copy(read_copy(edit fields)))
     'M' => :credit(fields.be32())
     'P' => :pointer(read_point(edit fields))
+    'Q' => :next_move
     'K' => :click(read_click(edit fields, is_key: false))
     'T' => :click(read_click(edit fields, is_key: true))
     'H' => :handled(read_click_number(edit fields))
@@ -279,6 +281,7 @@ pub fn encode(message: Message) -> List<u8> {
       body.push('P')
       put_pair(edit body, point.x, point.y)
     }
+    :next_move => body.push('Q')
     :click(click) => {
       body.push(if click.control is :key(_) { 'T' } else { 'K' })
       body.put_be64(u64(click.number))

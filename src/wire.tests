@@ -57,6 +57,8 @@ test "a key has the bytes that PROTOCOL.md gives" {
   expect_bytes(:click(key), "\0\x10T\0\0\0\0\0\0\x01\x02\0\x03\0\x04\x05\x06\x01")
 }
 
+test "so does a request for a move" { expect_bytes(:next_move, "\0\x01Q") }
+
 test "a click's number and its press are checked" {
   expect decode("H\x01\0\0\0\0\0\0\x01") is none
   expect decode("K\0\0\0\0\0\0\0\x01\0\0\0\0\x01\x02") is none
@@ -83,6 +85,7 @@ fn is_well_formed(body: [u8]) -> Bool {
   match body.first() else 0 {
     'S' => body.size == 5 and body.load_be16(1) <= 8192 and body.load_be16(3) <= 8192
     'M' | 'P' => body.size == 5
+    'Q' => body.size == 1
     'H' => body.size == 9 and body.load_be64(1) <= 1 << 56
     'K' => body.size == 15 and body.load_be64(1) <= 1 << 56 and body[14] <= 1
     'T' => body.size == 16 and body.load_be64(1) <= 1 << 56 and body[15] <= 1
@@ -122,6 +125,7 @@ test "a frame that's cut, padded or changed in any byte is refused just when it'
     "S\0\0\0\x01",
     "M\0\0\0\x01",
     "P\0\0\0\x01",
+    "Q",
     "H{number}",
     "K{number}\0\0\0\x01\x01\x01",
     "T{number}\0\0\0\x01\0\x01\x01",

@@ -3,7 +3,13 @@
 part of relay
 
 // The operations of `Desks` that take a session. Add a case for each new one.
-pub type Call = has_room_for_click | added_pixels(Size) | hear(Message) | has_output | take_output
+pub type Call =
+  | leave
+  | has_room_for_click
+  | added_pixels(Size)
+  | hear(Message)
+  | has_output
+  | take_output
 
 type Answer =
   | done
@@ -15,6 +21,10 @@ type Answer =
 
 inline fn Relay.answer(edit self, session: Session, call: Call) -> Answer {
   match call {
+    :leave => {
+      @leave(session)
+      :done
+    }
     :has_room_for_click => :truth(@has_room_for_click(session))
     :added_pixels(pixel_count) => :count(@added_pixels(session, pixel_count))
     :hear(message) => {
@@ -90,6 +100,7 @@ pub fn replaced_session_is_shut_out(
   claim result
 
   expected: Answer = match call {
+    :leave => :done
     :has_room_for_click | :has_output => :truth(true)
     :added_pixels(_) => :count(0)
     :hear(_) | :take_output => :refused(:replaced)
