@@ -105,10 +105,28 @@ broken connections, and restarts of the relay:
 The answer is one `P`, with the latest position that the viewer gave in a `P`, `K` or `T`, even if
 that's off the screen. It goes as soon as all of these are true:
 
-- No click or key is still to be sent on the workstation's connection.
+- No click, key or `U` is still to be sent on the workstation's connection.
 - A viewer is connected, and has given a position on its present connection.
 - That position isn't the last one that the workstation's connection was sent, in a `P`, `K` or `T`.
 
 So a busy workstation skips old moves. Several `Q`s before an answer count as one, and a `Q` ends with
 its connection. Moves have no number, and cost no credit. After a welcome, a viewer should send the
 clicks that it has kept before any `P`, or the move could overtake them.
+
+## Letting go of keys
+
+| Message | Fields | Goes from |
+|-|-|-|
+| `U` let go of all keys | `number:8` | the relay to the workstation |
+
+A key is *down* from an accepted press until an accepted release of that key on the same viewer
+connection. If that connection ends with any key down, for whatever reason, including being replaced,
+the workstation is sent `U`. A held button causes none, since letting go would drop what's being
+dragged.
+
+- The number is that of the last click or key accepted. `U` comes after that one and before the next,
+  and doesn't count toward the 1,024 or the 65,536.
+- It's kept until a later number is confirmed. Until then, each new workstation connection is sent it
+  again, in its place.
+- A restarted relay knows of no keys. So a workstation should also let go of all keys when its own
+  connection breaks or is closed.

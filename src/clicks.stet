@@ -24,6 +24,11 @@ pub type Clicks {
   pub readonly sent: Size,       // on the workstation's current connection
   pub readonly ever_sent: Size,  // on any of its connections
   pub readonly accepted: Size,
+  pub readonly keys_down: Set<u16> = Set(),  // on the viewer's current connection
+
+  // After each of these clicks, the workstation is told to let go of all keys.
+  pub readonly let_gos: Set<Size> = Set(),
+  pub readonly owes_let_go: Bool = false,  // One follows click `sent`, and hasn't been sent itself.
 }
   claim @handled <= @sent <= @ever_sent <= @accepted
   claim @ever_sent <= @handled + 1024
@@ -32,6 +37,9 @@ pub type Clicks {
   claim @waiting.size == @accepted - @handled
   claim every i, click in @waiting { click.number == @handled + 1 + i }
 
+  claim every number in @let_gos { @handled <= number <= @accepted }
+  claim if @owes_let_go { @let_gos.has(@sent) }
+
 pub fn Clicks.new(handled: Size) -> Clicks {
   claim result.handled == handled and result.waiting.is_empty()
 
@@ -39,10 +47,26 @@ pub fn Clicks.new(handled: Size) -> Clicks {
 }
 
 // Is true if each click that was waiting `earlier` still is, unchanged, or has been handled since.
+// Each let-go is still there too, unless a later click has been handled.
 pub spec fn Clicks.has_kept(self, earlier: Clicks) -> Bool {
-  @handled >= earlier.handled and every click in earlier.waiting {
-    click.number <= @handled or @waiting.get(click.number - @handled - 1) == click
-  }
+  @handled >= earlier.handled
+    and (every number in earlier.let_gos { number < @handled or @let_gos.has(number) })
+    and every click in earlier.waiting {
+      click.number <= @handled or @waiting.get(click.number - @handled - 1) == click
+    }
+}
+
+// Is true if no key is down, and a let-go has joined the end of the queue just if one was
+// `earlier`.
+pub spec fn Clicks.has_let_go(self, earlier: Clicks) -> Bool {
+  if earlier.keys_down.is_empty() { return identical(self, earlier) }
+  @keys_down.is_empty()
+    and @waiting == earlier.waiting
+    and (@handled, @sent, @ever_sent) == (earlier.handled, earlier.sent, earlier.ever_sent)
+    and @owes_let_go == (earlier.owes_let_go or @sent == @accepted)
+    and every number: Size {
+      @let_gos.has(number) == (earlier.let_gos.has(number) or number == @accepted)
+    }
 }
 
 pub fn Clicks.has_room(self) -> Bool { @waiting.size < max_waiting }
@@ -56,6 +80,19 @@ pub fn Clicks.accept(edit self, click: Click) {
   if click.number != @accepted + 1 { fail WrongNumber {} }
   @waiting.push(click)
   @accepted = click.number
+  if click.control is :key(key) {
+    if click.is_press { @keys_down.add(key) } else { @keys_down.swap_remove(key) }
+  }
+}
+
+// The viewer's connection has ended, so any keys that it left down have to be let go.
+pub fn Clicks.let_go(edit self) {
+  claim @has_let_go(old self)
+
+  if @keys_down.is_empty() { return }
+  @keys_down = Set()
+  @let_gos.add(@accepted)
+  if @sent == @accepted { @owes_let_go = true }
 }
 
 // The number of the last click that can be sent before the workstation confirms any more.
@@ -65,10 +102,11 @@ pub fn Clicks.last_due(self) -> Size {
   @handled + min(@waiting.size, max_in_flight)
 }
 
-pub fn Clicks.has_due(self) -> Bool { @sent < @last_due() }
+pub fn Clicks.has_due(self) -> Bool { @sent < @last_due() or @owes_let_go }
 
-pub fn Clicks.has_sent_all(self) -> Bool { @sent == @accepted }
+pub fn Clicks.has_sent_all(self) -> Bool { @sent == @accepted and not @owes_let_go }
 
+// Any let-go that was owed, or that follows one of these clicks, counts as sent too.
 pub fn Clicks.take_due(edit self) -> List<Click> {
   // It carries on from the last click that was sent, and leaves none behind that's due.
   claim result == @waiting[old @sent - @handled..@sent - @handled]
@@ -80,10 +118,12 @@ pub fn Clicks.take_due(edit self) -> List<Click> {
   due = copy @waiting[@sent - @handled..last - @handled]
   @sent = last
   @ever_sent = last
+  @owes_let_go = false
   due
 }
 
-// Forgets the clicks up to `number`, which the workstation has handled.
+// Forgets the clicks up to `number`, which the workstation has handled. It may have missed a let-go
+// that follows the last of them, so that one is kept.
 pub fn Clicks.confirm(edit self, number: Size) {
   claim succeeds == (number <= old @ever_sent)
   claim @handled == if succeeds { max(number, old @handled) } else { old @handled }
@@ -94,8 +134,12 @@ pub fn Clicks.confirm(edit self, number: Size) {
   if number > @ever_sent { fail WrongNumber {} }
   if number <= @handled { return }
   @waiting.remove_range(0, number - @handled)
+  for earlier in @handled..number { @let_gos.swap_remove(earlier) }
   @handled = number
-  @sent = max(@sent, number)
+  if number > @sent {
+    @sent = number
+    @owes_let_go = @let_gos.has(number)
+  }
 }
 
 // Starts again for a new connection, whose workstation has handled the clicks up to `number`.
@@ -107,4 +151,5 @@ pub fn Clicks.resume(edit self, number: Size) {
 
   @confirm(number)
   @sent = @handled
+  @owes_let_go = @let_gos.has(@sent)
 }

@@ -147,8 +147,9 @@ pub fn Desk.admit_workstation(edit self, handled: Size) {
 
 pub fn Desk.admit_viewer(edit self) {
   claim @viewer.sent.is_empty() and @viewer.credit == 0 and @viewer.position is none
-  claim identical(@clicks, old @clicks)
+  claim @clicks.has_let_go(old @clicks)
 
+  @clicks.let_go()
   @viewer = Viewer {}
   @mirror.reset_viewer()
 }
@@ -156,7 +157,9 @@ pub fn Desk.admit_viewer(edit self) {
 // The viewer's connection has ended.
 pub fn Desk.dismiss_viewer(edit self) {
   claim @viewer.position is none
+  claim @clicks.has_let_go(old @clicks)
 
+  @clicks.let_go()
   @viewer.position = none
 }
 
@@ -246,7 +249,8 @@ pub fn Desk.hear_viewer(edit self, message: Message) {
 }
 
 pub fn Desk.has_workstation_output(self) -> Bool {
-  claim result == (@clicks.sent < @clicks.last_due() or @due_move() is not none)
+  claim result
+    == (@clicks.sent < @clicks.last_due() or @clicks.owes_let_go or @due_move() is not none)
 
   @clicks.has_due() or @due_move() is not none
 }
@@ -257,10 +261,17 @@ fn Desk.due_move(self) -> Point? {
   if @viewer.position == @workstation.known_position { none } else { @viewer.position }
 }
 
+spec fn let_go_frame(is_due: Bool, number: Size) -> List<u8> {
+  if is_due { wire.frame_of(:let_go(number)) } else { [] }
+}
+
 pub fn Desk.take_workstation_output(edit self) -> List<u8> {
   spec queue = old @clicks
   spec sent = queue.waiting[queue.sent - queue.handled..queue.last_due() - queue.handled]
-  spec frames = sent.flat_map(click => wire.frame_of(:click(click)))
+  spec frames = let_go_frame(queue.owes_let_go, queue.sent) + sent.flat_map(click => {
+    wire.frame_of(:click(click)) + let_go_frame(queue.let_gos.has(click.number), click.number)
+  })
+
   spec known = sent.last()?.point else old @workstation.known_position
 
   // A move comes last, and just when it's been asked for, no click is left behind, and it's news.
@@ -276,9 +287,13 @@ pub fn Desk.take_workstation_output(edit self) -> List<u8> {
 
   claim @clicks.waiting == old @clicks.waiting and @clicks.sent == @clicks.last_due()
 
-  due = @clicks.take_due()
-  if due.last() is some(click) { @workstation.known_position = click.point }
-  output = due.flat_map(click => wire.encode(:click(click)))
+  var output = List<u8>()
+  if @clicks.owes_let_go { output.append(wire.encode(:let_go(@clicks.sent))) }
+  for click in @clicks.take_due() {
+    output.append(wire.encode(:click(click)))
+    if @clicks.let_gos.has(click.number) { output.append(wire.encode(:let_go(click.number))) }
+    @workstation.known_position = click.point
+  }
 
   point = @due_move() else return output
   @workstation = Workstation { wants_move: false, known_position: point }

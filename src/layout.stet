@@ -24,6 +24,7 @@ pub spec fn body_of(message: Message) -> List<u8> {
       :button(_) => ['K'] + click_bytes(click)
       :key(_) => ['T'] + click_bytes(click)
     }
+    :let_go(number) => ['U'] + big_endian_bytes(number, 8)
     :handled(number) => ['H'] + big_endian_bytes(number, 8)
   }
 }

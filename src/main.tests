@@ -717,10 +717,11 @@ test "a key steers the picture as a click does" {
   })
 }
 
-test "a workstation may not send a key" {
+test "a workstation may not send a key, a move or a let-go" {
   with_server(() => {
     sign_in_both(9, 9)
-    expect send("office", [key_press(1, 4)]) == [:goodbye(:bad_message)]
+    message = each(key_press(1, 4), move_to(5, 5), Message.let_go(0))
+    expect send("office", [message]) == [:goodbye(:bad_message)]
   })
 }
 
@@ -779,7 +780,7 @@ test "a new workstation connection hasn't asked for a move, and hasn't been sent
   })
 }
 
-type Ending = closes | is_replaced | misnumbers | garbles | asks_for_move
+type Ending = closes | is_replaced | misnumbers | garbles | asks_for_move | lets_go
 
 fn end_home(ending: Ending) {
   match ending {
@@ -790,6 +791,7 @@ fn end_home(ending: Ending) {
       expect messages_in(write_bytes("home", "\0\x01T", 200ms).bytes()) == [:goodbye(:bad_message)]
     }
     :asks_for_move => expect send("home", [:next_move]) == [:goodbye(:bad_message)]
+    :lets_go => expect send("home", [:let_go(1)]) == [:goodbye(:bad_message)]
   }
 
   wait(10ms)
@@ -803,5 +805,67 @@ test "a viewer's position ends with its connection" {
     expect send("office", [:next_move]) == []
     _ = send("tablet", [:viewer(home_token), move_to(5, 5)])
     expect receive("office") == [move_to(5, 5)]
+  })
+}
+
+test "a key is let go once, however its connection ends" {
+  with_server(() => {
+    sign_in_both(9, 9)
+    _ = send("home", [key_press(1, 76)])
+    expect receive("office") == [key_press(1, 76)]
+    end_home(each(Ending.all))
+    expect receive("office") == [:let_go(1)]
+    _ = send("tablet", [:viewer(home_token)])
+    expect receive("office") == []
+  })
+}
+
+test "a let-go is sent again in its place, until a later number is confirmed" {
+  with_server(() => {
+    sign_in_both(9, 9)
+    _ = send("home", [key_press(1, 76), button_press(2)])
+    expect receive("office") == [key_press(1, 76), button_press(2)]
+    _ = send("laptop", [:viewer(home_token), key_press(3, 4)])
+    expect receive("office") == [:let_go(2), key_press(3, 4)]
+    _ = send("laptop", [:credit(0)])
+    expect send("second office", [:workstation(2, office_token)])
+      == [:welcome(3), :let_go(2), key_press(3, 4)]
+    _ = send("laptop", [:credit(0)])
+    expect send("third office", [:workstation(3, office_token)]) == [:welcome(3)]
+  })
+}
+
+test "only a key that's down on the connection that ends causes a let-go, and a button never does" {
+  with_server(() => {
+    typed: List<Message> = [key_press(2, 4), key_press(3, 5), key_release(4, 4)]
+    sign_in_both(9, 9)
+    _ = send("home", [button_press(1)])
+    scenarios.close("home")
+    expect receive("office") == [button_press(1)]
+    scenarios.close("office")
+    _ = send("laptop", [Message.viewer(home_token)] + typed)
+    scenarios.close("laptop")
+    _ = send("tablet", [:viewer(home_token), key_release(5, 5)])
+    scenarios.close("tablet")
+    expect send("office", [:workstation(1, office_token)])
+      == [Message.welcome(5)] + typed + [Message.let_go(4), key_release(5, 5)]
+  })
+}
+
+test "let-gos don't count toward the 1,024, and wait behind a click that does" {
+  with_server(() => {
+    sign_in_both(9, 9)
+    _ = send("home", [key_press(1, 4)])
+    _ = send(
+      "laptop",
+      [Message.viewer(home_token)] + numbered_clicks(2, 1023) + [key_press(1024, 4)],
+    )
+    _ = send("tablet", [:viewer(home_token), key_press(1025, 4)])
+    scenarios.close("tablet")
+    expect receive("office")
+      == [key_press(1, 4), Message.let_go(1)]
+        + numbered_clicks(2, 1023)
+        + [key_press(1024, 4), Message.let_go(1024)]
+    expect send("office", [:handled(1)]) == [key_press(1025, 4), :let_go(1025)]
   })
 }

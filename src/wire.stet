@@ -31,6 +31,7 @@ pub type Message =
   | pointer(Point)
   | next_move
   | click(Click)
+  | let_go(number: Size)
   | handled(number: Size)
 
 type Malformed {}
@@ -82,6 +83,7 @@ fn read_message(edit fields: Cursor) -> Message {
     'Q' => :next_move
     'K' => :click(read_click(edit fields, is_key: false))
     'T' => :click(read_click(edit fields, is_key: true))
+    'U' => :let_go(read_click_number(edit fields))
     'H' => :handled(read_click_number(edit fields))
     else => fail Malformed {}
   }
@@ -292,6 +294,10 @@ pub fn encode(message: Message) -> List<u8> {
       }
 
       body.push(u8(click.is_press))
+    }
+    :let_go(number) => {
+      body.push('U')
+      body.put_be64(u64(number))
     }
     :handled(number) => {
       body.push('H')

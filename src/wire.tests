@@ -59,6 +59,8 @@ test "a key has the bytes that PROTOCOL.md gives" {
 
 test "so does a request for a move" { expect_bytes(:next_move, "\0\x01Q") }
 
+test "so does letting go of all keys" { expect_bytes(:let_go(258), "\0\x09U\0\0\0\0\0\0\x01\x02") }
+
 test "a click's number and its press are checked" {
   expect decode("H\x01\0\0\0\0\0\0\x01") is none
   expect decode("K\0\0\0\0\0\0\0\x01\0\0\0\0\x01\x02") is none
@@ -86,7 +88,7 @@ fn is_well_formed(body: [u8]) -> Bool {
     'S' => body.size == 5 and body.load_be16(1) <= 8192 and body.load_be16(3) <= 8192
     'M' | 'P' => body.size == 5
     'Q' => body.size == 1
-    'H' => body.size == 9 and body.load_be64(1) <= 1 << 56
+    'H' | 'U' => body.size == 9 and body.load_be64(1) <= 1 << 56
     'K' => body.size == 15 and body.load_be64(1) <= 1 << 56 and body[14] <= 1
     'T' => body.size == 16 and body.load_be64(1) <= 1 << 56 and body[15] <= 1
     'F' => body.size == 12 and fits_from(body, 1)
@@ -127,6 +129,7 @@ test "a frame that's cut, padded or changed in any byte is refused just when it'
     "P\0\0\0\x01",
     "Q",
     "H{number}",
+    "U{number}",
     "K{number}\0\0\0\x01\x01\x01",
     "T{number}\0\0\0\x01\0\x01\x01",
     "F{area}abc",
