@@ -27,6 +27,7 @@ the desk's earlier one of the same kind.
 | `off_screen` | A drawing reaches outside the screen. |
 | `no_workstation` | The desk's workstation hasn't signed in since the relay started. |
 | `replaced` | A newer connection has taken this one's place. |
+| `silent` | The viewer has a key down, and has sent no whole message for 3 seconds. |
 | `try_later` | The relay is full, short of memory or stopping, or this address has tried too many wrong tokens. |
 
 ## The picture
@@ -130,3 +131,8 @@ dragged.
   again, in its place.
 - A restarted relay knows of no keys. So a workstation should also let go of all keys when its own
   connection breaks or is closed.
+
+A line often dies without closing. So a viewer that has a key down, and sends no whole message for 3
+seconds, is sent `X` `silent` and closed. It can send `M` 0 each second to stay connected. Time when
+the relay reads nothing because 65,536 are unconfirmed doesn't count. With no key down, a viewer may
+be silent for hours.

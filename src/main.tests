@@ -869,3 +869,68 @@ test "let-gos don't count toward the 1,024, and wait behind a click that does" {
     expect send("office", [:handled(1)]) == [key_press(1025, 4), :let_go(1025)]
   })
 }
+
+// Waits for the viewer to be closed as silent, and returns how many milliseconds that took.
+fn ms_until_silent() -> Int {
+  since = checkpoint()
+  reply = scenarios.write_bytes_until("home", "", 10s, _ => false)
+  expect messages_in(reply.bytes()).last() == Message.goodbye(:silent) and reply.is_closed()
+  checkpoint().at - since.at
+}
+
+test "a viewer with a key down is closed after 3 seconds of silence, and no sooner" {
+  with_server(() => {
+    sign_in_both(9, 9)
+    _ = send("home", [key_press(1, 76)])
+    expect send("office", [:handled(1)]) == [key_press(1, 76)]
+    expect receive("home") == [:handled(1)]
+    for _ in 0..5 {
+      expect write_bytes("home", wire.encode(:credit(0)), 1s).bytes().is_empty()
+    }
+
+    expect receive("office") == []
+    _ = write_bytes("home", wire.encode(:credit(0)), 0s)
+    expect ms_until_silent() is 3000..=3100
+    expect receive("office") == [:let_go(1)]
+  })
+}
+
+test "with only a button down, a viewer may be silent for hours" {
+  with_server(() => {
+    sign_in_both(9, 9)
+    _ = send("home", [key_press(1, 76), button_press(2), key_release(3, 76)])
+    wait(2h)
+    expect send("home", [:credit(100)]) == [:screen(9, 9)]
+  })
+}
+
+test "neither part of a message nor a busy picture breaks a viewer's silence" {
+  with_server(() => {
+    sign_in_both(9, 9)
+    _ = send("home", [:credit(1 << 20)])
+    pause = each(1ms, 400ms)
+    _ = write_bytes("home", wire.encode(key_press(1, 76)), 0s)
+    since = checkpoint()
+    var color = 0
+    while not write_bytes("home", "z", 0s).bytes().ends_with("Xsilent") {
+      expect checkpoint().at - since.at < 3100
+      color += 1
+      _ = write_bytes("office", wire.encode(:draw(:fill(Rect(0, 0, 9, 9), u32(color)))), 0s)
+      wait(pause)
+    }
+
+    expect checkpoint().at - since.at >= 3000
+  })
+}
+
+test "silence doesn't count while the queue is full, and keys fill it as clicks do" {
+  with_server(() => {
+    nearly_fill_queue()
+    _ = send("home", [key_press(full_queue, 76)])
+    if each(false, true) { expect send("home", [:credit(100)]) == [] }
+    wait(10.5s)
+    expect receive("home") == []
+    _ = write_bytes("office", wire.encode(:handled(1)), 0s)
+    expect ms_until_silent() is 3000..=3100
+  })
+}

@@ -13,6 +13,7 @@ pub shared port Desks = Relay {
   join_viewer,
   leave,
   has_room_for_click,
+  has_key_down,
   added_pixels,
   hear,
   has_output,
@@ -151,6 +152,17 @@ fn Relay.desk_of(self, session: Session) -> edit Desk? {
 pub fn Relay.has_room_for_click(self, session: Session) -> Bool {
   desk = @desk_of(session) else return true
   session.role is :workstation or desk.clicks.has_room()
+}
+
+// This is false of a viewer that has been replaced, since its keys have been let go.
+pub fn Relay.has_key_down(self, session: Session) -> Bool {
+  claim result
+    == (session.role is :viewer
+      and @serves(session)
+      and not @entries[session.desk_name].desk.clicks.keys_down.is_empty())
+
+  desk = @desk_of(session) else return false
+  session.role is :viewer and not desk.clicks.keys_down.is_empty()
 }
 
 // How many pixels the desk would gain from a new screen, which is 0 if `hear` would refuse it.

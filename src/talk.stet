@@ -17,6 +17,9 @@ pub const options: listener.Options = listener.Options {
 // A few bytes can repaint a whole screen, so a busy connection has to make way for the others.
 const turn_length = 10ms
 
+// A line often dies without closing, so a viewer that has a key down has to keep talking.
+const max_silence = 3s
+
 // A full frame of runs takes megabytes to decode, which a stranger mustn't be able to ask for.
 const max_hello_size = 1024
 
@@ -117,6 +120,7 @@ fn exchange_messages(edit connection: Connection, session: Session) {
   claim before Desks.take_output(_) { Desks.take_output.calls.size == Connection.send.calls.size }
 
   _presence = Presence { session }
+  var silent_since = Clock.monotonic()
   loop {
     began = Clock.monotonic()
     output = Desks.take_output(session)
@@ -127,40 +131,74 @@ fn exchange_messages(edit connection: Connection, session: Session) {
     if listener.is_draining() { fail listener.EndReason.draining }
 
     // A yield isn't enough to get a click through, so it would wait for several slow turns.
-    if elapsed > turn_length { only_listen(edit connection, session, elapsed / 4) }
-    if wait_for_work(edit connection, session) { handle_input(edit connection, session) }
+    if elapsed > turn_length {
+      only_listen(edit connection, session, edit silent_since, elapsed / 4)
+    }
+
+    if wait_for_work(edit connection, session, edit silent_since) {
+      handle_input(edit connection, session, edit silent_since)
+    }
+
     _ = tasks.yield_now()
   }
 }
 
 // Handles input for a while, and sends nothing. That leaves the core to the other connections.
-fn only_listen(edit connection: Connection, session: Session, length: Duration) {
+fn only_listen(
+  edit connection: Connection,
+  session: Session,
+  edit silent_since: MonotonicTime,
+  length: Duration,
+) {
   end = Clock.monotonic() + length
   while Clock.monotonic() < end and Desks.has_room_for_click(session) {
     waited =
       connection.wait_for_more_input_or(session.changes(), end - Clock.monotonic(), () => false)
     if waited is not :input { return }
-    handle_input(edit connection, session)
+    handle_input(edit connection, session, edit silent_since)
     _ = tasks.yield_now()
   }
 }
 
 // Waits until there's something to read or to send, and returns whether there may be input.
-fn wait_for_work(edit connection: Connection, session: Session) -> Bool {
+fn wait_for_work(
+  edit connection: Connection,
+  session: Session,
+  edit silent_since: MonotonicTime,
+) -> Bool {
   // Nothing is read from a viewer whose next click would have to be dropped. Only a confirmation
   // makes room, and that's output too. A shutdown doesn't end this wait, so it's short.
   if not Desks.has_room_for_click(session) {
     _ = connection.wait_for(session.changes(), 1s, () => Desks.has_output(session))
+    silent_since = Clock.monotonic()  // Its last message filled the queue, so no time has counted.
     return true
   }
 
-  // Either end may be silent for hours. TCP keepalive drops one that's dead.
-  connection.wait_for_more_input_or(session.changes(), forever, () => Desks.has_output(session))
-    is :input
+  // With no key down, either end may be silent for hours. TCP keepalive drops one that's dead.
+  patience = if Desks.has_key_down(session) {
+    silent_since + max_silence - Clock.monotonic()
+  } else {
+    forever
+  }
+
+  if patience > 0s {
+    return connection.wait_for_more_input_or(
+      session.changes(),
+      patience,
+      () => Desks.has_output(session),
+    ) is :input
+  }
+
+  // The relay may have been too busy to read, so it looks once more before it blames the viewer.
+  if connection.wait_for_more_input_or(session.changes(), turn_length, () => false) is not :input {
+    fail Refusal.silent
+  }
+
+  true
 }
 
 // Handles the whole frames that have arrived, or as many as one turn has time for.
-fn handle_input(edit connection: Connection, session: Session) {
+fn handle_input(edit connection: Connection, session: Session, edit silent_since: MonotonicTime) {
   // The desk hears each message that's read, and no other.
   claim before Desks.hear(_, heard) { last wire.decode returned some(message) and message == heard }
   claim if succeeds {
@@ -175,7 +213,8 @@ fn handle_input(edit connection: Connection, session: Session) {
     connection.skip(wire.header_size + body.size)
     if message is :screen(width, height) { check_room_for_screen(session, width * height) }
     Desks.hear(session, message)
-    if Clock.monotonic() >= deadline { return }
+    silent_since = Clock.monotonic()
+    if silent_since >= deadline { return }
   }
 }
 

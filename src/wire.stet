@@ -18,6 +18,7 @@ pub type Refusal =
   | off_screen
   | no_workstation
   | replaced
+  | silent
   | try_later
 
 pub type Message =

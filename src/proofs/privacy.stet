@@ -6,6 +6,7 @@ part of relay
 pub type Call =
   | leave
   | has_room_for_click
+  | has_key_down
   | added_pixels(Size)
   | hear(Message)
   | has_output
@@ -26,6 +27,7 @@ inline fn Relay.answer(edit self, session: Session, call: Call) -> Answer {
       :done
     }
     :has_room_for_click => :truth(@has_room_for_click(session))
+    :has_key_down => :truth(@has_key_down(session))
     :added_pixels(pixel_count) => :count(@added_pixels(session, pixel_count))
     :hear(message) => {
       @hear(session, message) catch reason { return :refused(reason) }
@@ -102,6 +104,7 @@ pub fn replaced_session_is_shut_out(
   expected: Answer = match call {
     :leave => :done
     :has_room_for_click | :has_output => :truth(true)
+    :has_key_down => :truth(false)
     :added_pixels(_) => :count(0)
     :hear(_) | :take_output => :refused(:replaced)
   }
