@@ -58,7 +58,8 @@ The viewer sets the pace. It starts with no credit, and each frame of the pictur
 size, with the two bytes in front. The largest that the relay sends is 3,083 bytes. So a viewer
 should grant what its connection carries in one round trip, but at least that much, and then grant
 again whatever it receives. More than that only queues up old pictures in the network, and once the
-network is full, the viewer's clicks wait too. Unspent credit has to fit in four bytes.
+network is full, the viewer's clicks and moves wait too, unless it has a key down. Unspent credit has
+to fit in four bytes.
 
 A viewer's picture always begins with `S`, which is 0 by 0 until the workstation has sent one. The
 pointer is at the top left until the viewer says otherwise.

@@ -934,3 +934,74 @@ test "silence doesn't count while the queue is full, and keys fill it as clicks 
     expect ms_until_silent() is 3000..=3100
   })
 }
+
+// The viewer presses a key and stops reading, and the workstation paints more than the network
+// holds. Returns what the workstation then shows.
+fn hold_key_on_full_network(number: Size) -> Canvas {
+  var office = Canvas(0, 0)
+  drawings = [Message.screen(128, 384)]
+    + List.filled_by(3, i => Message.draw(photo(Rect(0, 128 * i, 128, 128), i)))
+  show(edit office, drawings)
+  _ = write_bytes(
+    "home",
+    [Message.credit(1 << 20), key_press(number, 76)].flat_map(wire.encode),
+    0s,
+  )
+  _ = write_bytes("office", drawings.flat_map(wire.encode), 0s)
+  _ = receive("office")
+  office
+}
+
+test "a key is let go on time while the picture has filled a dead line" {
+  with_server(() => {
+    sign_in_both(0, 0)
+    since = checkpoint()
+    _ = hold_key_on_full_network(1)
+    wait(Duration.from_ms(since.at + 2990 - checkpoint().at))
+    expect write_bytes("office", "", 0s).bytes().is_empty()
+    wait(100ms)
+    expect messages_in(write_bytes("office", "", 0s).bytes()) == [:let_go(1)]
+
+    // If the line comes back, the goodbye follows whole frames.
+    expect receive("home").last() == Message.goodbye(:silent)
+  })
+}
+
+// A scene can't write without reading, so test/run.stet has the viewer that only talks.
+test "a slow viewer that holds a key gets its whole picture" {
+  with_server(() => {
+    var home = Canvas(0, 0), received = List<u8>()
+    sign_in_both(0, 0)
+    office = hold_key_on_full_network(1)
+    for _ in 0..5 {
+      wait(2s)
+      received.extend(write_bytes("home", wire.encode(:credit(0)), 0s).bytes())
+    }
+
+    show(edit home, messages_in(received))
+    expect home == office
+    expect receive("office") == []
+  })
+}
+
+test "silence doesn't count while the queue and the network are both full" {
+  with_server(() => {
+    nearly_fill_queue()
+    _ = hold_key_on_full_network(full_queue)
+    wait(10s)
+    _ = send("office", [:handled(1)])
+    wait(2s)
+    expect receive("home").all(message => message is not :goodbye(_))
+  })
+}
+
+test "a shutdown ends a viewer that holds a key on a full network" {
+  with_server(() => {
+    number = each(1, full_queue)
+    if number == 1 { sign_in_both(0, 0) } else { nearly_fill_queue() }
+    _ = hold_key_on_full_network(number)
+    since = checkpoint()
+    send_sigterm()
+    expect since.exit_codes() == [0]
+  })
+}

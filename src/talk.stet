@@ -111,13 +111,15 @@ unique type Presence { session: Session } cleanup Desks.leave(session)
 
 fn exchange_messages(edit connection: Connection, session: Session) {
   // What's taken from the desk is sent, before any more is taken, and nothing else is.
-  claim before Connection.send(_, bytes) {
+  claim before send_output(_, _, _, bytes) {
     last Desks.take_output returned taken
       and taken == bytes
-      and Desks.take_output.calls.size == Connection.send.calls.size + 1
+      and Desks.take_output.calls.size == send_output.calls.size + 1
   }
 
-  claim before Desks.take_output(_) { Desks.take_output.calls.size == Connection.send.calls.size }
+  claim before Desks.take_output(_) { Desks.take_output.calls.size == send_output.calls.size }
+  claim never uses Connection.send except [send_output]
+  claim never uses Net.write_some except [send_output]
 
   _presence = Presence { session }
   var silent_since = Clock.monotonic()
@@ -125,9 +127,7 @@ fn exchange_messages(edit connection: Connection, session: Session) {
     began = Clock.monotonic()
     output = Desks.take_output(session)
     elapsed = Clock.monotonic() - began
-    connection.send(output)
-    connection.flush()
-    connection.mark_idle()
+    send_output(edit connection, session, edit silent_since, output)
     if listener.is_draining() { fail listener.EndReason.draining }
 
     // A yield isn't enough to get a click through, so it would wait for several slow turns.
@@ -135,12 +135,52 @@ fn exchange_messages(edit connection: Connection, session: Session) {
       only_listen(edit connection, session, edit silent_since, elapsed / 4)
     }
 
-    if wait_for_work(edit connection, session, edit silent_since) {
+    if wait_for_work(edit connection, session, edit silent_since, can_send: true) {
       handle_input(edit connection, session, edit silent_since)
     }
 
     _ = tasks.yield_now()
   }
+}
+
+// A write to a dead line can wait for a minute, which a key that's down can't. So while one is,
+// this only writes what the network has room for, and listens between tries.
+fn send_output(
+  edit connection: Connection,
+  session: Session,
+  edit silent_since: MonotonicTime,
+  output: [u8],
+) {
+  var written = 0
+  {
+    while written < output.size and Desks.has_key_down(session) {
+      written += write_what_fits(connection, output[written..])
+      if written == output.size { break }
+      if wait_for_work(edit connection, session, edit silent_since, can_send: false) {
+        handle_input(edit connection, session, edit silent_since)
+      }
+
+      _ = tasks.yield_now()
+    }
+  } catch reason {
+    // The keys are let go at once, but a goodbye has to follow a whole frame.
+    Desks.leave(session)
+    write_all(edit connection, output[written..])
+    fail reason
+  }
+
+  write_all(edit connection, output[written..])
+}
+
+fn write_what_fits(connection: Connection, bytes: [u8]) -> Size {
+  :sent(count) = Net.write_some(connection.socket, bytes) else fail listener.EndReason.aborted
+  count
+}
+
+fn write_all(edit connection: Connection, bytes: [u8]) {
+  connection.send(bytes)
+  connection.flush()
+  connection.mark_idle()
 }
 
 // Handles input for a while, and sends nothing. That leaves the core to the other connections.
@@ -160,32 +200,38 @@ fn only_listen(
   }
 }
 
-// Waits until there's something to read or to send, and returns whether there may be input.
+// Waits until there's something to read or to send, and returns whether there may be input. If the
+// network is too full to send, it waits for one turn at most.
 fn wait_for_work(
   edit connection: Connection,
   session: Session,
   edit silent_since: MonotonicTime,
+  can_send: Bool,
 ) -> Bool {
+  var patience = if can_send { forever } else { turn_length }
+
   // Nothing is read from a viewer whose next click would have to be dropped. Only a confirmation
   // makes room, and that's output too. A shutdown doesn't end this wait, so it's short.
   if not Desks.has_room_for_click(session) {
-    _ = connection.wait_for(session.changes(), 1s, () => Desks.has_output(session))
+    _ = connection.wait_for(
+      session.changes(),
+      min(patience, 1s),
+      () => can_send and Desks.has_output(session),
+    )
     silent_since = Clock.monotonic()  // Its last message filled the queue, so no time has counted.
     return true
   }
 
   // With no key down, either end may be silent for hours. TCP keepalive drops one that's dead.
-  patience = if Desks.has_key_down(session) {
-    silent_since + max_silence - Clock.monotonic()
-  } else {
-    forever
+  if Desks.has_key_down(session) {
+    patience = min(patience, silent_since + max_silence - Clock.monotonic())
   }
 
   if patience > 0s {
     return connection.wait_for_more_input_or(
       session.changes(),
       patience,
-      () => Desks.has_output(session),
+      () => can_send and Desks.has_output(session),
     ) is :input
   }
 

@@ -55,3 +55,7 @@ pub fn click(number: Size) -> Message {
   point = Point { x: number * 7 % max_side, y: number * 3 % max_side }
   :click(Click { number, point, control: :button(1), is_press: number % 2 == 1 })
 }
+
+pub fn key(number: Size, code: u16, is_press: Bool) -> Message {
+  :click(Click { number, point: Point { x: 10, y: 10 }, control: :key(code), is_press })
+}

@@ -5,7 +5,7 @@ import random { Rng }
 import settings
 import tasks
 import server/listener { Connection }
-import ./ends { click, patience, receive, send, sign_in, with_relay }
+import ./ends { click, key, patience, receive, send, sign_in, with_relay }
 import /src/geometry { AreaCopy, Rect, max_side }
 import /src/picture { Block, Color, Drawing, Picture }
 import /src/wire { Message }
@@ -20,6 +20,7 @@ fn main() {
     check_memory_limit(port)
   })
 
+  with_relay(port, "400M", () => check_key_on_full_network(port))
   with_relay(port, "150M", () => check_short_memory(port))
   with_relay(port, "60M", () => check_rival_screens(port))
   with_relay(port, "60M", () => check_strangers(port))  // room for 120 connections
@@ -104,6 +105,37 @@ fn check_strangers(port: net.Port) {
   _ = Net.write(home, wire.encode(click(1)))
   var connection = listener.wrap_outgoing(office.id(), patience)
   if receive(edit connection) != click(1) { panic("a silent workstation lost its place") }
+}
+
+// The viewer grants far more than the network holds, and doesn't read. Its key has to stay down for
+// as long as it talks, and no longer.
+fn check_key_on_full_network(port: net.Port) {
+  office_socket = sign_in(port, :workstation(0, "office-0123456789"))
+  home_socket = sign_in(port, :viewer("home-0123456789ab"))
+  var office = listener.wrap_outgoing(office_socket.id(), patience)
+  var home = listener.wrap_outgoing(home_socket.id(), patience), rng = random.new(3)
+  send(edit office, :screen(2048, 2048))
+  for top in 0..2048 by 8 {
+    colors = List.filled_by(2048 * 8, _ => Color(rng.below(1 << 24)))
+    send(edit office, :draw(:block(Block { area: Rect(0, top, 2048, 8), colors })))
+  }
+
+  var last_message_at = Clock.monotonic()
+  for number in 1..=5 {
+    last_message_at = Clock.monotonic()
+    send(edit home, key(number, 76, is_press: true))
+    send(edit home, :credit(64 << 20))
+    if receive(edit office) != key(number, 76, is_press: true) { panic("key {number} is missing") }
+    _ = tasks.sleep(1s)
+  }
+
+  if receive(edit office) != :let_go(5) { panic("a key wasn't let go") }
+  silence = Clock.monotonic() - last_message_at
+  if not 3s <= silence <= 4s { panic("a key was let go after {silence}") }
+
+  var message = receive(edit home)
+  while message is :screen(_, _) | :draw(_) { message = receive(edit home) }
+  if message != :goodbye(:silent) { panic("a silent viewer wasn't told why it was closed") }
 }
 
 fn gets_screen(port: net.Port, token: Str, width: Int, height: Int) -> Bool {
