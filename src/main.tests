@@ -1005,3 +1005,34 @@ test "a shutdown ends a viewer that holds a key on a full network" {
     expect since.exit_codes() == [0]
   })
 }
+
+test "viewers that race to hold a key have it pressed once, and let go once" {
+  with_server(() => {
+    sign_in_both(9, 9)
+    messages = [Message.viewer(home_token), key_press(1, 76)]
+    _ = simulate(only: [], () => tasks.map_index(3, i => send("viewer {i}", messages)))
+    wait(4s)
+    expect receive("office") == [key_press(1, 76), :let_go(1)]
+  })
+}
+
+test "a workstation that keeps asking during a drag gets it in order, up to its last position" {
+  with_server(() => {
+    drag = List.filled_by(12, x => {
+      if x % 3 == 0 { button_press(x / 3 + 1, Point { x, y: 0 }) } else { move_to(x, 0) }
+    })
+
+    sign_in_both(9, 9)
+    (early, _) = simulate(
+      only: [],
+      () => tasks.all(
+        () => drag[..6].flat_map(_ => send("office", [:next_move])),
+        () => for pair in drag.chunks(2) { _ = send("home", pair) },
+      ),
+    )
+
+    heard = early + send("office", [:next_move])
+    expect heard == drag.filter(message => message is :click(_) or heard.has(message))
+    expect heard.last() == drag.last()
+  })
+}
