@@ -29,6 +29,10 @@ pub type Clicks {
   // After each of these clicks, the workstation is told to let go of all keys.
   pub readonly let_gos: Set<Size> = Set(),
   pub readonly owes_let_go: Bool = false,  // One follows click `sent`, and hasn't been sent itself.
+
+  // These go back to the relay's start, and forget nothing.
+  all_clicks: ProofOnly<List<Click>> = proof_only([]),
+  all_let_gos: ProofOnly<List<Size>> = proof_only([]),
 }
   claim @handled <= @sent <= @ever_sent <= @accepted
   claim @ever_sent <= @handled + 1024
@@ -39,6 +43,28 @@ pub type Clicks {
 
   claim every number in @let_gos { @handled <= number <= @accepted }
   claim if @owes_let_go { @let_gos.has(@sent) }
+
+  // No key is left stuck, and none is let go too soon. Once the workstation has caught up, it holds
+  // just the keys that are down on the viewer's connection.
+  claim every key: u16 {
+    is_held_after(@all_clicks, @all_let_gos, key) == @keys_down.has(key)
+  }
+
+  // The queue is the end of that history.
+  claim @waiting.size <= @all_clicks.size
+    and @waiting == @all_clicks[@all_clicks.size - @waiting.size..]
+  claim if @all_clicks.last() is some(click) { click.number == @accepted }
+  claim every number: Size {
+    @let_gos.has(number) == (@all_let_gos.has(number) and number >= @handled)
+  }
+
+// Is true if a workstation holds the key after these clicks, and the let-gos that follow them.
+spec fn is_held_after(clicks: [Click], let_gos: [Size], key: u16) -> Bool {
+  click = clicks.last() else return false
+  if let_gos.has(click.number) { return false }
+  if click.control == :key(key) { return click.is_press }
+  is_held_after(clicks[..clicks.size - 1], let_gos, key)
+}
 
 pub fn Clicks.new(handled: Size) -> Clicks {
   claim result.handled == handled and result.waiting.is_empty()
@@ -77,8 +103,11 @@ pub fn Clicks.accept(edit self, click: Click) {
   claim @sent == old @sent and @handled == old @handled
   claim if fails { identical(self, old self) }
 
+  claim identical(@let_gos, old @let_gos) and @owes_let_go == old @owes_let_go
+
   if click.number != @accepted + 1 { fail WrongNumber {} }
   @waiting.push(click)
+  @all_clicks = proof_only(@all_clicks + [click])
   @accepted = click.number
   if click.control is :key(key) {
     if click.is_press { @keys_down.add(key) } else { @keys_down.swap_remove(key) }
@@ -92,6 +121,7 @@ pub fn Clicks.let_go(edit self) {
   if @keys_down.is_empty() { return }
   @keys_down = Set()
   @let_gos.add(@accepted)
+  @all_let_gos = proof_only(@all_let_gos + [@accepted])
   if @sent == @accepted { @owes_let_go = true }
 }
 
@@ -110,7 +140,7 @@ pub fn Clicks.has_sent_all(self) -> Bool { @sent == @accepted and not @owes_let_
 pub fn Clicks.take_due(edit self) -> List<Click> {
   // It carries on from the last click that was sent, and leaves none behind that's due.
   claim result == @waiting[old @sent - @handled..@sent - @handled]
-  claim @sent == @last_due() and @ever_sent == @sent
+  claim @sent == @last_due() and @ever_sent == @sent and not @owes_let_go
   claim every i, click in result { click.number == old @sent + 1 + i }
   claim @waiting == old @waiting and @handled == old @handled
 
@@ -129,6 +159,7 @@ pub fn Clicks.confirm(edit self, number: Size) {
   claim @handled == if succeeds { max(number, old @handled) } else { old @handled }
   claim @waiting == (old @waiting)[@handled - old @handled..]
   claim @sent == max(old @sent, @handled)
+  claim @owes_let_go == if @sent == old @sent { old @owes_let_go } else { @let_gos.has(@sent) }
   claim if fails { identical(self, old self) }
 
   if number > @ever_sent { fail WrongNumber {} }
@@ -146,6 +177,7 @@ pub fn Clicks.confirm(edit self, number: Size) {
 pub fn Clicks.resume(edit self, number: Size) {
   claim succeeds == (number <= old @ever_sent)
   claim if succeeds { @sent == max(number, old @handled) and @handled == @sent }
+  claim if succeeds { @owes_let_go == @let_gos.has(@sent) }
   claim if fails { identical(self, old self) }
   claim @waiting == (old @waiting)[@handled - old @handled..]
 

@@ -110,6 +110,11 @@ pub type Desk {
     @clicks.handled == old @clicks.handled
   }
 
+  // Keys are only let go when a viewer's connection ends.
+  claim every method except [admit_viewer, dismiss_viewer] {
+    every number in @clicks.let_gos { (old @clicks).let_gos.has(number) }
+  }
+
 // Each step that isn't short of credit makes this smaller, and only the workstation or a new viewer
 // makes it larger.
 spec fn Desk.work_left(self) -> Int {
@@ -133,6 +138,7 @@ pub fn Desk.admit_workstation(edit self, handled: Size) {
     @clicks.handled == max(handled, old @clicks.handled) and @clicks.sent == @clicks.handled
   }
 
+  claim if succeeds { @clicks.owes_let_go == @clicks.let_gos.has(@clicks.handled) }
   claim @clicks.accepted == old @clicks.accepted
   claim if fails { identical(self, old self) }
 
@@ -185,6 +191,7 @@ pub fn Desk.hear_workstation(edit self, message: Message) {
       and (fails or @clicks.handled == max(number, old @clicks.handled))
       and @clicks.sent == max(old @clicks.sent, @clicks.handled)
       and @clicks.accepted == old @clicks.accepted
+      and (@clicks.sent > old @clicks.sent or @clicks.owes_let_go == old @clicks.owes_let_go)
   } else {
     identical(@clicks, old @clicks)
   }
@@ -216,6 +223,7 @@ pub fn Desk.hear_viewer(edit self, message: Message) {
     succeeds
       and @clicks.waiting == old @clicks.waiting + [click]
       and @clicks.sent == old @clicks.sent
+      and @clicks.owes_let_go == old @clicks.owes_let_go
   } else {
     identical(@clicks, old @clicks)
   }
@@ -252,6 +260,12 @@ pub fn Desk.has_workstation_output(self) -> Bool {
   claim result
     == (@clicks.sent < @clicks.last_due() or @clicks.owes_let_go or @due_move() is not none)
 
+  // A workstation that has asked is never left with an old position, unless it's behind with
+  // clicks.
+  claim if not result and @workstation.wants_move and @viewer.position is some(latest) {
+    @workstation.known_position == latest or @clicks.waiting.size > 1024
+  }
+
   @clicks.has_due() or @due_move() is not none
 }
 
@@ -263,6 +277,12 @@ fn Desk.due_move(self) -> Point? {
 
 spec fn let_go_frame(is_due: Bool, number: Size) -> List<u8> {
   if is_due { wire.frame_of(:let_go(number)) } else { [] }
+}
+
+fn encode_let_go(is_due: Bool, number: Size) -> List<u8> {
+  claim result == let_go_frame(is_due, number)
+
+  if is_due { wire.encode(:let_go(number)) } else { [] }
 }
 
 pub fn Desk.take_workstation_output(edit self) -> List<u8> {
@@ -286,14 +306,14 @@ pub fn Desk.take_workstation_output(edit self) -> List<u8> {
   }
 
   claim @clicks.waiting == old @clicks.waiting and @clicks.sent == @clicks.last_due()
+  claim not @clicks.owes_let_go
 
-  var output = List<u8>()
-  if @clicks.owes_let_go { output.append(wire.encode(:let_go(@clicks.sent))) }
-  for click in @clicks.take_due() {
-    output.append(wire.encode(:click(click)))
-    if @clicks.let_gos.has(click.number) { output.append(wire.encode(:let_go(click.number))) }
-    @workstation.known_position = click.point
-  }
+  owed = encode_let_go(@clicks.owes_let_go, @clicks.sent)
+  due = @clicks.take_due()
+  if due.last() is some(click) { @workstation.known_position = click.point }
+  output = owed + due.flat_map(click => {
+    wire.encode(:click(click)) + encode_let_go(@clicks.let_gos.has(click.number), click.number)
+  })
 
   point = @due_move() else return output
   @workstation = Workstation { wants_move: false, known_position: point }

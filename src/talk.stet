@@ -121,6 +121,14 @@ fn exchange_messages(edit connection: Connection, session: Session) {
   claim never uses Connection.send except [send_output]
   claim never uses Net.write_some except [send_output]
 
+  // The desk is told that the connection has ended, and never while it goes on.
+  claim if fails {
+    Desks.leave called and every Desks.leave(leaver) returned _ { leaver == session }
+  }
+
+  claim before Desks.hear(_, _) { not Desks.leave called }
+  claim before Desks.take_output(_) { not Desks.leave called }
+
   _presence = Presence { session }
   var silent_since = Clock.monotonic()
   loop {
@@ -151,6 +159,19 @@ fn send_output(
   edit silent_since: MonotonicTime,
   output: [u8],
 ) {
+  // Each write carries on where the last one stopped, and the final one takes all that's left.
+  claim before write_what_fits(_, bytes) {
+    bytes == output[write_what_fits.calls.sum(call => call.result else 0)..]
+      and not write_all called
+  }
+
+  claim before write_all(_, bytes) {
+    bytes == output[write_what_fits.calls.sum(call => call.result else 0)..]
+      and not write_all called
+  }
+
+  claim if succeeds { write_all returned _ and Desks.leave never called }
+
   var written = 0
   {
     while written < output.size and Desks.has_key_down(session) {
@@ -208,6 +229,14 @@ fn wait_for_work(
   edit silent_since: MonotonicTime,
   can_send: Bool,
 ) -> Bool {
+  // It only gives up on a viewer that has a key down, that it could have heard, and after 3
+  // seconds.
+  claim if fails Refusal {
+    Desks.has_key_down(session) returned true
+      and Desks.has_room_for_click(session) returned true
+      and any Clock.monotonic() returned now { now >= old silent_since + 3s }
+  }
+
   var patience = if can_send { forever } else { turn_length }
 
   // Nothing is read from a viewer whose next click would have to be dropped. Only a confirmation

@@ -67,6 +67,9 @@ pub fn other_desks_change_no_answer(
   first_answer = first.answer(session, call)
   second_answer = second.answer(session, call)
   prove if call is :has_room_for_click { identical(first_answer, second_answer) }
+  prove if call is :has_key_down { identical(first_answer, second_answer) }
+  prove if call is :leave { agree_on(first, second, session.desk_name) }
+  prove if call is :hear(_) { agree_on(first, second, session.desk_name) }
   prove if call is :has_output { identical(first_answer, second_answer) }
   prove if call is :hear(_) { identical(first_answer, second_answer) }
   prove if call is :take_output { identical(first_answer, second_answer) }
@@ -87,6 +90,8 @@ pub fn other_desks_change_no_admission(
 
   first_answer = first.answer_join(desk_name, role, handled)
   second_answer = second.answer_join(desk_name, role, handled)
+  prove if role is :workstation { identical(first_answer, second_answer) }
+  prove if role is :workstation { agree_on(first, second, desk_name) }
   prove if role is :viewer { identical(first_answer, second_answer) }
   prove if role is :viewer { agree_on(first, second, desk_name) }
   proof_only(identical(first_answer, second_answer) and agree_on(first, second, desk_name))
