@@ -82,8 +82,7 @@ pub spec fn Clicks.has_kept(self, earlier: Clicks) -> Bool {
     }
 }
 
-// Is true if no key is down, and a let-go has joined the end of the queue just if one was
-// `earlier`.
+// Is true if any keys that were down `earlier` have been let go, at the end of the queue.
 pub spec fn Clicks.has_let_go(self, earlier: Clicks) -> Bool {
   if earlier.keys_down.is_empty() { return identical(self, earlier) }
   @keys_down.is_empty()
@@ -102,7 +101,6 @@ pub fn Clicks.accept(edit self, click: Click) {
   claim @waiting == if succeeds { old @waiting + [click] } else { old @waiting }
   claim @sent == old @sent and @handled == old @handled
   claim if fails { identical(self, old self) }
-
   claim identical(@let_gos, old @let_gos) and @owes_let_go == old @owes_let_go
 
   if click.number != @accepted + 1 { fail WrongNumber {} }

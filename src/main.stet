@@ -1,6 +1,6 @@
 // screen-relay --listen HOST:PORT
 //
-// Relays each workstation's screen to a slow viewer, and the viewer's clicks back.
+// Relays each workstation's screen to a slow viewer, and the viewer's clicks, keys and moves back.
 // WORKSTATION_TOKENS and VIEWER_TOKENS each hold `desk:token` pairs, with commas between them.
 
 // A panic while a desk is being edited would end every connection.

@@ -115,6 +115,9 @@ pub fn Relay.join_viewer(edit self, desk_name: Str) -> Admission fails Refusal {
       and @has_admitted(old self, result)
   }
 
+  // The viewer that it replaces has its keys let go.
+  claim if succeeds { Desk.admit_viewer called }
+
   edit entry = @entries.get(desk_name) else fail Refusal.no_workstation
   entry.desk.admit_viewer()
   entry.viewer_id += 1

@@ -171,6 +171,8 @@ fn send_output(
   }
 
   claim if succeeds { write_all returned _ and Desks.leave never called }
+  claim never uses Connection.send except [write_all]
+  claim never uses Net.write_some except [write_what_fits]
 
   var written = 0
   {
@@ -194,11 +196,19 @@ fn send_output(
 }
 
 fn write_what_fits(connection: Connection, bytes: [u8]) -> Size {
+  claim before Net.write_some(_, offered) { offered == bytes and not Net.write_some called }
+  claim if succeeds {
+    last Net.write_some returned :sent(taken) and taken == result
+  }
+
   :sent(count) = Net.write_some(connection.socket, bytes) else fail listener.EndReason.aborted
   count
 }
 
 fn write_all(edit connection: Connection, bytes: [u8]) {
+  claim before Connection.send(_, sent) { sent == bytes and not Connection.send called }
+  claim if succeeds { Connection.send returned _ }
+
   connection.send(bytes)
   connection.flush()
   connection.mark_idle()
@@ -229,8 +239,7 @@ fn wait_for_work(
   edit silent_since: MonotonicTime,
   can_send: Bool,
 ) -> Bool {
-  // It only gives up on a viewer that has a key down, that it could have heard, and after 3
-  // seconds.
+  // It only gives up after 3 seconds, on a viewer that has a key down and could have been heard.
   claim if fails Refusal {
     Desks.has_key_down(session) returned true
       and Desks.has_room_for_click(session) returned true
