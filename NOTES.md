@@ -29,6 +29,7 @@
 - The workstation is sent one move when it has asked, however often it asked. That's the position in the connected viewer's latest move, click or key. It waits for every click, key and `U`, and until it differs from the last position that this workstation connection was sent.
 - If a viewer's connection ends with a key down, the workstation is sent `U`, "let go of all keys", after the last click or key accepted. Each new workstation connection is sent it again, until a later number is confirmed. It counts toward neither the 1,024 nor the 65,536. A held button causes none.
 - A viewer with a key down is closed as `silent` after 3 seconds without a whole message, not counting time when 65,536 are unconfirmed. That goes by what it sends, even if it has stopped reading.
+- A viewer that grants more than the network holds has its clicks, keys and moves wait behind the picture, except while it has a key down.
 - A workstation lets go of all keys by itself when its own connection ends. So a relay that's stopping doesn't wait to send it `U`.
 - A screen is only refused for lack of memory if it has more pixels than the desk's present one, and then the picture stays as it was.
 - Nothing is saved. After a restart, the picture and any unconfirmed clicks and keys come from the two ends again.

@@ -3,8 +3,11 @@
 A TCP relay between a workstation and a viewer on a slow connection. The workstation sends fills,
 pixel blocks and copies as fast as it likes. The relay discards painting that has been covered,
 merges scrolls, and keeps the parts of each copy that are valid for what the viewer really has. It
-sends what fits, starting at the viewer's pointer, and carries her clicks back. While the area near
-the pointer stays busy, a quarter of the bytes go to whatever has waited longest.
+sends what fits, starting at the viewer's pointer. While the area near the pointer stays busy, a
+quarter of the bytes go to whatever has waited longest.
+
+It carries her clicks and keys back, and her pointer's latest position whenever the workstation asks.
+If her line drops while she holds a key, the workstation is told to let go.
 
 This is only the relay. [PROTOCOL.md](PROTOCOL.md) has what you need to write the two ends.
 
@@ -54,6 +57,8 @@ print(struct.unpack(">c4H3B", receive(home)))  # (b'F', 0, 0, 64, 48, 200, 0, 0)
 A desk has one viewing device at a time. A device that returns after another has clicked can't tell
 whether its own unconfirmed clicks arrived.
 
+A viewer has to send something at least every 3 seconds while it has a key down, or it's closed.
+
 Marks cut a scroll into many copies, and up to 32,768 can wait. Beyond that, the smallest are painted.
 A screen of 1920 by 1080 can't reach the limit. There, a photo that's scrolled by 8 pixels costs 50 KB
 with 50 dots on it, 77 KB with 500 and 424 KB with 2,000.
@@ -61,9 +66,9 @@ with 50 dots on it, 77 KB with 500 and 424 KB with 2,000.
 A desk takes 12 to 15 bytes of memory for each pixel, or 27 MB at 1920 by 1080, and keeps it until
 the relay stops. Thousands of waiting copies took 7 MB more at that size.
 
-All desks share one core, so a click waits while the relay searches for copies. slow/click_waits.stet
-measures that for ten hard patterns. These are the longest waits in several runs. The worst pattern
-is a screen of small pieces that have all been shuffled.
+All desks share one core, so a click, key or move waits while the relay searches for copies.
+slow/click_waits.stet times clicks for ten hard patterns. These are the longest waits in several runs.
+The worst pattern is a screen of small pieces that have all been shuffled.
 
 | Screen | A scroll with 2,000 dots | The worst pattern |
 |-|-|-|
@@ -83,9 +88,11 @@ only tested.
 |-|-|-|
 | The pictures end up identical | Each of the workstation's drawings changes exactly the pixels that it should. Once it's quiet, sending comes to an end, and the frames that the viewer was sent draw the workstation's screen. That's for a viewer that grants at least 3,083 bytes, and then whatever it receives. However busy the workstation is, each of the viewer's turns sends some of the picture, unless it's all right or the relay is waiting for credit. | That the connection's loop goes on asking for frames, as the proof's loop does. With 65,536 clicks unconfirmed, it reads no more grants until the workstation confirms one. |
 | No copy has an outdated source | In the picture that the earlier frames draw, a copy's source holds exactly what its target should now show. Each copy is checked for this just before it's sent, and one that fails is cut down or painted. A new viewer is sent a screen before any drawing. | That copies are found and merged, save bytes however a scroll is marked, and are ordered so that they don't spoil each other. |
-| Clicks arrive once, in order | A desk accepts the next click, and keeps it unchanged and in order until the workstation confirms it, whatever else either end does. It writes them out with no gap, up to 1,024 ahead of the confirmations, and a new connection resumes after the last one confirmed. The viewer is never told too early that one is handled. | The whole trip, through broken connections, a full queue, racing viewers and a killed relay. |
+| Clicks and keys arrive once, in order | A desk accepts the next click or key, and keeps it unchanged and in order until the workstation confirms it, whatever else either end does. It writes them out with no gap, up to 1,024 ahead of the confirmations, and a new connection resumes after the last one confirmed. The viewer is never told too early that one is handled. | The whole trip, through broken connections, a full queue, racing viewers and a killed relay. |
+| Moves keep their place | A move is written just when the workstation has asked, every click, key and `U` has been written before it, and the connected viewer's latest position isn't the last that this connection was sent. It carries that position. A workstation that has asked is only left with an older one while over 1,024 clicks and keys are unconfirmed. | The whole trip, while both ends talk at once. |
+| No key is stuck, or let go too soon | The clicks, keys and `U`s that a desk has queued leave a workstation holding just the keys that are down on the viewer's present connection, and none once that has ended or been replaced. A `U` is only added then, and only if a key was down. It's written in its place, and again on each new connection until a later number is confirmed. A viewer is only called silent with a key down and room in the queue. | That a silent viewer is closed, and that its 3 seconds run from its last whole message, or from when a full queue has room again, even on a full network. That a panic also ends a viewer's keys rests on the language's cleanups, and isn't tested. |
 | Covered painting isn't sent | Every pixel that's sent has the color that the workstation last gave it, and each drawing puts some pixel right. | |
-| The pointer's area goes first | Unless the share is due, each fill or block finishes a 32-pixel tile that was wrong, and no tile nearer to the viewer's last pointer or click has a wrong pixel. The share is at most a quarter of the picture's bytes, and at most 16,000 of them after any one drawing. It only opens when a frame overtakes a tile that had been passed over. | Which copies go ahead of that painting. That nothing goes out of turn if all the drawing came before any was sent. |
+| The pointer's area goes first | Unless the share is due, each fill or block finishes a 32-pixel tile that was wrong, and no tile nearer to the viewer's last move, click or key has a wrong pixel. The share is at most a quarter of the picture's bytes, and at most 16,000 of them after any one drawing. It only opens when a frame overtakes a tile that had been passed over. | Which copies go ahead of that painting. That nothing goes out of turn if all the drawing came before any was sent. |
 | Every wrong tile gets its turn | A tile waits for just as long as it's wrong, and keeps its place all that time. When the share is due, a fill or block finishes the tile that has waited longest, or the nearest of several. | That the turn does come while the workstation goes on drawing or scrolling, and that the share is then at least a fifth. |
 | No more is sent than fits | Credit starts at zero, grows by just what's granted, and pays for each byte of picture. The relay only waits for more before the first grant, or after a frame that didn't fit. No frame of the picture is over 3,083 bytes. | |
 | A desk needs its token | A connection only joins the desk and the end that its token was verified for. It can't change another desk, and what its desk answers doesn't depend on any other. Once replaced, it can change nothing and is only told so. | Reading the tokens from the environment, and verifying one. That a stranger who stalls gives way to a newcomer. |
@@ -101,7 +108,9 @@ range, apart from the 64-bit counts of connections and drawings, which are check
 ## The code
 
 In src/, talk.stet runs a connection, relay.stet finds its desk, and desk.stet says what each message
-does. mirror.stet is the core. It asks share.stet whose turn it is, damage.stet for the nearest tile
+does. clicks.stet holds the clicks, keys and `U`s on their way to the workstation.
+
+mirror.stet is the picture's core. It asks share.stet whose turn it is, damage.stet for the nearest tile
 and waits.stet for the oldest, copies.stet what can be copied, and paint.stet for the rest.
 origins.stet finds the copies, and plan.stet orders them. test/run.stet tries the built relay at its
 largest sizes.
