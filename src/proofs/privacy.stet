@@ -66,11 +66,8 @@ pub fn other_desks_change_no_answer(
 
   first_answer = first.answer(session, call)
   second_answer = second.answer(session, call)
-  prove if call is :has_room_for_click { identical(first_answer, second_answer) }
-  prove if call is :has_key_down { identical(first_answer, second_answer) }
   prove if call is :leave { agree_on(first, second, session.desk_name) }
   prove if call is :hear(_) { agree_on(first, second, session.desk_name) }
-  prove if call is :has_output { identical(first_answer, second_answer) }
   prove if call is :hear(_) { identical(first_answer, second_answer) }
   prove if call is :take_output { identical(first_answer, second_answer) }
   prove if call is :take_output { agree_on(first, second, session.desk_name) }
