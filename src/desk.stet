@@ -22,7 +22,11 @@ type Viewer {
 }
 
 // Where the picture is sent first.
-fn Viewer.pointer(self) -> Point { @position else Point { x: 0, y: 0 } }
+fn Viewer.pointer(self) -> Point {
+  claim if @position is some(given) { result == given } else { result.x == 0 and result.y == 0 }
+
+  @position else Point { x: 0, y: 0 }
+}
 
 // Is true if `bytes` are the frames of the messages that have been recorded since `earlier`.
 spec fn Viewer.was_sent(self, bytes: [u8], earlier: Viewer) -> Bool {
