@@ -1,5 +1,8 @@
 # Notes
 
+## Open question
+- Is it all right that a few blocks stay plain after I've asked for compression? A full tile of noise would be 3,095 bytes as a `Z` frame, and a viewer that grants the promised 3,083 would wait for it for ever, against rule 1. So just the blocks that would be over 3,083 bytes go plain. Smaller ones that don't shrink are compressed as asked, at up to 12 bytes more each, though they could go plain too.
+
 ## What must always hold
 1. When the workstation goes quiet, my picture becomes identical to it, pixel for pixel.
 2. I'm never told to copy from a part of my picture that's out of date, whichever tile's turn it is.
@@ -11,6 +14,8 @@
 8. However long the workstation goes on drawing, every wrong tile gets its turn, so long as I go on granting credit.
 9. A move never arrives before a click or key that I made earlier, or after one that I made later, and the workstation that keeps asking ends up with my latest position.
 10. No key stays down once my connection has gone, and the relay never lets go of one that I pressed on a connection that's still alive.
+11. Each compressed frame unpacks to one well-formed block or run message, with exactly the workstation's colors.
+12. A viewer connection that hasn't asked for compression is never sent `Z`, and sees no change.
 
 ## Other rules
 - Nearness is measured to 32-pixel tiles. A copy goes ahead of the tile whose turn it is only if that tile's painting, or a copy that it needs, would overwrite its source.
@@ -21,7 +26,9 @@
 - Once the share has spent 3,083 bytes on copies in a row, it paints the oldest tile, even if a copy would do.
 - A valid copy may be sent as painting: if it's under 64 pixels, if it has been cut into slivers, or if more than 32,768 are waiting. Its edge may be trimmed to a tile where the source is partly out of date.
 - A source is up to date if the viewer has the right pixels there, even by chance. So a scroll of a mostly white plan may come with many small copies.
-- Once a frame hasn't fitted the viewer's credit, no more of the picture is sent until its next grant, even if a later frame would fit.
+- Once a frame hasn't fitted the viewer's credit, no more of the picture is sent until its next grant, even if a later frame would fit. Asking for compression isn't a grant.
+- Once a viewer has sent `Z`, its blocks and runs are compressed one by one until its connection ends, whatever the workstation does. One that would then be over 3,083 bytes goes plain.
+- Credit, the share and its 16,000 bytes all count a compressed frame at the size that's sent.
 - Clicks and keys never expire. With 65,536 of them unconfirmed, the picture gives way: it stops once the viewer's credit runs out, until one is confirmed.
 - A desk has one viewing device at a time.
 - A workstation's `S` blanks the viewer, even when it's only reconnecting, and the whole picture is sent again.
