@@ -1,19 +1,40 @@
 // What tests use to play a workstation or a viewer. Canvas is written from PROTOCOL.md, a pixel at
 // a time, and shares no drawing code with the relay.
+import gzip
 import random { Rng }
 import ./geometry { AreaCopy, Point, Rect }
 import ./picture { Block, Color, Drawing }
 import ./wire { Message }
 
-pub fn messages_in(bytes: [u8]) -> List<Message> {
-  var messages = List<Message>(), rest = bytes
+// A frame as a viewer sees it. `size` is what it costs, and `message` is what it unpacks to.
+pub data Frame { letter: Char, size: Int, message: Message }
+
+pub fn frames_in(bytes: [u8]) -> List<Frame> {
+  var frames = List<Frame>(), rest = bytes
   while not rest.is_empty() {
     body = wire.first_body(rest) else panic("the relay sent part of a frame")
-    messages.push(wire.decode(body) else panic("the relay sent a malformed message"))
+    plain = if body.strip_prefix("Z") is some(stream) { unpack(stream) } else { copy body }
+    message = wire.decode(plain) else panic("the relay sent a malformed message")
+    frames.push(Frame { letter: Char(body[0]), size: wire.header_size + body.size, message })
     rest = rest[wire.header_size + body.size..]
   }
 
-  messages
+  frames
+}
+
+fn unpack(stream: [u8]) -> List<u8> {
+  body = gzip.decompress(stream, 0xff_ff, :zlib) catch _ { panic("a frame doesn't unpack") }
+  expect body[0] is 'B' | 'R'
+  body
+}
+
+pub fn letters_of(frames: [Frame]) -> Text { frames.map(frame => "{frame.letter}").join("") }
+
+// Reads what's sent to an end that hasn't asked for compression.
+pub fn messages_in(bytes: [u8]) -> List<Message> {
+  frames = frames_in(bytes)
+  expect frames.all(frame => frame.letter != 'Z')
+  frames.map(frame => frame.message)
 }
 
 pub data Canvas { width: Int, height: Int, pixels: List<Color> }
@@ -60,6 +81,15 @@ pub fn plan(area: Rect, scrolled: Int = 0) -> Drawing {
     is_level = y % 13 == 7 and (x + y * 31) % 301 < 120
     is_slanted = (x + y) % 389 == 0
     Color(if is_upright or is_level or is_slanted { 0 } else { 0xff_ff_ff })
+  })
+
+  :block(Block { area, colors })
+}
+
+pub fn hatching(area: Rect) -> Drawing {
+  colors = List.filled_by(area.pixel_count(), at => {
+    (x, y) = (area.left + at % area.width(), area.top + at / area.width())
+    Color(if (x + y) % 8 == 0 { 0x80_80_80 } else { 0xff_ff_ff })
   })
 
   :block(Block { area, colors })

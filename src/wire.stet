@@ -2,6 +2,7 @@
 part layout, proofs/frames
 
 import cursor { Cursor }
+import gzip
 import ./clicks { Click, Control }
 import ./geometry { AreaCopy, Coordinate, Offset, Point, Rect }
 import ./picture { Block, Color, Drawing }
@@ -308,6 +309,17 @@ pub fn encode(message: Message) -> List<u8> {
 
   size = u16.of(body.size) else panic("a message is too large for a frame")
   concat([size.be_bytes(), body])
+}
+
+// Returns the frame for a viewer that has asked for compression. Noise grows when it's compressed,
+// and a viewer might never grant enough for a whole tile of it, so that stays plain.
+pub fn encode_compressed(message: Message) -> List<u8> {
+  plain = encode(message)
+  if message is not :draw(:block(_)) { return plain }
+
+  body = concat(["Z", gzip.compress(plain[header_size..], :zlib)])
+  if header_size + body.size > enough_credit { return plain }
+  concat([u16(body.size).be_bytes(), body])
 }
 
 fn put_drawing(edit body: List<u8>, drawing: Drawing) {

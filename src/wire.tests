@@ -1,3 +1,6 @@
+import random
+import ./canvas { copy_to, frames_in, hatching, letters_of, photo }
+
 fn expect_bytes(message: Message, frame: [u8]) {
   expect encode(message) == frame
   expect decode(frame[2..]) == message
@@ -141,4 +144,62 @@ test "a frame that's cut, padded or changed in any byte is refused just when it'
   for damaged in damaged_versions(body) {
     expect (decode(damaged) is not none) == is_well_formed(damaged)
   }
+}
+
+test "a compressed frame is a size, a Z and a zlib stream of the message without its size" {
+  tile = Rect(32, 64, 32, 32)
+  for (drawing, letter) in [(hatching(tile), 'R'), (photo(Rect(0, 0, 2, 1)), 'B')] {
+    frame = encode_compressed(:draw(drawing))
+    expect frame.load_be16(0) == frame.size - 2 and frame[2] == 'Z'
+    body = gzip.decompress(frame[3..], 0xff_ff, :zlib)
+    expect Char(body[0]) == letter and body == encode(:draw(drawing))[2..]
+  }
+
+  expect encode_compressed(:draw(hatching(tile))).size < 100
+}
+
+test "only blocks and runs are compressed" {
+  area = Rect(0, 0, 64, 64)
+  message: Message =
+    each(Message.screen(64, 64), Message.draw(:fill(area, 0)), Message.draw(copy_to(area, 1, 1)))
+
+  expect encode_compressed(message) == encode(message)
+}
+
+test "noise is compressed too, unless that would take it over 3,083 bytes" {
+  noise = photo(Rect(0, 0, 32, 32))
+  expect letters_of(frames_in(encode_compressed(:draw(photo(Rect(0, 0, 32, 31)))))) == "Z"
+  expect encode_compressed(:draw(noise)) == encode(:draw(noise))
+
+  // Whitening it a pixel at a time crosses the limit.
+  :block(block) = noise else panic("a photo is a block")
+  var colors = copy block.colors, letters = ""
+  for at in 0..64 {
+    colors[at] = 0xff_ff_ff
+    message = Message.draw(:block(Block { area: block.area, colors }))
+    [frame] = frames_in(encode_compressed(message)) else panic("it isn't one frame")
+    fits = 3 + gzip.compress(encode(message)[2..], :zlib).size <= 3083
+    expect (frame.letter == 'Z') == fits and frame.size <= 3083 and frame.message == message
+    letters.push_char(frame.letter)
+  }
+
+  expect letters.starts_with("B") and letters.ends_with("Z")
+}
+
+type Side = Int where 1 <= it <= 32
+type ColorBits = Int where 0 <= it <= 24
+
+test "any part of a tile unpacks to the same colors, and grows by 12 bytes at most" (
+  width: Side,
+  height: Side,
+  bits: ColorBits,
+  seed: u32,
+) {
+  var rng = random.new(seed)
+  colors = List.filled_by(width * height, _ => Color(rng.below(1 << bits)))
+  message = Message.draw(:block(Block { area: Rect(8160, 0, width, height), colors }))
+  [frame] = frames_in(encode_compressed(message)) else panic("it isn't one frame")
+  expect frame.message == message
+  expect frame.size <= min(encode(message).size + 12, 3083)
+  expect frame.letter == 'Z' or (width == 32 and height == 32)
 }
