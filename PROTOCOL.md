@@ -53,6 +53,7 @@ The viewer sends these to the relay.
 |-|-|-|
 | `M` credit | `bytes:4` | The relay may send this many more bytes of drawing. |
 | `P` pointer | `x:2 y:2` | The pointer is here, which may be off the screen. |
+| `Z` compress | none | Compress blocks and runs from now on, as described below. |
 
 The viewer sets the pace. It starts with no credit, and each frame of the picture costs its whole
 size, with the two bytes in front. The largest that the relay sends is 3,083 bytes. So a viewer
@@ -66,6 +67,30 @@ pointer is at the top left until the viewer says otherwise.
 
 The relay keeps the picture when the workstation leaves, but the last drawings may have been lost on
 the way. So a workstation begins each connection with `S`, and paints its whole screen.
+
+## A compressed picture
+
+| Message | Fields | Goes from |
+|-|-|-|
+| `Z` compressed | `stream` | the relay to a viewer that has asked |
+
+A viewer asks by sending `Z` with no fields, at any time after signing in. There's no answer, and
+asking again changes nothing. The request lasts until that viewer's connection ends, even if the
+workstation reconnects or starts a new screen. It doesn't blank the picture, send any of it again, or
+count as a grant.
+
+From then on, the relay sends blocks and runs as `Z` frames. `stream` is one whole stream in the zlib
+format (RFC 1950), with no preset dictionary. It unpacks to exactly one `B` or `R` message, with its
+letter and without its size. Each frame unpacks by itself, and its exact bytes aren't fixed. It costs
+the credit of its own size, and not that of what it unpacks to.
+
+The viewer still has to understand every plain message:
+
+- Screens, fills, copies, confirmations and goodbyes stay plain.
+- So does a block whose `Z` frame would be over 3,083 bytes, as a 32 by 32 one of noise would be.
+- Plain blocks and runs may already be on their way when it asks.
+
+`Z` from a workstation is `bad_message`, and so is a viewer's `Z` with anything after the letter.
 
 ## Clicks and keys
 

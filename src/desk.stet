@@ -17,6 +17,7 @@ type Viewer {
   credit: u32 = 0,            // how many more bytes of picture it may be sent
   needs_credit: Bool = true,  // Nothing is prepared for it until more credit arrives.
   knows_size: Bool = false,
+  wants_compression: Bool = false,
   known_handled: Size = 0,  // the last click that it has been told is handled
   sent: ProofOnly<List<Message>> = proof_only([]),  // all that it has been sent since its welcome
 }
@@ -35,7 +36,7 @@ spec fn Viewer.was_sent(self, bytes: [u8], earlier: Viewer) -> Bool {
 
 // Adds a message's frame to the batch, if the credit covers it.
 fn Viewer.spend(edit self, message: Message, edit batch: List<u8>) -> Bool {
-  frame = wire.encode(message)
+  frame = if @wants_compression { wire.encode_compressed(message) } else { wire.encode(message) }
   if frame.size > @credit {
     @needs_credit = true
     return false
@@ -256,6 +257,7 @@ pub fn Desk.hear_viewer(edit self, message: Message) {
       @viewer.credit = @viewer.credit.checked_add(bytes) else fail Refusal.bad_message
       @viewer.needs_credit = false
     }
+    :compress => @viewer.wants_compression = true
     else => fail Refusal.bad_message
   }
 }

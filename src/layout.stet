@@ -18,6 +18,7 @@ pub spec fn body_of(message: Message) -> List<u8> {
     :screen(width, height) => ['S'] + pair_bytes(width, height)
     :draw(drawing) => drawing_body(drawing)
     :credit(bytes) => ['M'] + big_endian_bytes(bytes, 4)
+    :compress => ['Z']
     :pointer(point) => ['P'] + pair_bytes(point.x, point.y)
     :next_move => ['Q']
     :click(click) => match click.control {

@@ -30,6 +30,7 @@ pub type Message =
   | screen(width: Coordinate, height: Coordinate)
   | draw(Drawing)
   | credit(bytes: u32)
+  | compress
   | pointer(Point)
   | next_move
   | click(Click)
@@ -81,6 +82,7 @@ fn read_message(edit fields: Cursor) -> Message {
     'R' => :draw(:block(read_runs(edit fields)))
     'C' => :draw(:area_copy(read_copy(edit fields)))
     'M' => :credit(fields.be32())
+    'Z' => :compress
     'P' => :pointer(read_point(edit fields))
     'Q' => :next_move
     'K' => :click(read_click(edit fields, is_key: false))
@@ -281,6 +283,7 @@ pub fn encode(message: Message) -> List<u8> {
       body.push('M')
       body.put_be32(bytes)
     }
+    :compress => body.push('Z')
     :pointer(point) => {
       body.push('P')
       put_pair(edit body, point.x, point.y)

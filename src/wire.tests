@@ -62,6 +62,8 @@ test "a key has the bytes that PROTOCOL.md gives" {
 
 test "so does a request for a move" { expect_bytes(:next_move, "\0\x01Q") }
 
+test "so does a request for compression" { expect_bytes(:compress, "\0\x01Z") }
+
 test "so does letting go of all keys" { expect_bytes(:let_go(258), "\0\x09U\0\0\0\0\0\0\x01\x02") }
 
 test "a click's number and its press are checked" {
@@ -90,7 +92,7 @@ fn is_well_formed(body: [u8]) -> Bool {
   match body.first() else 0 {
     'S' => body.size == 5 and body.load_be16(1) <= 8192 and body.load_be16(3) <= 8192
     'M' | 'P' => body.size == 5
-    'Q' => body.size == 1
+    'Q' | 'Z' => body.size == 1
     'H' | 'U' => body.size == 9 and body.load_be64(1) <= 1 << 56
     'K' => body.size == 15 and body.load_be64(1) <= 1 << 56 and body[14] <= 1
     'T' => body.size == 16 and body.load_be64(1) <= 1 << 56 and body[15] <= 1
@@ -131,6 +133,7 @@ test "a frame that's cut, padded or changed in any byte is refused just when it'
     "M\0\0\0\x01",
     "P\0\0\0\x01",
     "Q",
+    "Z",
     "H{number}",
     "U{number}",
     "K{number}\0\0\0\x01\x01\x01",
