@@ -1,5 +1,5 @@
 import random
-import ./canvas { copy_to, messages_in, photo, plan }
+import ./canvas { Canvas, copy_to, frames_in, letters_of, messages_in, photo, plan }
 import ./clicks { Click, Control }
 import ./picture { Drawing, Picture }
 
@@ -482,4 +482,102 @@ test "the workstation is sent just the clicks, keys, let-gos and moves that the 
     expect twins.desk.has_workstation_output() == not expected.is_empty()
     expect messages_in(twins.desk.take_workstation_output()) == expected
   }
+}
+
+// Returns a desk whose viewer has asked for compression, and has no credit.
+fn compressing_desk(width: Int, height: Int) -> Desk {
+  var desk = Desk(0)
+  desk.hear_workstation(:screen(width, height))
+  desk.hear_viewer(:compress)
+  desk
+}
+
+fn Desk.output_for(edit self, credit: u32) -> List<u8> {
+  var output = List<u8>()
+  @hear_viewer(:credit(credit))
+  while @has_viewer_output() { output.append(@take_viewer_output()) }
+  output
+}
+
+test "a compressed frame costs just its own size" {
+  tile = Message.draw(plan(Rect(0, 0, 32, 32)))
+  frame = wire.encode_compressed(tile)
+  var desk = compressing_desk(32, 32)
+  desk.hear_workstation(tile)
+  expect desk.output_for(u32(7 + frame.size - 1)) == wire.encode(:screen(32, 32))
+  expect desk.output_for(1) == frame
+  expect desk.viewer.credit == 0
+}
+
+test "a viewer that has asked for compression still gets noise on the least credit" {
+  var desk = compressing_desk(80, 32), output = List<u8>(), grant = 3083
+  desk.hear_workstation(:draw(photo(Rect(0, 0, 80, 32))))
+  while grant > 0 {
+    received = desk.output_for(u32(grant))
+    output.extend(received)
+    grant = received.size
+  }
+
+  expect letters_of(frames_in(output)) == "SBBZ"
+  expect not picture.differ_in(desk.mirror.screen, desk.mirror.shown, Rect(0, 0, 80, 32))
+}
+
+test "whenever a viewer asks, it's sent no more than it granted, and ends up with the picture" (
+  seed: u32,
+  grant: Grant,
+  asks_at: u8,
+) {
+  var desk = Desk(0), office = Canvas(100, 70), home = Canvas(100, 70), rng = random.new(seed)
+  var unspent = 0, has_asked = false
+  desk.hear_workstation(:screen(100, 70))
+  for round in 0..=20 {
+    drawing = if rng.below(2) == 0 {
+      office.random_drawing(edit rng)
+    } else {
+      office.random_drafting(edit rng)
+    }
+
+    office.draw(drawing)
+    desk.hear_workstation(:draw(drawing))
+    if round == asks_at % 21 {
+      desk.hear_viewer(:compress)
+      has_asked = true
+    }
+
+    credit: u32 = if round < 20 { grant } else { 1 << 20 }
+    unspent += credit
+    for frame in frames_in(desk.output_for(credit)) {
+      unspent -= frame.size
+      expect unspent >= 0 and frame.size <= 3083
+      :draw(sent) = frame.message else continue
+      home.draw(sent)
+      expect home.colors(sent.target()) == office.colors(sent.target())
+      if not has_asked { expect frame.letter != 'Z' }
+      if has_asked and frame.letter is 'B' | 'R' { expect frame.size + 12 > 3083 }
+    }
+  }
+
+  expect home == office
+}
+
+test "the share goes by the bytes that are sent, however well either area compresses" {
+  set_time_limit(120s)
+  is_near_a_plan = each(false, true)
+  busy = Rect(0, 0, 384, 384)  // Even compressed, this is more than a grant.
+  far = if is_near_a_plan { photo(far_area) } else { plan(Rect(400, 0, 1200, 1200)) }
+  var desk = compressing_desk(1600, 1200), round = 0, bytes = 0, far_bytes = 0
+  desk.hear_workstation(:draw(far))
+  while bytes < 300_000 {
+    round += 1
+    near = if is_near_a_plan { plan(busy, round) } else { photo(busy, round) }
+    desk.hear_workstation(:draw(near))
+    for frame in frames_in(desk.output_for(2000)) {
+      bytes += frame.size
+      if frame.message is :draw(sent) and far.target().overlaps(sent.target()) {
+        far_bytes += frame.size
+      }
+    }
+  }
+
+  expect bytes / 5 <= far_bytes <= bytes / 3
 }

@@ -1147,3 +1147,24 @@ test "only a viewer that has signed in may ask for compression, and with the let
     expect messages_in(write_bytes("home", "\0\x02Z\0", 1s).bytes()) == [:goodbye(:bad_message)]
   })
 }
+
+test "of viewers that race while the workstation draws, only one that asked is sent Z" {
+  with_server(() => {
+    _ = sign_in_to_hatching()
+    hello = Message.viewer(home_token)
+    (_, asked, plain) = simulate(
+      only: [],
+      () => tasks.all(
+        () => send("office", [:screen(64, 32), :draw(hatching(Rect(0, 0, 64, 32)))]),
+        () => exchange("asker", [hello, :compress, :credit(4000)]),
+        () => exchange("laptop", [hello, :credit(4000)]),
+      ),
+    )
+
+    to_asker = letters_of(asked + exchange("asker", []))
+    to_laptop = letters_of(plain + exchange("laptop", []))
+    expect not to_asker.has('R') and not to_laptop.has('Z')
+    expect to_asker.ends_with("X") != to_laptop.ends_with("X")
+    expect to_asker.has('Z') or to_laptop.has('R')
+  })
+}
