@@ -29,9 +29,14 @@ fn Viewer.pointer(self) -> Point {
   @position else Point { x: 0, y: 0 }
 }
 
+spec fn Viewer.frame_of(self, message: Message) -> List<u8> {
+  wire.frame_for(message, @wants_compression)
+}
+
 // Is true if `bytes` are the frames of the messages that have been recorded since `earlier`.
 spec fn Viewer.was_sent(self, bytes: [u8], earlier: Viewer) -> Bool {
-  earlier.sent.is_prefix_of(@sent) and bytes == @sent[earlier.sent.size..].flat_map(wire.frame_of)
+  earlier.sent.is_prefix_of(@sent)
+    and bytes == @sent[earlier.sent.size..].flat_map(message => earlier.frame_of(message))
 }
 
 // Adds a message's frame to the batch, if the credit covers it.
@@ -86,6 +91,11 @@ pub type Desk {
     @viewer.position == old @viewer.position
   }
   claim every method except [hear_viewer] { @viewer.credit <= old @viewer.credit }
+
+  // Nothing but the viewer turns compression on, and nothing but a new viewer turns it off.
+  claim every method except [admit_viewer, hear_viewer] {
+    @viewer.wants_compression == old @viewer.wants_compression
+  }
 
   // A request for a move stands until it's answered, and a position is only known once it's sent.
   claim every method except [admit_workstation, hear_workstation, take_workstation_output] {
@@ -158,6 +168,7 @@ pub fn Desk.admit_workstation(edit self, handled: Size) {
 
 pub fn Desk.admit_viewer(edit self) {
   claim @viewer.sent.is_empty() and @viewer.credit == 0 and @viewer.position is none
+  claim not @viewer.wants_compression
   claim @clicks.has_let_go(old @clicks)
 
   @clicks.let_go()
@@ -203,6 +214,7 @@ pub fn Desk.hear_workstation(edit self, message: Message) {
 
   claim @workstation.wants_move == (old @workstation.wants_move or message is :next_move)
   claim if message is :next_move { succeeds }
+  claim if message is :compress { fails :bad_message }
 
   match message {
     :screen(width, height) => {
@@ -243,6 +255,15 @@ pub fn Desk.hear_viewer(edit self, message: Message) {
     succeeds and @viewer.credit == old @viewer.credit + bytes and not @viewer.needs_credit
   } else {
     @viewer.credit == old @viewer.credit
+  }
+
+  // Asking for compression always works, and changes nothing else.
+  claim @viewer.wants_compression == (old @viewer.wants_compression or message is :compress)
+  claim if message is :compress {
+    succeeds and identical(self, Desk {
+      ..old self,
+      viewer: Viewer { ..old @viewer, wants_compression: true },
+    })
   }
 
   claim @work_left() == (old self).work_left()
@@ -416,7 +437,7 @@ spec fn Desk.may_send(self, message: Message) -> Bool {
 
 spec fn Desk.is_short_of_credit(self) -> Bool {
   any message: Message {
-    @may_send(message) and wire.frame_of(message).size > @viewer.credit
+    @may_send(message) and @viewer.frame_of(message).size > @viewer.credit
   }
 }
 
@@ -450,7 +471,7 @@ fn Desk.take_step(edit self, edit batch: List<u8>) {
     @viewer.knows_size =
       @viewer.spend(:screen(@mirror.screen.width, @mirror.screen.height), edit batch)
   } else if @mirror.step(@viewer.pointer()) is some(drawing) {
-    proof wire.credit_covers_a_tile(drawing)
+    proof wire.credit_covers_a_tile(drawing, @viewer.wants_compression)
     start = batch.size
     if @viewer.spend(:draw(drawing), edit batch) {
       @mirror.record_sent(drawing, batch.size - start)

@@ -9,6 +9,20 @@ pub spec fn frame_of(message: Message) -> List<u8> {
   big_endian_bytes(body_of(message).size, 2) + body_of(message)
 }
 
+// The frame that a viewer is sent for a message.
+pub spec fn frame_for(message: Message, has_asked: Bool) -> List<u8> {
+  if has_asked and message is :draw(:block(block)) and compressed_frame(block).size <= 3083 {
+    compressed_frame(block)
+  } else {
+    frame_of(message)
+  }
+}
+
+spec fn compressed_frame(block: Block) -> List<u8> {
+  stream = gzip.compress(block_body(block), :zlib)
+  big_endian_bytes(1 + stream.size, 2) + ['Z'] + stream
+}
+
 pub spec fn body_of(message: Message) -> List<u8> {
   match message {
     :workstation(handled, token) => ['W'] + big_endian_bytes(handled, 8) + token.bytes

@@ -317,12 +317,23 @@ pub fn encode(message: Message) -> List<u8> {
 // Returns the frame for a viewer that has asked for compression. Noise grows when it's compressed,
 // and a viewer might never grant enough for a whole tile of it, so that stays plain.
 pub fn encode_compressed(message: Message) -> List<u8> {
+  claim result == frame_for(message, has_asked: true)
+
   plain = encode(message)
   if message is not :draw(:block(_)) { return plain }
 
-  body = concat(["Z", gzip.compress(plain[header_size..], :zlib)])
+  body = concat(["Z", zlib_stream(plain[header_size..])])
   if header_size + body.size > enough_credit { return plain }
   concat([u16(body.size).be_bytes(), body])
+}
+
+fn zlib_stream(body: [u8]) -> List<u8> {
+  proved require body.size <= 0xff_ff
+
+  // This runs while a desk is being edited, where a panic would end every connection.
+  claim never panics
+
+  gzip.compress(body, :zlib)
 }
 
 fn put_drawing(edit body: List<u8>, drawing: Drawing) {

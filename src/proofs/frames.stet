@@ -9,9 +9,24 @@ pub proof fn reads_back(message: Message, input: [u8]) {
     and header_size + body.size == frame_of(message).size
 }
 
-pub proof fn credit_covers_a_tile(drawing: Drawing) {
+// So does a viewer's, once any `Z` has been unpacked. A `Z` only goes to a viewer that has asked,
+// and holds just the block or the runs that it would otherwise have been sent.
+pub proof fn unpacks_to_the_same(message: Message, has_asked: Bool) {
+  require message is :screen(_, _) | :draw(_) | :handled(_), body_of(message).size <= 0xff_ff
+  claim first_body(frame_for(message, has_asked)) is some(body)
+    and header_size + body.size == frame_for(message, has_asked).size
+    and if body[0] == 'Z' {
+      plain = gzip.decompress(body[1..], 0xff_ff, :zlib)
+      has_asked and plain == body_of(message) and plain[0] is 'B' | 'R' and decode(plain) == message
+    } else {
+      decode(body) == message
+    }
+}
+
+pub proof fn credit_covers_a_tile(drawing: Drawing, has_asked: Bool) {
   require if drawing is :block(block) { block.colors.size <= 32 * 32 }
   claim frame_of(:draw(drawing)).size <= enough_credit
+  claim frame_for(:draw(drawing), has_asked).size <= enough_credit
 }
 
 proof fn colors_take_three_bytes(colors: [Color]) {
