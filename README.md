@@ -52,6 +52,21 @@ print(struct.unpack(">c2H", receive(home)))    # (b'S', 64, 48)
 print(struct.unpack(">c4H3B", receive(home)))  # (b'F', 0, 0, 64, 48, 200, 0, 0)
 ```
 
+## Compression
+
+A viewer that sends `Z` gets its blocks and runs compressed with zlib, each by itself. This is what it
+costs to open a screen of 1920 by 1080:
+
+| Picture | Plain | Compressed |
+|-|-|-|
+| The tests' floor plan, of thin lines on white | 246 KB | 88 KB |
+| Diagonal hatching all over | 2,096 KB | 94 KB |
+| Two colors at random | 4,164 KB | 679 KB |
+| Noise | 6,243 KB | 6,244 KB |
+
+That took the relay 10 to 50 ms more. A block that doesn't shrink costs up to 12 bytes more, and one
+that would then be over 3,083 bytes stays plain.
+
 ## Limits
 
 A desk has one viewing device at a time. A device that returns after another has clicked can't tell
@@ -80,9 +95,9 @@ At the largest size, 8192 by 8192, the shuffle took 2.6 s.
 ## What's proved, and what's only tested
 
 The proofs go from the frames that a connection has read to the bytes that it's told to send. They
-take the network and the library's listener on trust, and suppose that both ends follow PROTOCOL.md.
-That a connection is woken when there's something to send, and reads all of its input in order, is
-only tested.
+take the network, the library's listener and the claims of its zlib on trust, and suppose that both
+ends follow PROTOCOL.md. That a connection is woken when there's something to send, and reads all of
+its input in order, is only tested.
 
 | Rule | Proved | Only tested |
 |-|-|-|
@@ -95,15 +110,17 @@ only tested.
 | The pointer's area goes first | Unless the share is due, each fill or block finishes a 32-pixel tile that was wrong, and no tile nearer to the viewer's last move, click or key has a wrong pixel. The share is at most a quarter of the picture's bytes, and at most 16,000 of them after any one drawing. It only opens when a frame overtakes a tile that had been passed over. | Which copies go ahead of that painting. That nothing goes out of turn if all the drawing came before any was sent. |
 | Every wrong tile gets its turn | A tile waits for just as long as it's wrong, and keeps its place all that time. When the share is due, a fill or block finishes the tile that has waited longest, or the nearest of several. | That the turn does come while the workstation goes on drawing or scrolling, and that the share is then at least a fifth. |
 | No more is sent than fits | Credit starts at zero, grows by just what's granted, and pays for each byte of picture. The relay only waits for more before the first grant, or after a frame that didn't fit. No frame of the picture is over 3,083 bytes. | |
+| Compression changes no pixel | A `Z` frame unpacks by itself, with the library's zlib, to just the block or runs that would have been sent plain. So the other rules hold with it too, in the bytes that are really sent. From a viewer's request until the next viewer signs in, every block is compressed unless that would be over 3,083 bytes, and nothing else is. Asking changes nothing else, and a viewer that hasn't asked gets only plain frames. | That another zlib, Python's, unpacks the frames too. What compression saves, and that it adds 12 bytes at most. |
 | A desk needs its token | A connection only joins the desk and the end that its token was verified for. It can't change another desk, and what its desk answers doesn't depend on any other. Once replaced, it can change nothing and is only told so. | Reading the tokens from the environment, and verifying one. That a stranger who stalls gives way to a newcomer. |
 
 Desks share a core and memory, so one can tell that another is busy, or has too large a screen to
 leave room for its own. That a desk can always keep the size it has is only tested.
 
 It's also proved that each message is written as PROTOCOL.md lays it out, that all those the relay
-sends fit in a frame, and that every well-formed frame is read as the message that it stands for.
-That malformed ones are refused is only tested. No index or sum in the relay's own code goes out of
-range, apart from the 64-bit counts of connections and drawings, which are checked at run time.
+sends fit in a frame, and that every well-formed frame from either end is read as the message that it
+stands for. That malformed ones are refused is only tested. No index or sum in the relay's own code
+goes out of range, apart from the 64-bit counts of connections and drawings, which are checked at run
+time.
 
 ## The code
 
@@ -113,7 +130,7 @@ does. clicks.stet holds the clicks, keys and `U`s on their way to the workstatio
 mirror.stet is the picture's core. It asks share.stet whose turn it is, damage.stet for the nearest tile
 and waits.stet for the oldest, copies.stet what can be copied, and paint.stet for the rest.
 origins.stet finds the copies, and plan.stet orders them. test/run.stet tries the built relay at its
-largest sizes.
+largest sizes, and test/compressed.py unpacks its largest picture with Python's zlib.
 
 layout.stet and replay.stet restate PROTOCOL.md for the claims: a message's bytes, and what a viewer
 draws. src/proofs/ has the longer arguments, such as catching_up.stet and privacy.stet.

@@ -581,3 +581,12 @@ test "the share goes by the bytes that are sent, however well either area compre
 
   expect bytes / 5 <= far_bytes <= bytes / 3
 }
+
+test "a floor plan costs what README.md says, plain and compressed" {
+  set_time_limit(120s)
+  var desk = compressing_desk(1920, 1080)
+  desk.hear_workstation(:draw(plan(Rect(0, 0, 1920, 1080))))
+  expect desk.output_for(1 << 20).size < 90_000
+  desk.admit_viewer()
+  expect desk.output_for(1 << 20).size == 245_640
+}
