@@ -69,7 +69,6 @@ pub fn other_desks_change_no_answer(
   prove if call is :leave { agree_on(first, second, session.desk_name) }
   prove if call is :hear(_) { agree_on(first, second, session.desk_name) }
   prove if call is :hear(_) { identical(first_answer, second_answer) }
-  prove if call is :take_output { identical(first_answer, second_answer) }
   prove if call is :take_output { agree_on(first, second, session.desk_name) }
   proof_only(identical(first_answer, second_answer) and agree_on(first, second, session.desk_name))
 }
