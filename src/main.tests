@@ -1150,12 +1150,12 @@ test "only a viewer that has signed in may ask for compression, and with the let
 
 test "of viewers that race while the workstation draws, only one that asked is sent Z" {
   with_server(() => {
-    _ = sign_in_to_hatching()
+    _ = send("office", [:workstation(0, office_token)])
     hello = Message.viewer(home_token)
     (_, asked, plain) = simulate(
       only: [],
       () => tasks.all(
-        () => send("office", [:screen(64, 32), :draw(hatching(Rect(0, 0, 64, 32)))]),
+        () => send("office", [:screen(40, 2), :draw(hatching(Rect(0, 0, 40, 2)))]),
         () => exchange("asker", [hello, :compress, :credit(4000)]),
         () => exchange("laptop", [hello, :credit(4000)]),
       ),
