@@ -94,24 +94,36 @@ At the largest size, 8192 by 8192, the shuffle took 2.6 s.
 
 ## What's proved, and what's only tested
 
-The proofs go from the frames that a connection has read to the bytes that it's told to send. They
-take the network, the library's listener and the claims of its zlib on trust, and suppose that both
-ends follow PROTOCOL.md. That a connection is woken when there's something to send, and reads all of
-its input in order, is only tested.
+The proofs cover what a desk does with each message, and the bytes that it gives a connection to send.
+They trust the network and Stet's listener and zlib, and suppose that both ends follow PROTOCOL.md.
+
+Every rule below also depends on these, which are only tested:
+
+- An end that behaves is let in, and isn't closed without cause.
+- A connection reads all of its input in order, and goes on sending whenever there's something to send.
+- When a workstation signs in, its desk is told so, and is given the last click that it handled.
+
+A *tile* is a square of 32 by 32 pixels, and it's *wrong* while the viewer's differs from the
+workstation's. The *share* is the part of the picture's bytes that goes to the tiles that have waited
+longest, and not to the nearest.
 
 | Rule | Proved | Only tested |
 |-|-|-|
-| The pictures end up identical | Each of the workstation's drawings changes exactly the pixels that it should. Once it's quiet, sending comes to an end, and the frames that the viewer was sent draw the workstation's screen. That's for a viewer that grants at least 3,083 bytes, and then whatever it receives. However busy the workstation is, each of the viewer's turns sends some of the picture, unless it's all right or the relay is waiting for credit. | That the connection's loop goes on asking for frames, as the proof's loop does. With 65,536 clicks unconfirmed, it reads no more grants until the workstation confirms one. |
-| No copy has an outdated source | In the picture that the earlier frames draw, a copy's source holds exactly what its target should now show. Each copy is checked for this just before it's sent, and one that fails is cut down or painted. A new viewer is sent a screen before any drawing. | That copies are found and merged, save bytes however a scroll is marked, and are ordered so that they don't spoil each other. |
-| Clicks and keys arrive once, in order | A desk accepts the next click or key, and keeps it unchanged and in order until the workstation confirms it, whatever else either end does. It writes them out with no gap, up to 1,024 ahead of the confirmations, and a new connection resumes after the last one confirmed. The viewer is never told too early that one is handled. | The whole trip, through broken connections, a full queue, racing viewers and a killed relay. |
-| Moves keep their place | A move is written just when the workstation has asked, every click, key and `U` has been written before it, and the connected viewer's latest position isn't the last that this connection was sent. It carries that position. A workstation that has asked is only left with an older one while over 1,024 clicks and keys are unconfirmed. | The whole trip, while both ends talk at once. |
-| No key is stuck, or let go too soon | The clicks, keys and `U`s that a desk has queued leave a workstation holding just the keys that are down on the viewer's present connection, and none once that has ended or been replaced. A `U` is only added then, and only if a key was down. It's written in its place, and again on each new connection until a later number is confirmed. A viewer is only called silent with a key down and room in the queue. | That a silent viewer is closed, and that its 3 seconds run from its last whole message, or from when a full queue has room again, even on a full network. That a panic also ends a viewer's keys rests on the language's cleanups, and isn't tested. |
+| The pictures end up identical | Each drawing that a desk accepts changes exactly the pixels that it should. Once the workstation is quiet, sending comes to an end, and the frames that the viewer was sent draw the workstation's screen. That's for a viewer that grants at least 3,083 bytes, and then whatever it receives. However busy the workstation is, each chance to send carries some of the picture, unless nothing is wrong or the relay is waiting for credit. | That the picture goes on after a full queue. With 65,536 clicks unconfirmed, no grant is read until the workstation confirms one. |
+| No copy has an outdated source | When the viewer gets a copy, its source holds exactly what its target should now show. Each copy is checked for this just before it's sent, and one that fails is cut down or painted. A new viewer is sent a screen before any drawing. | That copies are found and merged, save bytes even if a scroll has been drawn on, and are ordered so that they don't spoil each other. |
+| Clicks and keys arrive once, in order | A desk accepts the next click or key, and keeps it unchanged and in order until the workstation confirms it, whatever else either end does. It sends them with no gap, up to 1,024 ahead of the confirmations. Once it's told of a new workstation connection, it resumes after the last one confirmed. The viewer is never told too early that one is handled. | The whole trip, through broken connections, a full queue, racing viewers and a killed relay. |
+| Moves keep their place | A move carries the connected viewer's latest position. It's sent just when the workstation has asked, every click, key and `U` ("let go of all keys") has gone before it, and that position isn't the last one that this connection was sent. A workstation that has asked is only left with an older one while over 1,024 clicks and keys are unconfirmed. | The whole trip, while both ends talk at once. |
+| No key is stuck, or let go too soon | A workstation that stays connected and catches up holds just the keys that are down on the viewer's present connection, and none once that has ended or been replaced. A `U` is only added at such an ending, and only if a key was down. It's sent in its place among the clicks, and again on each new connection until a later number is confirmed. A viewer is only closed as silent with a key down and room in the queue. | That a silent viewer is closed, and that its 3 seconds run from its last whole message, or from when a full queue has room again, even on a full network. |
 | Covered painting isn't sent | Every pixel that's sent has the color that the workstation last gave it, and each drawing puts some pixel right. | |
-| The pointer's area goes first | Unless the share is due, each fill or block finishes a 32-pixel tile that was wrong, and no tile nearer to the viewer's last move, click or key has a wrong pixel. The share is at most a quarter of the picture's bytes, and at most 16,000 of them after any one drawing. It only opens when a frame overtakes a tile that had been passed over. | Which copies go ahead of that painting. That nothing goes out of turn if all the drawing came before any was sent. |
-| Every wrong tile gets its turn | A tile waits for just as long as it's wrong, and keeps its place all that time. When the share is due, a fill or block finishes the tile that has waited longest, or the nearest of several. | That the turn does come while the workstation goes on drawing or scrolling, and that the share is then at least a fifth. |
+| The pointer's area goes first | Outside the share, each fill or block puts right the wrong tile that's nearest to the viewer's last move, click or key. The share is at most a quarter of the picture's bytes, and at most 16,000 of them after any one drawing. It only begins once newer drawing has been sent ahead of a tile that was already left waiting. | Which copies go ahead of that painting. That the share gets nothing if all the drawing came before any was sent. |
+| Every wrong tile gets its turn | A tile keeps its place in line for as long as it's wrong. Each fill or block in the share puts right the tile that has waited longest, or the nearest of several. | That the turn does come while the workstation goes on drawing or scrolling, and that the share is then at least a fifth. |
 | No more is sent than fits | Credit starts at zero, grows by just what's granted, and pays for each byte of picture. The relay only waits for more before the first grant, or after a frame that didn't fit. No frame of the picture is over 3,083 bytes. | |
-| Compression changes no pixel | A `Z` frame unpacks by itself, with the library's zlib, to just the block or runs that would have been sent plain. So the other rules hold with it too, in the bytes that are really sent. From a viewer's request until the next viewer signs in, every block is compressed unless that would be over 3,083 bytes, and nothing else is. Asking changes nothing else, and a viewer that hasn't asked gets only plain frames. | That another zlib, Python's, unpacks the frames too. What compression saves, and that it adds 12 bytes at most. |
+| Compression changes no pixel | A `Z` frame unpacks by itself, with Stet's zlib, to just the block or runs that would have been sent plain. So the other rules hold with it too, in the bytes that are really sent. Once a viewer has asked, each of its blocks is compressed unless that would be over 3,083 bytes, and nothing else is. Asking changes nothing else, and a viewer that hasn't asked gets only plain frames. | That another zlib, Python's, unpacks the frames too. What compression saves, and that it adds 12 bytes at most. |
 | A desk needs its token | A connection only joins the desk and the end that its token was verified for. It can't change another desk, and what its desk answers doesn't depend on any other. Once replaced, it can change nothing and is only told so. | Reading the tokens from the environment, and verifying one. That a stranger who stalls gives way to a newcomer. |
+
+A workstation lets go of all keys by itself when its connection ends. When it reconnects, the relay
+doesn't repeat a press that it has handled, even if the viewer still holds the key. That a viewer's
+keys are let go after a panic in its connection is neither proved nor tested.
 
 Desks share a core and memory, so one can tell that another is busy, or has too large a screen to
 leave room for its own. That a desk can always keep the size it has is only tested.
