@@ -923,6 +923,29 @@ test "neither part of a message nor a busy picture breaks a viewer's silence" {
   })
 }
 
+// The viewer presses a key, and then sends these pieces in turn, each followed by a pause. Returns
+// how many milliseconds it took for the key to be let go, and for the viewer to be told why.
+fn ms_until_let_go(pieces: [List<u8>], pause: Duration) -> Int {
+  _ = write_bytes("home", wire.encode(key_press(1, 1)), 0s)
+  since = checkpoint()
+  for piece in pieces {
+    if write_bytes("home", piece, 0s).bytes().ends_with("Xsilent") { break }
+    wait(pause)
+  }
+
+  elapsed_ms = checkpoint().at - since.at
+  expect messages_in(write_bytes("office", "", 0s).bytes()) == [key_press(1, 1), :let_go(1)]
+  elapsed_ms
+}
+
+test "a frame that trickles in and never ends doesn't keep a key down" {
+  with_server(() => {
+    sign_in_both(9, 9)
+    pieces: List<List<u8>> = [[0xff, 0xff]] + List.filled(2500, [u8(0)])
+    expect ms_until_let_go(pieces, each(8ms, 2ms)) is 3000..=4000
+  })
+}
+
 test "silence doesn't count while the queue is full, and keys fill it as clicks do" {
   with_server(() => {
     nearly_fill_queue()
