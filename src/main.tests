@@ -946,6 +946,25 @@ test "a frame that trickles in and never ends doesn't keep a key down" {
   })
 }
 
+type Millis = Int where 3 <= it <= 30
+type Few = Int where 1 <= it <= 9
+
+test "a key is let go 3 seconds after the last whole message, however the bytes arrive" (
+  pause_ms: Millis,
+  piece_size: Few,
+  message_count: Few,
+) {
+  set_time_limit(120s)
+  with_server(() => {
+    sign_in_both(9, 9)
+    whole = List.filled_by(message_count, x => move_to(x, 0)).flat_map(wire.encode)
+    endless = whole + List.filled(piece_size * 4000 / pause_ms, u8(0xff))
+    pieces = endless.chunks(piece_size).map(piece => copy piece)
+    last_whole_ms = (whole.size - 1) / piece_size * pause_ms
+    expect ms_until_let_go(pieces, Duration.from_ms(pause_ms)) - last_whole_ms is 3000..=3100
+  })
+}
+
 test "silence doesn't count while the queue is full, and keys fill it as clicks do" {
   with_server(() => {
     nearly_fill_queue()

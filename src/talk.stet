@@ -246,6 +246,13 @@ fn wait_for_work(
       and any Clock.monotonic() returned now { now >= old silent_since + 3s }
   }
 
+  // Once they're over, nothing but a whole frame lets the connection go on.
+  claim if succeeds
+      and Desks.has_key_down(session) returned true
+      and every Clock.monotonic() returned now { now >= old silent_since + 3s } {
+    wire.first_body(connection.buffered()) is not none
+  }
+
   var patience = if can_send { forever } else { turn_length }
 
   // Nothing is read from a viewer whose next click would have to be dropped. Only a confirmation
