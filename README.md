@@ -72,7 +72,7 @@ that would then be over 3,083 bytes stays plain.
 A desk has one viewing device at a time. A device that returns after another has clicked can't tell
 whether its own unconfirmed clicks arrived.
 
-A viewer has to send something at least every 3 seconds while it has a key down, or it's closed.
+A viewer has to send a whole message at least every 3 seconds while it has a key down, or it's closed.
 
 Marks cut a scroll into many copies, and up to 32,768 can wait. Beyond that, the smallest are painted.
 A screen of 1920 by 1080 can't reach the limit. There, a photo that's scrolled by 8 pixels costs 50 KB

@@ -923,26 +923,28 @@ test "neither part of a message nor a busy picture breaks a viewer's silence" {
   })
 }
 
-// The viewer presses a key, and then sends these pieces in turn, each followed by a pause. Returns
-// how many milliseconds it took for the key to be let go, and for the viewer to be told why.
-fn ms_until_let_go(pieces: [List<u8>], pause: Duration) -> Int {
-  _ = write_bytes("home", wire.encode(key_press(1, 1)), 0s)
-  since = checkpoint()
-  for piece in pieces {
+// The viewer sends a key's press and some moves, and then a frame that never ends, all in pieces.
+// Returns how long after the last whole message it's closed, and its key is let go.
+fn time_until_let_go(move_count: Int, piece_size: Int, pause: Duration) -> Duration {
+  messages = [key_press(1, 1)] + List.filled_by(move_count, x => move_to(x, 0))
+  whole = messages.flat_map(wire.encode)
+  bytes = whole + List.filled(piece_size * 5000 / pause.ms(), u8(0xff))
+  var whole_at = Clock.monotonic(), now = whole_at
+  for done, piece in bytes.chunks(piece_size).list() {
+    now = Clock.monotonic()
+    if done * piece_size < whole.size { whole_at = now }
     if write_bytes("home", piece, 0s).bytes().ends_with("Xsilent") { break }
     wait(pause)
   }
 
-  elapsed_ms = checkpoint().at - since.at
-  expect messages_in(write_bytes("office", "", 0s).bytes()) == [key_press(1, 1), :let_go(1)]
-  elapsed_ms
+  expect receive("office") == [key_press(1, 1), :let_go(1)]
+  now - whole_at
 }
 
 test "a frame that trickles in and never ends doesn't keep a key down" {
   with_server(() => {
     sign_in_both(9, 9)
-    pieces: List<List<u8>> = [[0xff, 0xff]] + List.filled(2500, [u8(0)])
-    expect ms_until_let_go(pieces, each(8ms, 2ms)) is 3000..=4000
+    expect 3s <= time_until_let_go(0, 1, each(8ms, 2ms)) <= 3.1s
   })
 }
 
@@ -950,18 +952,14 @@ type Millis = Int where 3 <= it <= 30
 type Few = Int where 1 <= it <= 9
 
 test "a key is let go 3 seconds after the last whole message, however the bytes arrive" (
-  pause_ms: Millis,
+  move_count: Few,
   piece_size: Few,
-  message_count: Few,
+  pause_ms: Millis,
 ) {
   set_time_limit(120s)
   with_server(() => {
     sign_in_both(9, 9)
-    whole = List.filled_by(message_count, x => move_to(x, 0)).flat_map(wire.encode)
-    endless = whole + List.filled(piece_size * 4000 / pause_ms, u8(0xff))
-    pieces = endless.chunks(piece_size).map(piece => copy piece)
-    last_whole_ms = (whole.size - 1) / piece_size * pause_ms
-    expect ms_until_let_go(pieces, Duration.from_ms(pause_ms)) - last_whole_ms is 3000..=3100
+    expect 3s <= time_until_let_go(move_count, piece_size, Duration.from_ms(pause_ms)) <= 3.1s
   })
 }
 

@@ -280,12 +280,14 @@ fn wait_for_work(
     ) is :input
   }
 
-  // The relay may have been too busy to read, so it looks once more before it blames the viewer.
-  if connection.wait_for_more_input_or(session.changes(), turn_length, () => false) is not :input {
-    fail Refusal.silent
+  // The relay may have been too busy to read, so it reads what has arrived before it blames the
+  // viewer. That can take two looks, since the first may only offer the rest of the buffer.
+  for _ in 0..2 {
+    _ = connection.wait_for_more_input_or(session.changes(), turn_length, () => false)
+    if wire.first_body(connection.buffered()) is not none { return true }
   }
 
-  true
+  fail Refusal.silent
 }
 
 // Handles the whole frames that have arrived, or as many as one turn has time for.
