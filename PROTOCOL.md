@@ -162,3 +162,20 @@ A line often dies without closing. So a viewer that has a key down, and sends no
 seconds, is sent `X` `silent` and closed. It can send `M` 0 each second to stay connected. Time when
 the relay reads nothing because 65,536 are unconfirmed doesn't count. With no key down, a viewer may
 be silent for hours.
+
+## Holding keys again
+
+| Message | Fields | Goes from |
+|-|-|-|
+| `D` hold this key again, without typing it | `key:2` | the relay to the workstation |
+
+The viewer may still be holding a key that a workstation let go of when its connection ended. So
+straight after its welcome, a workstation connection is sent one `D` for each key that the confirmed
+clicks and keys have left down, lowest key first. Its sign-in counts as confirming. The clicks, keys
+and `U`s that it's owed follow as usual.
+
+- A `U` numbered at or below the last confirmed number has let go of the keys before it, so they get
+  no `D`.
+- `D` has no number, isn't confirmed, and counts toward no limit.
+- Buttons get none, and a restarted relay knows of no keys.
+- `D` from either end is `bad_message`.

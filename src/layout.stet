@@ -40,6 +40,7 @@ pub spec fn body_of(message: Message) -> List<u8> {
       :key(_) => ['T'] + click_bytes(click)
     }
     :let_go(number) => ['U'] + big_endian_bytes(number, 8)
+    :hold(key) => ['D'] + big_endian_bytes(key, 2)
     :handled(number) => ['H'] + big_endian_bytes(number, 8)
   }
 }

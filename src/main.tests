@@ -725,6 +725,13 @@ test "a workstation may not send a key, a move or a let-go" {
   })
 }
 
+test "neither end may ask for a key to be held again" {
+  with_server(() => {
+    sign_in_both(9, 9)
+    expect send(each("office", "home"), [:hold(16)]) == [:goodbye(:bad_message)]
+  })
+}
+
 fn move_to(x: Offset, y: Offset) -> Message { :pointer(Point { x, y }) }
 
 test "the workstation gets just the latest position, and only when it has asked" {

@@ -35,6 +35,7 @@ pub type Message =
   | next_move
   | click(Click)
   | let_go(number: Size)
+  | hold(key: u16)
   | handled(number: Size)
 
 type Malformed {}
@@ -88,6 +89,7 @@ fn read_message(edit fields: Cursor) -> Message {
     'K' => :click(read_click(edit fields, is_key: false))
     'T' => :click(read_click(edit fields, is_key: true))
     'U' => :let_go(read_click_number(edit fields))
+    'D' => :hold(fields.be16())
     'H' => :handled(read_click_number(edit fields))
     else => fail Malformed {}
   }
@@ -303,6 +305,10 @@ pub fn encode(message: Message) -> List<u8> {
     :let_go(number) => {
       body.push('U')
       body.put_be64(u64(number))
+    }
+    :hold(key) => {
+      body.push('D')
+      body.put_be16(key)
     }
     :handled(number) => {
       body.push('H')

@@ -66,6 +66,8 @@ test "so does a request for compression" { expect_bytes(:compress, "\0\x01Z") }
 
 test "so does letting go of all keys" { expect_bytes(:let_go(258), "\0\x09U\0\0\0\0\0\0\x01\x02") }
 
+test "so does holding a key again" { expect_bytes(:hold(258), "\0\x03D\x01\x02") }
+
 test "a click's number and its press are checked" {
   expect decode("H\x01\0\0\0\0\0\0\x01") is none
   expect decode("K\0\0\0\0\0\0\0\x01\0\0\0\0\x01\x02") is none
@@ -93,6 +95,7 @@ fn is_well_formed(body: [u8]) -> Bool {
     'S' => body.size == 5 and body.load_be16(1) <= 8192 and body.load_be16(3) <= 8192
     'M' | 'P' => body.size == 5
     'Q' | 'Z' => body.size == 1
+    'D' => body.size == 3
     'H' | 'U' => body.size == 9 and body.load_be64(1) <= 1 << 56
     'K' => body.size == 15 and body.load_be64(1) <= 1 << 56 and body[14] <= 1
     'T' => body.size == 16 and body.load_be64(1) <= 1 << 56 and body[15] <= 1
@@ -136,6 +139,7 @@ test "a frame that's cut, padded or changed in any byte is refused just when it'
     "Z",
     "H{number}",
     "U{number}",
+    "D\0\x01",
     "K{number}\0\0\0\x01\x01\x01",
     "T{number}\0\0\0\x01\0\x01\x01",
     "F{area}abc",
