@@ -877,6 +877,42 @@ test "let-gos don't count toward the 1,024, and wait behind a click that does" {
   })
 }
 
+test "a Shift-click stays one when the workstation has reconnected" {
+  with_server(() => {
+    sign_in_both(9, 9)
+    _ = send("home", [key_press(1, 16), key_press(2, 9), key_press(3, 7), key_release(4, 7)])
+    _ = send("office", [:handled(4)])
+    scenarios.close("office")
+    _ = send("home", [button_press(5)])
+    expect send("office", [:workstation(4, office_token)])
+      == [:welcome(5), :hold(9), :hold(16), button_press(5)]
+  })
+}
+
+test "a key is held again if the sign-in confirms its press, and not its release" {
+  with_server(() => {
+    typed = [key_press(1, 16), button_press(2), key_release(3, 16)]
+    sign_in_both(9, 9)
+    _ = send("home", typed)
+    expect receive("office") == typed
+    expect send("second office", [:workstation(1, office_token)])
+      == [Message.welcome(3), :hold(16)] + typed[1..]
+    expect send("third office", [:workstation(3, office_token)]) == [:welcome(3)]
+  })
+}
+
+test "a key isn't held again once the number of its let-go is confirmed" {
+  with_server(() => {
+    sign_in_both(9, 9)
+    _ = send("home", [key_press(1, 16), button_press(2)])
+    scenarios.close("home")
+    expect receive("office") == [key_press(1, 16), button_press(2), :let_go(2)]
+    expect send("second office", [:workstation(1, office_token)])
+      == [:welcome(2), :hold(16), button_press(2), :let_go(2)]
+    expect send("third office", [:workstation(2, office_token)]) == [:welcome(2), :let_go(2)]
+  })
+}
+
 // Waits for the viewer to be closed as silent, and returns how many milliseconds that took.
 fn ms_until_silent() -> Int {
   since = checkpoint()
