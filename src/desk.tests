@@ -484,6 +484,33 @@ test "the workstation is sent just the clicks, keys, let-gos and moves that the 
   }
 }
 
+// The keys that are down, in order, at an end that has sent or received just these messages.
+fn keys_after(messages: [Message]) -> List<u16> {
+  var keys = Set<u16>()
+  for message in messages {
+    match message {
+      :hold(key) | :click(Click { control: :key(key), is_press: true, .. }) => keys.add(key)
+      :click(Click { control: :key(key), .. }) => keys.swap_remove(key)
+      :let_go(_) => keys = Set()
+      else => {}
+    }
+  }
+
+  keys.keys().sorted()
+}
+
+test "a workstation that has caught up holds just the viewer's keys, whichever has reconnected" (
+  steps: Steps,
+) {
+  var twins = Twins { desk: Desk(0) }
+  for (step, has_turn) in steps + [(Step.new_workstation(2), true)] {
+    twins.play(step)
+    if not has_turn { continue }
+    twins.model.heard.append(messages_in(twins.desk.take_workstation_output()))
+    expect keys_after(twins.model.heard) == keys_after(twins.model.said)
+  }
+}
+
 // Returns a desk whose viewer has asked for compression, and has no credit.
 fn compressing_desk(width: Int, height: Int) -> Desk {
   var desk = Desk(0)
