@@ -13,9 +13,10 @@
 7. Nobody sees, paints, clicks or types on my screen without its token.
 8. However long the workstation goes on drawing, every wrong tile gets its turn, so long as I go on granting credit.
 9. A move never arrives before a click or key that I made earlier, or after one that I made later, and the workstation that keeps asking ends up with my latest position.
-10. No key stays down once my connection has gone, and the relay never lets go of one that I pressed on a connection that's still alive.
+10. No key stays down once my connection has gone, and the relay never lets go of one that I pressed on a connection that's still alive. Bytes that make no whole message don't keep a key down.
 11. Each compressed frame unpacks to one well-formed block or run message, with exactly the workstation's colors.
 12. A viewer connection that hasn't asked for compression is never sent `Z`, and sees no change.
+13. A workstation that has caught up holds just the keys that I hold, even after it reconnects, unless the relay has restarted.
 
 ## Other rules
 - Nearness is measured to 32-pixel tiles. A copy goes ahead of the tile whose turn it is only if that tile's painting, or a copy that it needs, would overwrite its source.
@@ -37,6 +38,6 @@
 - If a viewer's connection ends with a key down, the workstation is sent `U`, "let go of all keys", after the last click or key accepted. Each new workstation connection is sent it again, until a later number is confirmed. It counts toward neither the 1,024 nor the 65,536. A held button causes none.
 - A viewer with a key down is closed as `silent` after 3 seconds without a whole message, not counting time when 65,536 are unconfirmed. That goes by what it sends, even if it has stopped reading.
 - A viewer that grants more than the network holds has its clicks, keys and moves wait behind the picture, except while it has a key down.
-- A workstation lets go of all keys by itself when its own connection ends. So a relay that's stopping doesn't wait to send it `U`.
+- A workstation lets go of all keys by itself when its own connection ends. So a relay that's stopping doesn't wait to send it `U`. Its next connection begins with a `D` for each key that the confirmed clicks, keys and `U`s have left down.
 - A screen is only refused for lack of memory if it has more pixels than the desk's present one, and then the picture stays as it was.
 - Nothing is saved. After a restart, the picture and any unconfirmed clicks and keys come from the two ends again.

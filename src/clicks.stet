@@ -15,6 +15,12 @@ pub type Control = button(u8) | key(u16)
 // A press or a release. A desk's clicks are numbered from 1, with no gaps.
 pub data Click { number: Size, point: Point, control: Control, is_press: Bool }
 
+fn Click.apply_to(self, edit keys_down: Set<u16>) {
+  if @control is :key(key) {
+    if @is_press { keys_down.add(key) } else { keys_down.swap_remove(key) }
+  }
+}
+
 pub data WrongNumber {}
 
 // The numbers here are those of the last click to have got that far.
@@ -24,7 +30,8 @@ pub type Clicks {
   pub readonly sent: Size,       // on the workstation's current connection
   pub readonly ever_sent: Size,  // on any of its connections
   pub readonly accepted: Size,
-  pub readonly keys_down: Set<u16> = Set(),  // on the viewer's current connection
+  pub readonly keys_down: Set<u16> = Set(),       // on the viewer's current connection
+  pub readonly confirmed_keys: Set<u16> = Set(),  // Those were down after click `handled`.
 
   // After each of these clicks, the workstation is told to let go of all keys.
   pub readonly let_gos: Set<Size> = Set(),
@@ -50,10 +57,16 @@ pub type Clicks {
     is_held_after(@all_clicks, @all_let_gos, key) == @keys_down.has(key)
   }
 
-  // The queue is the end of that history.
+  // So does one that reconnects. It's given the keys that it would have held at that point in the
+  // history, and the queue is the rest.
+  claim @waiting.size <= @all_clicks.size and every key: u16 {
+    is_held_after(@all_clicks[..@all_clicks.size - @waiting.size], @all_let_gos, key)
+      == @confirmed_keys.has(key)
+  }
+
   claim @waiting.size <= @all_clicks.size
     and @waiting == @all_clicks[@all_clicks.size - @waiting.size..]
-  claim if @all_clicks.last() is some(click) { click.number == @accepted }
+  claim every i, click in @all_clicks { click.number == @accepted - @all_clicks.size + 1 + i }
   claim every number: Size {
     @let_gos.has(number) == (@all_let_gos.has(number) and number >= @handled)
   }
@@ -64,6 +77,15 @@ spec fn is_held_after(clicks: [Click], let_gos: [Size], key: u16) -> Bool {
   if let_gos.has(click.number) { return false }
   if click.control == :key(key) { return click.is_press }
   is_held_after(clicks[..clicks.size - 1], let_gos, key)
+}
+
+proof fn later_let_go_changes_nothing(clicks: [Click], let_gos: [Size], number: Size, key: u16) {
+  require every click in clicks { click.number < number }
+  claim is_held_after(clicks, let_gos + [number], key) == is_held_after(clicks, let_gos, key)
+
+  if clicks.size > 0 {
+    later_let_go_changes_nothing(clicks[..clicks.size - 1], let_gos, number, key)
+  }
 }
 
 pub fn Clicks.new(handled: Size) -> Clicks {
@@ -107,9 +129,7 @@ pub fn Clicks.accept(edit self, click: Click) {
   @waiting.push(click)
   @all_clicks = proof_only(@all_clicks + [click])
   @accepted = click.number
-  if click.control is :key(key) {
-    if click.is_press { @keys_down.add(key) } else { @keys_down.swap_remove(key) }
-  }
+  click.apply_to(edit @keys_down)
 }
 
 // The viewer's connection has ended, so any keys that it left down have to be let go.
@@ -117,7 +137,18 @@ pub fn Clicks.let_go(edit self) {
   claim @has_let_go(old self)
 
   if @keys_down.is_empty() { return }
+  spec confirmed = @all_clicks[..@all_clicks.size - @waiting.size]
+  prove every key: u16 {
+    @waiting.is_empty()
+      or is_held_after(confirmed, @all_let_gos + [@accepted], key) == @confirmed_keys.has(key)
+  } by {
+    if not @waiting.is_empty() {
+      later_let_go_changes_nothing(confirmed, @all_let_gos, @accepted, key)
+    }
+  }
+
   @keys_down = Set()
+  if @waiting.is_empty() { @confirmed_keys = Set() }
   @let_gos.add(@accepted)
   @all_let_gos = proof_only(@all_let_gos + [@accepted])
   if @sent == @accepted { @owes_let_go = true }
@@ -162,6 +193,16 @@ pub fn Clicks.confirm(edit self, number: Size) {
 
   if number > @ever_sent { fail WrongNumber {} }
   if number <= @handled { return }
+  for done, click in @waiting[..number - @handled] {
+    invariant every key: u16 {
+      is_held_after(@all_clicks[..@all_clicks.size - @waiting.size + done], @all_let_gos, key)
+        == @confirmed_keys.has(key)
+    }
+
+    click.apply_to(edit @confirmed_keys)
+    if @let_gos.has(click.number) { @confirmed_keys = Set() }
+  }
+
   @waiting.remove_range(0, number - @handled)
   for earlier in @handled..number { @let_gos.swap_remove(earlier) }
   @handled = number

@@ -55,6 +55,7 @@ fn Viewer.spend(edit self, message: Message, edit batch: List<u8>) -> Bool {
 
 // What the relay knows of the workstation's current connection.
 type Workstation {
+  owed_keys: List<u16> = [],  // It has yet to be told to hold these again.
   wants_move: Bool = false,
   known_position: Point? = none,  // the last that it was sent, in a move or a click
 }
@@ -97,13 +98,15 @@ pub type Desk {
     @viewer.wants_compression == old @viewer.wants_compression
   }
 
-  // A request for a move stands until it's answered, and a position is only known once it's sent.
+  // A request for a move stands until it's answered. A position is only known, and a key is only
+  // held again, once it's sent.
   claim every method except [admit_workstation, hear_workstation, take_workstation_output] {
     @workstation.wants_move == old @workstation.wants_move
   }
 
   claim every method except [admit_workstation, take_workstation_output] {
     @workstation.known_position == old @workstation.known_position
+      and @workstation.owed_keys == old @workstation.owed_keys
   }
 
   // Only a drawing, a new screen or a new viewer lets another 16 KB go out of turn.
@@ -162,8 +165,15 @@ pub fn Desk.admit_workstation(edit self, handled: Size) {
     not @workstation.wants_move and @workstation.known_position is none
   }
 
+  // It's owed each key that the confirmed clicks have left down, once, and lowest first.
+  claim if succeeds {
+    owed = @workstation.owed_keys
+    (every key: u16 { owed.has(key) == @clicks.confirmed_keys.has(key) })
+      and every i in 1..owed.size { owed[i - 1] < owed[i] }
+  }
+
   @clicks.resume(handled) catch _ { fail Refusal.bad_click }
-  @workstation = Workstation {}
+  @workstation = Workstation { owed_keys: @clicks.confirmed_keys.keys().sorted() }
 }
 
 pub fn Desk.admit_viewer(edit self) {
@@ -285,7 +295,10 @@ pub fn Desk.hear_viewer(edit self, message: Message) {
 
 pub fn Desk.has_workstation_output(self) -> Bool {
   claim result
-    == (@clicks.sent < @clicks.last_due() or @clicks.owes_let_go or @due_move() is not none)
+    == (@workstation.owed_keys.size > 0
+      or @clicks.sent < @clicks.last_due()
+      or @clicks.owes_let_go
+      or @due_move() is not none)
 
   // A workstation that has asked is never left with an old position, unless it's behind with
   // clicks.
@@ -293,7 +306,7 @@ pub fn Desk.has_workstation_output(self) -> Bool {
     @workstation.known_position == latest or @clicks.waiting.size > 1024
   }
 
-  @clicks.has_due() or @due_move() is not none
+  not @workstation.owed_keys.is_empty() or @clicks.has_due() or @due_move() is not none
 }
 
 // Moves aren't queued. The latest position is newer than every click, so it waits for them all.
@@ -315,7 +328,8 @@ fn encode_let_go(is_due: Bool, number: Size) -> List<u8> {
 pub fn Desk.take_workstation_output(edit self) -> List<u8> {
   spec queue = old @clicks
   spec sent = queue.waiting[queue.sent - queue.handled..queue.last_due() - queue.handled]
-  spec frames = let_go_frame(queue.owes_let_go, queue.sent) + sent.flat_map(click => {
+  spec holds = (old @workstation.owed_keys).flat_map(key => wire.frame_of(:hold(key)))
+  spec frames = holds + let_go_frame(queue.owes_let_go, queue.sent) + sent.flat_map(click => {
     wire.frame_of(:click(click)) + let_go_frame(queue.let_gos.has(click.number), click.number)
   })
 
@@ -329,13 +343,17 @@ pub fn Desk.take_workstation_output(edit self) -> List<u8> {
     result == frames + wire.frame_of(:pointer(point))
       and @workstation == Workstation { wants_move: false, known_position: point }
   } else {
-    result == frames and @workstation == Workstation { ..old @workstation, known_position: known }
+    result == frames
+      and @workstation
+        == Workstation { wants_move: old @workstation.wants_move, known_position: known }
   }
 
   claim @clicks.waiting == old @clicks.waiting and @clicks.sent == @clicks.last_due()
   claim not @clicks.owes_let_go
 
-  owed = encode_let_go(@clicks.owes_let_go, @clicks.sent)
+  owed = @workstation.owed_keys.flat_map(key => wire.encode(:hold(key)))
+    + encode_let_go(@clicks.owes_let_go, @clicks.sent)
+  @workstation.owed_keys = []
   due = @clicks.take_due()
   if due.last() is some(click) { @workstation.known_position = click.point }
   output = owed + due.flat_map(click => {

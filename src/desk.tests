@@ -359,6 +359,7 @@ type Model {
   history: List<Message> = [],  // every click, key and let-go, in order
   said: List<Message> = [],     // by the viewer that's connected
   heard: List<Message> = [],    // by the workstation, on its current connection
+  owed_keys: List<u16> = [],
   handled: Size = 0,
   has_asked: Bool = false,
 }
@@ -379,6 +380,13 @@ fn clicks_in(messages: [Message]) -> List<Click> {
 
 fn Model.made(self) -> Size { @history.count(message => message is :click(_)) }
 
+fn Model.confirmed(self) -> List<Message> {
+  @history.filter(message => match message {
+    :click(Click { number, .. }) | :let_go(number) => number <= @handled
+    else => false
+  })
+}
+
 fn Model.end_viewer(edit self) {
   made = clicks_in(@said)
   for click in made {
@@ -394,6 +402,7 @@ fn Model.end_viewer(edit self) {
 
 fn Model.take_output(edit self) -> List<Message> {
   start = @heard.size
+  for key in replace(edit @owed_keys, []) { @heard.push(:hold(key)) }
   for message in @history {
     if message is :click(click) and click.number > @handled + 1024 { return copy @heard[start..] }
     if message is :click(click) and click.number <= @handled { continue }
@@ -460,6 +469,7 @@ fn Twins.play(edit self, step: Step) {
     :confirm(count) => @desk.hear_workstation(:handled(@model.handle(count)))
     :new_workstation(record) => {
       @desk.admit_workstation(if record is some(count) { @model.handle(count) } else { 0 })
+      @model.owed_keys = keys_after(@model.confirmed())
       @model.heard = []
       @model.has_asked = false
     }
@@ -469,7 +479,7 @@ fn Twins.play(edit self, step: Step) {
 // The workstation's connection doesn't get a turn after every step.
 type Steps = List<(Step, Bool)> where it.size <= 40
 
-test "the workstation is sent just the clicks, keys, let-gos and moves that the model says" (
+test "the workstation is sent just the clicks, keys, holds, let-gos and moves that the model says" (
   steps: Steps,
 ) {
   set_time_limit(120s)

@@ -694,7 +694,7 @@ test "keys and clicks share one sequence, which is resumed and confirmed as one"
     expect send("home", typed) == []
     expect receive("office") == typed
     expect send("office again", [:workstation(2, office_token)])
-      == [Message.welcome(6)] + typed[2..]
+      == [Message.welcome(6), :hold(225)] + typed[2..]
     expect receive("home") == [:handled(2)]
     expect send("office again", [:handled(6)]) == []
     expect receive("home") == [:handled(6)]
@@ -838,7 +838,7 @@ test "a let-go is sent again in its place, until a later number is confirmed" {
     expect send("second office", [:workstation(2, office_token)])
       == [:welcome(3), :let_go(2), key_press(3, 4)]
     _ = send("laptop", [:credit(0)])
-    expect send("third office", [:workstation(3, office_token)]) == [:welcome(3)]
+    expect send("third office", [:workstation(3, office_token)]) == [:welcome(3), :hold(4)]
   })
 }
 
@@ -910,6 +910,35 @@ test "a key isn't held again once the number of its let-go is confirmed" {
     expect send("second office", [:workstation(1, office_token)])
       == [:welcome(2), :hold(16), button_press(2), :let_go(2)]
     expect send("third office", [:workstation(2, office_token)]) == [:welcome(2), :let_go(2)]
+  })
+}
+
+test "keys that are held again count toward no limit, and a restart forgets them" {
+  with_server(() => {
+    sign_in_both(9, 9)
+    _ = send("home", [key_press(1, 16), button_press(2)] + numbered_clicks(3, 1100))
+    expect send("second office", [:workstation(2, office_token)])
+      == [Message.welcome(1100), :hold(16)] + numbered_clicks(3, 1026)
+    scenarios.kill()
+    scenarios.start([])
+    expect send("third office", [:workstation(2, office_token)]) == [:welcome(2)]
+  })
+}
+
+test "a workstation that reconnects during typing ends up holding what the viewer does" {
+  with_server(() => {
+    sign_in_both(9, 9)
+    _ = send("home", [key_press(1, 16), key_press(2, 9)])
+    typed: List<Message> = [key_release(3, 9), button_press(4)]
+    (early, _) = simulate(
+      only: [],
+      () => tasks.all(
+        () => send("office again", [:workstation(2, office_token)]),
+        () => send("home", typed),
+      ),
+    )
+
+    expect (early + receive("office again"))[1..] == [Message.hold(9), :hold(16)] + typed
   })
 }
 
