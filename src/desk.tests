@@ -151,6 +151,22 @@ test "only the smallest copies are painted when more than 32,768 are waiting" {
   expect sent.count(drawing => drawing is :area_copy(_)) == 32_768
 }
 
+test "a fill beside the pointer goes ahead of a thousand copies that it doesn't need" {
+  set_time_limit(120s)
+  var line = Line(1920, 1080, Point { x: 0, y: 0 }, [photo(Rect(320, 0, 1600, 1080))])
+  for y in reverse 1..1080 {
+    line.draw([copy_to(Rect(64 + y % 2, y - 1, 1855, 1), 65 - y % 2, y)])
+  }
+
+  fill = Drawing.fill(Rect(60, 5, 2, 2), red)
+  line.draw([fill])
+  line.point_at(Point { x: 70, y: 5 })
+  sent = line.grant(1 << 20)
+  expect sent[0] == fill
+  expect sent.size == 1080 and sent[1..].all(drawing => drawing is :area_copy(_))
+  expect line.has_right(line.home.bounds())
+}
+
 fn size_of(drawing: Drawing) -> Int { wire.encode(:draw(drawing)).size }
 
 const preview: Rect = Rect(800, 450, 400, 300)
