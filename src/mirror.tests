@@ -294,6 +294,67 @@ test "a white area isn't copied if the viewer lacks a single dot of it" {
   expect not sent.any(drawing => drawing is :area_copy(_) and drawing.target().contains(dot))
 }
 
+// A frame, and the tile whose turn it was sent in. `wrong` holds all that was wrong there.
+data Turn { drawing: Drawing, tile: Tile, wrong: Rect, mends_tile: Bool }
+
+fn Bench.wrong_pixels(self, tile: Tile) -> List<Rect> {
+  area = tile.area().clipped_to(Rect(0, 0, @office.width, @office.height))
+  (wanted, shown) = (@office.colors(area), @home.colors(area))
+  List
+    .filled_by(wanted.size, at => at)
+    .filter(at => wanted[at] != shown[at])
+    .map(at => Rect(area.left + at % area.width(), area.top + at / area.width(), 1, 1))
+}
+
+// The screen has to be one tile wide, so that no two tiles are equally near.
+fn Bench.take_turns(edit self) -> List<Turn> {
+  var turns = List<Turn>()
+  tiles = damage.tiles_in(Rect(0, 0, @office.width, @office.height))
+  for tile in tiles.sorted_by(tile => tile.distance_from(@pointer)) {
+    loop {
+      pixels = @wrong_pixels(tile)
+      var wrong = pixels.first() else break
+      for pixel in pixels { wrong = wrong.extended_over(pixel) }
+      drawing = @send_one() else panic("a tile is still wrong")
+      mends_tile = pixels.any(pixel => drawing.target().contains(pixel))
+      turns.push(Turn { drawing, tile, wrong, mends_tile })
+    }
+  }
+
+  turns
+}
+
+test "a copy only goes in a tile's turn if that needs it, or would otherwise spoil it" (seed: u32) {
+  var bench = Bench(32, 200), rng = random.new(seed)
+  for _ in 0..4 {
+    bench.draw(photo(Rect(rng.below(28), rng.below(190), 4, 10), rng.below(99)))
+  }
+
+  _ = bench.settle()
+
+  // The screen is mostly blank, so its scroll leaves many tiles as they were. The marks may come
+  // once the copies have been planned.
+  bench.draw(copy_to(Rect(0, 5, 32, 190), 0, rng.below(11)))
+  if each(false, true) { _ = bench.mirror.next_drawing(Point { x: 0, y: rng.below(200) }) }
+  for _ in 0..3 {
+    bench.draw(:fill(Rect(rng.below(30), rng.below(198), 2, 2), 1))
+  }
+
+  bench.pointer = Point { x: 0, y: rng.below(200) }
+
+  turns = bench.take_turns()
+  for at, turn in turns {
+    :area_copy(area_copy) = turn.drawing else continue
+    expect turn.mends_tile
+      or area_copy.source.overlaps(turn.wrong)
+      or turns[at + 1..].any(later => {
+        later.tile == turn.tile and area_copy.source.overlaps(later.drawing.target())
+      })
+  }
+
+  expect bench.settle() == []
+}
+
 type Step = draw | send | send_several | hold_back | move_pointer | settle | new_viewer
 type Work = photos | plans
 
