@@ -19,7 +19,7 @@
 13. A workstation that has caught up holds just the keys that I hold, even after it reconnects, unless the relay has restarted.
 
 ## Other rules
-- Nearness is measured to 32-pixel tiles. A copy goes ahead of the tile whose turn it is only if that tile's painting, or a copy that it needs, would overwrite its source.
+- Nearness is measured to 32-pixel tiles. A tile needs the copies that put its wrong pixels right, so one that's right needs none. Any other copy goes ahead of the tile whose turn it is only if that tile's painting, or a copy that it needs, would overwrite its source.
 - While the workstation keeps spoiling nearer tiles, so that farther ones go on waiting, about a quarter of the picture's bytes go to the tiles that have waited longest. Over a long run that's a fifth to a third. The share begins when something is sent that was drawn after a tile, still waiting, had been passed over.
 - A tile has waited since the drawing that made it wrong. Painting it again or moving the pointer doesn't change that, and among equals the nearest goes first. For a new viewer, all have waited equally long.
 - No share is saved up. At most 16,000 bytes go out of turn after any one drawing. If all the drawing was done before any of it was sent, none do.

@@ -43,10 +43,21 @@ pub fn Copies.settle(edit self, area: Rect) {
   @origins.reset(area)
 }
 
+// The area turns out to be right already. If it's inside a copy that's still to go, it's settled
+// with the rest of that, since a hole would cut the copy up when it's next merged.
+pub fn Copies.pass_over(edit self, area: Rect) {
+  require @bounds().contains(area)
+
+  if not @planned.covers(area) { @settle(area) }
+}
+
+// The viewer has caught up, so any copies that are left weren't needed.
+pub fn Copies.drop_plans(edit self) { @planned = Plan() }
+
 pub fn Copies.has_plans_for(self, area: Rect) -> Bool { @planned.touches(area) }
 
-// Returns a copy to send before the `wrong` part of `area` is painted. It brings pixels into the
-// area, takes them out of that part before they're lost, or has to go ahead of a copy that does.
+// Returns a copy to send before the `wrong` part of `area` is painted. It puts some of that part
+// right, takes pixels out of it before they're lost, or has to go ahead of a copy that does.
 pub fn Copies.next_for(
   edit self,
   screen: Picture,
@@ -55,13 +66,18 @@ pub fn Copies.next_for(
   wrong: Rect?,
 ) -> AreaCopy? {
   proved require screen.bounds() == @bounds(), shown.bounds() == @bounds()
-  proved require @bounds().contains(area)
+  proved require @bounds().contains(area), if wrong is some(part) { area.contains(part) }
   claim if result is some(area_copy) { Drawing.area_copy(area_copy).is_current(screen, shown) }
   claim if result is some(area_copy) { Drawing.area_copy(area_copy).is_needed(screen, shown) }
 
   if @unsearched.take() is some(unsearched) { @plan_again(screen, shown, unsearched) }
 
-  while @planned.first_for(area, wrong) is some(chosen) {
+  part = try wrong
+  while @planned.first_for(
+    part,
+    within => picture.differ_in(screen, shown, within),
+    planned => is_worth_sending(screen, shown, planned),
+  ) is some(chosen) {
     decreases @useless_count(screen, shown)
 
     if is_worth_sending(screen, shown, chosen) { return chosen }
@@ -70,8 +86,6 @@ pub fn Copies.next_for(
     @planned.remove(chosen)
     @plan(screen, shown, chosen.target)
   }
-
-  if wrong is none { return none }
 
   // A source that was out of date when the plan was made may have been sent since.
   found = @origins.find_copies(screen, shown, area, min_pixels)

@@ -157,8 +157,9 @@ pub fn Mirror.step(edit self, pointer: Point) -> Drawing? {
     return paint.repair(@screen, @shown, part, beyond => @copies.has_plans_for(beyond))
   }
 
-  @copies.settle(area)
+  @copies.pass_over(area)
   @damage.clear(tile)
+  if @is_settled() { @copies.drop_plans() }
   none
 }
 

@@ -294,6 +294,29 @@ test "a white area isn't copied if the viewer lacks a single dot of it" {
   expect not sent.any(drawing => drawing is :area_copy(_) and drawing.target().contains(dot))
 }
 
+test "scrolls still merge when tiles that they left right have had their turns in between" {
+  var bench = Bench(200, 200)
+  bench.draw(photo(Rect(130, 0, 70, 200)))
+  _ = bench.settle()
+  bench.pointer = Point { x: each(0, 50), y: each(0, 100, 199) }
+  bench.draw(copy_to(Rect(0, 8, 200, 192), 0, 0))
+  _ = bench.mirror.next_drawing(bench.pointer)
+  bench.draw(copy_to(Rect(0, 8, 200, 192), 0, 0))
+  expect bench.settle()[0] == copy_to(Rect(0, 16, 200, 184), 0, 0)
+}
+
+test "a copy that turned out not to be needed doesn't cut up a later fill" {
+  var bench = settled_bench(200, 32)
+  target = Rect(100, 0, 30, 30)
+  as_it_was = Drawing.block(picture.Block { area: target, colors: bench.office.colors(target) })
+  bench.draw(copy_to(Rect(50, 0, 30, 30), 100, 0))
+  _ = bench.mirror.next_drawing(bench.pointer)
+  bench.draw(as_it_was)
+  expect bench.settle() == []
+  bench.draw(:fill(Rect(0, 0, 200, 32), 1))
+  expect bench.settle() == [:fill(Rect(0, 0, 200, 32), 1)]
+}
+
 // A frame, and the tile whose turn it was sent in. `wrong` holds all that was wrong there.
 data Turn { drawing: Drawing, tile: Tile, wrong: Rect, mends_tile: Bool }
 
@@ -335,7 +358,10 @@ test "a copy only goes in a tile's turn if that needs it, or would otherwise spo
   // The screen is mostly blank, so its scroll leaves many tiles as they were. The marks may come
   // once the copies have been planned.
   bench.draw(copy_to(Rect(0, 5, 32, 190), 0, rng.below(11)))
-  if each(false, true) { _ = bench.mirror.next_drawing(Point { x: 0, y: rng.below(200) }) }
+  if each(false, true) {
+    _ = bench.mirror.next_drawing(Point { x: 0, y: rng.below(200) })
+  }
+
   for _ in 0..3 {
     bench.draw(:fill(Rect(rng.below(30), rng.below(198), 2, 2), 1))
   }

@@ -54,24 +54,40 @@ pub fn Plan.touches(self, area: Rect) -> Bool {
   @sources.find(area, _ => true) is not none or @targets.find(area, _ => true) is not none
 }
 
-// Returns the copy that goes first, of those that have to go before the `wrong` part of `area` is
-// painted. In a circle, as when two areas have swapped places, one goes anyway and spoils another.
-pub fn Plan.first_for(edit self, area: Rect, wrong: Rect?) -> AreaCopy? {
+// Is true if one copy's target holds the whole area.
+pub fn Plan.covers(self, area: Rect) -> Bool {
+  @targets.find(area, id => @copies.get(id)?.target.contains(area) == true) is not none
+}
+
+// Returns the copy that goes first, of those that have to go before `wrong` is painted. In a
+// circle, as when two areas have swapped places, one goes anyway and spoils another. Nothing is put
+// ahead of a copy that's no longer worth sending, so that one is returned itself.
+pub fn Plan.first_for(
+  edit self,
+  wrong: Rect,
+  has_wrong_pixel: fn(Rect) -> Bool,
+  is_worth_sending: fn(AreaCopy) -> Bool,
+) -> AreaCopy? {
   claim identical(@copies, old @copies)
   claim if result is some(area_copy) { @copies.get(id_of(area_copy)) == area_copy }
 
-  if @leads_to(@other_chain, area, wrong) { swap(edit @chain, edit @other_chain) }
-  if not @leads_to(@chain, area, wrong) {
-    id = try (@targets.find(area, _ => true) else @sources.find(try wrong, _ => true))
+  var is_last_new = false
+  if @leads_to(@other_chain, wrong, has_wrong_pixel) { swap(edit @chain, edit @other_chain) }
+  if not @leads_to(@chain, wrong, has_wrong_pixel) {
+    mending = @targets.find(wrong, id => @mends(id, wrong, has_wrong_pixel))
+    id = try (mending else @sources.find(wrong, _ => true))
     target = (try @copies.get(id)).target
     if not @chain.is_empty() { swap(edit @chain, edit @other_chain) }
     @chain = Map.of_pairs([(id, target)])
+    is_last_new = true
   }
 
   for _ in 0..@copies.size {
     last = try last_of(@chain)
     rest = try @chain.get(last)
     id = @sources.find(rest, other => not @chain.has(other)) else break
+    if is_last_new and not is_worth_sending(try @copies.get(last)) { break }
+    is_last_new = true
     ahead = try @copies.get(id)
 
     // The search found nothing in the rows of cells above that source.
@@ -83,11 +99,15 @@ pub fn Plan.first_for(edit self, area: Rect, wrong: Rect?) -> AreaCopy? {
   @copies.get(try last_of(@chain))
 }
 
-// Is true if the chain's first copy brings pixels into the area, or takes some out of `wrong`.
-fn Plan.leads_to(self, chain: Chain, area: Rect, wrong: Rect?) -> Bool {
+// Is true if the chain's first copy puts some of `wrong` right, or takes pixels out of it.
+fn Plan.leads_to(self, chain: Chain, wrong: Rect, has_wrong_pixel: fn(Rect) -> Bool) -> Bool {
   if chain.is_empty() { return false }
-  first = @copies.get(chain.key_at(0)) else return false
-  first.target.overlaps(area) or (wrong is some(part) and first.source.overlaps(part))
+  id = chain.key_at(0)
+  @copies.get(id)?.source.overlaps(wrong) == true or @mends(id, wrong, has_wrong_pixel)
+}
+
+fn Plan.mends(self, id: Id, wrong: Rect, has_wrong_pixel: fn(Rect) -> Bool) -> Bool {
+  @copies.get(id) is some(area_copy) and has_wrong_pixel(area_copy.target.clipped_to(wrong))
 }
 
 // Removes that copy, and those that it was waiting for.
