@@ -1,6 +1,7 @@
 # What the scripts in Python use to start the built relay, and to play its two ends.
 import contextlib
 import os
+import select
 import socket
 import struct
 import subprocess
@@ -36,7 +37,7 @@ class End:
     def __init__(self, port, hello):
         self.socket = socket.create_connection(("127.0.0.1", port), timeout=120)
         self.socket.setsockopt(socket.IPPROTO_TCP, socket.TCP_NODELAY, 1)
-        self.input = self.socket.makefile("rb")
+        self.input = bytearray()
         self.send(hello)
         assert self.receive().startswith(b"O")
 
@@ -45,7 +46,24 @@ class End:
 
     def receive(self):
         """Returns the next frame's body, or no bytes once the connection has closed."""
-        return self.input.read(int.from_bytes(self.input.read(2), "big"))
+        return self.read(int.from_bytes(self.read(2), "big"))
+
+    def read(self, size):
+        while len(self.input) < size and (more := self.socket.recv(1 << 16)):
+            self.input += more
+
+        taken = bytes(self.input[:size])
+        del self.input[:size]
+        return taken
+
+    def receive_for_a_while(self):
+        """Waits for a frame, and returns all that come until there's a pause."""
+        bodies = [self.receive()]
+        while bodies[-1] and (self.input or select.select([self.socket], [], [], 0.3)[0]):
+            bodies.append(self.receive())
+
+        assert bodies[-1], "the connection was closed"
+        return bodies
 
     def close(self):
         self.socket.shutdown(socket.SHUT_RDWR)
@@ -54,3 +72,43 @@ class End:
 def sign_in_both(port=PORT):
     office = End(port, b"W" + bytes(8) + b"office-0123456789")
     return office, End(port, b"V" + b"home-0123456789ab")
+
+
+def screen(width, height):
+    return b"S" + struct.pack(">2H", width, height)
+
+
+def fill(x, y, width, height, color):
+    return b"F" + struct.pack(">4H", x, y, width, height) + color
+
+
+def copy(x, y, width, height, from_x, from_y):
+    return b"C" + struct.pack(">6H", x, y, width, height, from_x, from_y)
+
+
+def picture_after(bodies):
+    """Returns the rows of pixels that these messages draw."""
+    rows = []
+    for body in bodies:
+        letter = body[:1]
+        if letter == b"S":
+            width, height = struct.unpack(">2H", body[1:])
+            rows = [bytes(3 * width)] * height
+            continue
+
+        x, y, width, height = struct.unpack(">4H", body[1:9])
+        rest, size = body[9:], 3 * width
+        if letter == b"F":
+            lines = [rest * width] * height
+        elif letter == b"C":
+            from_x, from_y = struct.unpack(">2H", rest)
+            lines = [row[3 * from_x : 3 * from_x + size] for row in rows[from_y : from_y + height]]
+        else:
+            if letter == b"R":
+                rest = b"".join(rest[at + 1 : at + 4] * rest[at] for at in range(0, len(rest), 4))
+            lines = [rest[at : at + size] for at in range(0, len(rest), size)]
+
+        for at, line in enumerate(lines, y):
+            rows[at] = rows[at][: 3 * x] + line + rows[at][3 * x + size :]
+
+    return rows
