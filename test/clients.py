@@ -69,9 +69,12 @@ class End:
         self.socket.shutdown(socket.SHUT_RDWR)
 
 
+def sign_in_office(port=PORT):
+    return End(port, b"W" + bytes(8) + b"office-0123456789")
+
+
 def sign_in_both(port=PORT):
-    office = End(port, b"W" + bytes(8) + b"office-0123456789")
-    return office, End(port, b"V" + b"home-0123456789ab")
+    return sign_in_office(port), End(port, b"V" + b"home-0123456789ab")
 
 
 def screen(width, height):

@@ -1,14 +1,20 @@
 #!/usr/bin/env python3
 # Gives the built relay little more memory than its screen takes, and then the largest drawings.
+import itertools
+import random
 import struct
 
-from clients import WHITE, picture_after, running_relay, screen, sign_in_both
+from clients import WHITE, copy, fill, picture_after, running_relay, screen
+from clients import sign_in_both, sign_in_office
+
+MAX_RUNS = 65526 // 4
 
 
-def white_runs(width, height):
-    whole, rest = divmod(width * height, 255)
-    runs = (b"\xff" + WHITE) * whole + (bytes([rest]) + WHITE) * (rest > 0)
-    return b"R" + struct.pack(">4H", 0, 0, width, height) + runs
+def runs(top, width, height, length, colors):
+    whole, rest = divmod(width * height, length)
+    counts = [length] * whole + [rest] * (rest > 0)
+    body = b"".join(bytes([count]) + color for count, color in zip(counts, colors))
+    return b"R" + struct.pack(">4H", 0, top, width, height) + body
 
 
 def expect_picture(memory, bodies):
@@ -32,7 +38,44 @@ def expect_picture(memory, bodies):
         home.close()
 
 
-for memory in ["44M", "52M", "60M"]:
-    expect_picture(memory, [screen(1920, 1080), white_runs(1920, 1080)])
+def tallest_screen(memory, width):
+    """Returns the height of a screen that's within 8 rows of the largest that the relay takes."""
+    with running_relay(memory=memory):
+        for height in range(8192, 0, -8):
+            office = sign_in_office()
+            office.send(screen(width, height), b"M" + bytes(4))
+            answer = office.receive()
+            office.close()
+            if answer != b"Xtry_later":
+                return height - 8
 
-expect_picture("180M", [screen(3840, 2160), white_runs(3840, 1087)])
+
+def largest_drawings(width, height, rng):
+    """Returns each kind of drawing, as large as a frame or the screen allows."""
+    noise_rows = 65526 // 3 // width
+    drawings = [
+        fill(0, 0, width, height, rng.randbytes(3)),
+        b"B" + struct.pack(">4H", 0, 0, width, noise_rows) + rng.randbytes(3 * width * noise_rows),
+        copy(0, 1, width, height - 1, 0, 0),
+        copy(0, 0, width - 1, height, 1, 0),
+    ]
+    for length in [255, rng.randrange(2, 255), 1]:
+        rows = min(height, MAX_RUNS * length // width)
+        colors = itertools.cycle([rng.randbytes(3), WHITE])
+        drawings.append(runs(rng.randrange(height - rows + 1), width, rows, length, colors))
+
+    rng.shuffle(drawings)
+    return drawings
+
+
+white = itertools.repeat(WHITE)
+for memory in ["44M", "52M", "60M"]:
+    expect_picture(memory, [screen(1920, 1080), runs(0, 1920, 1080, 255, white)])
+
+expect_picture("180M", [screen(3840, 2160), runs(0, 3840, 1087, 255, white)])
+
+rng = random.Random(1)
+for megabytes in [32, 48, 80]:
+    memory, width = f"{megabytes}M", rng.randrange(1000, 8193)
+    height = tallest_screen(memory, width)
+    expect_picture(memory, [screen(width, height)] + largest_drawings(width, height, rng))
