@@ -4,6 +4,7 @@ import gzip
 import random { Rng }
 import ./geometry { AreaCopy, Point, Rect }
 import ./picture { Block, Color, Drawing }
+import ./run_list { Run, Runs }
 import ./wire { Message }
 
 // A frame as a viewer sees it. `size` is what it costs, and `message` is what it unpacks to.
@@ -15,11 +16,26 @@ pub fn frames_in(bytes: [u8]) -> List<Frame> {
     body = wire.first_body(rest) else panic("the relay sent part of a frame")
     plain = if body.strip_prefix("Z") is some(stream) { unpack(stream) } else { copy body }
     message = wire.decode(plain) else panic("the relay sent a malformed message")
-    frames.push(Frame { letter: Char(body[0]), size: wire.header_size + body.size, message })
+    frames.push(Frame {
+      letter: Char(body[0]),
+      size: wire.header_size + body.size,
+      message: as_block(message),
+    })
+
     rest = rest[wire.header_size + body.size..]
   }
 
   frames
+}
+
+// Turns runs into the block that they stand for, and leaves any other message as it is.
+pub fn as_block(message: Message) -> Message {
+  :draw(:runs(runs)) = message else return message
+  :draw(:block(Block { area: runs.area, colors: colors_of(runs) }))
+}
+
+fn colors_of(runs: Runs) -> List<Color> {
+  runs.list.flat_map(run => List.filled(run.count, run.color))
 }
 
 fn unpack(stream: [u8]) -> List<u8> {
@@ -59,6 +75,7 @@ pub fn Canvas.draw(edit self, drawing: Drawing) {
   (target, colors) = match drawing {
     :fill(area, color) => (area, @positions(area).map(_ => color))
     :block(block) => (block.area, block.colors)
+    :runs(runs) => (runs.area, colors_of(runs))
     :area_copy(area_copy) => (area_copy.target, @colors(area_copy.source))
   }
 
@@ -108,12 +125,24 @@ fn Canvas.random_area(self, edit rng: Rng) -> Rect {
   Rect(rng.below(@width - width + 1), rng.below(@height - height + 1), width, height)
 }
 
-// Fills have only three colors, so that different areas often look alike.
+fn random_runs(area: Rect, edit rng: Rng) -> Drawing {
+  var list = List<Run>(), left = area.pixel_count()
+  while left > 0 {
+    count = min(left, rng.below(256))
+    list.push(Run { count: u8(count), color: Color(rng.below(3)) })
+    left -= count
+  }
+
+  :runs(Runs.of(area, list) else panic("the runs don't cover their area"))
+}
+
+// Fills and runs have only three colors, so that different areas often look alike.
 pub fn Canvas.random_drawing(self, edit rng: Rng) -> Drawing {
   area = @random_area(edit rng)
-  match rng.below(4) {
+  match rng.below(5) {
     0 => :fill(area, Color(rng.below(3)))
     1 => photo(area, rng.below(1 << 30))
+    2 => random_runs(area, edit rng)
     else =>
       copy_to(area, rng.below(@width - area.width() + 1), rng.below(@height - area.height() + 1))
   }

@@ -53,6 +53,15 @@ pub spec fn spells(body: [u8], message: Message) -> Bool {
   }
 }
 
+// A block that was written as runs is read as runs, which have the same area and colors.
+pub spec fn stands_for(found: Message, message: Message) -> Bool {
+  if found is :draw(:runs(runs)) and message is :draw(:block(block)) {
+    runs.area == block.area and runs.colors() == block.colors
+  } else {
+    found == message
+  }
+}
+
 spec fn is_pointer_body(body: [u8]) -> Bool { body.size == 5 and body[0] == 'P' }
 
 spec fn is_click_body(body: [u8]) -> Bool {
@@ -67,6 +76,7 @@ spec fn drawing_body(drawing: Drawing) -> List<u8> {
   match drawing {
     :fill(area, color) => ['F'] + rect_bytes(area) + color_bytes(color)
     :block(block) => block_body(block)
+    :runs(runs) => ['R'] + runs_bytes(runs.area, runs.list)
     :area_copy(area_copy) => ['C'] + copy_bytes(area_copy)
   }
 }
@@ -94,8 +104,6 @@ spec fn runs_bytes(area: Rect, runs: [Run]) -> List<u8> {
 }
 
 spec fn run_bytes(run: Run) -> List<u8> { [run.count] + color_bytes(run.color) }
-
-spec fn run_colors(run: Run) -> List<Color> { range_list(0, run.count).map(_ => run.color) }
 
 spec fn longest_runs(colors: [Color]) -> List<Run> {
   claim result.flat_map(run_colors) == colors

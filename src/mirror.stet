@@ -138,6 +138,7 @@ pub fn Mirror.step(edit self, pointer: Point) -> Drawing? {
   claim if result is some(drawing) { drawing.is_needed(@screen, @shown) }
   claim if result is some(drawing) { @has_its_turn(drawing, pointer) }
   claim if result is some(:block(block)) { block.area.width() <= 32 and block.area.height() <= 32 }
+  claim result is not some(:runs(_))
 
   // A step that has nothing to send makes progress by itself.
   claim terminates

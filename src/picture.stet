@@ -1,8 +1,9 @@
-// Pictures, and the three ways to draw on one.
+// Pictures, and the four ways to draw on one.
 part proofs/counting
 
 import ./geometry { AreaCopy, Coordinate, Rect }
 import ./grid { Grid }
+import ./run_list { Runs }
 
 pub type Color = u32 where it <= 0xff_ff_ff  // red, green and blue
 pub type Picture = Grid<Color>
@@ -10,7 +11,7 @@ pub type Picture = Grid<Color>
 // `colors` goes row by row.
 pub data Block { area: Rect, colors: List<Color> } where colors.size == area.pixel_count()
 
-pub type Drawing = fill(area: Rect, color: Color) | block(Block) | area_copy(AreaCopy)
+pub type Drawing = fill(area: Rect, color: Color) | block(Block) | runs(Runs) | area_copy(AreaCopy)
 
 pub fn black(width: Coordinate, height: Coordinate) -> Picture {
   grid.filled(width, height, Color(0))
@@ -66,6 +67,7 @@ pub fn Drawing.target(self) -> Rect {
   match self {
     :fill(area, _) => area
     :block(block) => block.area
+    :runs(runs) => runs.area
     :area_copy(area_copy) => area_copy.target
   }
 }
@@ -83,6 +85,7 @@ pub spec fn Drawing.color_at(self, before: Picture, x: Int, y: Int) -> Color {
   match self {
     :fill(_, color) => color
     :block(block) => block.colors[block.area.position_of(x, y)]
+    :runs(runs) => runs.colors()[runs.area.position_of(x, y)]
     :area_copy(area_copy) => before.rows[area_copy.source_y(y)][area_copy.source_x(x)]
   }
 }
@@ -120,6 +123,17 @@ pub fn Drawing.apply_to(self, edit picture: Picture) {
   match self {
     :fill(area, color) => picture.fill(area, color)
     :block(block) => picture.put(block.area, block.colors)
+    :runs(runs) => put_runs(edit picture, runs)
     :area_copy(area_copy) => picture.copy_area(area_copy)
+  }
+}
+
+fn put_runs(edit picture: Picture, runs: Runs) {
+  require picture.bounds().contains(runs.area)
+  claim Drawing.runs(runs).turns(old picture, picture)
+
+  var reader = runs.reader()
+  for y in runs.area.top..runs.area.bottom {
+    picture.put(Rect { ..runs.area, top: y, bottom: y + 1 }, reader.next(runs.area.width()))
   }
 }

@@ -15,6 +15,14 @@ expect after(:fill(Rect(1, 0, 2, 2), 0)) == "100 400 789"
 expect after(:fill(Rect(3, 3, 0, 0), 0)) == "123 456 789"
 expect after(:block(Block { area: Rect(1, 1, 2, 2), colors: [0, 1, 2, 3] })) == "123 401 723"
 
+test "runs go on into the next row, and one may be empty" {
+  list = [(1, 7), (0, 8), (4, 9), (1, 0), (0, 1)].map(((count, color)) => {
+    run_list.Run { count: u8(count), color: Color(color) }
+  })
+
+  expect after(:runs(Runs.of(Rect(1, 0, 2, 3), list) else panic("they fit"))) == "179 499 790"
+}
+
 fn after_copy(source: Rect, target: Rect) -> Text { after(:area_copy(AreaCopy { source, target })) }
 
 test "a copy that overlaps its source moves the pixels as they were" {

@@ -31,6 +31,7 @@ pub spec fn color_after(messages: [Message], x: Int, y: Int) -> Color {
     :draw(drawing) if drawing.target().has(x, y) => match drawing {
       :fill(_, color) => color
       :block(block) => block.colors[block.area.position_of(x, y)]
+      :runs(runs) => runs.colors()[runs.area.position_of(x, y)]
       :area_copy(area_copy) => color_after(earlier, area_copy.source_x(x), area_copy.source_y(y))
     }
     else => color_after(earlier, x, y)

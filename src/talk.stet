@@ -20,7 +20,7 @@ const turn_length = 10ms
 // A line often dies without closing, so a viewer that has a key down has to keep talking.
 const max_silence = 3s
 
-// A full frame of runs takes megabytes to decode, which a stranger mustn't be able to ask for.
+// A stranger mustn't be able to take up memory with a large frame.
 const max_hello_size = 1024
 
 pub data Tokens { workstations: config.Tokens, viewers: config.Tokens }

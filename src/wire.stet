@@ -6,6 +6,7 @@ import gzip
 import ./clicks { Click, Control }
 import ./geometry { AreaCopy, Coordinate, Offset, Point, Rect }
 import ./picture { Block, Color, Drawing }
+import ./run_list { Run, Runs, run_colors }
 
 pub const header_size = 2
 const color_size = 3
@@ -53,7 +54,7 @@ pub fn first_body(input: [u8]) -> [u8]? {
 
 pub fn decode(body: [u8]) -> Message? {
   claim every message: Message {
-    if spells(body, message) { result == message }
+    if spells(body, message) { result is some(found) and stands_for(found, message) }
   }
 
   // These go by the bytes alone, since a type that's too narrow would also narrow the claim above.
@@ -68,7 +69,7 @@ pub fn decode(body: [u8]) -> Message? {
 fn read_message(edit fields: Cursor) -> Message {
   claim every message: Message {
     if spells(old fields.rest, message) {
-      succeeds and result == message and fields.rest.is_empty()
+      succeeds and stands_for(result, message) and fields.rest.is_empty()
     }
   }
 
@@ -80,7 +81,7 @@ fn read_message(edit fields: Cursor) -> Message {
     'S' => :screen(read_coordinate(edit fields), read_coordinate(edit fields))
     'F' => :draw(:fill(read_rect(edit fields), read_color(edit fields)))
     'B' => :draw(:block(read_block(edit fields)))
-    'R' => :draw(:block(read_runs(edit fields)))
+    'R' => :draw(:runs(read_runs(edit fields)))
     'C' => :draw(:area_copy(read_copy(edit fields)))
     'M' => :credit(fields.be32())
     'Z' => :compress
@@ -173,48 +174,41 @@ fn nth_color(pixels: [u8], at: Size) -> Color {
   u32(pixels[start]) * 0x1_00_00 + u32(pixels[start + 1]) * 0x1_00 + u32(pixels[start + 2])
 }
 
-fn read_runs(edit fields: Cursor) -> Block {
-  claim every block: Block {
+fn read_runs(edit fields: Cursor) -> Runs {
+  claim every area: Rect {
     every runs: List<Run> {
-      if old fields.rest == runs_bytes(block.area, runs)
-          and runs.flat_map(run_colors) == block.colors {
-        succeeds and result == block and fields.rest.is_empty()
+      if old fields.rest == runs_bytes(area, runs)
+          and runs.flat_map(run_colors).size == area.pixel_count() {
+        succeeds and result.area == area and result.list == runs and fields.rest.is_empty()
       }
     }
   }
 
   area = read_rect(edit fields)
-  var colors = List<Color>()
-  spec var done = 0
+  var list = List<Run>()
   while not fields.is_at_end() {
     invariant every place: Rect {
       every runs: List<Run> {
         if old fields.rest == runs_bytes(place, runs) {
-          0 <= done <= runs.size
-            and colors == runs[..done].flat_map(run_colors)
-            and fields.rest == runs[done..].flat_map(run_bytes)
+          list.is_prefix_of(runs) and fields.rest == runs[list.size..].flat_map(run_bytes)
         }
       }
     }
 
-    read_run(edit fields, edit colors)
-    spec done += 1
+    list.push(read_run(edit fields))
   }
 
-  if colors.size != area.pixel_count() { fail Malformed {} }
-  Block { area, colors }
+  Runs.of(area, list) else fail Malformed {}
 }
 
-fn read_run(edit fields: Cursor, edit colors: List<Color>) {
+fn read_run(edit fields: Cursor) -> Run {
   claim every run: Run {
     if (old fields.rest).starts_with(run_bytes(run)) {
-      succeeds
-        and colors == old colors + run_colors(run)
-        and old fields.rest == run_bytes(run) + fields.rest
+      succeeds and result == run and old fields.rest == run_bytes(run) + fields.rest
     }
   }
 
-  colors.grow_by(fields.u8(), read_color(edit fields))
+  Run { count: fields.u8(), color: read_color(edit fields) }
 }
 
 fn read_copy(edit fields: Cursor) -> AreaCopy {
@@ -352,6 +346,7 @@ fn put_drawing(edit body: List<u8>, drawing: Drawing) {
       put_color(edit body, color)
     }
     :block(block) => put_block(edit body, block)
+    :runs(runs) => put_runs(edit body, runs.area, runs.list)
     :area_copy(AreaCopy { source, target }) => {
       body.push('C')
       put_rect(edit body, target)
@@ -366,14 +361,7 @@ fn put_block(edit body: List<u8>, block: Block) {
 
   runs = runs_of(block.colors)
   if runs.size * run_size < block.colors.size * color_size {
-    body.push('R')
-    put_rect(edit body, block.area)
-    for done, run in runs {
-      invariant body == old body + ['R'] + rect_bytes(block.area) + runs[..done].flat_map(run_bytes)
-
-      body.push(run.count)
-      put_color(edit body, run.color)
-    }
+    put_runs(edit body, block.area, runs)
   } else {
     body.push('B')
     put_rect(edit body, block.area)
@@ -386,7 +374,18 @@ fn put_block(edit body: List<u8>, block: Block) {
   }
 }
 
-type Run { count: u8, color: Color }
+fn put_runs(edit body: List<u8>, area: Rect, runs: [Run]) {
+  claim body == old body + ['R'] + runs_bytes(area, runs)
+
+  body.push('R')
+  put_rect(edit body, area)
+  for done, run in runs {
+    invariant body == old body + ['R'] + rect_bytes(area) + runs[..done].flat_map(run_bytes)
+
+    body.push(run.count)
+    put_color(edit body, run.color)
+  }
+}
 
 fn runs_of(colors: [Color]) -> List<Run> {
   claim result == longest_runs(colors)

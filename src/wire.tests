@@ -1,9 +1,9 @@
 import random
-import ./canvas { copy_to, frames_in, hatching, letters_of, photo }
+import ./canvas { as_block, copy_to, frames_in, hatching, letters_of, photo }
 
 fn expect_bytes(message: Message, frame: [u8]) {
   expect encode(message) == frame
-  expect decode(frame[2..]) == message
+  expect decode(frame[2..]).map(found => as_block(found)) == message
 }
 
 test "the sign-in messages have the bytes that PROTOCOL.md gives" {
@@ -21,7 +21,9 @@ test "a frame is found only once it's whole" {
 test "an empty or unknown message is malformed" { expect decode(each("", "?", "Xbored")) is none }
 
 test "whatever is accepted survives being written and read again" (body: List<u8>) {
-  if decode(body) is some(message) { expect decode(encode(message)[2..]) == message }
+  if decode(body) is some(message) {
+    expect decode(encode(message)[2..]).map(found => as_block(found)) == as_block(message)
+  }
 }
 
 test "the picture's messages have the bytes that PROTOCOL.md gives" {
@@ -86,7 +88,7 @@ test "runs have to cover their area exactly" {
 test "a block survives being written and read" (first: Run, second: Run, third: Run) {
   colors = [first, second, third].flat_map(run => List.filled(run.count, run.color))
   message = Message.draw(:block(Block { area: Rect(0, 0, colors.size, 1), colors }))
-  expect decode(encode(message)[2..]) == message
+  expect decode(encode(message)[2..]).map(found => as_block(found)) == message
 }
 
 // Judges a frame that may follow a sign-in from PROTOCOL.md alone, with none of the relay's types.

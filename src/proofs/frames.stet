@@ -5,7 +5,8 @@ part of wire
 pub proof fn reads_back(message: Message, input: [u8]) {
   require body_of(message).size <= 0xff_ff, input.starts_with(frame_of(message))
   claim first_body(input) is some(body)
-    and decode(body) == message
+    and decode(body) is some(found)
+    and stands_for(found, message)
     and header_size + body.size == frame_of(message).size
 }
 
@@ -17,14 +18,18 @@ pub proof fn unpacks_to_the_same(message: Message, has_asked: Bool) {
     and header_size + body.size == frame_for(message, has_asked).size
     and if body[0] == 'Z' {
       plain = gzip.decompress(body[1..], 0xff_ff, :zlib)
-      has_asked and plain == body_of(message) and plain[0] is 'B' | 'R' and decode(plain) == message
+      has_asked
+        and plain == body_of(message)
+        and plain[0] is 'B' | 'R'
+        and decode(plain) is some(found)
+        and stands_for(found, message)
     } else {
-      decode(body) == message
+      decode(body) is some(found) and stands_for(found, message)
     }
 }
 
 pub proof fn credit_covers_a_tile(drawing: Drawing, has_asked: Bool) {
-  require if drawing is :block(block) { block.colors.size <= 32 * 32 }
+  require drawing is not :runs(_), if drawing is :block(block) { block.colors.size <= 32 * 32 }
   claim frame_of(:draw(drawing)).size <= enough_credit
   claim frame_for(:draw(drawing), has_asked).size <= enough_credit
 }
