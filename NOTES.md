@@ -39,5 +39,5 @@
 - A viewer with a key down is closed as `silent` after 3 seconds without a whole message, not counting time when 65,536 are unconfirmed. That goes by what it sends, even if it has stopped reading.
 - A viewer that grants more than the network holds has its clicks, keys and moves wait behind the picture, except while it has a key down.
 - A workstation lets go of all keys by itself when its own connection ends. So a relay that's stopping doesn't wait to send it `U`. Its next connection begins with a `D` for each key that the confirmed clicks, keys and `U`s have left down.
-- A screen is only refused for lack of memory if it has more pixels than the desk's present one, and then the picture stays as it was.
+- A screen is only refused for lack of memory if it has more pixels than the desk's present one, and then the picture stays as it was. One that's been accepted takes any valid frame. If memory still runs out, as waiting copies and clicks can make it, the end that needed more is told `try_later`.
 - Nothing is saved. After a restart, the picture and any unconfirmed clicks and keys come from the two ends again.

@@ -151,6 +151,10 @@ fn exchange_messages(edit connection: Connection, session: Session) {
   }
 }
 
+// If memory runs out between two parts of a frame, no goodbye may follow. The network sees to that
+// by itself for a write that's interrupted.
+unique type UnfinishedOutput { socket: net.ConnId } cleanup Net.shutdown(socket)
+
 // A write to a dead line can wait for a minute, which a key that's down can't. So while one is,
 // this only writes what the network has room for, and listens between tries.
 fn send_output(
@@ -174,6 +178,7 @@ fn send_output(
   claim never uses Connection.send except [write_all]
   claim never uses Net.write_some except [write_what_fits]
 
+  unfinished = UnfinishedOutput { socket: connection.socket }
   var written = 0
   {
     while written < output.size and Desks.has_key_down(session) {
@@ -188,10 +193,12 @@ fn send_output(
   } catch reason {
     // The keys are let go at once, but a goodbye has to follow a whole frame.
     Desks.leave(session)
+    unfinished.cancel_cleanup()
     write_all(edit connection, output[written..])
     fail reason
   }
 
+  unfinished.cancel_cleanup()
   write_all(edit connection, output[written..])
 }
 
@@ -322,7 +329,8 @@ fn check_room_for_screen(session: Session, pixel_count: Size) {
 // The listener calls this whenever a connection ends, unless handle_connection returned normally.
 pub fn send_goodbye(socket: net.Conn, reason: listener.EndReason) {
   match reason {
-    :full | :draining => _ = Net.write(socket, wire.encode(:goodbye(:try_later)))
+    :full | :draining | :stopped(:memory) =>
+      _ = Net.write(socket, wire.encode(:goodbye(:try_later)))
     :idle | :too_long | :stopped(_) | :closed | :aborted => {}
   }
 }

@@ -1,5 +1,6 @@
 #!/usr/bin/env python3
 # Gives the built relay little more memory than its screen takes, and then the largest drawings.
+import contextlib
 import itertools
 import random
 import struct
@@ -17,18 +18,20 @@ def runs(top, width, height, length, colors):
     return b"R" + struct.pack(">4H", 0, top, width, height) + body
 
 
+def wait_for_relay(office, home, x):
+    """Returns once the relay has read all that the workstation has sent, and has answered it."""
+    move = b"P" + struct.pack(">2H", x, 0)
+    home.send(move)
+    office.send(b"Q")
+    assert office.receive() == move, "the workstation was cut off"
+
+
 def expect_picture(memory, bodies):
     """The workstation has to stay connected, and the viewer has to get what it drew."""
     with running_relay(memory=memory):
         office, home = sign_in_both()
-        click = b"K" + struct.pack(">Q2H2B", 1, 0, 0, 1, 1)
-        home.send(click)
-        assert office.receive() == click
-        office.send(*bodies, b"H" + struct.pack(">Q", 1), b"Q")
-        home.send(b"P" + struct.pack(">2H", 1, 1))
-        assert office.receive().startswith(b"P"), f"the workstation was cut off at {memory}"
-        assert home.receive().startswith(b"H")
-
+        office.send(*bodies)
+        wait_for_relay(office, home, 1)
         home.send(b"M" + struct.pack(">I", 1 << 30))
         wanted, sent = picture_after(bodies), []
         while picture_after(sent) != wanted:
@@ -68,6 +71,35 @@ def largest_drawings(width, height, rng):
     return drawings
 
 
+def expect_goodbyes_when_full():
+    """Keys, and then a plan of 7 MB, take more than the screen has left. Both ends have to be told."""
+    with running_relay(memory="44M"):
+        office, home = sign_in_both()
+        rng = random.Random(1)
+        office.send(screen(1920, 1080))
+        for y in range(0, 32, 8):
+            office.send(b"B" + struct.pack(">4H", 0, y, 1920, 8) + rng.randbytes(3 * 1920 * 8))
+
+        wait_for_relay(office, home, 1)
+        home.send(b"M" + struct.pack(">I", 7 + 60 * 3083))
+        home.receive_for_a_while()
+        for y, x in itertools.product(range(32, 1080, 8), range(0, 1920, 8)):
+            office.send(copy(x, y, 8, 8, rng.randrange(1912), rng.randrange(24)))
+
+        wait_for_relay(office, home, 2)
+        home.send(*[b"T" + struct.pack(">Q3HB", key, 0, 0, key, 1) for key in range(1, 65536)])
+        home.send(b"M" + struct.pack(">I", 15))
+        assert home.receive().startswith(b"C")
+        assert home.receive() == b"Xtry_later"
+
+        # Each confirmed key takes more.
+        while (body := office.receive()).startswith(b"T"):
+            with contextlib.suppress(ConnectionError):
+                office.send(b"H" + body[1:9])
+
+        assert body == b"Xtry_later"
+
+
 white = itertools.repeat(WHITE)
 for memory in ["44M", "52M", "60M"]:
     expect_picture(memory, [screen(1920, 1080), runs(0, 1920, 1080, 255, white)])
@@ -79,3 +111,5 @@ for megabytes in [32, 48, 80]:
     memory, width = f"{megabytes}M", rng.randrange(1000, 8193)
     height = tallest_screen(memory, width)
     expect_picture(memory, [screen(width, height)] + largest_drawings(width, height, rng))
+
+expect_goodbyes_when_full()
