@@ -1,0 +1,22 @@
+#!/usr/bin/env python3
+# Sends bursts of drawing through the built relay, with a viewer and without. Other scripts run
+# beside this one, so the two relays run at once, and are compared by their processor time.
+# slow/scroll_times.py goes by the clock.
+from concurrent.futures import ThreadPoolExecutor
+
+from clients import PORT
+from scrolling_ends import draw, log_step
+
+
+def watch_burst(size, step_of, count):
+    with ThreadPoolExecutor() as pool:
+        alone = pool.submit(draw, size, step_of, count, is_watched=False, port=PORT + 1)
+        watched = draw(size, step_of, count)
+
+    ratio = watched.relay_time / alone.result().relay_time
+    print(f"{step_of.__name__}: {ratio:.2f} times as long, and {watched.size:,} bytes")
+    assert ratio <= 1.5, "watching slowed the relay down"
+    return watched
+
+
+assert watch_burst((1920, 1080), log_step, 3000).size < 100_000, "outdated steps were sent"
