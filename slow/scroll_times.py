@@ -7,7 +7,7 @@ import pathlib
 import sys
 
 sys.path.append(str(pathlib.Path(__file__).parent.parent / "test"))
-from scrolling_ends import draw, log_step
+from scrolling_ends import draw, log_step, plan_step
 
 SMALL, LARGE = (1920, 1080), (3840, 2160)
 
@@ -16,7 +16,7 @@ def is_on_time(outcome):
     return max(outcome.oldest, outcome.move_after, outcome.picture_after) <= 2
 
 
-for step_of, count in [(log_step, 300), (log_step, 1800)]:
+for step_of, count in [(log_step, 300), (log_step, 1800), (plan_step, 600)]:
     outcome = draw(LARGE, step_of, count, rate=60)
     print(f"{count} of {step_of.__name__}: {outcome}")
     assert is_on_time(outcome) and outcome.copies > 0

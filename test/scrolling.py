@@ -5,7 +5,7 @@
 from concurrent.futures import ThreadPoolExecutor
 
 from clients import PORT
-from scrolling_ends import draw, log_step
+from scrolling_ends import draw, erase_step, flash_step, log_step, pan_step, plan_step
 
 
 def watch_burst(size, step_of, count):
@@ -20,3 +20,5 @@ def watch_burst(size, step_of, count):
 
 
 assert watch_burst((1920, 1080), log_step, 3000).size < 100_000, "outdated steps were sent"
+for step_of in [plan_step, pan_step, erase_step, flash_step]:
+    watch_burst((1920, 1080), step_of, 1000)

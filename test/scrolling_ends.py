@@ -5,6 +5,7 @@ import collections
 import contextlib
 import dataclasses
 import queue
+import re
 import struct
 import threading
 import time
@@ -28,6 +29,49 @@ def log_step(width, height, step):
         fill(0, height - 12, 20 + 37 * step % 600, 8, BLACK),
         marker(step),
     ]
+
+
+def plan_step(width, height, step, sparseness=3):
+    """A floor plan moves up by 8 pixels. With a sparseness of 1, it's that of src/canvas.tests."""
+    rows = []
+    for y in range(8 * step, 8 * step + 8):
+        row = bytearray(width)
+        for x in range(5, width, 47 * sparseness):
+            row[x] = (y + x * 7) % 111 < 50
+        for x in range(-y * 31 % 301, width, 301) if y % (13 * sparseness) == 7 else []:
+            row[x : x + 120] = b"\1" * min(120, width - x)
+        for x in range(-y % (389 * sparseness), width, 389 * sparseness):
+            row[x] = 1
+        rows.append(row)
+
+    runs = re.findall(b"\0{1,255}|\1{1,255}", b"".join(rows))
+    body = b"".join(bytes([len(run)]) + (BLACK if run[0] else WHITE) for run in runs)
+    return [
+        copy(0, 32, width, height - 40, 0, 40),
+        b"R" + struct.pack(">4H", 0, height - 8, width, 8) + body,
+        marker(step),
+    ]
+
+
+def pan_step(width, height, step):
+    """A chart moves to the left."""
+    return [
+        copy(0, 32, width - 8, height - 32, 8, 32),
+        fill(width - 8, 32, 8, height - 32, WHITE),
+        fill(width - 8, 32 + 37 * step % (height - 40), 8, 8, BLACK),
+        marker(step),
+    ]
+
+
+def erase_step(width, height, step):
+    """A square moves, by having the whole screen wiped and drawn again."""
+    square = fill(step * 7 % (width - 50), 32 + step * 13 % (height - 82), 50, 50, BLACK)
+    return [fill(0, 32, width, height - 32, WHITE), square, marker(step)]
+
+
+def flash_step(width, height, step):
+    """Every pixel changes."""
+    return [fill(0, 32, width, height - 32, step.to_bytes(3, "big")), marker(step)]
 
 
 Arrival = collections.namedtuple("Arrival", "time size body")
