@@ -17,6 +17,7 @@
 11. Each compressed frame unpacks to one well-formed block or run message, with exactly the workstation's colors.
 12. A viewer connection that hasn't asked for compression is never sent `Z`, and sees no change.
 13. A workstation that has caught up holds just the keys that I hold, even after it reconnects, unless the relay has restarted.
+14. Watching doesn't make the relay fall behind my workstation.
 
 ## Other rules
 - Nearness is measured to 32-pixel tiles. A tile needs the copies that put its wrong pixels right, so one that's right needs none. Any other copy goes ahead of the tile whose turn it is only if that tile's painting, or a copy that it needs, would overwrite its source.
@@ -27,6 +28,7 @@
 - Once the share has spent 3,083 bytes on copies in a row, it paints the oldest tile, even if a copy would do.
 - A valid copy may be sent as painting: if it's under 64 pixels, if it has been cut into slivers, or if more than 32,768 are waiting. Its edge may be trimmed to a tile where the source is partly out of date.
 - A source is up to date if the viewer has the right pixels there, even by chance. So a scroll of a mostly white plan may come with many small copies.
+- While the relay has a backlog of the workstation's messages, it reads those first. The picture then gets about 4 KB at a time, in a hundredth of the relay's time, but at least once a second. Confirmations don't wait for that.
 - Once a frame hasn't fitted the viewer's credit, no more of the picture is sent until its next grant, even if a later frame would fit. Asking for compression isn't a grant.
 - Once a viewer has sent `Z`, its blocks and runs are compressed one by one until its connection ends, whatever the workstation does. One that would then be over 3,083 bytes goes plain.
 - Credit, the share and its 16,000 bytes all count a compressed frame at the size that's sent.

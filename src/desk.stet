@@ -8,9 +8,6 @@ import ./picture
 import ./replay
 import ./wire { Message, Refusal }
 
-// The viewer's input is read between batches, so that its pointer is followed closely.
-const batch_size = 8 << 10
-
 // What the relay knows of the viewer's current connection.
 type Viewer {
   position: Point? = none,    // the latest that it gave, for as long as it's connected
@@ -365,11 +362,12 @@ pub fn Desk.take_workstation_output(edit self) -> List<u8> {
   output + wire.encode(:pointer(point))
 }
 
-pub fn Desk.has_viewer_output(self) -> Bool {
-  @viewer.known_handled != @clicks.handled or @has_picture_output()
+// `batch_size` is about how much of the picture to take at once. With 0, only a confirmation goes.
+pub fn Desk.has_viewer_output(self, batch_size: Size) -> Bool {
+  @viewer.known_handled != @clicks.handled or (batch_size > 0 and @has_picture_output())
 }
 
-pub fn Desk.take_viewer_output(edit self) -> List<u8> {
+pub fn Desk.take_viewer_output(edit self, batch_size: Size) -> List<u8> {
   claim @viewer.was_sent(result, old @viewer)
   claim identical(@clicks, old @clicks)
 
@@ -381,22 +379,23 @@ pub fn Desk.take_viewer_output(edit self) -> List<u8> {
     frame.is_prefix_of(result) and result.size == frame.size + old @viewer.credit - @viewer.credit
   }
 
-  // However busy the workstation is, each turn sends some of the picture if any is wrong and fits.
-  claim @viewer.credit < old @viewer.credit
+  // However busy the workstation is, each batch has some of the picture if any is wrong and fits.
+  claim batch_size == 0
+    or @viewer.credit < old @viewer.credit
     or @viewer.needs_credit
     or picture.agree_in(@mirror.screen, @mirror.shown, @mirror.screen.bounds())
 
   claim terminates
   claim @work_left() <= (old self).work_left()
-  claim if (old self).has_viewer_output() and old @viewer.credit >= wire.enough_credit {
+  claim if (old self).has_viewer_output(batch_size) and old @viewer.credit >= wire.enough_credit {
     @work_left() < (old self).work_left()
   }
 
-  if @viewer.known_handled == @clicks.handled { return @take_picture_output() }
+  if @viewer.known_handled == @clicks.handled { return @take_picture_output(batch_size) }
   @viewer.known_handled = @clicks.handled
   confirmation = Message.handled(@clicks.handled)
   @viewer.sent = proof_only(@viewer.sent + [confirmation])
-  wire.encode(confirmation) + @take_picture_output()
+  wire.encode(confirmation) + @take_picture_output(batch_size)
 }
 
 fn Desk.has_picture_output(self) -> Bool {
@@ -408,7 +407,7 @@ fn Desk.has_picture_output(self) -> Bool {
   not @viewer.needs_credit and not (@viewer.knows_size and @mirror.is_settled())
 }
 
-fn Desk.take_picture_output(edit self) -> List<u8> {
+fn Desk.take_picture_output(edit self, batch_size: Size) -> List<u8> {
   claim @viewer.was_sent(result, old @viewer)
   claim identical(@clicks, old @clicks)
 
@@ -419,7 +418,9 @@ fn Desk.take_picture_output(edit self) -> List<u8> {
 
   claim terminates
   claim @work_left() <= (old self).work_left()
-  claim if (old self).has_picture_output() and old @viewer.credit >= wire.enough_credit {
+  claim if batch_size > 0
+      and (old self).has_picture_output()
+      and old @viewer.credit >= wire.enough_credit {
     @work_left() < (old self).work_left()
   }
 

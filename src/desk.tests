@@ -3,12 +3,14 @@ import ./canvas { Canvas, copy_to, frames_in, letters_of, messages_in, photo, pl
 import ./clicks { Click, Control }
 import ./picture { Drawing, Picture }
 
+const batch_size = 8 << 10
+
 // Returns a desk whose viewer has ample credit, and has been sent a black screen.
 fn watched_desk(width: Int, height: Int) -> Desk {
   var desk = Desk(0)
   desk.hear_workstation(:screen(width, height))
   desk.hear_viewer(:credit(1 << 30))
-  expect desk.take_viewer_output() == wire.encode(:screen(width, height))
+  expect desk.take_viewer_output(batch_size) == wire.encode(:screen(width, height))
   desk
 }
 
@@ -18,7 +20,7 @@ test "a change is sent even while a large area that's nearer is painted over and
   desk.hear_workstation(change)
   for _ in 0..10 {
     desk.hear_workstation(:draw(:fill(Rect(0, 0, 1024, 512), 0)))
-    sent.append(desk.take_viewer_output())
+    sent.append(desk.take_viewer_output(batch_size))
   }
 
   expect sent == wire.encode(change)
@@ -49,8 +51,8 @@ fn Line.point_at(edit self, pointer: Point) { @desk.hear_viewer(:pointer(pointer
 fn Line.grant(edit self, credit: u32) -> List<Drawing> {
   var sent = List<Drawing>()
   @desk.hear_viewer(:credit(credit))
-  while @desk.has_viewer_output() {
-    batch = @desk.take_viewer_output()
+  while @desk.has_viewer_output(batch_size) {
+    batch = @desk.take_viewer_output(batch_size)
     @bytes += batch.size
     for message in messages_in(batch) {
       :draw(drawing) = message else continue
@@ -548,7 +550,7 @@ fn compressing_desk(width: Int, height: Int) -> Desk {
 fn Desk.output_for(edit self, credit: u32) -> List<u8> {
   var output = List<u8>()
   @hear_viewer(:credit(credit))
-  while @has_viewer_output() { output.append(@take_viewer_output()) }
+  while @has_viewer_output(batch_size) { output.append(@take_viewer_output(batch_size)) }
   output
 }
 

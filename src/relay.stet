@@ -16,6 +16,7 @@ pub shared port Desks = Relay {
   has_key_down,
   added_pixels,
   hear,
+  note_backlog,
   has_output,
   take_output,
 }
@@ -29,7 +30,23 @@ pub type Session { desk_name: Text, role: Role, id: Int }
 pub fn Session.changes(self) -> tasks.Notify { desk_changed.derive_from_text(@desk_name) }
 
 // A desk, and the ids of its latest sessions.
-type Entry { desk: Desk, workstation_id: Int = 0, viewer_id: Int = 0 }
+type Entry {
+  desk: Desk,
+  workstation_id: Int = 0,
+  viewer_id: Int = 0,
+  has_backlog: Bool = false,  // More has arrived from the workstation than the desk has heard.
+}
+
+// How much of the picture the viewer may take at once. Its input is read between batches, so that
+// its pointer is followed.
+//
+// A backlog comes first, since it will paint over what would be sent now. It may never end, though,
+// so a viewer that has rested gets a little.
+table batch_size(has_backlog: Bool, is_rested: Bool) -> Size {
+  false | _     => 64 << 10
+  true  | true  => 4 << 10
+  true  | false => 0
+}
 
 fn Entry.belongs_to(self, session: Session) -> Bool {
   match session.role {
@@ -103,6 +120,7 @@ pub fn Relay.join_workstation(edit self, desk_name: Str, handled: Size) -> Admis
   edit entry = @entries.get_or_insert(desk_name, Entry { desk: Desk(handled) })
   entry.desk.admit_workstation(handled)
   entry.workstation_id += 1
+  entry.has_backlog = false
   entry.begin(Session { desk_name, role: :workstation, id: entry.workstation_id })
 }
 
@@ -133,13 +151,19 @@ fn Entry.begin(self, take session: Session) -> Admission {
 pub fn Relay.leave(edit self, session: Session) {
   claim @differs_only_at(old self, session.desk_name)
 
-  // A viewer that has been replaced doesn't take its successor with it.
+  // A workstation only takes its backlog with it, and an end that has been replaced takes nothing.
   claim if session.role is :viewer and (old self).serves(session) {
     Desk.dismiss_viewer called
+  } else if (old self).serves(session) {
+    identical(@entries[session.desk_name], Entry {
+      ..(old @entries)[session.desk_name],
+      has_backlog: false,
+    })
   } else {
     identical(self, old self)
   }
 
+  @note_backlog(session, false)
   if session.role is :viewer and edit @desk_of(session) is some(desk) {
     desk.dismiss_viewer()
     session.changes().wake_all()
@@ -195,12 +219,36 @@ pub fn Relay.hear(edit self, session: Session, message: Message) fails Refusal {
   session.changes().wake_all()
 }
 
+// Says whether more has arrived on the session's connection. Only a workstation's counts.
+pub fn Relay.note_backlog(edit self, session: Session, has_backlog: Bool) {
+  claim @differs_only_at(old self, session.desk_name)
+  claim if session.role is :workstation and (old self).serves(session) {
+    identical(@entries[session.desk_name], Entry {
+      ..(old @entries)[session.desk_name],
+      has_backlog,
+    })
+  } else {
+    identical(self, old self)
+  }
+
+  edit entry = @entries.get(session.desk_name) else return
+  if session.role is :workstation and entry.belongs_to(session) {
+    entry.has_backlog = has_backlog
+    session.changes().wake_all()
+  }
+}
+
+fn Relay.batch_size_for(self, session: Session, is_rested: Bool) -> Size {
+  has_backlog = @entries.get(session.desk_name)?.has_backlog == true
+  batch_size(has_backlog, is_rested)
+}
+
 // This is true of a session that has been replaced, so that it wakes and is told.
-pub fn Relay.has_output(self, session: Session) -> Bool {
+pub fn Relay.has_output(self, session: Session, is_rested: Bool) -> Bool {
   claim if not result {
     @entries.get(session.desk_name) is some(entry)
       and not if session.role is :viewer {
-        entry.desk.has_viewer_output()
+        entry.desk.has_viewer_output(Int(is_rested or not entry.has_backlog))
       } else {
         entry.desk.has_workstation_output()
       }
@@ -209,12 +257,12 @@ pub fn Relay.has_output(self, session: Session) -> Bool {
   desk = @desk_of(session) else return true
   match session.role {
     :workstation => desk.has_workstation_output()
-    :viewer => desk.has_viewer_output()
+    :viewer => desk.has_viewer_output(@batch_size_for(session, is_rested))
   }
 }
 
 // Returns frames that the session's connection now has to send.
-pub fn Relay.take_output(edit self, session: Session) -> List<u8> fails Refusal {
+pub fn Relay.take_output(edit self, session: Session, is_rested: Bool) -> List<u8> fails Refusal {
   claim @differs_only_at(old self, session.desk_name)
   claim if (old self).serves(session) {
     succeeds
@@ -228,13 +276,19 @@ pub fn Relay.take_output(edit self, session: Session) -> List<u8> fails Refusal 
   }
 
   claim before Desk.take_workstation_output(_) { session.role is :workstation }
-  claim before Desk.take_viewer_output(_) { session.role is :viewer }
+  claim before Desk.take_viewer_output(_, _) { session.role is :viewer }
   claim every Desk.take_workstation_output(_) returned bytes { succeeds and result == bytes }
-  claim every Desk.take_viewer_output(_) returned bytes { succeeds and result == bytes }
+  claim every Desk.take_viewer_output(_, _) returned bytes { succeeds and result == bytes }
 
+  // The picture is held back just while there's a backlog and the viewer hasn't rested.
+  claim before Desk.take_viewer_output(_, size) {
+    (size == 0) == ((old @entries)[session.desk_name].has_backlog and not is_rested)
+  }
+
+  size = @batch_size_for(session, is_rested)
   edit desk = @desk_of(session) else fail Refusal.replaced
   match session.role {
     :workstation => desk.take_workstation_output()
-    :viewer => desk.take_viewer_output()
+    :viewer => desk.take_viewer_output(size)
   }
 }

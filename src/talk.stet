@@ -17,6 +17,11 @@ pub const options: listener.Options = listener.Options {
 // A few bytes can repaint a whole screen, so a busy connection has to make way for the others.
 const turn_length = 10ms
 
+// While the workstation has a backlog, the picture rests for this many times as long as its last
+// turn took. It still gets a turn each second.
+const rest_for_each = 100
+const max_rest = 1s
+
 // A line often dies without closing, so a viewer that has a key down has to keep talking.
 const max_silence = 3s
 
@@ -50,7 +55,7 @@ pub fn handle_connection(edit connection: Connection, tokens: Tokens) {
     last sign_in returned admission and admission.session == session
   }
 
-  claim before Desks.take_output(session) {
+  claim before Desks.take_output(session, _) {
     last sign_in returned admission and admission.session == session
   }
 
@@ -117,7 +122,7 @@ fn exchange_messages(edit connection: Connection, session: Session) {
       and Desks.take_output.calls.size == send_output.calls.size + 1
   }
 
-  claim before Desks.take_output(_) { Desks.take_output.calls.size == send_output.calls.size }
+  claim before Desks.take_output(_, _) { Desks.take_output.calls.size == send_output.calls.size }
   claim never uses Connection.send except [send_output]
   claim never uses Net.write_some except [send_output]
 
@@ -127,14 +132,15 @@ fn exchange_messages(edit connection: Connection, session: Session) {
   }
 
   claim before Desks.hear(_, _) { not Desks.leave called }
-  claim before Desks.take_output(_) { not Desks.leave called }
+  claim before Desks.take_output(_, _) { not Desks.leave called }
 
   _presence = Presence { session }
-  var silent_since = Clock.monotonic()
+  var silent_since = Clock.monotonic(), rested_at = silent_since
   loop {
     began = Clock.monotonic()
-    output = Desks.take_output(session)
+    output = Desks.take_output(session, is_rested: began >= rested_at)
     elapsed = Clock.monotonic() - began
+    rested_at = max(rested_at, began + min(elapsed * rest_for_each, max_rest))
     send_output(edit connection, session, edit silent_since, output)
     if listener.is_draining() { fail listener.EndReason.draining }
 
@@ -143,7 +149,7 @@ fn exchange_messages(edit connection: Connection, session: Session) {
       only_listen(edit connection, session, edit silent_since, elapsed / 4)
     }
 
-    if wait_for_work(edit connection, session, edit silent_since, can_send: true) {
+    if wait_for_work(edit connection, session, edit silent_since, rested_at, can_send: true) {
       handle_input(edit connection, session, edit silent_since)
     }
 
@@ -184,7 +190,13 @@ fn send_output(
     while written < output.size and Desks.has_key_down(session) {
       written += write_what_fits(connection, output[written..])
       if written == output.size { break }
-      if wait_for_work(edit connection, session, edit silent_since, can_send: false) {
+      if wait_for_work(
+        edit connection,
+        session,
+        edit silent_since,
+        Clock.monotonic(),
+        can_send: false,
+      ) {
         handle_input(edit connection, session, edit silent_since)
       }
 
@@ -244,6 +256,7 @@ fn wait_for_work(
   edit connection: Connection,
   session: Session,
   edit silent_since: MonotonicTime,
+  rested_at: MonotonicTime,
   can_send: Bool,
 ) -> Bool {
   // It only gives up after 3 seconds, on a viewer that has a key down and could have been heard.
@@ -260,7 +273,9 @@ fn wait_for_work(
     wire.first_body(connection.buffered()) is not none
   }
 
-  var patience = if can_send { forever } else { turn_length }
+  rest = rested_at - Clock.monotonic()
+  is_rested = rest <= 0s
+  var patience = if not can_send { turn_length } else if is_rested { forever } else { rest }
 
   // Nothing is read from a viewer whose next click would have to be dropped. Only a confirmation
   // makes room, and that's output too. A shutdown doesn't end this wait, so it's short.
@@ -268,7 +283,7 @@ fn wait_for_work(
     _ = connection.wait_for(
       session.changes(),
       min(patience, 1s),
-      () => can_send and Desks.has_output(session),
+      () => can_send and Desks.has_output(session, is_rested),
     )
     silent_since = Clock.monotonic()  // Its last message filled the queue, so no time has counted.
     return true
@@ -283,7 +298,7 @@ fn wait_for_work(
     return connection.wait_for_more_input_or(
       session.changes(),
       patience,
-      () => can_send and Desks.has_output(session),
+      () => can_send and Desks.has_output(session, is_rested),
     ) is :input
   }
 
@@ -314,8 +329,11 @@ fn handle_input(edit connection: Connection, session: Session, edit silent_since
     if message is :screen(width, height) { check_room_for_screen(session, width * height) }
     Desks.hear(session, message)
     silent_since = Clock.monotonic()
-    if silent_since >= deadline { return }
+    if silent_since >= deadline { break }
   }
+
+  has_frame = wire.first_body(connection.buffered()) is not none
+  Desks.note_backlog(session, has_frame or Net.peek(connection.socket) is :has_input)
 }
 
 // A screen that's no larger than the desk has now always fits, so a workstation can reconnect.

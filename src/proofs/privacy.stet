@@ -9,8 +9,9 @@ pub type Call =
   | has_key_down
   | added_pixels(Size)
   | hear(Message)
-  | has_output
-  | take_output
+  | note_backlog(Bool)
+  | has_output(is_rested: Bool)
+  | take_output(is_rested: Bool)
 
 type Answer =
   | done
@@ -33,8 +34,13 @@ inline fn Relay.answer(edit self, session: Session, call: Call) -> Answer {
       @hear(session, message) catch reason { return :refused(reason) }
       :done
     }
-    :has_output => :truth(@has_output(session))
-    :take_output => :bytes(@take_output(session) catch reason { return :refused(reason) })
+    :note_backlog(has_backlog) => {
+      @note_backlog(session, has_backlog)
+      :done
+    }
+    :has_output(is_rested) => :truth(@has_output(session, is_rested))
+    :take_output(is_rested) =>
+      :bytes(@take_output(session, is_rested) catch reason { return :refused(reason) })
   }
 }
 
@@ -69,7 +75,7 @@ pub fn other_desks_change_no_answer(
   prove if call is :leave { agree_on(first, second, session.desk_name) }
   prove if call is :hear(_) { agree_on(first, second, session.desk_name) }
   prove if call is :hear(_) { identical(first_answer, second_answer) }
-  prove if call is :take_output { agree_on(first, second, session.desk_name) }
+  prove if call is :take_output(_) { agree_on(first, second, session.desk_name) }
   proof_only(identical(first_answer, second_answer) and agree_on(first, second, session.desk_name))
 }
 
@@ -103,11 +109,11 @@ pub fn replaced_session_is_shut_out(
   claim result
 
   expected: Answer = match call {
-    :leave => :done
-    :has_room_for_click | :has_output => :truth(true)
+    :leave | :note_backlog(_) => :done
+    :has_room_for_click | :has_output(_) => :truth(true)
     :has_key_down => :truth(false)
     :added_pixels(_) => :count(0)
-    :hear(_) | :take_output => :refused(:replaced)
+    :hear(_) | :take_output(_) => :refused(:replaced)
   }
 
   answer = relay.answer(session, call)
