@@ -37,6 +37,12 @@ pub fn Rect.height(self) -> Coordinate { @bottom - @top }
 
 pub fn Rect.pixel_count(self) -> Size { @width() * @height() }
 
+pub fn Rect.row(self, y: Coordinate) -> Rect {
+  require @top <= y < @bottom
+
+  Rect { ..self, top: y, bottom: y + 1 }
+}
+
 pub spec fn Rect.has(self, x: Int, y: Int) -> Bool { @left <= x < @right and @top <= y < @bottom }
 
 // Where a pixel comes when the rectangle's rows are put one after another.
@@ -78,6 +84,19 @@ pub spec fn AreaCopy.source_y(self, y: Int) -> Int { y - @target.top + @source.t
 
 pub fn AreaCopy.is_inside(self, bounds: Rect) -> Bool {
   bounds.contains(@source) and bounds.contains(@target)
+}
+
+// Returns the part that copies one row. In this order, each row is read before it's overwritten.
+pub fn AreaCopy.row_at(self, step: Size) -> AreaCopy {
+  require step < @target.height()
+
+  offset = if @target.top > @source.top { @target.height() - 1 - step } else { step }
+  AreaCopy { source: @source.row(@source.top + offset), target: @target.row(@target.top + offset) }
+}
+
+// Is true if the row that's `offset` from the top comes in the first `count` of those steps.
+pub spec fn AreaCopy.is_among_first(self, count: Int, offset: Int) -> Bool {
+  if @target.top > @source.top { offset >= @target.height() - count } else { offset < count }
 }
 
 // Returns one copy that stands for both, if `next` moves just as far and lies along the whole of

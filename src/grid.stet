@@ -90,22 +90,80 @@ pub fn Grid.copy_area(edit self, area_copy: AreaCopy) {
   }
 
   AreaCopy { source, target } = area_copy
-  is_downward = target.top > source.top
+  is_wide_scroll = source.left == target.left and 4 * target.width() > 3 * @width
   for step in 0..target.height() {
+    invariant @width == old @width and @height == old @height
     invariant every y in 0..@height {
       every x in 0..@width {
-        is_done = if is_downward { y >= target.bottom - step } else { y < target.top + step }
-        if is_done and target.has(x, y) {
+        if target.has(x, y) and area_copy.is_among_first(step, y - target.top) {
           identical(@rows[y][x], (old @rows)[area_copy.source_y(y)][area_copy.source_x(x)])
         } else {
-          identical(@rows[y][x], (old @rows)[y][x])
+          (target.has(x, y) and area_copy.is_among_first(step, y - source.top))
+            or identical(@rows[y][x], (old @rows)[y][x])
         }
       }
     }
 
-    // Each row has to be read before it's overwritten.
-    offset = if is_downward { target.height() - 1 - step } else { step }
-    line = copy @rows[source.top + offset][source.left..source.right]
-    @rows[target.top + offset][target.left..target.right].copy_from(line)
+    // A source that will be overwritten in its turn needn't be kept, and a swap is much quicker.
+    row = area_copy.row_at(step)
+    from = row.source.top
+    if is_wide_scroll and from != row.target.top and target.top <= from < target.bottom {
+      @swap_rows(from, row.target.top, target.left, target.right)
+    } else {
+      @copy_row(row)
+    }
   }
+}
+
+pub fn Grid.copy_row(edit self, row: AreaCopy) {
+  require row.is_inside(@bounds()), row.target.height() == 1
+  claim @width == old @width and @height == old @height
+  claim every y in 0..@height {
+    every x in 0..@width {
+      identical(
+        @rows[y][x],
+        if row.target.has(x, y) {
+          (old @rows)[row.source.top][row.source_x(x)]
+        } else {
+          (old @rows)[y][x]
+        },
+      )
+    }
+  }
+
+  AreaCopy { source, target } = row
+  if source.top == target.top {
+    @rows[target.top].copy_items(source.left, target.left, target.width())
+  } else {
+    @rows.edit_two(source.top, target.top, (from, to) => {
+      to[target.left..target.right].copy_from(from[source.left..source.right])
+    })
+  }
+}
+
+// Swaps two rows between `left` and `right`. It only has to move the values outside those.
+fn Grid.swap_rows(edit self, first: Size, second: Size, left: Size, right: Size) {
+  require first < @height, second < @height, first != second, left <= right <= @width
+  claim @width == old @width and @height == old @height
+  claim every y in 0..@height {
+    every x in 0..@width {
+      other = if y == first { second } else if y == second { first } else { y }
+      identical(@rows[y][x], (old @rows)[if left <= x < right { other } else { y }][x])
+    }
+  }
+
+  @rows.swap(first, second)
+  @rows.edit_two(first, second, (one, other) => {
+    swap_all(edit one[..left], edit other[..left])
+    swap_all(edit one[right..], edit other[right..])
+  })
+}
+
+fn swap_all<T: Plain>(edit first: [T], edit second: [T]) {
+  require first.size == second.size
+  claim every at in 0..first.size {
+    identical(first[at], (old second)[at]) and identical(second[at], (old first)[at])
+  }
+
+  for at in 0..first.size { swap(edit first[at], edit second[at]) }
 }

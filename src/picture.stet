@@ -134,6 +134,6 @@ fn put_runs(edit picture: Picture, runs: Runs) {
 
   var reader = runs.reader()
   for y in runs.area.top..runs.area.bottom {
-    picture.put(Rect { ..runs.area, top: y, bottom: y + 1 }, reader.next(runs.area.width()))
+    picture.put(runs.area.row(y), reader.next(runs.area.width()))
   }
 }

@@ -1,3 +1,5 @@
+import ./canvas { Canvas, copy_to, photo }
+
 fn numbered() -> Picture {
   var picture = black(3, 3)
   block = Block { area: Rect(0, 0, 3, 3), colors: [1, 2, 3, 4, 5, 6, 7, 8, 9] }
@@ -29,6 +31,17 @@ test "a copy that overlaps its source moves the pixels as they were" {
   expect after_copy(Rect(0, 0, 2, 2), Rect(1, 1, 2, 2)) == "123 412 745"
   expect after_copy(Rect(1, 1, 2, 2), Rect(0, 0, 2, 2)) == "563 896 789"
   expect after_copy(Rect(0, 0, 2, 3), Rect(1, 0, 2, 3)) == "112 445 778"
+}
+
+test "so does a scroll of any width, by any distance, up or down" {
+  var picture = black(20, 7), model = Canvas(20, 7)
+  source = Rect(each(0, 2), each(0..4), each(9, 16, 18), each(1, 4))
+  for drawing in [photo(picture.bounds()), copy_to(source, source.left, each(0..4))] {
+    drawing.apply_to(edit picture)
+    model.draw(drawing)
+  }
+
+  expect picture.values_in(picture.bounds()) == model.pixels
 }
 
 test "both ends of a copy have to be on the screen" {
