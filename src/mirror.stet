@@ -3,6 +3,7 @@
 // The workstation's drawings aren't queued. They're drawn on `screen`, and what the viewer needs is
 // worked out from how `shown` differs. So painting that has been covered is never sent, and a slow
 // viewer costs no more memory than a fast one.
+import ./changes
 import ./copies { Copies }
 import ./damage { Damage, Tile }
 import ./geometry { Coordinate, Point, Rect }
@@ -59,7 +60,12 @@ pub fn Mirror.reset_viewer(edit self) {
   @shown.fill(@shown.bounds(), 0)
   @damage.mark(@screen.bounds())
   @waits = Waits()
-  @waits.note_drawing(@screen, @shown, :fill(@screen.bounds(), 0))
+  @waits.note_drawing(
+    @screen,
+    @shown,
+    :fill(@screen.bounds(), 0),
+    damage.tiles_in(@screen.bounds()),
+  )
   @share = Share()
 }
 
@@ -70,9 +76,9 @@ pub fn Mirror.draw(edit self, drawing: Drawing) {
 
   if @waits.tiles.is_empty() { @share = Share() }  // Nobody is owed anything.
   @share.note_drawing()
-  drawing.apply_to(edit @screen)
+  changed = changes.draw(drawing, edit @screen)
   @damage.mark(drawing.target())
-  @waits.note_drawing(@screen, @shown, drawing)
+  @waits.note_drawing(@screen, @shown, drawing, changed)
   @copies.follow(drawing)
 }
 

@@ -50,15 +50,21 @@ pub spec fn Waits.follows(self, earlier: Waits) -> Bool {
   }
 }
 
-// The workstation has drawn this on `screen`.
-pub fn Waits.note_drawing(edit self, screen: Picture, shown: Picture, drawing: Drawing) {
+// The workstation has drawn this on `screen`, which has left all but the `changed` tiles alone.
+pub fn Waits.note_drawing(
+  edit self,
+  screen: Picture,
+  shown: Picture,
+  drawing: Drawing,
+  changed: [Tile],
+) {
   proved require shown.bounds() == screen.bounds(), @fits_outside(screen, shown, drawing.target())
   proved require drawing.is_inside(screen.bounds())
   claim @fits(screen, shown) and @follows(old self)
 
   @now += 1
   if drawing is :area_copy(_) { @last_frame_before_copy = @last_frame }
-  _ = @check_again(screen, shown, drawing.target())
+  _ = @check_again(screen, shown, drawing.target(), changed)
 }
 
 // Is true if `sent` is for something that was drawn when a tile that's still waiting had already
@@ -80,7 +86,7 @@ pub fn Waits.note_frame(edit self, screen: Picture, shown: Picture, drawing: Dra
   claim @fits(screen, shown) and @follows(old self)
   claim result == @is_overtaken_by(drawing, old self)
 
-  ended = @check_again(screen, shown, drawing.target())
+  ended = @check_again(screen, shown, drawing.target(), damage.tiles_in(drawing.target()))
   passed_over = if drawing is :area_copy(_) { max(ended, @last_frame_before_copy) } else { ended }
   @last_frame = @now
   @has_any_from(passed_over)
@@ -94,7 +100,13 @@ spec fn Waits.is_latest_to_end(self, time: Int, earlier: Waits) -> Bool {
 }
 
 // Returns the latest `last_frame` of the waits that end, or 0.
-fn Waits.check_again(edit self, screen: Picture, shown: Picture, area: Rect) -> Size {
+fn Waits.check_again(
+  edit self,
+  screen: Picture,
+  shown: Picture,
+  area: Rect,
+  touched: [Tile],
+) -> Size {
   proved require shown.bounds() == screen.bounds(), @fits_outside(screen, shown, area)
   proved require @all_later_than < @now or picture.agree_in(screen, shown, area)
   proved require screen.bounds().contains(area)
@@ -106,7 +118,6 @@ fn Waits.check_again(edit self, screen: Picture, shown: Picture, area: Rect) -> 
   }
 
   var latest: Size = 0
-  touched = damage.tiles_in(area)
   for done, tile in touched {
     invariant @is_latest_to_end(latest, old self)
     invariant latest <= @now and identical(self, Waits { ..old self, tiles: @tiles })

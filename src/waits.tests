@@ -1,5 +1,6 @@
 import random
 import ./canvas { Canvas }
+import ./changes
 import ./picture { Drawing }
 
 type Step = draw | repaint_as_it_is | send
@@ -23,8 +24,8 @@ test "a tile has waited since it last went wrong, and the nearest of the oldest 
     } else {
       drawn = if step is :draw { drawing } else { current }
       office.draw(drawn)
-      drawn.apply_to(edit screen)
-      waits.note_drawing(screen, shown, drawn)
+      changed = changes.draw(drawn, edit screen)
+      waits.note_drawing(screen, shown, drawn, changed)
     }
 
     var wrong = Map<Tile, Int>()
