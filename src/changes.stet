@@ -8,21 +8,28 @@ import ./picture { Color, Drawing, Picture }
 // A drawing that's no wider is quicker to draw whole.
 const narrow_width = 2 * tile_side
 
+// `sample` is a row of the tile that has changed, if that's known, and so is likeliest to be wrong.
+pub data Change { tile: Tile, sample: Rect? }
+
 type Changes {
-  tiles: List<Tile> = [],
+  found: List<Change> = [],
   band: Rect = Rect(0, 0, 0, 0),  // the drawing's part of the row of tiles that it has reached
   unchanged: List<Tile> = [],     // the tiles there that aren't among those yet
 }
 
+pub fn anywhere_in(area: Rect) -> List<Change> {
+  damage.tiles_in(area).map(tile => Change { tile, sample: none })
+}
+
 // Returns the tiles that may have changed.
-pub fn draw(drawing: Drawing, edit picture: Picture) -> List<Tile> {
+pub fn draw(drawing: Drawing, edit picture: Picture) -> List<Change> {
   require drawing.is_inside(picture.bounds())
   claim drawing.turns(old picture, picture)
 
   area = drawing.target()
   if area.width() <= narrow_width {
     drawing.apply_to(edit picture)
-    return damage.tiles_in(area)
+    return anywhere_in(area)
   }
 
   var changes = Changes {}
@@ -52,7 +59,7 @@ pub fn draw(drawing: Drawing, edit picture: Picture) -> List<Tile> {
     }
   }
 
-  changes.tiles
+  changes.found
 }
 
 // Takes in the colors that a row is about to be given. Returns false if it has them already.
@@ -73,7 +80,7 @@ fn Changes.note(edit self, picture: Picture, area: Rect, line: [Color]) -> Bool 
     part = tile.area().clipped_to(area)
     (start, end) = (part.left - area.left, part.right - area.left)
     is_same = present[start..end] == line[start..end]
-    if not is_same { @tiles.push(tile) }
+    if not is_same { @found.push(Change { tile, sample: part }) }
     is_same
   })
 

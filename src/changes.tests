@@ -12,7 +12,7 @@ test "a drawing is drawn, and a wide one names just the tiles that it changes" (
 
     before = copy model.pixels
     model.draw(drawing)
-    named = draw(drawing, edit screen)
+    named = draw(drawing, edit screen).map(change => change.tile)
     expect screen.values_in(screen.bounds()) == model.pixels
 
     var changed = Set<Tile>()

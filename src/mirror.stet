@@ -64,7 +64,7 @@ pub fn Mirror.reset_viewer(edit self) {
     @screen,
     @shown,
     :fill(@screen.bounds(), 0),
-    damage.tiles_in(@screen.bounds()),
+    changes.anywhere_in(@screen.bounds()),
   )
   @share = Share()
 }

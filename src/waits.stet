@@ -2,6 +2,7 @@
 //
 // Time is counted in the workstation's drawings, so tiles that one drawing spoils wait equally
 // long.
+import ./changes { Change }
 import ./damage { Tile }
 import ./geometry { Point, Rect }
 import ./picture { Drawing, Picture }
@@ -56,7 +57,7 @@ pub fn Waits.note_drawing(
   screen: Picture,
   shown: Picture,
   drawing: Drawing,
-  changed: [Tile],
+  changed: [Change],
 ) {
   proved require shown.bounds() == screen.bounds(), @fits_outside(screen, shown, drawing.target())
   proved require drawing.is_inside(screen.bounds())
@@ -86,7 +87,7 @@ pub fn Waits.note_frame(edit self, screen: Picture, shown: Picture, drawing: Dra
   claim @fits(screen, shown) and @follows(old self)
   claim result == @is_overtaken_by(drawing, old self)
 
-  ended = @check_again(screen, shown, drawing.target(), damage.tiles_in(drawing.target()))
+  ended = @check_again(screen, shown, drawing.target(), changes.anywhere_in(drawing.target()))
   passed_over = if drawing is :area_copy(_) { max(ended, @last_frame_before_copy) } else { ended }
   @last_frame = @now
   @has_any_from(passed_over)
@@ -105,7 +106,7 @@ fn Waits.check_again(
   screen: Picture,
   shown: Picture,
   area: Rect,
-  touched: [Tile],
+  touched: [Change],
 ) -> Size {
   proved require shown.bounds() == screen.bounds(), @fits_outside(screen, shown, area)
   proved require @all_later_than < @now or picture.agree_in(screen, shown, area)
@@ -118,7 +119,7 @@ fn Waits.check_again(
   }
 
   var latest: Size = 0
-  for done, tile in touched {
+  for done, change in touched {
     invariant @is_latest_to_end(latest, old self)
     invariant latest <= @now and identical(self, Waits { ..old self, tiles: @tiles })
     invariant every _, wait in @tiles {
@@ -126,7 +127,7 @@ fn Waits.check_again(
     }
 
     invariant every other: Tile {
-      if touched[..done].has(other) {
+      if touched[..done].any(earlier => earlier.tile == other) {
         @tiles.has(other) == is_wrong(screen, shown, other)
       } else {
         @tiles.has(other) == (old @tiles).has(other)
@@ -137,7 +138,8 @@ fn Waits.check_again(
       if (old @tiles).get(other) is some(same) { wait == same } else { wait.began == @now }
     }
 
-    if is_wrong_now(screen, shown, tile, area, was_wrong: @tiles.has(tile)) {
+    tile = change.tile
+    if is_wrong_now(screen, shown, change, area, was_wrong: @tiles.has(tile)) {
       _ = @tiles.get_or_insert(tile, Wait { began: @now, last_frame: @last_frame })
     } else if @tiles.swap_remove(tile) is some(ended) {
       latest = max(latest, ended.last_frame)
@@ -151,18 +153,20 @@ fn Waits.check_again(
 fn is_wrong_now(
   screen: Picture,
   shown: Picture,
-  tile: Tile,
-  changed: Rect,
+  change: Change,
+  area: Rect,
   was_wrong: Bool,
 ) -> Bool {
   proved require shown.bounds() == screen.bounds()
   proved require was_wrong
-    or picture.differ_only_in(screen, shown, tile.area().clipped_to(screen.bounds()), changed)
-  claim result == is_wrong(screen, shown, tile)
+    or picture.differ_only_in(screen, shown, change.tile.area().clipped_to(screen.bounds()), area)
+  claim result == is_wrong(screen, shown, change.tile)
 
-  whole = tile.area().clipped_to(screen.bounds())
-  picture.differ_in(screen, shown, changed.clipped_to(whole))
-    or (was_wrong and picture.differ_in(screen, shown, whole))
+  whole = change.tile.area().clipped_to(screen.bounds())
+  drawn = area.clipped_to(whole)
+  (change.sample is some(sample) and picture.differ_in(screen, shown, sample.clipped_to(whole)))
+    or picture.differ_in(screen, shown, drawn)
+    or (was_wrong and drawn != whole and picture.differ_in(screen, shown, whole))
 }
 
 // Is true if some tile has been waiting since `time` or before.
