@@ -101,6 +101,22 @@ pub spec fn Drawing.turns(self, before: Picture, after: Picture) -> Bool {
     }
 }
 
+// Is true if just its rows above `end` have been drawn.
+pub spec fn Drawing.has_drawn_above(self, end: Int, before: Picture, after: Picture) -> Bool {
+  @is_inside(before.bounds())
+    and after.bounds() == before.bounds()
+    and every y in 0..before.height {
+      every x in 0..before.width {
+        after.rows[y][x]
+          == if y < end and @target().has(x, y) {
+            @color_at(before, x, y)
+          } else {
+            before.rows[y][x]
+          }
+      }
+    }
+}
+
 // Is true if drawing this on `shown` gives every pixel that it touches the color it has on
 // `screen`. So a painting hasn't been covered since, and a copy's source isn't out of date.
 pub spec fn Drawing.is_current(self, screen: Picture, shown: Picture) -> Bool {
@@ -134,6 +150,9 @@ fn put_runs(edit picture: Picture, runs: Runs) {
 
   var reader = runs.reader()
   for y in runs.area.top..runs.area.bottom {
+    invariant reader.remaining() == runs.colors()[(y - runs.area.top) * runs.area.width()..]
+    invariant Drawing.runs(runs).has_drawn_above(y, old picture, picture)
+
     picture.put(runs.area.row(y), reader.next(runs.area.width()))
   }
 }

@@ -44,6 +44,13 @@ spec fn Waits.fits_outside(self, screen: Picture, shown: Picture, area: Rect) ->
   }
 }
 
+// Is true if they still do, apart from these tiles.
+spec fn Waits.fits_except(self, screen: Picture, shown: Picture, changed: [Change]) -> Bool {
+  every tile: Tile {
+    changes.names(changed, tile) or @tiles.has(tile) == is_wrong(screen, shown, tile)
+  }
+}
+
 // Is true if no tile has gained or lost its place, and those that have joined are behind the rest.
 pub spec fn Waits.follows(self, earlier: Waits) -> Bool {
   every tile, wait in @tiles {
@@ -60,7 +67,7 @@ pub fn Waits.note_drawing(
   changed: [Change],
 ) {
   proved require shown.bounds() == screen.bounds(), @fits_outside(screen, shown, drawing.target())
-  proved require drawing.is_inside(screen.bounds())
+  proved require drawing.is_inside(screen.bounds()), @fits_except(screen, shown, changed)
   claim @fits(screen, shown) and @follows(old self)
 
   @now += 1
@@ -110,7 +117,7 @@ fn Waits.check_again(
 ) -> Size {
   proved require shown.bounds() == screen.bounds(), @fits_outside(screen, shown, area)
   proved require @all_later_than < @now or picture.agree_in(screen, shown, area)
-  proved require screen.bounds().contains(area)
+  proved require screen.bounds().contains(area), @fits_except(screen, shown, touched)
   claim @fits(screen, shown) and result <= @now
   claim @is_latest_to_end(result, old self)
   claim identical(self, Waits { ..old self, tiles: @tiles })
@@ -127,7 +134,7 @@ fn Waits.check_again(
     }
 
     invariant every other: Tile {
-      if touched[..done].any(earlier => earlier.tile == other) {
+      if changes.names(touched[..done], other) {
         @tiles.has(other) == is_wrong(screen, shown, other)
       } else {
         @tiles.has(other) == (old @tiles).has(other)
