@@ -37,13 +37,10 @@ type Entry {
   has_backlog: Bool = false,  // More has arrived from the workstation than the desk has heard.
 }
 
-// How much of the picture the viewer may take at once. Its input is read between batches, so that
-// its pointer is followed.
-//
-// A backlog comes first, since it will paint over what would be sent now. It may never end, though,
-// so a viewer that has rested gets a little.
+// How much of the picture the viewer may take at once. A backlog comes first, since it will paint
+// over what would be sent now. It may never end, though, so a viewer that has rested gets a little.
 table batch_size(has_backlog: Bool, is_rested: Bool) -> Size {
-  false | _     => 64 << 10
+  false | _     => 8 << 10
   true  | true  => 4 << 10
   true  | false => 0
 }

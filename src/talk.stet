@@ -17,6 +17,9 @@ pub const options: listener.Options = listener.Options {
 // A few bytes can repaint a whole screen, so a busy connection has to make way for the others.
 const turn_length = 10ms
 
+// The viewer's input is read between turns, so that its pointer is followed closely.
+const max_turn_size = 64 << 10
+
 // While the workstation has a backlog, the picture rests for this many times as long as its last
 // turn took. It still gets a turn each second.
 const rest_for_each = 100
@@ -117,12 +120,13 @@ unique type Presence { session: Session } cleanup Desks.leave(session)
 fn exchange_messages(edit connection: Connection, session: Session) {
   // What's taken from the desk is sent, before any more is taken, and nothing else is.
   claim before send_output(_, _, _, bytes) {
-    last Desks.take_output returned taken
+    last take_turn returned taken
       and taken == bytes
-      and Desks.take_output.calls.size == send_output.calls.size + 1
+      and take_turn.calls.size == send_output.calls.size + 1
   }
 
-  claim before Desks.take_output(_, _) { Desks.take_output.calls.size == send_output.calls.size }
+  claim before take_turn(_, _) { take_turn.calls.size == send_output.calls.size }
+  claim never uses Desks.take_output except [take_turn]
   claim never uses Connection.send except [send_output]
   claim never uses Net.write_some except [send_output]
 
@@ -138,7 +142,7 @@ fn exchange_messages(edit connection: Connection, session: Session) {
   var silent_since = Clock.monotonic(), rested_at = silent_since
   loop {
     began = Clock.monotonic()
-    output = Desks.take_output(session, is_rested: began >= rested_at)
+    output = take_turn(session, is_rested: began >= rested_at)
     elapsed = Clock.monotonic() - began
     rested_at = max(rested_at, began + min(elapsed * rest_for_each, max_rest))
     send_output(edit connection, session, edit silent_since, output)
@@ -155,6 +159,24 @@ fn exchange_messages(edit connection: Connection, session: Session) {
 
     _ = tasks.yield_now()
   }
+}
+
+// The first batch may have had to search for copies, and the workstation's next scroll will undo
+// that work. So the turn goes on for a little, to make the most of it.
+fn take_turn(session: Session, is_rested: Bool) -> List<u8> {
+  claim if succeeds {
+    result == Desks.take_output.calls.flat_map(call => call.result else [])
+  }
+
+  var output = Desks.take_output(session, is_rested)
+  end = Clock.monotonic() + turn_length / 2
+  while output.size < max_turn_size
+      and Clock.monotonic() < end
+      and Desks.has_output(session, is_rested: false) {
+    output.append(Desks.take_output(session, is_rested: false))
+  }
+
+  output
 }
 
 // If memory runs out between two parts of a frame, no goodbye may follow. The network sees to that
