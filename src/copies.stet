@@ -14,6 +14,7 @@ pub type Copies {
   origins: Origins,
   planned: Plan = Plan(),    // These were valid when found, and may have been spoiled since.
   unsearched: Rect? = none,  // holds all that the workstation has copied to since then
+  painted: Rect? = none,     // and all that it has painted since the oldest of them was found
 }
   claim every _, area_copy in @planned.copies { area_copy.is_inside(@origins.bounds()) }
   claim if @unsearched is some(area) { @origins.bounds().contains(area) }
@@ -33,6 +34,7 @@ pub fn Copies.follow(edit self, drawing: Drawing) {
     @unsearched = area_copy.target.extended_over(@unsearched)
   } else {
     @origins.reset(drawing.target())
+    @painted = drawing.target().extended_over(@painted)
   }
 }
 
@@ -73,10 +75,12 @@ pub fn Copies.next_for(
   if @unsearched.take() is some(unsearched) { @plan_again(screen, shown, unsearched) }
 
   part = try wrong
+  painted = @painted
   while @planned.first_for(
     part,
     within => picture.differ_in(screen, shown, within),
-    planned => is_worth_sending(screen, shown, planned),
+    planned => painted?.overlaps(planned.target) == true
+      and not is_worth_sending(screen, shown, planned),
   ) is some(chosen) {
     decreases @useless_count(screen, shown)
 
@@ -104,6 +108,7 @@ fn Copies.plan_again(edit self, screen: Picture, shown: Picture, unsearched: Rec
   }
 
   @planned.clear(area)
+  if @planned.copies.is_empty() { @painted = none }
   @plan(screen, shown, area)
 }
 

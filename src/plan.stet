@@ -61,12 +61,12 @@ pub fn Plan.covers(self, area: Rect) -> Bool {
 
 // Returns the copy that goes first, of those that have to go before `wrong` is painted. In a
 // circle, as when two areas have swapped places, one goes anyway and spoils another. Nothing is put
-// ahead of a copy that's no longer worth sending, so that one is returned itself.
+// ahead of a copy that's been painted over, so that one is returned itself.
 pub fn Plan.first_for(
   edit self,
   wrong: Rect,
   has_wrong_pixel: fn(Rect) -> Bool,
-  is_worth_sending: fn(AreaCopy) -> Bool,
+  is_painted_over: fn(AreaCopy) -> Bool,
 ) -> AreaCopy? {
   claim identical(@copies, old @copies)
   claim if result is some(area_copy) { @copies.get(id_of(area_copy)) == area_copy }
@@ -86,7 +86,7 @@ pub fn Plan.first_for(
     last = try last_of(@chain)
     rest = try @chain.get(last)
     id = @sources.find(rest, other => not @chain.has(other)) else break
-    if is_last_new and not is_worth_sending(try @copies.get(last)) { break }
+    if is_last_new and is_painted_over(try @copies.get(last)) { break }
     is_last_new = true
     ahead = try @copies.get(id)
 

@@ -13,7 +13,7 @@ test "no piece of a scroll spoils another, wherever the sending starts" (x: u8, 
   while not plan.copies.is_empty() {
     area = plan.copies.value_at(rng.below(plan.copies.size)).target
     for _ in 0..=rng.below(5) {
-      first = plan.first_for(area, part => part.pixel_count() > 0, _ => true) else break
+      first = plan.first_for(area, part => part.pixel_count() > 0, _ => false) else break
       plan.remove(first)
       expect not plan.copies.any((_, waiting) => waiting.source.overlaps(first.target))
     }

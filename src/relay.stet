@@ -7,6 +7,9 @@ import ./wire { Message, Refusal }
 
 const desk_changed = tasks.Notify.new()
 
+// No click gets through while a batch of the picture is being worked out.
+const batch_size = 4 << 10
+
 // Desks are edited in place, since shared_state would copy a whole screen for each change.
 pub shared port Desks = Relay {
   join_workstation,
@@ -35,14 +38,6 @@ type Entry {
   workstation_id: Int = 0,
   viewer_id: Int = 0,
   has_backlog: Bool = false,  // More has arrived from the workstation than the desk has heard.
-}
-
-// How much of the picture the viewer may take at once. A backlog comes first, since it will paint
-// over what would be sent now. It may never end, though, so a viewer that has rested gets a little.
-table batch_size(has_backlog: Bool, is_rested: Bool) -> Size {
-  false | _     => 8 << 10
-  true  | true  => 4 << 10
-  true  | false => 0
 }
 
 fn Entry.belongs_to(self, session: Session) -> Bool {
@@ -235,9 +230,11 @@ pub fn Relay.note_backlog(edit self, session: Session, has_backlog: Bool) {
   }
 }
 
+// A backlog comes first, since it will paint over what would be sent now. It may never end, though,
+// so a viewer that has rested gets a batch.
 fn Relay.batch_size_for(self, session: Session, is_rested: Bool) -> Size {
   has_backlog = @entries.get(session.desk_name)?.has_backlog == true
-  batch_size(has_backlog, is_rested)
+  if has_backlog and not is_rested { 0 } else { batch_size }
 }
 
 // This is true of a session that has been replaced, so that it wakes and is told.

@@ -54,5 +54,5 @@ test "however a backlog ends, the picture goes on at once" {
   }
 
   pair.relay.note_backlog(pair.home, true)  // A viewer's doesn't count.
-  expect pair.sent_home(is_rested: false).size == 4
+  expect pair.sent_home(is_rested: false).size == 3
 }

@@ -169,7 +169,7 @@ fn take_turn(session: Session, is_rested: Bool) -> List<u8> {
   }
 
   var output = Desks.take_output(session, is_rested)
-  end = Clock.monotonic() + turn_length / 2
+  end = Clock.monotonic() + turn_length
   while output.size < max_turn_size
       and Clock.monotonic() < end
       and Desks.has_output(session, is_rested: false) {
