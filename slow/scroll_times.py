@@ -25,3 +25,16 @@ alone, watched = (draw(SMALL, log_step, 3000, is_watched=watched) for watched in
 print(f"a burst took {alone.move_after:.1f} s with no viewer, and with one: {watched}")
 assert max(watched.move_after, watched.picture_after) <= 1.5 * alone.move_after
 assert watched.size < 100_000
+
+# README.md gives these rates. A shared machine's speed drifts, so the steady one keeps a margin.
+for size in [SMALL, LARGE]:
+    for step_of in [log_step, plan_step]:
+        alone, watched = (
+            1000 / draw(size, step_of, 1000, is_watched=watched).move_after
+            for watched in [False, True]
+        )
+        rate = int(0.8 * watched)
+        outcome = draw(size, step_of, 10 * rate, rate)
+        print(f"{size}, {step_of.__name__}: {alone:.0f} a second alone, and {watched:.0f} watched")
+        print(f"    at {rate} a second: {outcome}")
+        assert max(outcome.oldest, outcome.move_after) <= 2
