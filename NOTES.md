@@ -1,7 +1,7 @@
 # Notes
 
 ## Open question
-- Is it all right that a few blocks stay plain after I've asked for compression? A full tile of noise would be 3,095 bytes as a `Z` frame, and a viewer that grants the promised 3,083 would wait for it for ever, against rule 1. So just the blocks that would be over 3,083 bytes go plain. Smaller ones that don't shrink are compressed as asked, at up to 12 bytes more each, though they could go plain too.
+- Is it all right that watching still lowers the fastest scrolling that the relay keeps up with, by about a tenth for a log and up to 30% for a floor plan? Rule 14 holds below that. Some of it is the picture's turn each second. The rest is checking, at each step, whether a waiting tile has come right. That could go if a tile that scrolls to right and back to wrong may keep its place in line.
 
 ## What must always hold
 1. When the workstation goes quiet, my picture becomes identical to it, pixel for pixel.
@@ -30,7 +30,7 @@
 - A source is up to date if the viewer has the right pixels there, even by chance. So a scroll of a mostly white plan may come with many small copies.
 - While the relay has a backlog of the workstation's messages, it reads those first. The picture then gets about 4 KB at a time, in a hundredth of the relay's time, but at least once a second. Confirmations don't wait for that.
 - Once a frame hasn't fitted the viewer's credit, no more of the picture is sent until its next grant, even if a later frame would fit. Asking for compression isn't a grant.
-- Once a viewer has sent `Z`, its blocks and runs are compressed one by one until its connection ends, whatever the workstation does. One that would then be over 3,083 bytes goes plain.
+- Once a viewer has sent `Z`, its blocks and runs are compressed one by one until its connection ends, whatever the workstation does. One that would then be over 3,083 bytes goes plain. Smaller ones are compressed even if that adds 12 bytes.
 - Credit, the share and its 16,000 bytes all count a compressed frame at the size that's sent.
 - Clicks and keys never expire. With 65,536 of them unconfirmed, the picture gives way: it stops once the viewer's credit runs out, until one is confirmed.
 - A desk has one viewing device at a time.

@@ -62,6 +62,9 @@ again whatever it receives. More than that only queues up old pictures in the ne
 network is full, the viewer's clicks and moves wait too, unless it has a key down. Unspent credit has
 to fit in four bytes.
 
+While the relay is behind with the workstation's drawings, it reads those first. The picture may then
+pause for a second at a time, even with credit to spare.
+
 A viewer's picture always begins with `S`, which is 0 by 0 until the workstation has sent one. The
 pointer is at the top left until the viewer says otherwise.
 

@@ -7,7 +7,8 @@ sends what fits, starting at the viewer's pointer. While the area near the point
 quarter of the bytes go to whatever has waited longest.
 
 It carries her clicks and keys back, and her pointer's latest position whenever the workstation asks.
-If her line drops while she holds a key, the workstation is told to let go.
+If her line drops while she holds a key, the workstation is told to let go. If the workstation
+reconnects, it's told to hold the key again.
 
 This is only the relay. [PROTOCOL.md](PROTOCOL.md) has what you need to write the two ends.
 
@@ -67,6 +68,28 @@ costs to open a screen of 1920 by 1080:
 That took the relay 10 to 50 ms more. A block that doesn't shrink costs up to 12 bytes more, and one
 that would then be over 3,083 bytes stays plain.
 
+## Scrolling
+
+The relay reads what the workstation has drawn before it works on the picture, so a burst skips its
+outdated steps. These are the steps a second that it kept up with, scrolling nearly the whole screen,
+with a viewer on a line of 2 Mbit/s and 40 ms. slow/scroll_times.py measured them on one core of a
+shared Xeon, where they drift by a third from run to run.
+
+| Screen | What scrolls | With no viewer | With one |
+|-|-|-|-|
+| 1920 by 1080 | a log, by 16 pixels | 500 to 790 | 560 to 690 |
+| 1920 by 1080 | a floor plan, by 8 | 420 to 560 | 380 |
+| 3840 by 2160 | a log, by 16 pixels | 105 to 140 | 110 to 140 |
+| 3840 by 2160 | a floor plan, by 8 | 80 to 130 | 70 to 105 |
+
+At 60 steps a second and 3840 by 2160, the picture by the pointer was never a second old, and all of it
+was right within a second of the last step. In runs side by side, a burst took about 1.1 times as long
+with a viewer for the log, and up to 1.4 for the plan.
+
+Each update during such a scroll takes a new search for copies, and carries one grant at most. At
+3840 by 2160, that came to between 50 and 150 KB a second, from grants of 16,000 bytes. A plan with
+three times the lines needs 220, and was finished about 3 seconds after the last step.
+
 ## Limits
 
 A desk has one viewing device at a time. A device that returns after another has clicked can't tell
@@ -79,15 +102,17 @@ A screen of 1920 by 1080 can't reach the limit. There, a photo that's scrolled b
 with 50 dots on it, 77 KB with 500 and 424 KB with 2,000.
 
 A desk takes 12 to 15 bytes of memory for each pixel, or 27 MB at 1920 by 1080, and keeps it until
-the relay stops. Thousands of waiting copies took 7 MB more at that size.
+the relay stops. Thousands of waiting copies took 7 MB more at that size. A screen that's been accepted
+takes any valid frame. If memory still runs out, the end that needed more is told `try_later`.
 
-All desks share one core, so a click, key or move waits while the relay searches for copies.
+All desks share one core, so a click, key or move waits while the relay searches for copies, and so
+does another desk's drawing.
 slow/click_waits.stet times clicks for ten hard patterns. These are the longest waits in several runs.
 The worst pattern is a screen of small pieces that have all been shuffled.
 
 | Screen | A scroll with 2,000 dots | The worst pattern |
 |-|-|-|
-| 1920 by 1080 | 0.04 s | 0.1 s |
+| 1920 by 1080 | 0.05 s | 0.2 s |
 | 4096 by 4096 | 0.24 s | 0.83 s |
 
 At the largest size, 8192 by 8192, the shuffle took 2.6 s.
@@ -102,6 +127,7 @@ Every rule below also depends on these, which are only tested:
 - An end that behaves is let in, and isn't closed without cause.
 - A connection reads all of its input in order, and goes on sending whenever there's something to send.
 - When a workstation signs in, its desk is told so, and is given the last click that it handled.
+- A desk is told when its workstation has a backlog, and when that's gone. The picture's rests end.
 
 A *tile* is a square of 32 by 32 pixels, and it's *wrong* while the viewer's differs from the
 workstation's. The *share* is the part of the picture's bytes that goes to the tiles that have waited
@@ -109,11 +135,13 @@ longest, and not to the nearest.
 
 | Rule | Proved | Only tested |
 |-|-|-|
-| The pictures end up identical | Each drawing that a desk accepts changes exactly the pixels that it should. Once the workstation is quiet, sending comes to an end, and the frames that the viewer was sent draw the workstation's screen. That's for a viewer that grants at least 3,083 bytes, and then whatever it receives. However busy the workstation is, each chance to send carries some of the picture, unless nothing is wrong or the relay is waiting for credit. | That the picture goes on after a full queue. With 65,536 clicks unconfirmed, no grant is read until the workstation confirms one. |
+| The pictures end up identical | Each drawing that a desk accepts changes exactly the pixels that it should. Once the workstation is quiet, sending comes to an end, and the frames that the viewer was sent draw the workstation's screen. That's for a viewer that grants at least 3,083 bytes, and then whatever it receives. However busy the workstation is, each chance to send carries some of the picture, unless nothing is wrong, the relay is waiting for credit, or the picture is resting behind a backlog. | That the picture goes on after a full queue. With 65,536 clicks unconfirmed, no grant is read until the workstation confirms one. |
 | No copy has an outdated source | When the viewer gets a copy, its source holds exactly what its target should now show. Each copy is checked for this just before it's sent, and one that fails is cut down or painted. A new viewer is sent a screen before any drawing. | That copies are found and merged, save bytes even if a scroll has been drawn on, and are ordered so that they don't spoil each other. |
 | Clicks and keys arrive once, in order | A desk accepts the next click or key, and keeps it unchanged and in order until the workstation confirms it, whatever else either end does. It sends them with no gap, up to 1,024 ahead of the confirmations. Once it's told of a new workstation connection, it resumes after the last one confirmed. The viewer is never told too early that one is handled. | The whole trip, through broken connections, a full queue, racing viewers and a killed relay. |
 | Moves keep their place | A move carries the connected viewer's latest position. It's sent just when the workstation has asked, every click, key and `U` ("let go of all keys") has gone before it, and that position isn't the last one that this connection was sent. A workstation that has asked is only left with an older one while over 1,024 clicks and keys are unconfirmed. | The whole trip, while both ends talk at once. |
-| No key is stuck, or let go too soon | A workstation that stays connected and catches up holds just the keys that are down on the viewer's present connection, and none once that has ended or been replaced. A `U` is only added at such an ending, and only if a key was down. It's sent in its place among the clicks, and again on each new connection until a later number is confirmed. A viewer is only closed as silent with a key down and room in the queue. | That a silent viewer is closed, and that its 3 seconds run from its last whole message, or from when a full queue has room again, even on a full network. |
+| No key is stuck, or let go too soon | A workstation that stays connected and catches up holds just the keys that are down on the viewer's present connection, and none once that has ended or been replaced. A `U` is only added at such an ending, and only if a key was down. It's sent in its place among the clicks, and again on each new connection until a later number is confirmed. A viewer is only closed as silent with a key down and room in the queue. A wait for it that begins after its 3 seconds needs a whole frame to go on. | That a silent viewer is closed, and that its 3 seconds run from its last whole message, or from when a full queue has room again, even on a full network. That a message which waited for a busy relay counts. |
+| A held key outlasts a reconnection | A new workstation connection is first sent one `D` for each key that the confirmed clicks, keys and `U`s have left down, lowest first, and for no other. So the rest of the queue finds it holding what it would have held had it stayed. | The whole trip, and that a workstation which obeys all that it's sent ends up with the viewer's keys. |
+| Watching doesn't hold up the workstation | The picture is held back just while the desk has a backlog and the picture hasn't rested. A confirmation never is. | All the times and sizes under Scrolling, and that a burst takes at most half again as long with a viewer. |
 | Covered painting isn't sent | Every pixel that's sent has the color that the workstation last gave it, and each drawing puts some pixel right. | |
 | The pointer's area goes first | Outside the share, each fill or block puts right the wrong tile that's nearest to the viewer's last move, click or key. The share is at most a quarter of the picture's bytes, and at most 16,000 of them after any one drawing. It only begins once newer drawing has been sent ahead of a tile that was already left waiting. | Which copies go ahead of that painting. That the share gets nothing if all the drawing came before any was sent. |
 | Every wrong tile gets its turn | A tile keeps its place in line for as long as it's wrong. Each fill or block in the share puts right the tile that has waited longest, or the nearest of several. | That the turn does come while the workstation goes on drawing or scrolling, and that the share is then at least a fifth. |
@@ -121,12 +149,12 @@ longest, and not to the nearest.
 | Compression changes no pixel | A `Z` frame unpacks by itself, with Stet's zlib, to just the block or runs that would have been sent plain. So the other rules hold with it too, in the bytes that are really sent. Once a viewer has asked, each of its blocks is compressed unless that would be over 3,083 bytes, and nothing else is. Asking changes nothing else, and a viewer that hasn't asked gets only plain frames. | That another zlib, Python's, unpacks the frames too. What compression saves, and that it adds 12 bytes at most. |
 | A desk needs its token | A connection only joins the desk and the end that its token was verified for. It can't change another desk, and what its desk answers doesn't depend on any other. Once replaced, it can change nothing and is only told so. | Reading the tokens from the environment, and verifying one. That a stranger who stalls gives way to a newcomer. |
 
-A workstation lets go of all keys by itself when its connection ends. When it reconnects, the relay
-doesn't repeat a press that it has handled, even if the viewer still holds the key. That a viewer's
-keys are let go after a panic in its connection is neither proved nor tested.
+A workstation lets go of all keys by itself when its connection ends. That a viewer's keys are let go
+after a panic in its connection is neither proved nor tested.
 
 Desks share a core and memory, so one can tell that another is busy, or has too large a screen to
-leave room for its own. That a desk can always keep the size it has is only tested.
+leave room for its own. That a desk can always keep the size it has, and draw anything on it, is only
+tested. So is the goodbye when memory runs out.
 
 It's also proved that each message is written as PROTOCOL.md lays it out, that all those the relay
 sends fit in a frame, and that every well-formed frame from either end is read as the message that it
@@ -141,8 +169,12 @@ does. clicks.stet holds the clicks, keys and `U`s on their way to the workstatio
 
 mirror.stet is the picture's core. It asks share.stet whose turn it is, damage.stet for the nearest tile
 and waits.stet for the oldest, copies.stet what can be copied, and paint.stet for the rest.
-origins.stet finds the copies, and plan.stet orders them. test/run.stet tries the built relay at its
-largest sizes, and test/compressed.py unpacks its largest picture with Python's zlib.
+origins.stet finds the copies, and plan.stet orders them. changes.stet finds the tiles that a drawing
+changes.
+
+The scripts in test/ try the built relay: run.stet at its largest sizes, memory.py when it's nearly
+full, frozen.py when it's held up, and scrolling.py on bursts of drawing. compressed.py unpacks its
+largest picture with Python's zlib. Those in slow/ go by the clock.
 
 layout.stet and replay.stet restate PROTOCOL.md for the claims: a message's bytes, and what a viewer
 draws. src/proofs/ has the longer arguments, such as catching_up.stet and privacy.stet.
