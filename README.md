@@ -73,7 +73,8 @@ that would then be over 3,083 bytes stays plain.
 The relay reads what the workstation has drawn before it works on the picture, so a burst skips its
 outdated steps. These are the steps a second that it kept up with, scrolling nearly the whole screen,
 with a viewer on a line of 2 Mbit/s and 40 ms. slow/scroll_times.py measured them on one core of a
-shared Xeon, where they drift by a third from run to run.
+shared machine, where they drift by a third from run to run. It times a burst, and then checks that
+steady scrolling at four fifths of that rate leaves the viewer under 2 seconds behind.
 
 | Screen | What scrolls | With no viewer | With one |
 |-|-|-|-|
@@ -82,9 +83,9 @@ shared Xeon, where they drift by a third from run to run.
 | 3840 by 2160 | a log, by 16 pixels | 105 to 140 | 110 to 140 |
 | 3840 by 2160 | a floor plan, by 8 | 80 to 130 | 70 to 105 |
 
-At 60 steps a second and 3840 by 2160, the picture by the pointer was never a second old, and all of it
-was right within a second of the last step. In runs side by side, a burst took about 1.1 times as long
-with a viewer for the log, and up to 1.4 for the plan.
+At 60 steps a second and 3840 by 2160, the picture by the pointer was about a second old at most, and
+all of it was right within a second of the last step. In runs side by side, a burst took about 1.1
+times as long with a viewer for the log, and about 1.4 for the plan.
 
 Each update during such a scroll takes a new search for copies, and carries one grant at most. At
 3840 by 2160, that came to between 50 and 150 KB a second, from grants of 16,000 bytes. A plan with
