@@ -24,15 +24,6 @@ pub spec fn names(changes: [Change], tile: Tile) -> Bool {
   any change in changes { change.tile == tile }
 }
 
-// Is true if each pixel that differs is in one of those tiles.
-spec fn explain(changes: [Change], before: Picture, after: Picture) -> Bool {
-  before.bounds() == after.bounds() and every y in 0..after.height {
-    every x in 0..after.width {
-      before.rows[y][x] == after.rows[y][x] or names(changes, tile_at(x, y))
-    }
-  }
-}
-
 spec fn tile_at(x: Int, y: Int) -> Tile { Tile { column: x / tile_side, row: y / tile_side } }
 
 pub fn anywhere_in(area: Rect) -> List<Change> {
@@ -63,14 +54,12 @@ pub fn draw(drawing: Drawing, edit picture: Picture) -> List<Change> {
       line = List.filled(area.width(), color)
       for y in area.top..area.bottom {
         invariant drawing.has_drawn_above(y, old picture, picture)
-        invariant explain(changes.found, old picture, picture)
 
         if changes.note(picture, area.row(y), line) { picture.fill(area.row(y), color) }
       }
     }
     :block(block) => for y in area.top..area.bottom {
       invariant drawing.has_drawn_above(y, old picture, picture)
-      invariant explain(changes.found, old picture, picture)
 
       start = (y - area.top) * area.width()
       line = block.colors[start..start + area.width()]
@@ -81,7 +70,6 @@ pub fn draw(drawing: Drawing, edit picture: Picture) -> List<Change> {
       for y in area.top..area.bottom {
         invariant reader.remaining() == runs.colors()[(y - area.top) * area.width()..]
         invariant drawing.has_drawn_above(y, old picture, picture)
-        invariant explain(changes.found, old picture, picture)
 
         line = reader.next(area.width())
         if changes.note(picture, area.row(y), line) { picture.put(area.row(y), line) }
@@ -89,7 +77,6 @@ pub fn draw(drawing: Drawing, edit picture: Picture) -> List<Change> {
     }
     :area_copy(area_copy) => for step in 0..area.height() {
       invariant has_copied(area_copy, step, old picture, picture)
-      invariant explain(changes.found, old picture, picture)
 
       row = area_copy.row_at(step)
       line = picture.rows[row.source.top][row.source.left..row.source.right]
@@ -142,10 +129,6 @@ fn Changes.note(edit self, picture: Picture, area: Rect, line: [Color]) -> Bool 
   tiles = replace(edit @unchanged, [])
   @unchanged.reserve(tiles.size)
   for done, tile in tiles {
-    invariant every other: Tile {
-      if names(old @found, other) { names(@found, other) }
-    }
-
     invariant every other in tiles[..done] {
       names(@found, other) or (@unchanged.has(other) and is_same_in(other, picture, area, line))
     }

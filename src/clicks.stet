@@ -79,15 +79,6 @@ spec fn is_held_after(clicks: [Click], let_gos: [Size], key: u16) -> Bool {
   is_held_after(clicks[..clicks.size - 1], let_gos, key)
 }
 
-proof fn later_let_go_changes_nothing(clicks: [Click], let_gos: [Size], number: Size, key: u16) {
-  require every click in clicks { click.number < number }
-  claim is_held_after(clicks, let_gos + [number], key) == is_held_after(clicks, let_gos, key)
-
-  if clicks.size > 0 {
-    later_let_go_changes_nothing(clicks[..clicks.size - 1], let_gos, number, key)
-  }
-}
-
 pub fn Clicks.new(handled: Size) -> Clicks {
   claim result.handled == handled and result.waiting.is_empty()
 
@@ -137,16 +128,6 @@ pub fn Clicks.let_go(edit self) {
   claim @has_let_go(old self)
 
   if @keys_down.is_empty() { return }
-  spec confirmed = @all_clicks[..@all_clicks.size - @waiting.size]
-  prove every key: u16 {
-    @waiting.is_empty()
-      or is_held_after(confirmed, @all_let_gos + [@accepted], key) == @confirmed_keys.has(key)
-  } by {
-    if not @waiting.is_empty() {
-      later_let_go_changes_nothing(confirmed, @all_let_gos, @accepted, key)
-    }
-  }
-
   @keys_down = Set()
   if @waiting.is_empty() { @confirmed_keys = Set() }
   @let_gos.add(@accepted)

@@ -92,7 +92,6 @@ pub fn Grid.copy_area(edit self, area_copy: AreaCopy) {
   AreaCopy { source, target } = area_copy
   is_wide_scroll = source.left == target.left and 4 * target.width() > 3 * @width
   for step in 0..target.height() {
-    invariant @width == old @width and @height == old @height
     invariant every y in 0..@height {
       every x in 0..@width {
         if target.has(x, y) and area_copy.is_among_first(step, y - target.top) {

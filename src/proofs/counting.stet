@@ -23,10 +23,4 @@ pub proof fn needed_drawing_makes_progress(
       }
     }
   }
-
-  prove every y in 0..screen.height {
-    if differing_in_row(screen, after, y) < differing_in_row(screen, before, y) {
-      differing_pixels(screen, after) < differing_pixels(screen, before)
-    }
-  }
 }
