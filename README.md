@@ -85,7 +85,7 @@ steady scrolling at four fifths of that rate leaves the viewer under 2 seconds b
 
 At 60 steps a second and 3840 by 2160, the picture by the pointer was about a second old at most, and
 all of it was right within a second of the last step. In runs side by side, a burst took about 1.1
-times as long with a viewer for the log, and about 1.4 for the plan.
+times as long with a viewer for the log, and 1.2 to 1.4 for the plan.
 
 Each update during such a scroll takes a new search for copies, and carries one grant at most. At
 3840 by 2160, that came to between 50 and 150 KB a second, from grants of 16,000 bytes. A plan with
