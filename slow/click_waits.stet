@@ -8,9 +8,10 @@ import random { Rng }
 import settings
 import tasks
 import server/listener { Connection }
-import /src/geometry { AreaCopy, Point, Rect }
+import /src/geometry { Rect }
 import /src/picture { Block, Color, Drawing }
-import /test/ends { click, patience, receive, send, sign_in, with_relay }
+import /test/ends { patience, receive, roaming_click, send, sign_in, with_relay }
+import /test/samples { copy_to, move_to }
 
 type Pattern =
   | dots      // on a scroll, 2,000 of them
@@ -86,7 +87,7 @@ fn longest_wait(
     }
 
     office.flush()
-    if pattern is :stamps or sequel is :flashes { send(edit home, :pointer(Point { x: 0, y: 0 })) }
+    if pattern is :stamps or sequel is :flashes { send(edit home, move_to(0, 0)) }
     send(edit home, :credit(if round == 0 { 15 } else { 32 << 10 }))
     home.flush()
     _ = tasks.sleep(1ms)
@@ -107,9 +108,9 @@ fn receive_photo(edit home: Connection, screen: Rect) {
 fn time_click(edit office: Connection, edit home: Connection, edit clicks: Int) -> Duration {
   clicks += 1
   began = Clock.monotonic()
-  send(edit home, click(clicks))
+  send(edit home, roaming_click(clicks))
   home.flush()
-  if receive(edit office) != click(clicks) { panic("a click went missing") }
+  if receive(edit office) != roaming_click(clicks) { panic("a click went missing") }
   wait = Clock.monotonic() - began
 
   send(edit office, :handled(clicks))
@@ -118,11 +119,7 @@ fn time_click(edit office: Connection, edit home: Connection, edit clicks: Int) 
   wait
 }
 
-fn moved(source: Rect, x: Int, y: Int) -> Drawing {
-  :area_copy(AreaCopy { source, target: Rect(x, y, source.width(), source.height()) })
-}
-
-fn scroll(screen: Rect) -> Drawing { moved(Rect { ..screen, top: 1 }, 0, 0) }
+fn scroll(screen: Rect) -> Drawing { copy_to(Rect { ..screen, top: 1 }, 0, 0) }
 
 fn random_area(screen: Rect, width: Int, height: Int, edit rng: Rng) -> Rect {
   Rect(rng.below(screen.width() - width), rng.below(screen.height() - height), width, height)
@@ -135,9 +132,9 @@ fn shuffled(screen: Rect, width: Int, height: Int, edit rng: Rng) -> List<Drawin
   for _ in 0..2 * columns * rows {
     first = Rect(rng.below(columns) * width, rng.below(rows) * height, width, height)
     second = Rect(rng.below(columns) * width, rng.below(rows) * height, width, height)
-    drawings.push(moved(first, 0, 0))
-    drawings.push(moved(second, first.left, first.top))
-    drawings.push(moved(Rect(0, 0, width, height), second.left, second.top))
+    drawings.push(copy_to(first, 0, 0))
+    drawings.push(copy_to(second, first.left, first.top))
+    drawings.push(copy_to(Rect(0, 0, width, height), second.left, second.top))
   }
 
   drawings
@@ -156,29 +153,29 @@ fn Pattern.drawings(self, screen: Rect, edit rng: Rng) -> List<Drawing> {
     }
     :stripes => for x in 0..width by 11 { drawings.push(:fill(Rect(x, 0, 1, height), 0)) }
     :rows => for y in reverse 1..height {
-      drawings.push(moved(Rect(y % 2, y - 1, width - 1, 1), 1 - y % 2, y))
+      drawings.push(copy_to(Rect(y % 2, y - 1, width - 1, 1), 1 - y % 2, y))
     }
     :slivers => {
       for x in 0..width - 7 by 5 {
-        drawings.push(moved(Rect(x + 1, x % 2, 5, height - 1), x, 0))
+        drawings.push(copy_to(Rect(x + 1, x % 2, 5, height - 1), x, 0))
       }
 
-      for y in 0..height by 2 { drawings.push(moved(Rect(1, y, width - 1, 1), 0, y)) }
+      for y in 0..height by 2 { drawings.push(copy_to(Rect(1, y, width - 1, 1), 0, y)) }
     }
     :shuffle => drawings.append(shuffled(screen, 8, 8, edit rng))
     :shreds => drawings.append(shuffled(screen, 5, 13, edit rng))
     :stamps => for y in 32..height by 8 {
-      for x in 0..width by 8 { drawings.push(moved(Rect(y / 8 % 2 * 32, 0, 8, 8), x, y)) }
+      for x in 0..width by 8 { drawings.push(copy_to(Rect(y / 8 % 2 * 32, 0, 8, 8), x, y)) }
     }
     :gather => {
       half = height / 16 * 8
       for y in half..height by 8 {
         for x in 0..width by 8 {
-          drawings.push(moved(random_area(Rect { ..screen, bottom: half }, 8, 8, edit rng), x, y))
+          drawings.push(copy_to(random_area(Rect { ..screen, bottom: half }, 8, 8, edit rng), x, y))
         }
       }
 
-      drawings.push(moved(Rect(1, 0, width - 1, half), 0, 0))
+      drawings.push(copy_to(Rect(1, 0, width - 1, half), 0, 0))
     }
   }
 

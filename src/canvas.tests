@@ -2,10 +2,11 @@
 // a time, and shares no drawing code with the relay.
 import gzip
 import random { Rng }
-import ./geometry { AreaCopy, Point, Rect }
+import ./geometry { Point, Rect }
 import ./picture { Block, Color, Drawing }
 import ./run_list { Run, Runs }
 import ./wire { Message }
+import /test/samples { copy_to }
 
 // A frame as a viewer sees it. `size` is what it costs, and `message` is what it unpacks to.
 pub data Frame { letter: Char, size: Int, message: Message }
@@ -110,10 +111,6 @@ pub fn hatching(area: Rect) -> Drawing {
   })
 
   :block(Block { area, colors })
-}
-
-pub fn copy_to(source: Rect, x: Int, y: Int) -> Drawing {
-  :area_copy(AreaCopy { source, target: Rect(x, y, source.width(), source.height()) })
 }
 
 pub fn Canvas.random_point(self, edit rng: Rng) -> Point {

@@ -1,23 +1,16 @@
-fn click(number: Size) -> Click {
-  Click {
-    number,
-    point: Point { x: number % 100, y: 0 },
-    control: :button(1),
-    is_press: number % 2 == 1,
-  }
-}
+import /test/samples { numbered_click }
 
 test "a click that skips or repeats a number is refused" {
   var clicks = Clicks(5)
-  expect clicks.accept(click(each(0, 5, 7))) fails WrongNumber { .. }
+  expect clicks.accept(numbered_click(each(0, 5, 7))) fails WrongNumber { .. }
 }
 
 test "a click that was never sent can't be confirmed" {
   var clicks = Clicks(0)
-  clicks.accept(click(1))
+  clicks.accept(numbered_click(1))
   expect clicks.confirm(1) fails WrongNumber { .. }
   expect clicks.resume(1) fails WrongNumber { .. }
-  expect clicks.take_due() == [click(1)]
+  expect clicks.take_due() == [numbered_click(1)]
 }
 
 type Step = click | send | arrive | confirm | reconnect
@@ -29,8 +22,8 @@ test "the workstation handles each click once and in order, however often its co
   for step in steps {
     match step {
       :click => {
-        made.push(click(made.size + 1))
-        clicks.accept(click(made.size))
+        made.push(numbered_click(made.size + 1))
+        clicks.accept(numbered_click(made.size))
       }
       :send => in_flight.append(clicks.take_due())
       :arrive => if not in_flight.is_empty() { handled.push(in_flight.remove(0)) }

@@ -1,7 +1,8 @@
 import random
-import ./canvas { Canvas, copy_to, frames_in, letters_of, messages_in, photo, plan }
+import ./canvas { Canvas, frames_in, letters_of, messages_in, photo, plan }
 import ./clicks { Click, Control }
 import ./picture { Drawing, Picture }
+import /test/samples { copy_to }
 
 const batch_size = 8 << 10
 

@@ -3,9 +3,9 @@ import random
 import tasks
 import server/scenarios { checkpoint, send_sigterm, wait, write_bytes }
 import ./canvas { Canvas, Frame, frames_in, hatching, letters_of, messages_in, photo }
-import ./clicks { Click }
-import ./geometry { Offset, Point, Rect }
+import ./geometry { Point, Rect }
 import ./wire { Message }
+import /test/samples { button_press, copy_to, key_press, key_release, move_to, numbered_clicks }
 
 with scenarios
 
@@ -202,18 +202,6 @@ test "once a frame hasn't fitted, even a smaller one waits for the next grant" {
     _ = send("office", [fill])
     expect receive("home") == []
     expect send("home", [:credit(0)]) == [fill]
-  })
-}
-
-fn numbered_clicks(first: Size, last: Size) -> List<Message> {
-  List.filled_by(last + 1 - first, i => {
-    number = first + i
-    Message.click(Click {
-      number,
-      point: Point { x: 90, y: number % 0x1_00_00 },
-      control: :button(1),
-      is_press: number % 2 == 1,
-    })
   })
 }
 
@@ -666,20 +654,6 @@ test "neither another desk nor a replaced connection changes what a desk's ends 
   })
 }
 
-const usual_point: Point = Point { x: 10, y: 10 }
-
-fn key_press(number: Size, key: u16, point: Point = usual_point) -> Message {
-  :click(Click { number, point, control: :key(key), is_press: true })
-}
-
-fn key_release(number: Size, key: u16, point: Point = usual_point) -> Message {
-  :click(Click { number, point, control: :key(key), is_press: false })
-}
-
-fn button_press(number: Size, point: Point = usual_point) -> Message {
-  :click(Click { number, point, control: :button(1), is_press: true })
-}
-
 test "keys and clicks share one sequence, which is resumed and confirmed as one" {
   with_server(() => {
     sign_in_both(9, 9)
@@ -731,8 +705,6 @@ test "neither end may ask for a key to be held again" {
     expect send(each("office", "home"), [:hold(16)]) == [:goodbye(:bad_message)]
   })
 }
-
-fn move_to(x: Offset, y: Offset) -> Message { :pointer(Point { x, y }) }
 
 test "the workstation gets just the latest position, and only when it has asked" {
   with_server(() => {
@@ -1221,7 +1193,7 @@ test "a compressed picture starts at the pointer" {
 test "fills, copies, clicks, confirmations and goodbyes stay plain" {
   with_server(() => {
     fill = Message.draw(:fill(Rect(0, 0, 64, 64), 0xff_00_00))
-    moved = Message.draw(canvas.copy_to(Rect(101, 0, 32, 32), 0, 0))
+    moved = Message.draw(copy_to(Rect(101, 0, 32, 32), 0, 0))
     receive_compressed_hatching()
     expect send("home", [:credit(8192)]) == []
     _ = send("office", [fill])

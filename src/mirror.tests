@@ -1,7 +1,8 @@
 import random
-import ./canvas { Canvas, copy_to, photo, plan }
+import ./canvas { Canvas, photo, plan }
 import ./geometry { Rect }
 import ./wire
+import /test/samples { copy_to }
 
 // A mirror, between models of its two ends.
 type Bench { mirror: Mirror, office: Canvas, home: Canvas, pointer: Point = Point { x: 0, y: 0 } }

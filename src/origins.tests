@@ -1,5 +1,6 @@
-import ./canvas { copy_to, photo }
+import ./canvas { photo }
 import ./picture { Drawing }
+import /test/samples { copy_to }
 
 // Returns the copies that are found after these drawings, for a viewer that has seen none of them.
 fn copies_after(drawings: [Drawing]) -> List<Drawing> {

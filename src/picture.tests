@@ -1,4 +1,5 @@
-import ./canvas { Canvas, copy_to, photo }
+import ./canvas { Canvas, photo }
+import /test/samples { copy_to }
 
 fn numbered() -> Picture {
   var picture = black(3, 3)

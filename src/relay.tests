@@ -1,6 +1,6 @@
 import ./canvas { messages_in, photo }
-import ./clicks { Click }
-import ./geometry { Point, Rect }
+import ./geometry { Rect }
+import /test/samples { button_press }
 
 // A relay whose viewer has ample credit, and 300 KB of picture to come.
 type Pair { relay: Relay, office: Session, home: Session }
@@ -31,8 +31,7 @@ test "behind a backlog, the picture only goes on after a rest, and then a little
 
 test "a confirmation doesn't wait for a backlog, or bring the picture with it" {
   var pair = Pair()
-  click = Click { number: 1, point: Point { x: 0, y: 0 }, control: :button(1), is_press: true }
-  pair.relay.hear(pair.home, :click(click))
+  pair.relay.hear(pair.home, button_press(1))
   _ = pair.relay.take_output(pair.office, is_rested: false)
   pair.relay.hear(pair.office, :handled(1))
   pair.relay.note_backlog(pair.office, true)

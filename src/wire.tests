@@ -1,5 +1,6 @@
 import random
-import ./canvas { as_block, copy_to, frames_in, hatching, letters_of, photo }
+import ./canvas { as_block, frames_in, hatching, letters_of, photo }
+import /test/samples { copy_to }
 
 fn expect_bytes(message: Message, frame: [u8]) {
   expect encode(message) == frame

@@ -3,7 +3,7 @@ import error
 import exec
 import net
 import server/listener { Connection }
-import /src/clicks { Click }
+import ./samples { click_at }
 import /src/geometry { Point, max_side }
 import /src/wire { Message }
 
@@ -51,11 +51,7 @@ pub fn receive(edit connection: Connection) -> Message {
   wire.decode(connection.read_exact(size)) else panic("the relay sent a malformed message")
 }
 
-pub fn click(number: Size) -> Message {
-  point = Point { x: number * 7 % max_side, y: number * 3 % max_side }
-  :click(Click { number, point, control: :button(1), is_press: number % 2 == 1 })
-}
-
-pub fn key(number: Size, code: u16, is_press: Bool) -> Message {
-  :click(Click { number, point: Point { x: 10, y: 10 }, control: :key(code), is_press })
+// These clicks take the pointer all over the largest screen.
+pub fn roaming_click(number: Size) -> Message {
+  :click(click_at(number, Point { x: number * 7 % max_side, y: number * 3 % max_side }))
 }

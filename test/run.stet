@@ -5,8 +5,9 @@ import random { Rng }
 import settings
 import tasks
 import server/listener { Connection }
-import ./ends { click, key, patience, receive, send, sign_in, with_relay }
-import /src/geometry { AreaCopy, Rect, max_side }
+import ./ends { patience, receive, roaming_click, send, sign_in, with_relay }
+import ./samples { copy_to, key_press }
+import /src/geometry { Rect, max_side }
 import /src/picture { Block, Color, Drawing, Picture }
 import /src/wire { Message }
 
@@ -102,9 +103,9 @@ fn check_strangers(port: net.Port) {
 
   _ = tasks.sleep(6s)  // The listener allows 5 s for a first frame.
   home = sign_in(port, :viewer("home-0123456789ab"))
-  _ = Net.write(home, wire.encode(click(1)))
+  _ = Net.write(home, wire.encode(roaming_click(1)))
   var connection = listener.wrap_outgoing(office.id(), patience)
-  if receive(edit connection) != click(1) { panic("a silent workstation lost its place") }
+  if receive(edit connection) != roaming_click(1) { panic("a silent workstation lost its place") }
 }
 
 // The viewer grants far more than the network holds, and doesn't read. Its key has to stay down for
@@ -123,9 +124,9 @@ fn check_key_on_full_network(port: net.Port) {
   var last_message_at = Clock.monotonic()
   for number in 1..=5 {
     last_message_at = Clock.monotonic()
-    send(edit home, key(number, 76, is_press: true))
+    send(edit home, key_press(number, 76))
     send(edit home, :credit(64 << 20))
-    if receive(edit office) != key(number, 76, is_press: true) { panic("key {number} is missing") }
+    if receive(edit office) != key_press(number, 76) { panic("key {number} is missing") }
     _ = tasks.sleep(1s)
   }
 
@@ -172,14 +173,11 @@ fn busy_session() -> List<Drawing> {
       drawings.push(:fill(random_area(edit rng, 2000, 1), 0))
       drawings.push(:fill(random_area(edit rng, 1, 2000), 0))
       source = random_area(edit rng, 300, 300)
-      drawings.push(:area_copy(AreaCopy { source, target: random_area(edit rng, 300, 300) }))
+      target = random_area(edit rng, 300, 300)
+      drawings.push(copy_to(source, target.left, target.top))
     }
 
-    page = Rect(0, 0, max_side, max_side - 40)
-    drawings.push(:area_copy(AreaCopy {
-      source: Rect(0, 40, max_side, page.height()),
-      target: page,
-    }))
+    drawings.push(copy_to(Rect(0, 40, max_side, max_side - 40), 0, 0))
   }
 
   drawings
@@ -195,7 +193,7 @@ fn play_workstation(socket: net.Conn, drawings: [Drawing]) {
   for drawing in drawings { send(edit connection, :draw(drawing)) }
 
   for number in 1..=click_count {
-    if receive(edit connection) != click(number) {
+    if receive(edit connection) != roaming_click(number) {
       panic("click {number} is missing or out of order")
     }
 
@@ -225,7 +223,7 @@ fn play_viewer(socket: net.Conn, wanted: Picture) {
 
     if clicked < click_count {
       clicked += 1
-      send(edit connection, click(clicked))
+      send(edit connection, roaming_click(clicked))
     }
   }
 }
