@@ -47,12 +47,15 @@ fn unpack(stream: [u8]) -> List<u8> {
 
 pub fn letters_of(frames: [Frame]) -> Text { frames.map(frame => "{frame.letter}").join("") }
 
+pub fn messages_of(frames: [Frame]) -> List<Message> { frames.map(frame => frame.message) }
+
 // Reads what's sent to an end that hasn't asked for compression.
-pub fn messages_in(bytes: [u8]) -> List<Message> {
-  frames = frames_in(bytes)
+pub fn plain_messages(frames: [Frame]) -> List<Message> {
   expect frames.all(frame => frame.letter != 'Z')
-  frames.map(frame => frame.message)
+  messages_of(frames)
 }
+
+pub fn messages_in(bytes: [u8]) -> List<Message> { plain_messages(frames_in(bytes)) }
 
 pub data Canvas { width: Int, height: Int, pixels: List<Color> }
 

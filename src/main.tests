@@ -2,19 +2,21 @@
 import random
 import tasks
 import server/scenarios { checkpoint, send_sigterm, wait, write_bytes }
-import ./canvas { Canvas, Frame, frames_in, hatching, letters_of, messages_in, photo }
+import ./canvas {
+  Canvas, Frame, frames_in, hatching, letters_of, messages_in, messages_of, photo, plain_messages,
+}
 import ./geometry { Point, Rect }
 import ./wire { Message }
 import /test/samples { button_press, copy_to, key_press, key_release, move_to, numbered_clicks }
 
 with scenarios
 
-const office_token = "ann-office-0123456789"
-const home_token = "ann-home-0123456789"
-const other_office_token = "bob-office-0123456789"
-const other_home_token = "bob-home-0123456789"
+pub const office_token = "ann-office-0123456789"
+pub const home_token = "ann-home-0123456789"
+pub const other_office_token = "bob-office-0123456789"
+pub const other_home_token = "bob-home-0123456789"
 
-fn with_server(scenario: fn()) {
+pub fn with_server(scenario: fn()) {
   scenarios.run(
     main,
     settings: [
@@ -27,12 +29,81 @@ fn with_server(scenario: fn()) {
   )
 }
 
-// Sends messages on the named connection, which stays open, and returns those that arrive.
-fn send(connection: Str, messages: [Message]) -> List<Message> {
-  messages_in(write_bytes(connection, messages.flat_map(wire.encode), 200ms).bytes())
+// Sends messages on the named connection, which stays open, and returns the frames that arrive.
+pub fn exchange(connection: Str, messages: [Message]) -> List<Frame> {
+  frames_in(write_bytes(connection, messages.flat_map(wire.encode), 200ms).bytes())
 }
 
-fn receive(connection: Str) -> List<Message> { send(connection, []) }
+// Returns the messages that arrive, at an end that hasn't asked for compression.
+pub fn send(connection: Str, messages: [Message]) -> List<Message> {
+  plain_messages(exchange(connection, messages))
+}
+
+pub fn receive(connection: Str) -> List<Message> { send(connection, []) }
+
+pub fn sign_in_both(width: Int, height: Int) {
+  _ = send("office", [:workstation(0, office_token), :screen(width, height)])
+  _ = send("home", [:viewer(home_token)])
+}
+
+pub fn show(edit canvas: Canvas, messages: [Message]) {
+  for message in messages {
+    if message is :screen(width, height) { canvas = Canvas(width, height) }
+    if message is :draw(drawing) { canvas.draw(drawing) }
+  }
+}
+
+pub fn targets_of(messages: [Message]) -> List<Rect> {
+  messages.filter_map(message => if message is :draw(drawing) { drawing.target() } else { none })
+}
+
+// Covers the workstation's screen with a photo, and returns what it then shows.
+pub fn paint_office(width: Int, height: Int) -> Canvas {
+  var office = Canvas(width, height)
+  drawings = [Message.draw(photo(Rect(0, 0, width, height)))]
+  show(edit office, drawings)
+  _ = send("office", drawings)
+  office
+}
+
+// Plays a viewer that grants the least it should, and then what it receives, until no more comes.
+pub fn picture_on_least_credit() -> Canvas {
+  var home = Canvas(0, 0), grant = 3083
+  while grant > 0 {
+    received = send("home", [:credit(u32(grant))])
+    show(edit home, received)
+    grant = received.flat_map(wire.encode).size
+  }
+
+  home
+}
+
+pub const full_queue = 65_536
+
+// Signs both ends in, and leaves room for just one more click.
+pub fn nearly_fill_queue() {
+  sign_in_both(9, 9)
+  expect send("home", numbered_clicks(1, full_queue - 1)) == []
+  expect receive("office") == numbered_clicks(1, 1024)
+}
+
+// The ways in which a viewer's connection can end.
+pub type Ending = closes | is_replaced | misnumbers | garbles | asks_for_move | lets_go
+
+pub fn end_home(ending: Ending) {
+  match ending {
+    :closes => scenarios.close("home")
+    :is_replaced => _ = send("laptop", [:viewer(home_token)])
+    :misnumbers => expect send("home", [key_release(0, 76)]) == [:goodbye(:bad_click)]
+    :garbles => {
+      expect messages_in(write_bytes("home", "\0\x01T", 200ms).bytes()) == [:goodbye(:bad_message)]
+    }
+    :asks_for_move => expect send("home", [:next_move]) == [:goodbye(:bad_message)]
+    :lets_go => expect send("home", [:let_go(1)]) == [:goodbye(:bad_message)]
+  }
+
+  wait(10ms)
+}
 
 test "a token only opens its own end of its own desk" {
   with_server(() => {
@@ -73,22 +144,6 @@ test "a shutdown says goodbye to an idle client, and doesn't wait for it" {
     expect elapsed_ms < 1000
     expect receive("office") == [:goodbye(:try_later)]
   })
-}
-
-fn sign_in_both(width: Int, height: Int) {
-  _ = send("office", [:workstation(0, office_token), :screen(width, height)])
-  _ = send("home", [:viewer(home_token)])
-}
-
-fn show(edit canvas: Canvas, messages: [Message]) {
-  for message in messages {
-    if message is :screen(width, height) { canvas = Canvas(width, height) }
-    if message is :draw(drawing) { canvas.draw(drawing) }
-  }
-}
-
-fn targets_of(messages: [Message]) -> List<Rect> {
-  messages.filter_map(message => if message is :draw(drawing) { drawing.target() } else { none })
 }
 
 test "the viewer gets just what its credit covers, starting at its pointer" {
@@ -162,27 +217,6 @@ test "a slow viewer of a busy workstation ends up with the same picture" {
     for _ in 0..12 { show(edit home, send("home", [:credit(2000)])) }
     expect home == office
   })
-}
-
-// Plays a viewer that grants the least it should, and then what it receives, until no more comes.
-fn picture_on_least_credit() -> Canvas {
-  var home = Canvas(0, 0), grant = 3083
-  while grant > 0 {
-    received = send("home", [:credit(u32(grant))])
-    show(edit home, received)
-    grant = received.flat_map(wire.encode).size
-  }
-
-  home
-}
-
-// Covers the workstation's screen with a photo, and returns what it then shows.
-fn paint_office(width: Int, height: Int) -> Canvas {
-  var office = Canvas(width, height)
-  drawings = [Message.draw(photo(Rect(0, 0, width, height)))]
-  show(edit office, drawings)
-  _ = send("office", drawings)
-  office
 }
 
 test "a viewer that grants the least it should, and then what it receives, gets the whole picture" {
@@ -337,15 +371,6 @@ test "a new screen, a drawing, a refused message and a new viewer leave the clic
     expect send("office again", [:workstation(0, office_token)])
       == [Message.welcome(3)] + numbered_clicks(1, 3)
   })
-}
-
-const full_queue = 65_536
-
-// Signs both ends in, and leaves room for just one more click.
-fn nearly_fill_queue() {
-  sign_in_both(9, 9)
-  expect send("home", numbered_clicks(1, full_queue - 1)) == []
-  expect receive("office") == numbered_clicks(1, 1024)
 }
 
 // Plays a workstation that has been sent the clicks up to `seen`, and returns all the rest.
@@ -759,23 +784,6 @@ test "a new workstation connection hasn't asked for a move, and hasn't been sent
   })
 }
 
-type Ending = closes | is_replaced | misnumbers | garbles | asks_for_move | lets_go
-
-fn end_home(ending: Ending) {
-  match ending {
-    :closes => scenarios.close("home")
-    :is_replaced => _ = send("laptop", [:viewer(home_token)])
-    :misnumbers => expect send("home", [key_release(0, 76)]) == [:goodbye(:bad_click)]
-    :garbles => {
-      expect messages_in(write_bytes("home", "\0\x01T", 200ms).bytes()) == [:goodbye(:bad_message)]
-    }
-    :asks_for_move => expect send("home", [:next_move]) == [:goodbye(:bad_message)]
-    :lets_go => expect send("home", [:let_go(1)]) == [:goodbye(:bad_message)]
-  }
-
-  wait(10ms)
-}
-
 test "a viewer's position ends with its connection" {
   with_server(() => {
     sign_in_both(9, 9)
@@ -1120,13 +1128,6 @@ test "a workstation that keeps asking during a drag gets it in order, up to its 
     expect heard.last() == drag.last()
   })
 }
-
-// Like `send`, for a viewer that may have asked for compression.
-fn exchange(connection: Str, messages: [Message]) -> List<Frame> {
-  frames_in(write_bytes(connection, messages.flat_map(wire.encode), 200ms).bytes())
-}
-
-fn messages_of(frames: [Frame]) -> List<Message> { frames.map(frame => frame.message) }
 
 fn picture_of(frames: [Frame]) -> Canvas {
   var canvas = Canvas(0, 0)
