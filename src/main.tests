@@ -1,4 +1,4 @@
-// These tests run the real main on a simulated network and clock.
+// What the tests in scenes/ share. They run the real main on a simulated network and clock.
 import random
 import tasks
 import server/scenarios { checkpoint, send_sigterm, wait, write_bytes }
@@ -105,47 +105,6 @@ pub fn end_home(ending: Ending) {
   wait(10ms)
 }
 
-test "a token only opens its own end of its own desk" {
-  with_server(() => {
-    expect send("office", [:workstation(0, office_token)]) == [:welcome(0)]
-    expect send("guess", [:viewer("a-guess-0123456789")]) == [:goodbye(:bad_token)]
-    expect send("empty", [:viewer("")]) == [:goodbye(:bad_token)]
-    expect send("spy", [:viewer(office_token)]) == [:goodbye(:bad_token)]
-    expect send("forger", [:workstation(0, home_token)]) == [:goodbye(:bad_token)]
-    expect send("bob", [:viewer(other_home_token)]) == [:goodbye(:no_workstation)]
-    expect send("home", [:viewer(home_token)]) == [:welcome(0)]
-  })
-}
-
-test "a client that doesn't begin by signing in is disconnected" {
-  with_server(() => {
-    reply = write_bytes("stranger", each("\0\x01?", "\0\x05P\0\0\0\0", "\x04\x01"), 1s)
-    expect messages_in(reply.bytes()) == [:goodbye(:bad_message)]
-    expect reply.is_closed()
-  })
-}
-
-test "a connection may be silent for long, but gives way to a newer one" {
-  with_server(() => {
-    _ = send("office", [:workstation(0, office_token)])
-    wait(20m)
-    expect send("office again", [:workstation(0, office_token)]) == [:welcome(0)]
-    expect receive("office") == [:goodbye(:replaced)]
-  })
-}
-
-test "a shutdown says goodbye to an idle client, and doesn't wait for it" {
-  with_server(() => {
-    _ = send("office", [:workstation(0, office_token)])
-    since = checkpoint()
-    send_sigterm()
-    expect since.exit_codes() == [0]
-    elapsed_ms = checkpoint().at - since.at
-    expect elapsed_ms < 1000
-    expect receive("office") == [:goodbye(:try_later)]
-  })
-}
-
 test "the viewer gets just what its credit covers, starting at its pointer" {
   with_server(() => {
     sign_in_both(96, 32)
@@ -183,23 +142,6 @@ test "a new viewer gets the whole picture, even once the workstation has left" {
     _ = send("laptop", [:viewer(home_token)])
     expect send("laptop", [:credit(1000)]) == first
     expect receive("home") == [:goodbye(:replaced)]
-  })
-}
-
-test "each end may only send its own messages" {
-  with_server(() => {
-    sign_in_both(50, 50)
-    expect send("home", [:draw(:fill(Rect(0, 0, 1, 1), 7))]) == [:goodbye(:bad_message)]
-    expect send("office", [:credit(1)]) == [:goodbye(:bad_message)]
-  })
-}
-
-test "a drawing off the screen, or more credit than can be counted, ends the connection" {
-  with_server(() => {
-    sign_in_both(50, 50)
-    expect send("office", [:draw(:fill(Rect(50, 0, 1, 1), 7))]) == [:goodbye(:off_screen)]
-    _ = send("home", [:credit(u32.max_value())])
-    expect send("home", [:credit(8)]) == [:goodbye(:bad_message)]
   })
 }
 
@@ -486,199 +428,6 @@ test "a change beyond hundreds of unchanged tiles still arrives unasked" {
   })
 }
 
-test "what a client sends just before it leaves still counts" {
-  with_server(() => {
-    fill = Message.draw(:fill(Rect(1, 1, 5, 5), 7))
-    sign_in_both(9, 9)
-    _ = write_bytes("office", wire.encode(fill), 0s)
-    scenarios.close("office")
-    expect send("home", [:credit(100)]) == [:screen(9, 9), fill]
-
-    _ = write_bytes("home", numbered_clicks(1, 1100).flat_map(wire.encode), 0s)
-    scenarios.close("home")
-    wait(10s)
-    expect send("office", [:workstation(0, office_token)])[1..] == numbered_clicks(1, 1024)
-    expect send("office", [:handled(1024)]) == numbered_clicks(1025, 1100)
-  })
-}
-
-type Event = draw | new_screen | click | confirm | office_drops | home_drops | relay_restarts
-type Events = List<Event> where it.size <= 12
-
-// Both ends of a desk, as PROTOCOL.md says that they should behave.
-type Pair {
-  office: Canvas,
-  home: Canvas,
-  made: Size = 0,               // how many clicks the viewer has made
-  confirmed: Size = 0,          // and how many of them it has been told are handled
-  handled: List<Message> = [],  // by the workstation
-}
-
-fn Pair.office_says(edit self, messages: [Message]) {
-  show(edit @office, messages)
-  @handled.append(send("office", messages).filter(message => message is not :welcome(_)))
-}
-
-fn Pair.home_says(edit self, messages: [Message]) {
-  received = send("home", messages)
-  show(edit @home, received)
-  for message in received {
-    if message is :handled(number) { @confirmed = number }
-    if message is :welcome(last_click) { @home_says(numbered_clicks(last_click + 1, @made)) }
-  }
-}
-
-fn Pair.connect_office(edit self) {
-  scenarios.close("office")
-  @office_says([
-    :workstation(@handled.size, office_token),
-    :screen(40, 8),
-    :draw(photo(Rect(0, 0, 40, 8), @made)),
-  ])
-}
-
-fn Pair.connect_home(edit self) {
-  scenarios.close("home")
-  @home = Canvas(0, 0)
-  @home_says([:viewer(home_token), :credit(1 << 20)])
-}
-
-test "after any event, each end is brought up to date without having to ask" (
-  events: Events,
-  seed: u32,
-) {
-  with_server(() => {
-    var pair = Pair { office: Canvas(0, 0), home: Canvas(0, 0) }, rng = random.new(seed)
-    sign_in_both(0, 0)
-    pair.connect_office()
-    pair.connect_home()
-    for event in events {
-      // A click is on its way whenever a connection breaks.
-      if event is :click | :office_drops | :home_drops | :relay_restarts {
-        pair.made += 1
-        pair.home_says(numbered_clicks(pair.made, pair.made))
-      }
-
-      match event {
-        :draw => pair.office_says([:draw(pair.office.random_drawing(edit rng))])
-        :new_screen => pair.office_says([:screen(rng.below(50), rng.below(10))])
-        :click => {}
-        :confirm => pair.office_says([:handled(pair.handled.size)])
-        :office_drops => pair.connect_office()
-        :home_drops => pair.connect_home()
-        :relay_restarts => {
-          scenarios.kill()
-          scenarios.start([])
-          pair.connect_office()
-          pair.connect_home()
-        }
-      }
-
-      pair.office_says([])
-      pair.home_says([])
-      expect pair.home == pair.office
-      expect pair.handled == numbered_clicks(1, pair.made)
-      if event is :confirm { expect pair.confirmed == pair.made }
-    }
-  })
-}
-
-table Owner | office_token: Str  | home_token: Str {
-  ann       | office_token       | home_token
-  bob       | other_office_token | other_home_token
-}
-
-type Act = new_office | new_home | new_screen | draw | click | confirm | grant | misbehave
-data Move { owner: Owner, act: Act, color: u8 }
-type Moves = List<Move> where it.size <= 12
-
-// One desk's two ends, and all that they've been sent.
-type Ends {
-  owner: Owner,
-  world: Text,
-  offices: Size = 0,
-  homes: Size = 0,
-  clicks: Size = 0,
-  heard: List<List<Message>> = [],
-}
-
-fn Ends.office(self) -> Text { "{@world}: {@owner.name}'s office {@offices}" }
-
-fn Ends.home(self) -> Text { "{@world}: {@owner.name}'s home {@homes}" }
-
-fn Ends.say(edit self, connection: Str, messages: [Message]) {
-  @heard.push(send(connection, messages))
-}
-
-// If `is_meddling`, a connection goes on talking once it has been replaced.
-fn Ends.play(edit self, act: Act, color: u8, is_meddling: Bool) {
-  fill = Message.draw(:fill(Rect(0, 0, 1 + color % 9, 9), color))
-  click = numbered_clicks(@clicks + 1, @clicks + 1)
-  (office, home) = (@office(), @home())
-  match act {
-    :new_office => {
-      @offices += 1
-      @say(@office(), [:workstation(0, @owner.office_token), :screen(9, 9)])
-      if is_meddling {
-        expect send(office, [fill]).last() == Message.goodbye(:replaced)
-      }
-    }
-    :new_home => {
-      @homes += 1
-      @say(@home(), [:viewer(@owner.home_token), :credit(30)])
-      if is_meddling {
-        expect send(home, click).last() == Message.goodbye(:replaced)
-      }
-    }
-    :new_screen => @say(office, [:screen(9, 9 + Int(color))])
-    :draw => @say(office, [fill])
-    :click => {
-      @clicks += 1
-      @say(home, click)
-    }
-    :confirm => @say(office, [:handled(@clicks)])
-    :grant => @say(home, [:credit(color)])
-    :misbehave => {
-      @say(home, [fill])
-      @play(:new_home, color, false)
-    }
-  }
-}
-
-// Returns all that Ann's two ends are sent.
-fn heard_by_ann(world: Str, moves: [Move], is_meddling: Bool) -> List<List<Message>> {
-  var desks = Owner.all.map(owner => Ends { owner, world })
-  for edit ends in desks {
-    if ends.owner is :ann or is_meddling {
-      for act in [Act.new_office, :new_home, :draw, :click] {
-        ends.play(act, 7 + u8(Int(ends.owner)), false)
-      }
-    }
-  }
-
-  for move in moves {
-    desks[Int(move.owner)].play(move.act, move.color, is_meddling)
-  }
-
-  edit ann = desks[Int(Owner.ann)]
-  ann.say(ann.office(), [])
-  ann.say(ann.home(), [:credit(9000)])
-  ann.heard
-}
-
-test "neither another desk nor a replaced connection changes what a desk's ends are sent" (
-  moves: Moves,
-) {
-  with_server(() => {
-    in_company = heard_by_ann("in company", moves, is_meddling: true)
-    scenarios.kill()
-    scenarios.start([])
-    alone = heard_by_ann("alone", moves.filter(move => move.owner is :ann), is_meddling: false)
-    expect in_company == alone
-    expect alone.any(reply => not targets_of(reply).is_empty())
-  })
-}
-
 test "keys and clicks share one sequence, which is resumed and confirmed as one" {
   with_server(() => {
     sign_in_both(9, 9)
@@ -713,21 +462,6 @@ test "a key steers the picture as a click does" {
     _ = send("office", [:draw(photo(corner)), :draw(photo(far))])
     expect send("home", [key_press(1, 4, point), key_release(2, 4, point), :credit(8192)])
       == [:screen(1920, 1080), :draw(photo(far)), :draw(photo(corner))]
-  })
-}
-
-test "a workstation may not send a key, a move or a let-go" {
-  with_server(() => {
-    sign_in_both(9, 9)
-    message = each(key_press(1, 4), move_to(5, 5), Message.let_go(0))
-    expect send("office", [message]) == [:goodbye(:bad_message)]
-  })
-}
-
-test "neither end may ask for a key to be held again" {
-  with_server(() => {
-    sign_in_both(9, 9)
-    expect send(each("office", "home"), [:hold(16)]) == [:goodbye(:bad_message)]
   })
 }
 
