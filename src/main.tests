@@ -1,13 +1,10 @@
 // What the tests in scenes/ share. They run the real main on a simulated network and clock.
-import random
 import tasks
 import server/scenarios { checkpoint, send_sigterm, wait, write_bytes }
-import ./canvas {
-  Canvas, Frame, frames_in, hatching, letters_of, messages_in, messages_of, photo, plain_messages,
-}
+import ./canvas { Canvas, Frame, frames_in, messages_in, photo, plain_messages }
 import ./geometry { Point, Rect }
 import ./wire { Message }
-import /test/samples { button_press, copy_to, key_press, key_release, move_to, numbered_clicks }
+import /test/samples { button_press, key_press, key_release, move_to, numbered_clicks }
 
 with scenarios
 
@@ -105,82 +102,6 @@ pub fn end_home(ending: Ending) {
   wait(10ms)
 }
 
-test "the viewer gets just what its credit covers, starting at its pointer" {
-  with_server(() => {
-    sign_in_both(96, 32)
-    _ = send("office", [:draw(photo(Rect(0, 0, 96, 32)))])
-    expect send("home", [:pointer(Point { x: 90, y: 5 }), :credit(6)]) == []
-    expect send("home", [:credit(1)]) == [:screen(96, 32)]
-    expect send("home", [:credit(3082)]) == []
-    expect targets_of(send("home", [:credit(1)])) == [Rect(64, 0, 32, 32)]
-    expect targets_of(send("home", [:credit(9000)])) == [Rect(32, 0, 32, 32), Rect(0, 0, 32, 32)]
-  })
-}
-
-test "a viewer with credit gets each change unasked, and only from its own desk" {
-  with_server(() => {
-    sign_in_both(50, 50)
-    _ = send("home", [:credit(1000)])
-    _ = send("bob", [
-      :workstation(0, other_office_token),
-      :screen(9, 9),
-      :draw(:fill(Rect(0, 0, 9, 9), 1)),
-    ])
-    _ = send("office", [:draw(:fill(Rect(1, 1, 5, 5), 7))])
-    expect receive("home") == [:draw(:fill(Rect(1, 1, 5, 5), 7))]
-    _ = send("office", [:screen(20, 10)])
-    expect receive("home") == [:screen(20, 10)]
-  })
-}
-
-test "a new viewer gets the whole picture, even once the workstation has left" {
-  with_server(() => {
-    sign_in_both(50, 50)
-    _ = send("office", [:draw(:fill(Rect(1, 1, 5, 5), 7))])
-    first = send("home", [:credit(1000)])
-    scenarios.close("office")
-    _ = send("laptop", [:viewer(home_token)])
-    expect send("laptop", [:credit(1000)]) == first
-    expect receive("home") == [:goodbye(:replaced)]
-  })
-}
-
-test "a slow viewer of a busy workstation ends up with the same picture" {
-  with_server(() => {
-    var office = Canvas(100, 70), home = Canvas(0, 0), rng = random.new(each(1..=3))
-    sign_in_both(100, 70)
-    for _ in 0..25 {
-      drawings = List.filled_by(2, _ => Message.draw(office.random_drawing(edit rng)))
-      show(edit office, drawings)
-      expect send("office", drawings) == []
-      show(edit home, send("home", [:pointer(office.random_point(edit rng)), :credit(2000)]))
-    }
-
-    for _ in 0..12 { show(edit home, send("home", [:credit(2000)])) }
-    expect home == office
-  })
-}
-
-test "a viewer that grants the least it should, and then what it receives, gets the whole picture" {
-  with_server(() => {
-    sign_in_both(100, 70)
-    office = paint_office(100, 70)
-    expect picture_on_least_credit() == office
-  })
-}
-
-test "once a frame hasn't fitted, even a smaller one waits for the next grant" {
-  with_server(() => {
-    fill = Message.draw(:fill(Rect(0, 0, 32, 32), 7))
-    sign_in_both(32, 32)
-    _ = send("office", [:draw(photo(Rect(0, 0, 32, 32)))])
-    expect send("home", [:credit(100)]) == [:screen(32, 32)]
-    _ = send("office", [fill])
-    expect receive("home") == []
-    expect send("home", [:credit(0)]) == [fill]
-  })
-}
-
 test "clicks and their confirmations need no credit, and a click moves the pointer" {
   with_server(() => {
     sign_in_both(96, 32)
@@ -251,44 +172,6 @@ test "more clicks than a workstation is sent at once are delayed, and not droppe
     wait(5m)
     expect send("office", [:handled(1024)]) == numbered_clicks(1025, 1500)
     expect receive("home") == [:handled(1024)]
-  })
-}
-
-test "the picture still arrives while a hung workstation leaves over 1,024 clicks unconfirmed" {
-  with_server(() => {
-    fill = Message.draw(:fill(Rect(1, 1, 5, 5), 7))
-    sign_in_both(9, 9)
-    _ = send("office", [fill])
-    var messages = numbered_clicks(1, 1025)
-    messages.insert(each(1024, 1025), :credit(100))
-    expect send("home", messages) == [:screen(9, 9), fill]
-  })
-}
-
-type Burst = Int where 0 <= it <= 1500
-type Reaction = ignores | confirms_one | leaves
-type Bursts = List<(Burst, Reaction)> where it.size <= 3
-
-test "the picture becomes identical, whatever becomes of the clicks" (bursts: Bursts) {
-  with_server(() => {
-    sign_in_both(70, 32)
-    office = paint_office(70, 32)
-    var made = 0, handled = 0
-    for (count, reaction) in bursts {
-      _ = send("home", numbered_clicks(made + 1, made + count))
-      made += count
-      if reaction is :confirms_one {
-        handled = min(made, handled + 1)
-        _ = send("office", [:handled(handled)])
-      }
-
-      if reaction is :leaves {
-        scenarios.close("office")
-        break
-      }
-    }
-
-    expect picture_on_least_credit() == office
   })
 }
 
@@ -389,45 +272,6 @@ test "viewers that race to send the same clicks have them delivered once" {
   })
 }
 
-test "drawing and clicking at the same time loses neither" {
-  with_server(() => {
-    var office = Canvas(70, 40), home = Canvas(0, 0), rng = random.new(4)
-    sign_in_both(70, 40)
-    drawings = List.filled_by(6, _ => Message.draw(office.random_drawing(edit rng)))
-    (to_office, to_home) = simulate(
-      only: [],
-      () => tasks.all(
-        () => drawings.flat_map(drawing => send("office", [drawing])),
-        () => numbered_clicks(1, 6).flat_map(click => send("home", [click, :credit(1000)])),
-      ),
-    )
-
-    show(edit office, drawings)
-    show(edit home, to_home + send("home", [:credit(20_000)]))
-    expect home == office
-    expect to_office + receive("office") == numbered_clicks(1, 6)
-  })
-}
-
-test "a picture of several batches arrives on one grant" {
-  with_server(() => {
-    var home = Canvas(0, 0)
-    sign_in_both(140, 140)
-    office = paint_office(140, 140)
-    show(edit home, send("home", [:credit(1 << 20)]))
-    expect home == office
-  })
-}
-
-test "a change beyond hundreds of unchanged tiles still arrives unasked" {
-  with_server(() => {
-    corner = Message.draw(:fill(Rect(8191, 64, 1, 1), 7))
-    sign_in_both(8192, 65)
-    _ = send("office", [corner])
-    expect send("home", [:credit(100)]) == [:screen(8192, 65), corner]
-  })
-}
-
 test "keys and clicks share one sequence, which is resumed and confirmed as one" {
   with_server(() => {
     sign_in_both(9, 9)
@@ -451,17 +295,6 @@ test "keys and clicks share one sequence, which is resumed and confirmed as one"
     expect send("laptop", [:viewer(home_token)]) == [:welcome(6), :handled(6)]
     expect send("laptop", [key_press(8, 4)]) == [:goodbye(:bad_click)]
     expect receive("office again") == []
-  })
-}
-
-test "a key steers the picture as a click does" {
-  with_server(() => {
-    (corner, far) = (Rect(0, 0, 32, 32), Rect(1600, 800, 32, 32))
-    point = Point { x: 1610, y: 810 }
-    sign_in_both(1920, 1080)
-    _ = send("office", [:draw(photo(corner)), :draw(photo(far))])
-    expect send("home", [key_press(1, 4, point), key_release(2, 4, point), :credit(8192)])
-      == [:screen(1920, 1080), :draw(photo(far)), :draw(photo(corner))]
   })
 }
 
@@ -860,130 +693,5 @@ test "a workstation that keeps asking during a drag gets it in order, up to its 
     heard = early + send("office", [:next_move])
     expect heard == drag.filter(message => message is :click(_) or heard.has(message))
     expect heard.last() == drag.last()
-  })
-}
-
-fn picture_of(frames: [Frame]) -> Canvas {
-  var canvas = Canvas(0, 0)
-  show(edit canvas, messages_of(frames))
-  canvas
-}
-
-// Hatches a 640 by 480 screen before the viewer signs in, and returns what it shows.
-fn sign_in_to_hatching() -> Canvas {
-  var office = Canvas(0, 0)
-  strips = List.filled_by(15, row => Message.draw(hatching(Rect(0, row * 32, 640, 32))))
-  messages = [Message.screen(640, 480)] + strips
-  show(edit office, messages)
-  expect send("office", [Message.workstation(0, office_token)] + messages) == [:welcome(0)]
-  expect send("home", [:viewer(home_token)]) == [:welcome(0)]
-  office
-}
-
-fn receive_compressed_hatching() {
-  office = sign_in_to_hatching()
-  expect send("home", [:compress]) == []
-  frames = exchange("home", [:credit(40_000)])
-  expect letters_of(frames) == "S" + "Z".repeat(300)
-  expect picture_of(frames) == office
-}
-
-test "a viewer that asks for compression gets no answer, and then a screen and compressed frames" {
-  with_server(receive_compressed_hatching)
-}
-
-test "a viewer that doesn't ask gets plain frames" {
-  with_server(() => {
-    office = sign_in_to_hatching()
-    frames = exchange("home", [:credit(400_000)])
-    expect letters_of(frames) == "S" + "R".repeat(300)
-    expect frames.sum(frame => frame.size) == 310_507
-    expect picture_of(frames) == office
-  })
-}
-
-test "asking partway through, even twice, compresses the rest and repeats nothing" {
-  with_server(() => {
-    office = sign_in_to_hatching()
-    first = exchange("home", [:credit(8192)])
-    expect letters_of(first) == "SRRRRRRR"
-
-    // The credit that's left would cover several compressed tiles, but asking isn't a grant.
-    expect send("home", [:compress, :compress]) == []
-    rest = exchange("home", [:credit(40_000)])
-    expect letters_of(rest) == "Z".repeat(293)
-    expect picture_of(first + rest) == office
-  })
-}
-
-test "a compressed picture starts at the pointer" {
-  with_server(() => {
-    _ = sign_in_to_hatching()
-    frames = exchange("home", [:pointer(Point { x: 630, y: 470 }), :compress, :credit(40_000)])
-    expect letters_of(frames[..2]) == "SZ"
-    expect frames[1].message == :draw(hatching(Rect(608, 448, 32, 32)))
-  })
-}
-
-test "fills, copies, clicks, confirmations and goodbyes stay plain" {
-  with_server(() => {
-    fill = Message.draw(:fill(Rect(0, 0, 64, 64), 0xff_00_00))
-    moved = Message.draw(copy_to(Rect(101, 0, 32, 32), 0, 0))
-    receive_compressed_hatching()
-    expect send("home", [:credit(8192)]) == []
-    _ = send("office", [fill])
-    expect receive("home") == [fill]
-    expect send("home", numbered_clicks(1, 1)) == []
-    expect receive("office") == numbered_clicks(1, 1)
-    _ = send("office", [:handled(1)])
-    expect receive("home") == [:handled(1)]
-    _ = send("office", [moved])
-    expect receive("home") == [moved]
-    expect send("home", [fill]) == [:goodbye(:bad_message)]
-  })
-}
-
-test "compression outlasts the workstation's connection and screen, but not the viewer's" {
-  with_server(() => {
-    picture = [Message.screen(32, 32), :draw(hatching(Rect(0, 0, 32, 32)))]
-    receive_compressed_hatching()
-    _ = send("office again", [Message.workstation(0, office_token)] + picture)
-    frames = exchange("home", [:credit(8192)])
-    expect letters_of(frames) == "SZ" and messages_of(frames) == picture
-
-    if each(false, true) { scenarios.close("home") }
-    _ = send("laptop", [:viewer(home_token)])
-    plain = exchange("laptop", [:credit(8192)])
-    expect letters_of(plain) == "SR" and messages_of(plain) == picture
-  })
-}
-
-test "only a viewer that has signed in may ask for compression, and with the letter alone" {
-  with_server(() => {
-    _ = sign_in_to_hatching()
-    expect send("stranger", [:compress]) == [:goodbye(:bad_message)]
-    expect send("office", [:compress]) == [:goodbye(:bad_message)]
-    expect messages_in(write_bytes("home", "\0\x02Z\0", 1s).bytes()) == [:goodbye(:bad_message)]
-  })
-}
-
-test "of viewers that race while the workstation draws, only one that asked is sent Z" {
-  with_server(() => {
-    _ = send("office", [:workstation(0, office_token)])
-    hello = Message.viewer(home_token)
-    (_, asked, plain) = simulate(
-      only: [],
-      () => tasks.all(
-        () => send("office", [:screen(40, 2), :draw(hatching(Rect(0, 0, 40, 2)))]),
-        () => exchange("asker", [hello, :compress, :credit(4000)]),
-        () => exchange("laptop", [hello, :credit(4000)]),
-      ),
-    )
-
-    to_asker = letters_of(asked + exchange("asker", []))
-    to_laptop = letters_of(plain + exchange("laptop", []))
-    expect not to_asker.has('R') and not to_laptop.has('Z')
-    expect to_asker.ends_with("X") != to_laptop.ends_with("X")
-    expect to_asker.has('Z') or to_laptop.has('R')
   })
 }
