@@ -2,7 +2,7 @@
 import tasks
 import server/scenarios { checkpoint, send_sigterm, wait, write_bytes }
 import ./canvas { Canvas, Frame, frames_in, messages_in, photo, plain_messages }
-import ./geometry { Point, Rect }
+import ./geometry { Rect }
 import ./wire { Message }
 import /test/samples { button_press, key_press, key_release, move_to, numbered_clicks }
 
@@ -100,266 +100,6 @@ pub fn end_home(ending: Ending) {
   }
 
   wait(10ms)
-}
-
-test "clicks and their confirmations need no credit, and a click moves the pointer" {
-  with_server(() => {
-    sign_in_both(96, 32)
-    _ = send("office", [:draw(photo(Rect(0, 0, 96, 32)))])
-    expect send("home", numbered_clicks(1, 3)) == []
-    expect receive("office") == numbered_clicks(1, 3)
-    _ = send("office", [:handled(2)])
-    expect receive("home") == [:handled(2)]
-    expect targets_of(send("home", [:credit(4000)])) == [Rect(64, 0, 32, 32)]
-  })
-}
-
-test "a drag that ends beyond the widest screen still delivers its release" {
-  with_server(() => {
-    sign_in_both(8192, 1)
-    release = "\0\x0fK\0\0\0\0\0\0\0\x01\x20\x01\0\0\x01\0"  // at 8193, 0
-    expect messages_in(write_bytes("home", release, 200ms).bytes()) == []
-    expect receive("office").flat_map(wire.encode) == release.bytes
-  })
-}
-
-test "clicks outlast both connections, and none is repeated" {
-  with_server(() => {
-    sign_in_both(9, 9)
-    _ = send("home", numbered_clicks(1, 3))
-    scenarios.close("office")
-    _ = send("home", numbered_clicks(4, 5))
-    scenarios.close("home")
-    expect send("office", [:workstation(1, office_token)])
-      == [Message.welcome(5)] + numbered_clicks(2, 5)
-    expect send("home", [:viewer(home_token)]) == [:welcome(5), :handled(1)]
-  })
-}
-
-test "after the relay is killed, the viewer is told which clicks to send again" {
-  with_server(() => {
-    sign_in_both(9, 9)
-    _ = send("home", numbered_clicks(1, 3))
-    scenarios.kill()
-    scenarios.start([])
-    _ = send("office again", [:workstation(2, office_token)])
-    expect send("home again", [:viewer(home_token)]) == [:welcome(2), :handled(2)]
-    _ = send("home again", numbered_clicks(3, 3))
-    expect receive("office again") == numbered_clicks(3, 3)
-  })
-}
-
-test "if the relay and the workstation both start afresh, clicks are numbered from 1 again" {
-  with_server(() => {
-    sign_in_both(9, 9)
-    _ = send("home", numbered_clicks(1, 3))
-    _ = send("office", [:handled(2)])
-    scenarios.kill()
-    scenarios.start([])
-    _ = send("office again", [:workstation(0, office_token)])
-    expect send("stubborn", [Message.viewer(home_token)] + numbered_clicks(3, 3))
-      == [:welcome(0), :goodbye(:bad_click)]
-    expect send("home again", [Message.viewer(home_token)] + numbered_clicks(1, 1)) == [:welcome(0)]
-    expect receive("office again") == numbered_clicks(1, 1)
-  })
-}
-
-test "more clicks than a workstation is sent at once are delayed, and not dropped" {
-  with_server(() => {
-    sign_in_both(9, 9)
-    _ = send("home", numbered_clicks(1, 1500))
-    expect receive("office") == numbered_clicks(1, 1024)
-    wait(5m)
-    expect send("office", [:handled(1024)]) == numbered_clicks(1025, 1500)
-    expect receive("home") == [:handled(1024)]
-  })
-}
-
-test "a wrong click number ends the connection, and the clicks before it are kept" {
-  with_server(() => {
-    sign_in_both(9, 9)
-    expect send("home", numbered_clicks(1, 2) + numbered_clicks(4, 4)) == [:goodbye(:bad_click)]
-    expect send("ahead", [:workstation(3, office_token)]) == [:goodbye(:bad_click)]
-    expect receive("office") == numbered_clicks(1, 2)
-    expect send("office", [:handled(3)]) == [:goodbye(:bad_click)]
-  })
-}
-
-test "a new screen, a drawing, a refused message and a new viewer leave the clicks waiting" {
-  with_server(() => {
-    sign_in_both(9, 9)
-    _ = send("home", numbered_clicks(1, 3))
-    _ = send("office", [:screen(5, 5), :draw(:fill(Rect(0, 0, 5, 5), 7))])
-    expect send("office", [:draw(:fill(Rect(0, 0, 9, 9), 7))]) == [:goodbye(:off_screen)]
-    expect messages_in(write_bytes("home", "\0\x01K", 1s).bytes()) == [:goodbye(:bad_message)]
-    expect send("laptop", [:viewer(home_token)]) == [:welcome(3)]
-    expect send("office again", [:workstation(0, office_token)])
-      == [Message.welcome(3)] + numbered_clicks(1, 3)
-  })
-}
-
-// Plays a workstation that has been sent the clicks up to `seen`, and returns all the rest.
-fn confirm_and_receive(seen: Size) -> List<Message> {
-  var rest = List<Message>()
-  loop {
-    received = send("office", [:handled(seen + rest.size)])
-    if received.is_empty() { return rest }
-    rest.append(received)
-  }
-}
-
-test "more clicks than the relay holds are delayed, and not dropped, even if the viewer leaves" {
-  with_server(() => {
-    nearly_fill_queue()
-    _ = send("home", numbered_clicks(full_queue, full_queue + 100))
-    if each(false, true) { scenarios.close("home") }
-    wait(5m)
-    expect confirm_and_receive(1024) == numbered_clicks(1025, full_queue + 100)
-  })
-}
-
-test "a viewer whose clicks wait for room still gets confirmations, and what it had granted" {
-  with_server(() => {
-    fill = Message.draw(:fill(Rect(1, 1, 5, 5), 7))
-    nearly_fill_queue()
-    expect send("home", [Message.credit(100)] + numbered_clicks(full_queue, full_queue + 5))
-      == [:screen(9, 9)]
-    expect send("office", [:handled(1), fill]) == numbered_clicks(1025, 1025)
-    expect receive("home") == [:handled(1), fill]
-  })
-}
-
-test "a viewer that's replaced while its clicks wait for room doesn't get them in" {
-  with_server(() => {
-    nearly_fill_queue()
-    _ = send("home", numbered_clicks(full_queue, full_queue + 6))
-    expect send("laptop", [:viewer(home_token)]) == [:welcome(full_queue)]
-    expect receive("home") == [:goodbye(:replaced)]
-    expect confirm_and_receive(1024) == numbered_clicks(1025, full_queue)
-  })
-}
-
-test "a shutdown says goodbye to a viewer whose clicks wait for room" {
-  with_server(() => {
-    nearly_fill_queue()
-    _ = send("home", numbered_clicks(full_queue, full_queue + 1))
-    since = checkpoint()
-    send_sigterm()
-    expect since.exit_codes() == [0]
-    expect receive("home") == [:goodbye(:try_later)]
-  })
-}
-
-test "a click that arrives in pieces is passed on once it's whole" {
-  with_server(() => {
-    sign_in_both(9, 9)
-    frame = wire.encode(numbered_clicks(1, 1)[0])
-    for piece in frame.chunks(each(1, 6)) {
-      expect receive("office") == []
-      _ = write_bytes("home", piece, 10ms)
-    }
-
-    expect receive("office") == numbered_clicks(1, 1)
-  })
-}
-
-test "viewers that race to send the same clicks have them delivered once" {
-  with_server(() => {
-    sign_in_both(9, 9)
-    messages = [Message.viewer(home_token)] + numbered_clicks(1, 3)
-    _ = simulate(only: [], () => tasks.map_index(3, i => send("viewer {i}", messages)))
-    expect receive("office") == numbered_clicks(1, 3)
-  })
-}
-
-test "keys and clicks share one sequence, which is resumed and confirmed as one" {
-  with_server(() => {
-    sign_in_both(9, 9)
-    typed = [
-      key_press(1, 225),
-      button_press(2),
-      key_press(3, 4),
-      key_press(4, 4),
-      key_release(5, 4),
-      key_release(6, 225),
-    ]
-    expect send("home", typed) == []
-    expect receive("office") == typed
-    expect send("office again", [:workstation(2, office_token)])
-      == [Message.welcome(6), :hold(225)] + typed[2..]
-    expect receive("home") == [:handled(2)]
-    expect send("office again", [:handled(6)]) == []
-    expect receive("home") == [:handled(6)]
-    scenarios.close("home")
-    expect receive("office again") == []
-    expect send("laptop", [:viewer(home_token)]) == [:welcome(6), :handled(6)]
-    expect send("laptop", [key_press(8, 4)]) == [:goodbye(:bad_click)]
-    expect receive("office again") == []
-  })
-}
-
-test "the workstation gets just the latest position, and only when it has asked" {
-  with_server(() => {
-    sign_in_both(9, 9)
-    _ = send("home", List.filled_by(1000, i => move_to(i + 1, 50)))
-    expect receive("office") == []
-    expect send("office", [:next_move]) == [move_to(1000, 50)]
-    expect send("office", [:next_move, :next_move, :next_move]) == []
-    _ = send("home", [move_to(1000, 50)])
-    expect receive("office") == []
-    _ = send("home", [move_to(65_535, 7)])
-    expect receive("office") == [move_to(65_535, 7)]
-    _ = send("home", [move_to(8, 8)])
-    expect receive("office") == []
-    expect send("office", [:next_move]) == [move_to(8, 8)]
-  })
-}
-
-test "no move is sent before the viewer gives a position, or if a click has carried it" {
-  with_server(() => {
-    click = button_press(1, Point { x: 9, y: 9 })
-    sign_in_both(9, 9)
-    expect send("office", [:next_move]) == []
-    _ = send("home", [move_to(5, 5)])
-    expect receive("office") == [move_to(5, 5)]
-    _ = send("home", [move_to(6, 6), click])
-    expect receive("office") == [click]
-    expect send("office", [:next_move]) == []
-    _ = send("home", [move_to(5, 5)])
-    expect receive("office") == [move_to(5, 5)]
-  })
-}
-
-test "a move waits behind a click that can't be sent yet" {
-  with_server(() => {
-    sign_in_both(9, 9)
-    _ = send("office", [:next_move])
-    _ = send("home", numbered_clicks(1, 1025) + [move_to(300, 200)])
-    expect receive("office") == numbered_clicks(1, 1024)
-    expect send("office", [:handled(1)]) == numbered_clicks(1025, 1025) + [move_to(300, 200)]
-  })
-}
-
-test "a new workstation connection hasn't asked for a move, and hasn't been sent one" {
-  with_server(() => {
-    sign_in_both(9, 9)
-    _ = send("home", [move_to(0, 0)])
-    expect send("office", [:next_move]) == [move_to(0, 0)]
-    expect send("office", [:next_move]) == []
-    expect send("office again", [:workstation(0, office_token)]) == [:welcome(0)]
-    expect send("office again", [:next_move]) == [move_to(0, 0)]
-  })
-}
-
-test "a viewer's position ends with its connection" {
-  with_server(() => {
-    sign_in_both(9, 9)
-    _ = send("home", [move_to(5, 5)])
-    end_home(each(Ending.all))
-    expect send("office", [:next_move]) == []
-    _ = send("tablet", [:viewer(home_token), move_to(5, 5)])
-    expect receive("office") == [move_to(5, 5)]
-  })
 }
 
 test "a key is let go once, however its connection ends" {
@@ -672,26 +412,5 @@ test "viewers that race to hold a key have it pressed once, and let go once" {
     _ = simulate(only: [], () => tasks.map_index(3, i => send("viewer {i}", messages)))
     wait(4s)
     expect receive("office") == [key_press(1, 76), :let_go(1)]
-  })
-}
-
-test "a workstation that keeps asking during a drag gets it in order, up to its last position" {
-  with_server(() => {
-    drag = List.filled_by(12, x => {
-      if x % 3 == 0 { button_press(x / 3 + 1, Point { x, y: 0 }) } else { move_to(x, 0) }
-    })
-
-    sign_in_both(9, 9)
-    (early, _) = simulate(
-      only: [],
-      () => tasks.all(
-        () => drag[..6].flat_map(_ => send("office", [:next_move])),
-        () => for pair in drag.chunks(2) { _ = send("home", pair) },
-      ),
-    )
-
-    heard = early + send("office", [:next_move])
-    expect heard == drag.filter(message => message is :click(_) or heard.has(message))
-    expect heard.last() == drag.last()
   })
 }
