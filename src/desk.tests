@@ -193,7 +193,7 @@ test "a change far from the pointer arrives while a preview plays under it" {
   _ = line.catch_up()
 }
 
-test "so does one that's painted again and again, while the pointer moves" {
+test "a far change arrives even if it's painted again and again, while the pointer moves" {
   set_time_limit(120s)
   var line = Line(1920, 1080, Point { x: 1000, y: 600 }), round = 0
   while line.home.values_in(status_bar).has(0) {

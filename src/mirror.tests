@@ -85,7 +85,7 @@ test "painting that's covered by later painting is never sent" {
   expect bench.settle() == [:fill(Rect(2, 2, 20, 20), 50)]
 }
 
-test "painting that has been undone isn't sent either" {
+test "painting that has been undone is never sent" {
   var bench = Bench(100, 100)
   bench.draw(photo(Rect(0, 0, 90, 90)))
   bench.draw(:fill(Rect(0, 0, 100, 100), 0))
@@ -418,6 +418,9 @@ test "the pictures end up identical, however drawing and sending interleave" (
   interleave(:photos, steps, seed)
 }
 
-test "so do plans, whose areas match by chance" (steps: List<Step>, seed: u32) {
+test "floor plans end up identical, though their areas match by chance" (
+  steps: List<Step>,
+  seed: u32,
+) {
   interleave(:plans, steps, seed)
 }

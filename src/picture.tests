@@ -34,7 +34,7 @@ test "a copy that overlaps its source moves the pixels as they were" {
   expect after_copy(Rect(0, 0, 2, 3), Rect(1, 0, 2, 3)) == "112 445 778"
 }
 
-test "so does a scroll of any width, by any distance, up or down" {
+test "a scroll moves the pixels as they were, at any width, by any distance, up or down" {
   var picture = black(20, 7), model = Canvas(20, 7)
   source = Rect(each(0, 2), each(0..4), each(9, 16, 18), each(1, 4))
   for drawing in [photo(picture.bounds()), copy_to(source, source.left, each(0..4))] {

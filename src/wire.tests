@@ -14,19 +14,6 @@ test "the sign-in messages have the bytes that PROTOCOL.md gives" {
   expect_bytes(:goodbye(:replaced), "\0\x09Xreplaced")
 }
 
-test "a frame is found only once it's whole" {
-  expect first_body(each("", "\0", "\0\x02a")) is none
-  expect first_body("\0\x02abc") == "ab".bytes
-}
-
-test "an empty or unknown message is malformed" { expect decode(each("", "?", "Xbored")) is none }
-
-test "whatever is accepted survives being written and read again" (body: List<u8>) {
-  if decode(body) is some(message) {
-    expect decode(encode(message)[2..]).map(found => as_block(found)) == as_block(message)
-  }
-}
-
 test "the picture's messages have the bytes that PROTOCOL.md gives" {
   area = Rect(3, 256, 2, 1)
   place = "\0\x03\x01\0\0\x02\0\x01"
@@ -41,15 +28,10 @@ test "the picture's messages have the bytes that PROTOCOL.md gives" {
   expect_bytes(:pointer(Point { x: 1, y: 2 }), "\0\x05P\0\x01\0\x02")
 }
 
-test "a message of the wrong size is malformed" {
-  expect decode(each("P\0\0\0", "P\0\0\0\0\0", "B\0\0\0\0\x20\0\x20\0abc")) is none
-}
-
-test "a place that no screen could have is malformed" {
-  expect decode("S\x20\0\x20\0") == :screen(8192, 8192)
-  expect decode("S\x20\x01\0\x01") is none
-  expect decode("F\x20\0\0\0\0\x01\0\x01abc") is none
-  expect decode("C\0\0\0\0\0\x01\0\x01\0\0\x20\0") is none
+test "a block is written as runs when that's shorter" {
+  colors = List.filled(300, Color(0x616263)) + [Color(0x646566)]
+  frame = concat(["\0\x15R\0\0\0\0\0\x07\0\x2b", [255], "abc\x2dabc\x01def"])
+  expect_bytes(:draw(:block(Block { area: Rect(0, 0, 7, 43), colors })), frame)
 }
 
 test "the clicks' messages have the bytes that PROTOCOL.md gives" {
@@ -63,33 +45,59 @@ test "a key has the bytes that PROTOCOL.md gives" {
   expect_bytes(:click(key), "\0\x10T\0\0\0\0\0\0\x01\x02\0\x03\0\x04\x05\x06\x01")
 }
 
-test "so does a request for a move" { expect_bytes(:next_move, "\0\x01Q") }
-
-test "so does a request for compression" { expect_bytes(:compress, "\0\x01Z") }
-
-test "so does letting go of all keys" { expect_bytes(:let_go(258), "\0\x09U\0\0\0\0\0\0\x01\x02") }
-
-test "so does holding a key again" { expect_bytes(:hold(258), "\0\x03D\x01\x02") }
-
-test "a click's number and its press are checked" {
-  expect decode("H\x01\0\0\0\0\0\0\x01") is none
-  expect decode("K\0\0\0\0\0\0\0\x01\0\0\0\0\x01\x02") is none
+test "a request for a move has the bytes that PROTOCOL.md gives" {
+  expect_bytes(:next_move, "\0\x01Q")
 }
 
-test "a block is written as runs when that's shorter" {
-  colors = List.filled(300, Color(0x616263)) + [Color(0x646566)]
-  frame = concat(["\0\x15R\0\0\0\0\0\x07\0\x2b", [255], "abc\x2dabc\x01def"])
-  expect_bytes(:draw(:block(Block { area: Rect(0, 0, 7, 43), colors })), frame)
+test "a request for compression has the bytes that PROTOCOL.md gives" {
+  expect_bytes(:compress, "\0\x01Z")
 }
 
-test "runs have to cover their area exactly" {
-  expect decode("R\0\0\0\0\0\x02\0\x01" + each("", "\x01abc", "\x03abc", "\x02ab")) is none
+test "letting go of all keys has the bytes that PROTOCOL.md gives" {
+  expect_bytes(:let_go(258), "\0\x09U\0\0\0\0\0\0\x01\x02")
+}
+
+test "holding a key again has the bytes that PROTOCOL.md gives" {
+  expect_bytes(:hold(258), "\0\x03D\x01\x02")
+}
+
+test "a frame is found only once it's whole" {
+  expect first_body(each("", "\0", "\0\x02a")) is none
+  expect first_body("\0\x02abc") == "ab".bytes
+}
+
+test "whatever is accepted survives being written and read again" (body: List<u8>) {
+  if decode(body) is some(message) {
+    expect decode(encode(message)[2..]).map(found => as_block(found)) == as_block(message)
+  }
 }
 
 test "a block survives being written and read" (first: Run, second: Run, third: Run) {
   colors = [first, second, third].flat_map(run => List.filled(run.count, run.color))
   message = Message.draw(:block(Block { area: Rect(0, 0, colors.size, 1), colors }))
   expect decode(encode(message)[2..]).map(found => as_block(found)) == message
+}
+
+test "an empty or unknown message is malformed" { expect decode(each("", "?", "Xbored")) is none }
+
+test "a message of the wrong size is malformed" {
+  expect decode(each("P\0\0\0", "P\0\0\0\0\0", "B\0\0\0\0\x20\0\x20\0abc")) is none
+}
+
+test "a place that no screen could have is malformed" {
+  expect decode("S\x20\0\x20\0") == :screen(8192, 8192)
+  expect decode("S\x20\x01\0\x01") is none
+  expect decode("F\x20\0\0\0\0\x01\0\x01abc") is none
+  expect decode("C\0\0\0\0\0\x01\0\x01\0\0\x20\0") is none
+}
+
+test "a click's number and its press are checked" {
+  expect decode("H\x01\0\0\0\0\0\0\x01") is none
+  expect decode("K\0\0\0\0\0\0\0\x01\0\0\0\0\x01\x02") is none
+}
+
+test "runs have to cover their area exactly" {
+  expect decode("R\0\0\0\0\0\x02\0\x01" + each("", "\x01abc", "\x03abc", "\x02ab")) is none
 }
 
 // Judges a frame that may follow a sign-in from PROTOCOL.md alone, with none of the relay's types.
@@ -176,7 +184,7 @@ test "only blocks and runs are compressed" {
   expect encode_compressed(message) == encode(message)
 }
 
-test "noise is compressed too, unless that would take it over 3,083 bytes" {
+test "even noise is compressed, unless that would take it over 3,083 bytes" {
   noise = photo(Rect(0, 0, 32, 32))
   expect letters_of(frames_in(encode_compressed(:draw(photo(Rect(0, 0, 32, 31)))))) == "Z"
   expect encode_compressed(:draw(noise)) == encode(:draw(noise))

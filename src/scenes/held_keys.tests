@@ -1,5 +1,4 @@
-// Keys are let go when the viewer's connection ends, and held again when the workstation
-// reconnects.
+// Keys are let go when the viewer leaves, and held again when the workstation reconnects.
 import tasks
 import server/scenarios { wait }
 import /src/main {
