@@ -1,43 +1,34 @@
+// Tests of what the picture costs in bytes: its copies, the share, and compression.
 import random
-import ./canvas { Canvas, frames_in, letters_of, messages_in, photo, plan }
+import ./canvas { Canvas, Frame, frames_in, letters_of, photo, plan }
 import ./picture { Drawing, Picture }
 import /test/samples { copy_to }
 
-const batch_size = 8 << 10
+const batch_size = 4 << 10  // the same as the relay's
 
-// Returns a desk whose viewer has ample credit, and has been sent a black screen.
-fn watched_desk(width: Int, height: Int) -> Desk {
-  var desk = Desk(0)
-  desk.hear_workstation(:screen(width, height))
-  desk.hear_viewer(:credit(1 << 30))
-  expect desk.take_viewer_output(batch_size) == wire.encode(:screen(width, height))
-  desk
+// A desk, with what its viewer has received and what it shows.
+type Line {
+  desk: Desk,
+  home: Picture,
+  received: List<u8> = [],
+  has_asked_to_compress: Bool = false,
 }
 
-test "a change is sent even while a large area that's nearer is painted over and over, unchanged" {
-  var desk = watched_desk(1024, 544), sent = List<u8>()
-  change = Message.draw(:fill(Rect(1000, 520, 5, 5), 7))
-  desk.hear_workstation(change)
-  for _ in 0..10 {
-    desk.hear_workstation(:draw(:fill(Rect(0, 0, 1024, 512), 0)))
-    sent.append(desk.take_viewer_output(batch_size))
-  }
-
-  expect sent == wire.encode(change)
-}
-
-// A desk, with what its viewer shows and how many bytes of picture that has taken.
-type Line { desk: Desk, home: Picture, bytes: Int = 0 }
-
-// Returns a line whose viewer has all of `background`, and no credit left.
-fn Line.new(width: Int, height: Int, pointer: Point, background: [Drawing] = []) -> Line {
+// Returns a line whose workstation has a black screen, and whose viewer has granted nothing yet.
+fn Line.new(width: Int, height: Int) -> Line {
   var line = Line { desk: Desk(0), home: picture.black(width, height) }
   line.desk.hear_workstation(:screen(width, height))
+  line
+}
+
+// Returns a line whose viewer has all of `background`, and no credit left.
+fn Line.settled(width: Int, height: Int, pointer: Point, background: [Drawing] = []) -> Line {
+  var line = Line(width, height)
   line.draw(background)
   line.point_at(pointer)
   _ = line.catch_up()
   line.desk.viewer.credit = 0
-  line.bytes = 0
+  line.received = []
   line
 }
 
@@ -47,26 +38,43 @@ fn Line.draw(edit self, drawings: [Drawing]) {
 
 fn Line.point_at(edit self, pointer: Point) { @desk.hear_viewer(:pointer(pointer)) }
 
-// Returns the drawings that the viewer is then sent.
-fn Line.grant(edit self, credit: u32) -> List<Drawing> {
-  var sent = List<Drawing>()
-  @desk.hear_viewer(:credit(credit))
-  while @desk.has_viewer_output(batch_size) {
-    batch = @desk.take_viewer_output(batch_size)
-    @bytes += batch.size
-    for message in messages_in(batch) {
-      :draw(drawing) = message else continue
-      drawing.apply_to(edit @home)
-      expect @has_right(drawing.target())  // So no copy had an outdated source.
-      sent.push(drawing)
-    }
-  }
-
-  sent
+fn Line.ask_to_compress(edit self) {
+  @desk.hear_viewer(:compress)
+  @has_asked_to_compress = true
 }
 
-fn Line.has_right(self, area: Rect) -> Bool {
-  not picture.differ_in(@home, @desk.mirror.screen, area)
+fn Line.replace_viewer(edit self) {
+  @desk.admit_viewer()
+  @home = picture.black(@home.width, @home.height)
+  @received = []
+  @has_asked_to_compress = false
+}
+
+fn Line.receive_batch(edit self) -> List<Frame> {
+  batch = @desk.take_viewer_output(batch_size)
+  @received.extend(batch)
+  frames = frames_in(batch)
+  for frame in frames {
+    expect frame.letter != 'Z' or @has_asked_to_compress
+    :draw(drawing) = frame.message else continue
+    drawing.apply_to(edit @home)
+    expect @has_right(drawing.target())  // So no copy had an outdated source.
+  }
+
+  frames
+}
+
+// Grants credit, and returns all the frames that the viewer is then sent.
+fn Line.frames_for(edit self, credit: u32) -> List<Frame> {
+  var frames = List<Frame>()
+  @desk.hear_viewer(:credit(credit))
+  while @desk.has_viewer_output(batch_size) { frames.append(@receive_batch()) }
+  frames
+}
+
+// Grants credit, and returns just the drawings that the viewer is then sent.
+fn Line.grant(edit self, credit: u32) -> List<Drawing> {
+  @frames_for(credit).filter_map(frame => if frame.message is :draw(sent) { sent } else { none })
 }
 
 fn Line.catch_up(edit self) -> List<Drawing> {
@@ -74,6 +82,24 @@ fn Line.catch_up(edit self) -> List<Drawing> {
   while @desk.viewer.needs_credit { sent.append(@grant(8192)) }
   expect @has_right(@home.bounds())
   sent
+}
+
+fn Line.has_right(self, area: Rect) -> Bool {
+  not picture.differ_in(@home, @desk.mirror.screen, area)
+}
+
+test "a change is sent even while a large area that's nearer is painted over and over, unchanged" {
+  var line = Line(1024, 544)
+  _ = line.grant(1 << 30)
+  expect line.received == wire.encode(:screen(1024, 544))
+  change = Drawing.fill(Rect(1000, 520, 5, 5), 7)
+  line.draw([change])
+  for _ in 0..10 {
+    line.draw([:fill(Rect(0, 0, 1024, 512), 0)])
+    _ = line.receive_batch()
+  }
+
+  expect line.received == wire.encode(:screen(1024, 544)) + wire.encode(:draw(change))
 }
 
 const red = 0xff_00_00
@@ -88,14 +114,14 @@ fn diagonal() -> List<Drawing> {
 
 test "marks on a scrolled photo don't cost the photo again" {
   set_time_limit(120s)
-  settled = Line(1920, 1080, Point { x: 960, y: 540 }, [photo(Rect(0, 0, 1920, 1080))])
+  settled = Line.settled(1920, 1080, Point { x: 960, y: 540 }, [photo(Rect(0, 0, 1920, 1080))])
   cases = [(dots(200), 100_000), (dots(500), 150_000), (dots(2000), 600_000), (diagonal(), 200_000)]
   for (marks, max_bytes) in cases {
     var line = copy settled
     line.draw([copy_to(Rect(0, 8, 1920, 1072), 0, 0), photo(Rect(0, 1072, 1920, 8), 2)])
     line.draw(marks)
     _ = line.catch_up()
-    expect line.bytes < max_bytes
+    expect line.received.size < max_bytes
   }
 }
 
@@ -118,8 +144,9 @@ test "marks on a scroll cost about what they and the scroll cost apart" (
   var rng = random.new(seed)
   whole = Rect(0, 0, 1024, 768)
   pointer = Point { x: rng.below(1024), y: rng.below(768) }
-  settled =
-    Line(1024, 768, pointer, [if background is :photo { photo(whole) } else { plan(whole) }])
+  settled = Line.settled(1024, 768, pointer, [
+    if background is :photo { photo(whole) } else { plan(whole) },
+  ])
   scroll = [copy_to(Rect(8, 8, 1008, 752), x, y)]
   marks = List.filled_by(count, _ => {
     area = Rect(rng.below(1020), rng.below(764), 1 + rng.below(4), 1 + rng.below(4))
@@ -134,12 +161,12 @@ fn Line.cost_of(self, drawings: [Drawing]) -> Int {
   var line = copy self
   line.draw(drawings)
   _ = line.catch_up()
-  line.bytes - @bytes
+  line.received.size - @received.size
 }
 
 test "only the smallest copies are painted when more than 32,768 are waiting" {
   set_time_limit(120s)
-  var line = Line(2048, 1152, Point { x: 0, y: 0 }, [photo(Rect(0, 0, 2048, 120))])
+  var line = Line.settled(2048, 1152, Point { x: 0, y: 0 }, [photo(Rect(0, 0, 2048, 120))])
   for y in 120..1152 by 8 {
     for x in 0..2048 by 8 { line.draw([copy_to(Rect(0, 0, 8, 8), x, y)]) }
   }
@@ -155,7 +182,7 @@ test "only the smallest copies are painted when more than 32,768 are waiting" {
 
 test "a fill beside the pointer goes ahead of a thousand copies that it doesn't need" {
   set_time_limit(120s)
-  var line = Line(1920, 1080, Point { x: 0, y: 0 }, [photo(Rect(320, 0, 1600, 1080))])
+  var line = Line.settled(1920, 1080, Point { x: 0, y: 0 }, [photo(Rect(320, 0, 1600, 1080))])
   for y in reverse 1..1080 {
     line.draw([copy_to(Rect(64 + y % 2, y - 1, 1855, 1), 65 - y % 2, y)])
   }
@@ -176,7 +203,7 @@ const status_bar: Rect = Rect(20, 1050, 100, 20)
 
 test "a change far from the pointer arrives while a preview plays under it" {
   set_time_limit(120s)
-  var line = Line(1920, 1080, Point { x: 1000, y: 600 }), round = 0, near_bytes = 0
+  var line = Line.settled(1920, 1080, Point { x: 1000, y: 600 }), round = 0, near_bytes = 0
   while line.home.values_in(status_bar).any(color => color != red) {
     round += 1
     line.draw([photo(preview, round)])
@@ -185,29 +212,29 @@ test "a change far from the pointer arrives while a preview plays under it" {
       if drawing.target().overlaps(Rect(955, 555, 91, 91)) { near_bytes += size_of(drawing) }
     }
 
-    expect line.bytes < 2_000_000
+    expect line.received.size < 2_000_000
   }
 
-  expect near_bytes * 3 >= line.bytes * 2
+  expect near_bytes * 3 >= line.received.size * 2
   _ = line.catch_up()
 }
 
 test "a far change arrives even if it's painted again and again, while the pointer moves" {
   set_time_limit(120s)
-  var line = Line(1920, 1080, Point { x: 1000, y: 600 }), round = 0
+  var line = Line.settled(1920, 1080, Point { x: 1000, y: 600 }), round = 0
   while line.home.values_in(status_bar).has(0) {
     round += 1
     line.draw([photo(preview, round), :fill(status_bar, picture.Color(round))])
     line.point_at(Point { x: 1000 + round % 2 * 40, y: 600 })
     _ = line.grant(8192)
-    expect line.bytes < 2_000_000
+    expect line.received.size < 2_000_000
   }
 
   _ = line.catch_up()
 }
 
 test "drawing that was all done before any was sent goes nearest first, however it has waited" {
-  var line = Line(1920, 1080, Point { x: 0, y: 0 })
+  var line = Line.settled(1920, 1080, Point { x: 0, y: 0 })
   near = Rect(0, 0, 320, 320)
   line.draw([photo(Rect(1600, 704, 320, 320)), photo(near)])
   expect line.catch_up().map(drawing => near.contains(drawing.target()))
@@ -245,7 +272,7 @@ test "however the workstation goes on drawing, every wrong tile gets its turn" (
 ) {
   set_time_limit(120s)
   activity = each(Activity.all)
-  var line = Line(256, 96, Point { x: 0, y: 0 }, [photo(Rect(0, 0, 256, 96))]), round = 2
+  var line = Line.settled(256, 96, Point { x: 0, y: 0 }, [photo(Rect(0, 0, 256, 96))]), round = 2
   for _ in 0..=rounds_before % 8 {
     round += 1
     line.keep_busy(activity, round)
@@ -253,7 +280,7 @@ test "however the workstation goes on drawing, every wrong tile gets its turn" (
   }
 
   line.draw([photo(Rect(200, 20, 56, 76), 2)])
-  line.bytes = 0
+  line.received = []
   tiles = List.filled_by(24, at => Rect(at % 8 * 32, at / 8 * 32, 32, 32))
   var waiting = tiles.filter(tile => not line.has_right(tile))
 
@@ -264,7 +291,7 @@ test "however the workstation goes on drawing, every wrong tile gets its turn" (
     line.keep_busy(activity, round)
     _ = line.grant(grant)
     waiting.retain(tile => not line.has_right(tile))
-    expect line.bytes < max_bytes
+    expect line.received.size < max_bytes
   }
 
   _ = line.catch_up()
@@ -279,9 +306,9 @@ test "the oldest tiles get a fifth to a third of the bytes, and 16 KB once the d
   grant: LargeGrant,
 ) {
   set_time_limit(120s)
-  var line = Line(720, 320, Point { x: 0, y: 0 }), round = 0, far_bytes = 0
+  var line = Line.settled(720, 320, Point { x: 0, y: 0 }), round = 0, far_bytes = 0
   line.draw([photo(far_area)])
-  while line.bytes < 600_000 {
+  while line.received.size < 600_000 {
     round += 1
     line.draw([photo(near_area, round)])
     far_bytes += line.grant(grant)
@@ -289,7 +316,7 @@ test "the oldest tiles get a fifth to a third of the bytes, and 16 KB once the d
       .sum(size_of)
   }
 
-  expect line.bytes / 5 <= far_bytes <= line.bytes / 3
+  expect line.received.size / 5 <= far_bytes <= line.received.size / 3
 
   line.draw([photo(near_area, 0)])
   sent = line.catch_up()
@@ -302,7 +329,7 @@ test "the oldest tiles get a fifth to a third of the bytes, and 16 KB once the d
 type Past = caught_up | new_viewer
 
 test "no share is left over from an earlier busy time" (rounds: u8) {
-  var line = Line(720, 320, Point { x: 0, y: 0 })
+  var line = Line.settled(720, 320, Point { x: 0, y: 0 })
   for round in 0..=rounds % 8 {
     line.draw([photo(near_area, 10 + round)])
     _ = line.grant(8192)
@@ -315,8 +342,7 @@ test "no share is left over from an earlier busy time" (rounds: u8) {
       _ = line.catch_up()
     }
     :new_viewer => {
-      line.desk.admit_viewer()
-      line.home = picture.black(720, 320)
+      line.replace_viewer()
       line.draw([:fill(near_area, 0)])
     }
   }
@@ -326,7 +352,7 @@ test "no share is left over from an earlier busy time" (rounds: u8) {
 }
 
 test "drawing that spoils nothing nearer sends nothing out of turn" {
-  var line = Line(720, 320, Point { x: 0, y: 0 }), sent = List<Drawing>(), round = 1
+  var line = Line.settled(720, 320, Point { x: 0, y: 0 }), sent = List<Drawing>(), round = 1
   repaints_unchanged = each(false, true)
   line.draw([photo(far_area), photo(near_area)])
   while sent.size < 36 {
@@ -341,7 +367,7 @@ test "drawing that spoils nothing nearer sends nothing out of turn" {
 }
 
 test "the share goes by age, and then by nearness to where the pointer is now" {
-  var line = Line(720, 320, Point { x: 0, y: 0 }), far_lefts = List<Int>(), round = 1
+  var line = Line.settled(720, 320, Point { x: 0, y: 0 }), far_lefts = List<Int>(), round = 1
   line.draw([photo(Rect(640, 0, 32, 32)), photo(Rect(320, 0, 96, 32)), photo(Rect(256, 0, 32, 32))])
   while far_lefts.size < 5 {
     round += 1
@@ -361,7 +387,7 @@ test "the share goes by age, and then by nearness to where the pointer is now" {
 test "a marked scroll is still copied when its turns come out of the share" {
   set_time_limit(120s)
   page = Rect(0, 128, 1024, 640)
-  var line = Line(1024, 768, Point { x: 0, y: 0 }, [photo(page)]), round = 0, page_bytes = 0
+  var line = Line.settled(1024, 768, Point { x: 0, y: 0 }, [photo(page)]), round = 0, page_bytes = 0
   line.draw([copy_to(Rect(0, 128, 1024, 632), 0, 136)])
   line.draw(List.filled_by(300, i => :fill(Rect(733 * i % 1000, 140 + 389 * i % 620, 2, 2), red)))
   while not line.has_right(page) {
@@ -372,42 +398,26 @@ test "a marked scroll is still copied when its turns come out of the share" {
   }
 }
 
-// Returns a desk whose viewer has asked for compression, and has no credit.
-fn compressing_desk(width: Int, height: Int) -> Desk {
-  var desk = Desk(0)
-  desk.hear_workstation(:screen(width, height))
-  desk.hear_viewer(:compress)
-  desk
-}
-
-fn Desk.output_for(edit self, credit: u32) -> List<u8> {
-  var output = List<u8>()
-  @hear_viewer(:credit(credit))
-  while @has_viewer_output(batch_size) { output.append(@take_viewer_output(batch_size)) }
-  output
-}
-
 test "a compressed frame costs just its own size" {
-  tile = Message.draw(plan(Rect(0, 0, 32, 32)))
-  frame = wire.encode_compressed(tile)
-  var desk = compressing_desk(32, 32)
-  desk.hear_workstation(tile)
-  expect desk.output_for(u32(7 + frame.size - 1)) == wire.encode(:screen(32, 32))
-  expect desk.output_for(1) == frame
-  expect desk.viewer.credit == 0
+  tile = plan(Rect(0, 0, 32, 32))
+  (screen, frame) = (wire.encode(:screen(32, 32)), wire.encode_compressed(:draw(tile)))
+  var line = Line(32, 32)
+  line.ask_to_compress()
+  line.draw([tile])
+  _ = line.grant(u32(7 + frame.size - 1))
+  expect line.received == screen
+  _ = line.grant(1)
+  expect line.received == screen + frame
+  expect line.desk.viewer.credit == 0
 }
 
 test "a viewer that has asked for compression still gets noise on the least credit" {
-  var desk = compressing_desk(80, 32), output = List<u8>(), grant = 3083
-  desk.hear_workstation(:draw(photo(Rect(0, 0, 80, 32))))
-  while grant > 0 {
-    received = desk.output_for(u32(grant))
-    output.extend(received)
-    grant = received.size
-  }
-
-  expect letters_of(frames_in(output)) == "SBBZ"
-  expect not picture.differ_in(desk.mirror.screen, desk.mirror.shown, Rect(0, 0, 80, 32))
+  var line = Line(80, 32), grant = 3083
+  line.ask_to_compress()
+  line.draw([photo(Rect(0, 0, 80, 32))])
+  while grant > 0 { grant = line.frames_for(u32(grant)).sum(frame => frame.size) }
+  expect letters_of(frames_in(line.received)) == "SBBZ"
+  expect line.has_right(Rect(0, 0, 80, 32)) and line.desk.mirror.shown.rows == line.home.rows
 }
 
 test "whenever a viewer asks, it's sent no more than it granted, and ends up with the picture" (
@@ -415,9 +425,8 @@ test "whenever a viewer asks, it's sent no more than it granted, and ends up wit
   grant: Grant,
   asks_at: u8,
 ) {
-  var desk = Desk(0), office = Canvas(100, 70), home = Canvas(100, 70), rng = random.new(seed)
-  var unspent = 0, has_asked = false
-  desk.hear_workstation(:screen(100, 70))
+  var line = Line(100, 70), office = Canvas(100, 70), home = Canvas(100, 70)
+  var rng = random.new(seed), unspent = 0
   for round in 0..=20 {
     drawing = if rng.below(2) == 0 {
       office.random_drawing(edit rng)
@@ -426,22 +435,18 @@ test "whenever a viewer asks, it's sent no more than it granted, and ends up wit
     }
 
     office.draw(drawing)
-    desk.hear_workstation(:draw(drawing))
-    if round == asks_at % 21 {
-      desk.hear_viewer(:compress)
-      has_asked = true
-    }
+    line.draw([drawing])
+    if round == asks_at % 21 { line.ask_to_compress() }
 
     credit: u32 = if round < 20 { grant } else { 1 << 20 }
     unspent += credit
-    for frame in frames_in(desk.output_for(credit)) {
+    for frame in line.frames_for(credit) {
       unspent -= frame.size
       expect unspent >= 0 and frame.size <= 3083
       :draw(sent) = frame.message else continue
       home.draw(sent)
       expect home.colors(sent.target()) == office.colors(sent.target())
-      if not has_asked { expect frame.letter != 'Z' }
-      if has_asked and frame.letter is 'B' | 'R' { expect frame.size + 12 > 3083 }
+      if line.has_asked_to_compress and frame.letter is 'B' | 'R' { expect frame.size + 12 > 3083 }
     }
   }
 
@@ -453,28 +458,31 @@ test "the share goes by the bytes that are sent, however well either area compre
   is_near_a_plan = each(false, true)
   busy = Rect(0, 0, 384, 384)  // Even compressed, this is more than a grant.
   far = if is_near_a_plan { photo(far_area) } else { plan(Rect(400, 0, 1200, 1200)) }
-  var desk = compressing_desk(1600, 1200), round = 0, bytes = 0, far_bytes = 0
-  desk.hear_workstation(:draw(far))
-  while bytes < 300_000 {
+  var line = Line(1600, 1200), round = 0, far_bytes = 0
+  line.ask_to_compress()
+  line.draw([far])
+  while line.received.size < 300_000 {
     round += 1
     near = if is_near_a_plan { plan(busy, round) } else { photo(busy, round) }
-    desk.hear_workstation(:draw(near))
-    for frame in frames_in(desk.output_for(2000)) {
-      bytes += frame.size
+    line.draw([near])
+    for frame in line.frames_for(2000) {
       if frame.message is :draw(sent) and far.target().overlaps(sent.target()) {
         far_bytes += frame.size
       }
     }
   }
 
-  expect bytes / 5 <= far_bytes <= bytes / 3
+  expect line.received.size / 5 <= far_bytes <= line.received.size / 3
 }
 
 test "a floor plan costs what README.md says, plain and compressed" {
   set_time_limit(120s)
-  var desk = compressing_desk(1920, 1080)
-  desk.hear_workstation(:draw(plan(Rect(0, 0, 1920, 1080))))
-  expect desk.output_for(1 << 20).size < 90_000
-  desk.admit_viewer()
-  expect desk.output_for(1 << 20).size == 245_640
+  var line = Line(1920, 1080)
+  line.ask_to_compress()
+  line.draw([plan(Rect(0, 0, 1920, 1080))])
+  _ = line.grant(1 << 20)
+  expect line.received.size < 90_000
+  line.replace_viewer()
+  _ = line.grant(1 << 20)
+  expect line.received.size == 245_640
 }
