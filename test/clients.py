@@ -85,8 +85,41 @@ def fill(x, y, width, height, color):
     return b"F" + struct.pack(">4H", x, y, width, height) + color
 
 
+def block(x, y, width, height, colors):
+    return b"B" + struct.pack(">4H", x, y, width, height) + colors
+
+
+def runs(x, y, width, height, counted_colors):
+    body = b"".join(bytes([count]) + color for count, color in counted_colors)
+    return b"R" + struct.pack(">4H", x, y, width, height) + body
+
+
 def copy(x, y, width, height, from_x, from_y):
     return b"C" + struct.pack(">6H", x, y, width, height, from_x, from_y)
+
+
+def credit(size):
+    return b"M" + struct.pack(">I", size)
+
+
+def pointer(x, y):
+    return b"P" + struct.pack(">2H", x, y)
+
+
+def button_press(number):
+    return b"K" + struct.pack(">Q2H2B", number, 0, 0, 1, 1)
+
+
+def key_press(number, key=1):
+    return b"T" + struct.pack(">Q3HB", number, 0, 0, key, 1)
+
+
+def handled(number):
+    return b"H" + struct.pack(">Q", number)
+
+
+def let_go(number):
+    return b"U" + struct.pack(">Q", number)
 
 
 def picture_after(bodies):

@@ -2,34 +2,16 @@
 # Sends the largest screen through the built relay, compressed, and unpacks it with Python's zlib,
 # which shares no code with the relay's. The screen is hatched, with a band of noise along the top.
 import functools
-import os
 import random
-import socket
 import struct
-import subprocess
 import time
 import zlib
 
+from clients import WHITE, block, button_press, credit, handled, running_relay, screen, sign_in_both
+
 SIDE = 8192
 NOISY_ROWS = 48
-WHITE, GRAY = b"\xff\xff\xff", b"\x80\x80\x80"
-ADDRESS = ("127.0.0.1", int(os.environ["PORT"]))
-
-
-def send(end, body):
-    end.write(struct.pack(">H", len(body)) + body)
-    end.flush()
-
-
-def receive(end):
-    return end.read(int.from_bytes(end.read(2), "big"))
-
-
-def sign_in(hello):
-    end = socket.create_connection(ADDRESS, timeout=60).makefile("rwb")
-    send(end, hello)
-    assert receive(end).startswith(b"O")
-    return end
+GRAY = b"\x80\x80\x80"
 
 
 def unpack(stream):
@@ -49,26 +31,24 @@ def check_picture():
     hatched = [b"".join(WHITE if (x + y) % 8 else GRAY for x in range(SIDE)) for y in range(8)]
     rows = [rng.randbytes(3 * SIDE) if y < NOISY_ROWS else hatched[y % 8] for y in range(SIDE)]
 
-    office = sign_in(b"W" + bytes(8) + b"office-0123456789")
-    home = sign_in(b"V" + b"home-0123456789ab")
-    send(office, b"S" + struct.pack(">2H", SIDE, SIDE))
+    office, home = sign_in_both()
+    office.send(screen(SIDE, SIDE))
     for y in range(0, SIDE, 2):
-        send(office, b"B" + struct.pack(">4H", 0, y, SIDE, 2) + rows[y] + rows[y + 1])
+        office.send(block(0, y, SIDE, 2, rows[y] + rows[y + 1]))
 
     # The relay has read all of the drawing once it passes on this confirmation.
-    send(home, b"K" + struct.pack(">Q2H2B", 1, 0, 0, 1, 1))
-    receive(office)
-    send(office, b"H" + struct.pack(">Q", 1))
-    assert receive(home) == b"H" + struct.pack(">Q", 1)
+    home.send(button_press(1))
+    office.receive()
+    office.send(handled(1))
+    assert home.receive() == handled(1)
 
     began = time.monotonic()
-    send(home, b"Z")
-    send(home, b"M" + struct.pack(">I", 64 << 20))
-    assert receive(home) == b"S" + struct.pack(">2H", SIDE, SIDE)
+    home.send(b"Z", credit(64 << 20))
+    assert home.receive() == screen(SIDE, SIDE)
     tiles = {(x, y) for x in range(0, SIDE, 32) for y in range(0, SIDE, 32)}
     size = 0
     while tiles:
-        frame = receive(home)
+        frame = home.receive()
         size += 2 + len(frame)
         assert 2 + len(frame) <= 3083
 
@@ -84,18 +64,5 @@ def check_picture():
     print(f"the picture took {size:,} bytes and {time.monotonic() - began:.1f} s")
 
 
-relay = subprocess.Popen(
-    [os.environ["PROGRAM"], "--listen", "%s:%d" % ADDRESS],
-    stdout=subprocess.PIPE,
-    env={
-        "WORKSTATION_TOKENS": "ann:office-0123456789",
-        "VIEWER_TOKENS": "ann:home-0123456789ab",
-        "STET_MEMORY": "1600M",
-    },
-)
-try:
-    assert relay.stdout.readline().startswith(b"listening"), "the relay didn't start"
+with running_relay():
     check_picture()
-finally:
-    relay.terminate()
-assert relay.wait(10) == 0, "the relay didn't stop cleanly"

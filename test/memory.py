@@ -3,24 +3,22 @@
 import contextlib
 import itertools
 import random
-import struct
 
-from clients import WHITE, copy, fill, picture_after, running_relay, screen
-from clients import sign_in_both, sign_in_office
+from clients import WHITE, block, copy, credit, fill, handled, key_press, picture_after, pointer
+from clients import running_relay, runs, screen, sign_in_both, sign_in_office
 
 MAX_RUNS = 65526 // 4
 
 
-def runs(top, width, height, length, colors):
+def even_runs(top, width, height, length, colors):
     whole, rest = divmod(width * height, length)
     counts = [length] * whole + [rest] * (rest > 0)
-    body = b"".join(bytes([count]) + color for count, color in zip(counts, colors))
-    return b"R" + struct.pack(">4H", 0, top, width, height) + body
+    return runs(0, top, width, height, zip(counts, colors))
 
 
 def wait_for_relay(office, home, x):
     """Returns once the relay has read all that the workstation has sent, and has answered it."""
-    move = b"P" + struct.pack(">2H", x, 0)
+    move = pointer(x, 0)
     home.send(move)
     office.send(b"Q")
     assert office.receive() == move, "the workstation was cut off"
@@ -32,7 +30,7 @@ def expect_picture(memory, bodies):
         office, home = sign_in_both()
         office.send(*bodies)
         wait_for_relay(office, home, 1)
-        home.send(b"M" + struct.pack(">I", 1 << 30))
+        home.send(credit(1 << 30))
         wanted, sent = picture_after(bodies), []
         while picture_after(sent) != wanted:
             sent.extend(home.receive_for_a_while())
@@ -46,7 +44,7 @@ def tallest_screen(memory, width):
     with running_relay(memory=memory):
         for height in range(8192, 0, -8):
             office = sign_in_office()
-            office.send(screen(width, height), b"M" + bytes(4))
+            office.send(screen(width, height), credit(0))
             answer = office.receive()
             office.close()
             if answer != b"Xtry_later":
@@ -58,14 +56,14 @@ def largest_drawings(width, height, rng):
     noise_rows = 65526 // 3 // width
     drawings = [
         fill(0, 0, width, height, rng.randbytes(3)),
-        b"B" + struct.pack(">4H", 0, 0, width, noise_rows) + rng.randbytes(3 * width * noise_rows),
+        block(0, 0, width, noise_rows, rng.randbytes(3 * width * noise_rows)),
         copy(0, 1, width, height - 1, 0, 0),
         copy(0, 0, width - 1, height, 1, 0),
     ]
     for length in [255, rng.randrange(2, 255), 1]:
         rows = min(height, MAX_RUNS * length // width)
         colors = itertools.cycle([rng.randbytes(3), WHITE])
-        drawings.append(runs(rng.randrange(height - rows + 1), width, rows, length, colors))
+        drawings.append(even_runs(rng.randrange(height - rows + 1), width, rows, length, colors))
 
     rng.shuffle(drawings)
     return drawings
@@ -78,33 +76,33 @@ def expect_goodbyes_when_full():
         rng = random.Random(1)
         office.send(screen(1920, 1080))
         for y in range(0, 32, 8):
-            office.send(b"B" + struct.pack(">4H", 0, y, 1920, 8) + rng.randbytes(3 * 1920 * 8))
+            office.send(block(0, y, 1920, 8, rng.randbytes(3 * 1920 * 8)))
 
         wait_for_relay(office, home, 1)
-        home.send(b"M" + struct.pack(">I", 7 + 60 * 3083))
+        home.send(credit(7 + 60 * 3083))
         home.receive_for_a_while()
         for y, x in itertools.product(range(32, 1080, 8), range(0, 1920, 8)):
             office.send(copy(x, y, 8, 8, rng.randrange(1912), rng.randrange(24)))
 
         wait_for_relay(office, home, 2)
-        home.send(*[b"T" + struct.pack(">Q3HB", key, 0, 0, key, 1) for key in range(1, 65536)])
-        home.send(b"M" + struct.pack(">I", 15))
+        home.send(*[key_press(key, key) for key in range(1, 65536)])
+        home.send(credit(15))
         assert home.receive().startswith(b"C")
         assert home.receive() == b"Xtry_later"
 
         # Each confirmed key takes more.
         while (body := office.receive()).startswith(b"T"):
             with contextlib.suppress(ConnectionError):
-                office.send(b"H" + body[1:9])
+                office.send(handled(int.from_bytes(body[1:9], "big")))
 
         assert body == b"Xtry_later"
 
 
 white = itertools.repeat(WHITE)
 for memory in ["44M", "52M", "60M"]:
-    expect_picture(memory, [screen(1920, 1080), runs(0, 1920, 1080, 255, white)])
+    expect_picture(memory, [screen(1920, 1080), even_runs(0, 1920, 1080, 255, white)])
 
-expect_picture("180M", [screen(3840, 2160), runs(0, 3840, 1087, 255, white)])
+expect_picture("180M", [screen(3840, 2160), even_runs(0, 3840, 1087, 255, white)])
 
 rng = random.Random(1)
 for megabytes in [32, 48, 80]:

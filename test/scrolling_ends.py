@@ -6,12 +6,11 @@ import contextlib
 import dataclasses
 import queue
 import re
-import struct
 import threading
 import time
 
-from clients import BLACK, PORT, WHITE, copy, fill, picture_after, running_relay, screen
-from clients import sign_in_both
+from clients import BLACK, PORT, WHITE, copy, credit, fill, picture_after, pointer, running_relay
+from clients import runs, screen, sign_in_both
 
 BYTES_A_SECOND, ROUND_TRIP, FIRST_GRANT = 250_000, 0.04, 16_000
 
@@ -44,11 +43,11 @@ def plan_step(width, height, step, sparseness=3):
             row[x] = 1
         rows.append(row)
 
-    runs = re.findall(b"\0{1,255}|\1{1,255}", b"".join(rows))
-    body = b"".join(bytes([len(run)]) + (BLACK if run[0] else WHITE) for run in runs)
+    stretches = re.findall(b"\0{1,255}|\1{1,255}", b"".join(rows))
+    counted_colors = [(len(stretch), BLACK if stretch[0] else WHITE) for stretch in stretches]
     return [
         copy(0, 32, width, height - 40, 0, 40),
-        b"R" + struct.pack(">4H", 0, height - 8, width, 8) + body,
+        runs(0, height - 8, width, 8, counted_colors),
         marker(step),
     ]
 
@@ -82,7 +81,7 @@ class Line:
 
     def __init__(self, home):
         self.home, self.arrivals, self.grants = home, [], queue.Queue()
-        home.send(b"M" + struct.pack(">I", FIRST_GRANT))
+        home.send(credit(FIRST_GRANT))
         for work in (self.receive, self.grant):
             threading.Thread(target=work, daemon=True).start()
 
@@ -99,7 +98,7 @@ class Line:
             while True:
                 due, size = self.grants.get()
                 time.sleep(max(0, due - time.monotonic()))
-                self.home.send(b"M" + struct.pack(">I", size))
+                self.home.send(credit(size))
 
     def all_until_quiet(self):
         count = None
@@ -131,10 +130,10 @@ def draw(size, step_of, count, rate=None, is_watched=True, port=PORT):
     steps = [step_of(*size, step) for step in range(1, count + 1)]
     with running_relay(port) as relay:
         office, home = sign_in_both(port)
-        home.send(b"P" + struct.pack(">2H", 3, 3))
+        home.send(pointer(3, 3))
         office.send(*start, b"Q")
         office.receive()
-        home.send(b"P" + struct.pack(">2H", 4, 4))
+        home.send(pointer(4, 4))
         line = Line(home) if is_watched else None
         time.sleep(0.5)
 
@@ -146,7 +145,7 @@ def draw(size, step_of, count, rate=None, is_watched=True, port=PORT):
             office.send(*step)
 
         office.send(b"Q")
-        assert office.receive() == b"P" + struct.pack(">2H", 4, 4)
+        assert office.receive() == pointer(4, 4)
         outcome = Outcome(move_after=time.monotonic() - due[-1])
         outcome.relay_time = processor_time(relay) - time_before
         arrivals = line.all_until_quiet() if line else []
