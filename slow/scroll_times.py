@@ -26,6 +26,11 @@ print(f"a burst took {alone.move_after:.1f} s with no viewer, and with one: {wat
 assert max(watched.move_after, watched.picture_after) <= 1.5 * alone.move_after
 assert watched.size < 100_000
 
+# However long a backlog lasts, the picture goes on.
+outcome = draw(SMALL, log_step, 10_000)
+print(f"a long burst: {outcome}")
+assert outcome.longest_pause < 2
+
 # README.md gives these rates. A shared machine's speed drifts, so the steady one keeps a margin.
 for size in [SMALL, LARGE]:
     for step_of in [log_step, plan_step]:

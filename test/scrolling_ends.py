@@ -115,6 +115,7 @@ class Outcome:
     relay_time: float = 0  # seconds of processor time that the relay used until then
     picture_after: float = 0  # seconds from the last step to the last frame
     oldest: float = 0  # how many seconds old the viewer's marker ever was
+    longest_pause: float = 0  # seconds without a frame, until the workstation's Q was answered
     size: int = 0  # bytes of picture
     copies: int = 0
 
@@ -161,6 +162,10 @@ def draw(size, step_of, count, rate=None, is_watched=True, port=PORT):
     outcome.picture_after = arrivals[-1].time - due[-1]
     outcome.size = sum(arrival.size for arrival in arrivals)
     outcome.copies = sum(body.startswith(b"C") for body in sent)
+
+    answered = due[-1] + outcome.move_after
+    times = [began] + [at for at, _, _ in arrivals if began < at < answered] + [answered]
+    outcome.longest_pause = max(later - earlier for earlier, later in zip(times, times[1:]))
 
     # A marker is out of date from when the next step is due.
     shown = 0

@@ -5,7 +5,7 @@ import /src/main {
   Ending, end_home, home_token, office_token, receive, send, sign_in_both, with_server,
 }
 import /src/wire { Message }
-import /test/samples { button_press, key_press, key_release, numbered_clicks }
+import /test/samples { button_press, key_press, key_release, move_to, numbered_clicks }
 
 with scenarios
 
@@ -102,6 +102,28 @@ test "a key is held again if the sign-in confirms its press, and not its release
     expect send("second office", [:workstation(1, office_token)])
       == [Message.welcome(3), :hold(16)] + typed[1..]
     expect send("third office", [:workstation(3, office_token)]) == [:welcome(3)]
+  })
+}
+
+test "a workstation with no record is told to hold a confirmed key, and can still ask for a move" {
+  with_server(() => {
+    sign_in_both(9, 9)
+    _ = send("home", [key_press(1, 16)])
+    expect send("office", [:handled(1)]) == [key_press(1, 16)]
+    expect send("office again", [:workstation(0, office_token)]) == [:welcome(1), :hold(16)]
+    expect send("office again", [:next_move]) == [move_to(10, 10)]
+  })
+}
+
+test "each key is held again once, from the lowest to the highest, however often it was pressed" {
+  with_server(() => {
+    keys: List<u16> = [65_535, 256, 256, 0, 7, 7]
+    typed = List.filled_by(6, at => key_press(at + 1, keys[at])) + [key_release(7, 7)]
+    sign_in_both(9, 9)
+    _ = send("home", typed)
+    expect receive("office") == typed
+    expect send("office again", [:workstation(7, office_token)])
+      == [:welcome(7), :hold(0), :hold(256), :hold(65_535)]
   })
 }
 

@@ -1,15 +1,16 @@
 // The viewer's picture becomes identical, starts at the pointer, and keeps within the credit.
 import random
 import tasks
-import server/scenarios
+import server/scenarios { write_bytes }
 import /src/canvas { Canvas, photo }
 import /src/geometry { Point, Rect }
 import /src/main {
   home_token, other_office_token, paint_office, picture_on_least_credit, receive, send, show,
   sign_in_both, targets_of, with_server,
 }
+import /src/run_list { Runs }
 import /src/wire { Message }
-import /test/samples { key_press, key_release, numbered_clicks }
+import /test/samples { copy_to, key_press, key_release, numbered_clicks }
 
 with scenarios
 
@@ -42,6 +43,65 @@ test "a new viewer gets the whole picture, even once the workstation has left" {
     _ = send("laptop", [:viewer(home_token)])
     expect send("laptop", [:credit(1000)]) == first
     expect receive("home") == [:goodbye(:replaced)]
+  })
+}
+
+test "the viewer gets the longest runs, however the workstation broke them up" {
+  with_server(() => {
+    whole_screen = "\0\0\0\0\0\x04\0\x02"
+    red: [u8; 3] = [255, 0, 0]
+    green: [u8; 3] = [0, 255, 0]
+    blue: [u8; 3] = [0, 0, 255]
+    drawn = concat(["\0\x19R", whole_screen, "\x02", red, "\0", green, "\x01", red, "\x05", blue])
+    sign_in_both(4, 2)
+    _ = write_bytes("office", drawn, 200ms)
+    expect write_bytes("home", wire.encode(:credit(100)), 200ms).bytes()
+      == concat([wire.encode(:screen(4, 2)), "\0\x11R", whole_screen, "\x03", red, "\x05", blue])
+  })
+}
+
+// Gives the viewer all of a screen of noise, and credit to spare. Returns what it shows.
+fn sign_in_to_noise() -> Canvas {
+  var home = Canvas(0, 0)
+  sign_in_both(130, 40)
+  office = paint_office(130, 40)
+  show(edit home, send("home", [:credit(1 << 20)]))
+  expect home == office
+  office
+}
+
+// The relay draws the first two on either side of `changes.narrow_width`, and the last two on
+// either side of the width at which it scrolls by swapping rows.
+test "a copy is passed on as it is, whether it's narrow or wide" {
+  with_server(() => {
+    var office = sign_in_to_noise(), laptop = Canvas(0, 0)
+    for moved in [
+      copy_to(Rect(0, 0, 64, 40), 1, 0),
+      copy_to(Rect(0, 0, 65, 40), 1, 0),
+      copy_to(Rect(10, 0, 97, 37), 10, 3),
+      copy_to(Rect(10, 0, 98, 37), 10, 3),
+    ] {
+      office.draw(moved)
+      expect send("office", [:draw(moved)]) == []
+      expect receive("home") == [:draw(moved)]
+    }
+
+    show(edit laptop, send("laptop", [:viewer(home_token), :credit(1 << 20)]))
+    expect laptop == office
+  })
+}
+
+test "a drawing that changes nothing sends nothing, though even an empty one has to be on screen" {
+  with_server(() => {
+    _ = sign_in_to_noise()
+    no_runs = Runs.of(Rect(130, 0, 0, 40), []) else panic("no runs cover an empty area")
+    expect send("office", [
+      :draw(:fill(Rect(0, 40, 130, 0), 7)),
+      :draw(copy_to(Rect(0, 0, 130, 40), 0, 0)),
+      :draw(:runs(no_runs)),
+    ]) == []
+    expect receive("home") == []
+    expect send("office", [:draw(:fill(Rect(0, 41, 130, 0), 7))]) == [:goodbye(:off_screen)]
   })
 }
 
