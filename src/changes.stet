@@ -1,9 +1,9 @@
 // Draws on a picture, and finds the tiles in which that changes a pixel. A scroll or a wipe leaves
 // most of a blank screen as it was, and comparing all that with the viewer's picture would take
 // longer than the drawing. Here each row is compared as it's drawn, which costs next to nothing.
-import ./damage { Tile, tile_side }
 import ./geometry { AreaCopy, Rect }
 import ./picture { Color, Drawing, Picture, agree_in }
+import ./tile { Tile, tile_side, tiles_in }
 
 // A drawing that's no wider is quicker to draw whole.
 const narrow_width = 2 * tile_side
@@ -31,7 +31,7 @@ pub fn anywhere_in(area: Rect) -> List<Change> {
     if tile.area().overlaps(area) { names(result, tile) }
   }
 
-  damage.tiles_in(area).map(tile => Change { tile, sample: none })
+  tiles_in(area).map(tile => Change { tile, sample: none })
 }
 
 // Returns the tiles that may have changed.
@@ -120,7 +120,7 @@ fn Changes.note(edit self, picture: Picture, area: Rect, line: [Color]) -> Bool 
   if not @band.contains(area) {
     top = area.top / tile_side * tile_side
     @band = Rect { ..area, top, bottom: top + tile_side }
-    @unchanged = damage.tiles_in(area)
+    @unchanged = tiles_in(area)
   }
 
   if @unchanged.is_empty() { return true }

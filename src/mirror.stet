@@ -5,11 +5,12 @@
 // viewer costs no more memory than a fast one.
 import ./changes
 import ./copies { Copies }
-import ./damage { Damage, Tile }
+import ./damage { Damage }
 import ./geometry { Coordinate, Point, Rect }
 import ./paint
 import ./picture { Drawing, Picture }
 import ./share { FrameSize, Share }
+import ./tile { Tile }
 import ./waits { Waits, is_wrong }
 
 // A Mirror holds 12 bytes for a pixel, and the allocator adds up to a quarter to each row.

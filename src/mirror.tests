@@ -1,6 +1,7 @@
 import random
 import ./canvas { Canvas, photo, plan }
 import ./geometry { Rect }
+import ./tile { tiles_in }
 import ./wire
 import /test/samples { copy_to }
 
@@ -333,7 +334,7 @@ fn Bench.wrong_pixels(self, tile: Tile) -> List<Rect> {
 // The screen has to be one tile wide, so that no two tiles are equally near.
 fn Bench.take_turns(edit self) -> List<Turn> {
   var turns = List<Turn>()
-  tiles = damage.tiles_in(Rect(0, 0, @office.width, @office.height))
+  tiles = tiles_in(Rect(0, 0, @office.width, @office.height))
   for tile in tiles.sorted_by(tile => tile.distance_from(@pointer)) {
     loop {
       pixels = @wrong_pixels(tile)

@@ -3,10 +3,10 @@
 //
 // A pixel's origin travels with it. So ten scrolls leave the same origins as one long one, and
 // painting over a copy cuts a hole in it.
-import ./damage { tile_side }
 import ./geometry { AreaCopy, Coordinate, Rect }
 import ./grid { Grid }
 import ./picture { Drawing, Picture }
+import ./tile { tile_side }
 
 // A tile that has been shredded finer than this takes long to search, and is better painted.
 const max_pieces_across_tile = 6

@@ -1,7 +1,7 @@
 // Chooses the fill or the block that puts part of the viewer's picture right.
-import ./damage { tile_side }
 import ./geometry { Coordinate, Rect }
 import ./picture { Block, Color, Drawing, Picture }
+import ./tile { tile_side }
 
 // Returns a painting that makes all of `wrong` right. A fill may spread beyond it, but not over
 // anything for which `is_reserved` is true.

@@ -3,9 +3,9 @@
 // Time is counted in the workstation's drawings, so tiles that one drawing spoils wait equally
 // long.
 import ./changes { Change }
-import ./damage { Tile }
 import ./geometry { Point, Rect }
 import ./picture { Drawing, Picture }
+import ./tile { Tile }
 
 pub spec fn is_wrong(screen: Picture, shown: Picture, tile: Tile) -> Bool {
   not picture.agree_in(screen, shown, tile.area().clipped_to(screen.bounds()))
