@@ -7,18 +7,22 @@ const max_frame_size = enough_credit
 const in_turn_for_each = 3
 
 // The relay can't tell which drawing is the last, so no more than this goes out of turn after any.
-pub const max_run = 16_000
+pub const max_out_of_turn = 16_000
 
 pub type FrameSize = Int where 0 <= it <= max_frame_size
-type Run = Int where 0 <= it <= max_run
+type BytesOutOfTurn = Int where 0 <= it <= max_out_of_turn
 
 pub spec data Totals { in_turn: Int, out_of_turn: Int }
 
 pub type Share {
   earned: Int = 0,  // bytes that have gone in turn, and haven't yet been matched
-  pub readonly since_drawing: Run = 0,  // bytes out of turn since the workstation drew
-  pub readonly since_overtaking: Run = max_run,  // and since newer drawing went ahead of older
-  copied: Int = 0,  // and since any of them was painting
+
+  // These count the bytes out of turn since the workstation drew, since newer drawing went ahead of
+  // older, and since any of them was painting.
+  pub readonly since_drawing: BytesOutOfTurn = 0,
+  pub readonly since_overtaking: BytesOutOfTurn = max_out_of_turn,
+  copied: Int = 0,
+
   pub readonly totals: ProofOnly<Totals> = proof_only(Totals { in_turn: 0, out_of_turn: 0 }),
 }
   claim 0 <= @copied < 2 * max_frame_size
@@ -27,10 +31,10 @@ pub type Share {
   claim 3 * @totals.out_of_turn + @earned <= @totals.in_turn
   claim 0 <= @earned < 4 * max_frame_size
 
-  // Only the workstation's drawing makes room for another run.
+  // Only the workstation's drawing lets more bytes go out of turn.
   claim every method except [note_drawing] { @has_counted_since(old self) }
 
-// Is true if all that has gone out of turn since `earlier` counts toward the run.
+// Is true if all that has gone out of turn since `earlier` counts toward the limit.
 pub spec fn Share.has_counted_since(self, earlier: Share) -> Bool {
   @since_drawing - earlier.since_drawing == @totals.out_of_turn - earlier.totals.out_of_turn
 }
@@ -48,7 +52,7 @@ pub fn Share.new() -> Share { Share {} }
 // Is true if the next frame goes out of turn. It's earned first, whatever its size turns out to be.
 pub fn Share.is_due(self) -> Bool {
   @earned >= in_turn_for_each * max_frame_size
-    and max(@since_drawing, @since_overtaking) + max_frame_size <= max_run
+    and max(@since_drawing, @since_overtaking) + max_frame_size <= max_out_of_turn
 }
 
 // A copy needn't finish a tile, and a workstation can go on making more. So once they have cost
