@@ -60,13 +60,7 @@ pub fn Mirror.reset_viewer(edit self) {
 
   @shown.fill(@shown.bounds(), 0)
   @damage.mark(@screen.bounds())
-  @waits = Waits()
-  @waits.note_drawing(
-    @screen,
-    @shown,
-    :fill(@screen.bounds(), 0),
-    changes.anywhere_in(@screen.bounds()),
-  )
+  @waits = Waits.for_new_viewer(@screen, @shown)
   @share = Share()
 }
 

@@ -28,6 +28,16 @@ pub type Waits {
 
 pub fn Waits.new() -> Waits { Waits {} }
 
+// Every tile that's wrong begins to wait at the same time.
+pub fn Waits.for_new_viewer(screen: Picture, shown: Picture) -> Waits {
+  proved require shown.bounds() == screen.bounds()
+  claim result.fits(screen, shown)
+
+  var waits = Waits { now: 1 }
+  _ = waits.check_again(screen, shown, screen.bounds(), changes.anywhere_in(screen.bounds()))
+  waits
+}
+
 // Is true if just the wrong tiles are waiting.
 pub spec fn Waits.fits(self, screen: Picture, shown: Picture) -> Bool {
   every tile: Tile { @tiles.has(tile) == is_wrong(screen, shown, tile) }
