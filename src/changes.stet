@@ -1,6 +1,10 @@
 // Draws on a picture, and finds the tiles in which that changes a pixel. A scroll or a wipe leaves
 // most of a blank screen as it was, and comparing all that with the viewer's picture would take
 // longer than the drawing. Here each row is compared as it's drawn, which costs next to nothing.
+//
+// That's why this draws all four kinds again, where `Drawing.apply_to` draws each one whole. A row
+// has to be compared before it's overwritten. The comparing would only slow down a narrow drawing,
+// or one on the viewer's picture, so those go through `apply_to`.
 import ./geometry { AreaCopy, Rect }
 import ./picture { Color, Drawing, Picture, agree_in }
 import ./tile { Tile, tile_side, tiles_in }
@@ -65,16 +69,11 @@ pub fn draw(drawing: Drawing, edit picture: Picture) -> List<Change> {
       line = block.colors[start..start + area.width()]
       if changes.note(picture, area.row(y), line) { picture.put(area.row(y), line) }
     }
-    :runs(runs) => {
-      var reader = runs.reader()
-      for y in area.top..area.bottom {
-        invariant reader.remaining() == runs.colors()[(y - area.top) * area.width()..]
-        invariant drawing.has_drawn_above(y, old picture, picture)
+    :runs(runs) => runs.each_row((y, line) => {
+      invariant drawing.has_drawn_above(y, old picture, picture)
 
-        line = reader.next(area.width())
-        if changes.note(picture, area.row(y), line) { picture.put(area.row(y), line) }
-      }
-    }
+      if changes.note(picture, area.row(y), line) { picture.put(area.row(y), line) }
+    })
     :area_copy(area_copy) => for step in 0..area.height() {
       invariant has_copied(area_copy, step, old picture, picture)
 

@@ -132,6 +132,7 @@ pub spec fn Drawing.is_needed(self, screen: Picture, shown: Picture) -> Bool {
   not agree_in(screen, shown, @target())
 }
 
+// Draws it whole, in the quickest way. `changes.draw` is for when the changed tiles are wanted.
 pub fn Drawing.apply_to(self, edit picture: Picture) {
   require @is_inside(picture.bounds())
   claim @turns(old picture, picture)
@@ -139,20 +140,11 @@ pub fn Drawing.apply_to(self, edit picture: Picture) {
   match self {
     :fill(area, color) => picture.fill(area, color)
     :block(block) => picture.put(block.area, block.colors)
-    :runs(runs) => put_runs(edit picture, runs)
+    :runs(runs) => runs.each_row((y, line) => {
+      invariant @has_drawn_above(y, old picture, picture)
+
+      picture.put(runs.area.row(y), line)
+    })
     :area_copy(area_copy) => picture.copy_area(area_copy)
-  }
-}
-
-fn put_runs(edit picture: Picture, runs: Runs) {
-  require picture.bounds().contains(runs.area)
-  claim Drawing.runs(runs).turns(old picture, picture)
-
-  var reader = runs.reader()
-  for y in runs.area.top..runs.area.bottom {
-    invariant reader.remaining() == runs.colors()[(y - runs.area.top) * runs.area.width()..]
-    invariant Drawing.runs(runs).has_drawn_above(y, old picture, picture)
-
-    picture.put(runs.area.row(y), reader.next(runs.area.width()))
   }
 }

@@ -24,13 +24,21 @@ pub fn Runs.of(area: Rect, take list: List<Run>) -> Runs? {
 
 pub spec fn Runs.colors(self) -> List<Color> { @list.flat_map(run_colors) }
 
-pub type Reader { rest: [Run], spare: List<Color> = [] }
+// Calls `visit` with each row's y and its colors, from the top down.
+pub fn Runs.each_row(self, visit: fn(Int, [Color])) {
+  var reader = Reader { rest: @list }
+  for y in @area.top..@area.bottom {
+    invariant reader.remaining() == @colors()[(y - @area.top) * @area.width()..]
 
-pub fn Runs.reader(self) -> Reader { Reader { rest: @list } }
+    visit(y, reader.next(@area.width()))
+  }
+}
 
-pub spec fn Reader.remaining(self) -> List<Color> { @spare + @rest.flat_map(run_colors) }
+type Reader { rest: [Run], spare: List<Color> = [] }
 
-pub fn Reader.next(edit self, count: Coordinate) -> List<Color> {
+spec fn Reader.remaining(self) -> List<Color> { @spare + @rest.flat_map(run_colors) }
+
+fn Reader.next(edit self, count: Coordinate) -> List<Color> {
   proved require count <= @remaining().size
   claim result.size == count and (old self).remaining() == result + @remaining()
 
