@@ -76,7 +76,8 @@ fn longest_wait(
 
   var longest = 0s
   for round in 0..12 {
-    // The second round finds a plan made, and the workstation has more to read than one turn takes.
+    // The second round finds copies waiting, and the workstation has more to read than one turn
+    // takes.
     for _ in 0..3 {
       if sequel is :scrolls { send(edit office, :draw(scroll(screen))) }
       if sequel is :erases and round == 1 { send(edit office, :draw(:fill(screen, 0))) }

@@ -95,7 +95,7 @@ pub fn photo(area: Rect, seed: Int = 1) -> Drawing {
 
 // Part of an architect's plan that has been scrolled up by `scrolled` pixels. It's white with thin
 // black lines, so unrelated areas often match.
-pub fn plan(area: Rect, scrolled: Int = 0) -> Drawing {
+pub fn floor_plan(area: Rect, scrolled: Int = 0) -> Drawing {
   colors = List.filled_by(area.pixel_count(), at => {
     (x, y) = (area.left + at % area.width(), area.top + at / area.width() + scrolled)
     is_upright = x % 47 == 5 and (y + x * 7) % 111 < 50
@@ -152,7 +152,7 @@ pub fn Canvas.random_drawing(self, edit rng: Rng) -> Drawing {
 pub fn Canvas.random_drafting(self, edit rng: Rng) -> Drawing {
   match rng.below(5) {
     0 => :fill(@random_area(edit rng), 0xff_ff_ff)
-    1 | 2 => plan(@random_area(edit rng), rng.below(1000))
+    1 | 2 => floor_plan(@random_area(edit rng), rng.below(1000))
     else =>
       copy_to(Rect(rng.below(7), rng.below(7), @width - 6, @height - 6), rng.below(7), rng.below(7))
   }

@@ -3,20 +3,20 @@
 import ./geometry { AreaCopy, Coordinate, Rect }
 import ./origins { Origins, is_source_current }
 import ./picture { Drawing, Picture }
-import ./plan { Plan }
+import ./schedule { Schedule }
 
 const min_pixels = 64  // A smaller copy saves next to nothing.
 
-// This bounds a plan's memory. A screen of 1920 by 1080 has no room for so many.
-const max_planned = 32_768
+// This bounds the schedule's memory. A screen of 1920 by 1080 has no room for so many.
+const max_scheduled = 32_768
 
 pub type Copies {
   origins: Origins,
-  planned: Plan = Plan(),    // These were valid when found, and may have been spoiled since.
+  schedule: Schedule = Schedule(),  // These were valid when found, and may have been spoiled since.
   unsearched: Rect? = none,  // holds all that the workstation has copied to since then
-  painted: Rect? = none,     // and all that it has painted since the oldest of them was found
+  painted: Rect? = none,  // and all that it has painted since the oldest of them was found
 }
-  claim every _, area_copy in @planned.copies { area_copy.is_inside(@origins.bounds()) }
+  claim every _, area_copy in @schedule.copies { area_copy.is_inside(@origins.bounds()) }
   claim if @unsearched is some(area) { @origins.bounds().contains(area) }
 
 pub fn Copies.new(width: Coordinate, height: Coordinate) -> Copies {
@@ -50,13 +50,13 @@ pub fn Copies.settle(edit self, area: Rect) {
 pub fn Copies.pass_over(edit self, area: Rect) {
   require @bounds().contains(area)
 
-  if not @planned.covers(area) { @settle(area) }
+  if not @schedule.covers(area) { @settle(area) }
 }
 
 // The viewer has caught up, so any copies that are left weren't needed.
-pub fn Copies.drop_plans(edit self) { @planned = Plan() }
+pub fn Copies.clear_schedule(edit self) { @schedule = Schedule() }
 
-pub fn Copies.has_plans_for(self, area: Rect) -> Bool { @planned.touches(area) }
+pub fn Copies.has_any_touching(self, area: Rect) -> Bool { @schedule.touches(area) }
 
 // Returns a copy to send before the `wrong` part of `area` is painted. It puts some of that part
 // right, takes pixels out of it before they're lost, or has to go ahead of a copy that does.
@@ -72,60 +72,61 @@ pub fn Copies.next_for(
   claim if result is some(area_copy) { Drawing.area_copy(area_copy).is_current(screen, shown) }
   claim if result is some(area_copy) { Drawing.area_copy(area_copy).is_needed(screen, shown) }
 
-  if @unsearched.take() is some(unsearched) { @plan_again(screen, shown, unsearched) }
+  if @unsearched.take() is some(unsearched) { @search_again(screen, shown, unsearched) }
 
   part = try wrong
   painted = @painted
-  while @planned.first_for(
+  while @schedule.first_for(
     part,
     within => picture.differ_in(screen, shown, within),
-    planned => painted?.overlaps(planned.target) == true
-      and not is_worth_sending(screen, shown, planned),
+    scheduled => painted?.overlaps(scheduled.target) == true
+      and not is_worth_sending(screen, shown, scheduled),
   ) is some(chosen) {
     decreases @useless_count(screen, shown)
 
     if is_worth_sending(screen, shown, chosen) { return chosen }
 
     // It has been sent, or spoiled. Part of it may still be valid.
-    @planned.remove(chosen)
-    @plan(screen, shown, chosen.target)
+    @schedule.remove(chosen)
+    @search(screen, shown, chosen.target)
   }
 
-  // A source that was out of date when the plan was made may have been sent since.
+  // A source that was out of date at the last search may have been sent since.
   found = @origins.find_copies(screen, shown, area, min_pixels)
   found.first_where(area_copy => is_worth_sending(screen, shown, area_copy))
 }
 
-fn Copies.plan_again(edit self, screen: Picture, shown: Picture, unsearched: Rect) {
+fn Copies.search_again(edit self, screen: Picture, shown: Picture, unsearched: Rect) {
   proved require screen.bounds() == @bounds(), shown.bounds() == @bounds()
   proved require @bounds().contains(unsearched)
 
   // Copies that reach into the area are found again whole. If that draws in more, or if a large new
   // copy might be left out for lack of room, it's simplest to start afresh.
   var area = @extended_over_targets(unsearched, unsearched)
-  if @extended_over_targets(area, area) != area or @planned.copies.size > max_planned / 2 {
+  if @extended_over_targets(area, area) != area or @schedule.copies.size > max_scheduled / 2 {
     area = @extended_over_targets(area, @bounds())
   }
 
-  @planned.clear(area)
-  if @planned.copies.is_empty() { @painted = none }
-  @plan(screen, shown, area)
+  @schedule.clear(area)
+  if @schedule.copies.is_empty() { @painted = none }
+  @search(screen, shown, area)
 }
 
-// Extends `area` over each of the plan's targets that overlaps `within`.
+// Extends `area` over each of the schedule's targets that overlaps `within`.
 fn Copies.extended_over_targets(self, area: Rect, within: Rect) -> Rect {
   proved require @bounds().contains(area)
   claim @bounds().contains(result)
 
   var extended = area
-  for _, planned in @planned.copies {
-    if planned.target.overlaps(within) { extended = extended.extended_over(planned.target) }
+  for _, scheduled in @schedule.copies {
+    if scheduled.target.overlaps(within) { extended = extended.extended_over(scheduled.target) }
   }
 
   extended
 }
 
-fn Copies.plan(edit self, screen: Picture, shown: Picture, area: Rect) {
+// Schedules the copies into the area that are worth sending, the largest first.
+fn Copies.search(edit self, screen: Picture, shown: Picture, area: Rect) {
   proved require screen.bounds() == @bounds(), shown.bounds() == @bounds()
   proved require @bounds().contains(area)
   claim @useless_count(screen, shown) <= (old self).useless_count(screen, shown)
@@ -133,13 +134,13 @@ fn Copies.plan(edit self, screen: Picture, shown: Picture, area: Rect) {
   var found = @origins.find_copies(screen, shown, area, min_pixels)
   found.sort_by_int(area_copy => -area_copy.target.pixel_count())
   for area_copy in found {
-    if @planned.copies.size >= max_planned { break }
-    if is_worth_sending(screen, shown, area_copy) { @planned.add(area_copy) }
+    if @schedule.copies.size >= max_scheduled { break }
+    if is_worth_sending(screen, shown, area_copy) { @schedule.add(area_copy) }
   }
 }
 
 spec fn Copies.useless_count(self, screen: Picture, shown: Picture) -> Int {
-  @planned.copies.values().count(planned => is_useless(screen, shown, planned))
+  @schedule.copies.values().count(scheduled => is_useless(screen, shown, scheduled))
 }
 
 spec fn is_useless(screen: Picture, shown: Picture, area_copy: AreaCopy) -> Bool {

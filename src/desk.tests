@@ -1,6 +1,6 @@
 // Tests of what the picture costs in bytes: its copies, the share, and compression.
 import random
-import ./canvas { Canvas, Frame, frames_in, letters_of, photo, plan }
+import ./canvas { Canvas, Frame, floor_plan, frames_in, letters_of, photo }
 import ./picture { Drawing, Picture }
 import /test/samples { copy_to }
 
@@ -125,7 +125,7 @@ test "marks on a scrolled photo don't cost the photo again" {
   }
 }
 
-type Background = photo | plan
+type Background = photo | floor_plan
 type MarkCount = Int where 0 <= it <= 600
 type Shift = Int where 0 <= it <= 16
 
@@ -145,7 +145,7 @@ test "marks on a scroll cost about what they and the scroll cost apart" (
   whole = Rect(0, 0, 1024, 768)
   pointer = Point { x: rng.below(1024), y: rng.below(768) }
   settled = Line.settled(1024, 768, pointer, [
-    if background is :photo { photo(whole) } else { plan(whole) },
+    if background is :photo { photo(whole) } else { floor_plan(whole) },
   ])
   scroll = [copy_to(Rect(8, 8, 1008, 752), x, y)]
   marks = List.filled_by(count, _ => {
@@ -171,7 +171,7 @@ test "only the smallest copies are painted when more than 32,768 are waiting" {
     for x in 0..2048 by 8 { line.draw([copy_to(Rect(0, 0, 8, 8), x, y)]) }
   }
 
-  // With the plan full, the workstation wipes the small copies' source, and makes a large one.
+  // With the schedule full, the workstation wipes the small copies' source, and makes a large one.
   large = copy_to(Rect(100, 1, 1900, 119), 100, 0)
   expect line.grant(0) == []
   line.draw([:fill(Rect(0, 0, 8, 8), red), large])
@@ -399,7 +399,7 @@ test "a marked scroll is still copied when its turns come out of the share" {
 }
 
 test "a compressed frame costs just its own size" {
-  tile = plan(Rect(0, 0, 32, 32))
+  tile = floor_plan(Rect(0, 0, 32, 32))
   (screen, frame) = (wire.encode(:screen(32, 32)), wire.encode_compressed(:draw(tile)))
   var line = Line(32, 32)
   line.ask_to_compress()
@@ -457,13 +457,13 @@ test "the share goes by the bytes that are sent, however well either area compre
   set_time_limit(120s)
   is_near_a_plan = each(false, true)
   busy = Rect(0, 0, 384, 384)  // Even compressed, this is more than a grant.
-  far = if is_near_a_plan { photo(far_area) } else { plan(Rect(400, 0, 1200, 1200)) }
+  far = if is_near_a_plan { photo(far_area) } else { floor_plan(Rect(400, 0, 1200, 1200)) }
   var line = Line(1600, 1200), round = 0, far_bytes = 0
   line.ask_to_compress()
   line.draw([far])
   while line.received.size < 300_000 {
     round += 1
-    near = if is_near_a_plan { plan(busy, round) } else { photo(busy, round) }
+    near = if is_near_a_plan { floor_plan(busy, round) } else { photo(busy, round) }
     line.draw([near])
     for frame in line.frames_for(2000) {
       if frame.message is :draw(sent) and far.target().overlaps(sent.target()) {
@@ -479,7 +479,7 @@ test "a floor plan costs what README.md says, plain and compressed" {
   set_time_limit(120s)
   var line = Line(1920, 1080)
   line.ask_to_compress()
-  line.draw([plan(Rect(0, 0, 1920, 1080))])
+  line.draw([floor_plan(Rect(0, 0, 1920, 1080))])
   _ = line.grant(1 << 20)
   expect line.received.size < 90_000
   line.replace_viewer()

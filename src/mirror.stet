@@ -156,12 +156,12 @@ pub fn Mirror.step(edit self, pointer: Point) -> Drawing? {
   }
 
   if wrong is some(part) {
-    return paint.repair(@screen, @shown, part, beyond => @copies.has_plans_for(beyond))
+    return paint.repair(@screen, @shown, part, beyond => @copies.has_any_touching(beyond))
   }
 
   @copies.pass_over(area)
   @damage.clear(tile)
-  if @is_settled() { @copies.drop_plans() }
+  if @is_settled() { @copies.clear_schedule() }
   none
 }
 

@@ -1,5 +1,5 @@
 import random
-import ./canvas { Canvas, photo, plan }
+import ./canvas { Canvas, floor_plan, photo }
 import ./geometry { Rect }
 import ./tile { tiles_in }
 import ./wire
@@ -255,13 +255,13 @@ fn bytes_of(sent: [Drawing]) -> Int { sent.sum(drawing => wire.encode(:draw(draw
 // repainted.
 fn sent_for_scrolled_plan(scrolls: Int, pointer: Point) -> List<Drawing> {
   var bench = Bench(160, 288)
-  bench.draw(plan(Rect(0, 0, 160, 288)))
+  bench.draw(floor_plan(Rect(0, 0, 160, 288)))
   _ = bench.settle()
-  if scrolls == 0 { bench.draw(plan(Rect(0, 0, 160, 288), 120)) }
+  if scrolls == 0 { bench.draw(floor_plan(Rect(0, 0, 160, 288), 120)) }
   for done in 1..=scrolls {
     step = 120 / scrolls
     bench.draw(copy_to(Rect(0, step, 160, 288 - step), 0, 0))
-    bench.draw(plan(Rect(0, 288 - step, 160, step), done * step))
+    bench.draw(floor_plan(Rect(0, 288 - step, 160, step), done * step))
   }
 
   bench.pointer = pointer
@@ -358,7 +358,7 @@ test "a copy only goes in a tile's turn if that needs it, or would otherwise spo
   _ = bench.settle()
 
   // The screen is mostly blank, so its scroll leaves many tiles as they were. The marks may come
-  // once the copies have been planned.
+  // once the copies have been scheduled.
   bench.draw(copy_to(Rect(0, 5, 32, 190), 0, rng.below(11)))
   if each(false, true) {
     _ = bench.mirror.next_drawing(Point { x: 0, y: rng.below(200) })
@@ -388,7 +388,7 @@ type Work = photos | plans
 
 fn interleave(work: Work, steps: [Step], seed: u32) {
   var bench = Bench(75, 40), rng = random.new(seed)
-  if work is :plans { bench.draw(plan(Rect(0, 0, 75, 40))) }
+  if work is :plans { bench.draw(floor_plan(Rect(0, 0, 75, 40))) }
   for step in steps {
     match step {
       :draw => for _ in 0..=rng.below(3) {

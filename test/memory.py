@@ -70,7 +70,7 @@ def largest_drawings(width, height, rng):
 
 
 def expect_goodbyes_when_full():
-    """Keys, and then a plan of 7 MB, take more than the screen has left. Both ends have to be told."""
+    """Keys, and then 7 MB of copies, take more than the screen has left. Both ends have to be told."""
     with running_relay(memory="44M"):
         office, home = sign_in_both()
         rng = random.Random(1)

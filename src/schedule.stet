@@ -10,7 +10,7 @@ fn id_of(area_copy: AreaCopy) -> Id { Id(area_copy.target.top * max_side + area_
 // its target that may still hold such sources. Entries are only removed from the end.
 type Chain = Map<Id, Rect>
 
-pub type Plan {
+pub type Schedule {
   pub readonly copies: Map<Id, AreaCopy> = Map(),
   sources: RectIndex = RectIndex(),
   targets: RectIndex = RectIndex(),
@@ -22,16 +22,16 @@ pub type Plan {
 }
   claim every id, area_copy in @copies { id == id_of(area_copy) }
 
-pub fn Plan.new() -> Plan { Plan {} }
+pub fn Schedule.new() -> Schedule { Schedule {} }
 
-pub fn Plan.add(edit self, area_copy: AreaCopy) {
+pub fn Schedule.add(edit self, area_copy: AreaCopy) {
   id = id_of(area_copy)
   @copies[id] = area_copy
   @sources.add(id, area_copy.source)
   @targets.add(id, area_copy.target)
 }
 
-pub fn Plan.remove(edit self, area_copy: AreaCopy) {
+pub fn Schedule.remove(edit self, area_copy: AreaCopy) {
   id = id_of(area_copy)
   @copies.swap_remove(id)
   @sources.remove(id, area_copy.source)
@@ -40,8 +40,8 @@ pub fn Plan.remove(edit self, area_copy: AreaCopy) {
   cut_at(edit @other_chain, id)
 }
 
-// Removes the copies whose targets overlap the area, so that it can be planned afresh.
-pub fn Plan.clear(edit self, area: Rect) {
+// Removes the copies whose targets overlap the area, so that it can be searched afresh.
+pub fn Schedule.clear(edit self, area: Rect) {
   for area_copy in @copies.values() {
     if area_copy.target.overlaps(area) { @remove(area_copy) }
   }
@@ -50,19 +50,19 @@ pub fn Plan.clear(edit self, area: Rect) {
   @other_chain.clear()
 }
 
-pub fn Plan.touches(self, area: Rect) -> Bool {
+pub fn Schedule.touches(self, area: Rect) -> Bool {
   @sources.find(area, _ => true) is not none or @targets.find(area, _ => true) is not none
 }
 
 // Is true if one copy's target holds the whole area.
-pub fn Plan.covers(self, area: Rect) -> Bool {
+pub fn Schedule.covers(self, area: Rect) -> Bool {
   @targets.find(area, id => @copies.get(id)?.target.contains(area) == true) is not none
 }
 
 // Returns the copy that goes first, of those that have to go before `wrong` is painted. In a
 // circle, as when two areas have swapped places, one goes anyway and spoils another. Nothing is put
 // ahead of a copy that's been painted over, so that one is returned itself.
-pub fn Plan.first_for(
+pub fn Schedule.first_for(
   edit self,
   wrong: Rect,
   has_wrong_pixel: fn(Rect) -> Bool,
@@ -100,13 +100,13 @@ pub fn Plan.first_for(
 }
 
 // Is true if the chain's first copy puts some of `wrong` right, or takes pixels out of it.
-fn Plan.leads_to(self, chain: Chain, wrong: Rect, has_wrong_pixel: fn(Rect) -> Bool) -> Bool {
+fn Schedule.leads_to(self, chain: Chain, wrong: Rect, has_wrong_pixel: fn(Rect) -> Bool) -> Bool {
   if chain.is_empty() { return false }
   id = chain.key_at(0)
   @copies.get(id)?.source.overlaps(wrong) == true or @mends(id, wrong, has_wrong_pixel)
 }
 
-fn Plan.mends(self, id: Id, wrong: Rect, has_wrong_pixel: fn(Rect) -> Bool) -> Bool {
+fn Schedule.mends(self, id: Id, wrong: Rect, has_wrong_pixel: fn(Rect) -> Bool) -> Bool {
   @copies.get(id) is some(area_copy) and has_wrong_pixel(area_copy.target.clipped_to(wrong))
 }
 

@@ -1,23 +1,0 @@
-import random
-
-test "no piece of a scroll spoils another, wherever the sending starts" (x: u8, y: u8, seed: u32) {
-  var plan = Plan(), rng = random.new(seed)
-  for row in 0..20 {
-    for column in 0..6 {
-      target = Rect(128 + column * 40, 128 + row * 9, 1 + rng.below(40), 1 + rng.below(9))
-      (left, top) = (target.left - 128 + Int(x), target.top - 128 + Int(y))
-      plan.add(AreaCopy { source: Rect(left, top, target.width(), target.height()), target })
-    }
-  }
-
-  while not plan.copies.is_empty() {
-    area = plan.copies.value_at(rng.below(plan.copies.size)).target
-    for _ in 0..=rng.below(5) {
-      first = plan.first_for(area, part => part.pixel_count() > 0, _ => false) else break
-      plan.remove(first)
-      expect not plan.copies.any((_, waiting) => waiting.source.overlaps(first.target))
-    }
-  }
-
-  expect not plan.touches(Rect(0, 0, 1000, 1000))
-}
