@@ -77,10 +77,10 @@ pub fn Copies.next_for(
   part = try wrong
   painted = @painted
   while @schedule.first_for(
+    screen,
+    shown,
     part,
-    within => picture.differ_in(screen, shown, within),
-    scheduled => painted?.overlaps(scheduled.target) == true
-      and not is_worth_sending(screen, shown, scheduled),
+    scheduled => is_painted_over(screen, shown, scheduled, painted),
   ) is some(chosen) {
     decreases @useless_count(screen, shown)
 
@@ -148,6 +148,14 @@ spec fn is_useless(screen: Picture, shown: Picture, area_copy: AreaCopy) -> Bool
 
   drawing = Drawing.area_copy(area_copy)
   not (drawing.is_current(screen, shown) and drawing.is_needed(screen, shown))
+}
+
+// Comparing the pixels of every copy in a long chain would hold up clicks. So a copy is only
+// compared if it lands in `painted`, which holds all that the workstation may have painted over.
+fn is_painted_over(screen: Picture, shown: Picture, area_copy: AreaCopy, painted: Rect?) -> Bool {
+  require shown.bounds() == screen.bounds(), area_copy.is_inside(screen.bounds())
+
+  painted?.overlaps(area_copy.target) == true and not is_worth_sending(screen, shown, area_copy)
 }
 
 fn is_worth_sending(screen: Picture, shown: Picture, area_copy: AreaCopy) -> Bool {

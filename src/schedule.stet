@@ -1,6 +1,7 @@
 // Holds the copies that are waiting to be sent, and orders them so that they don't spoil each
 // other.
 import ./geometry { AreaCopy, Rect, max_side }
+import ./picture { Picture }
 import ./rect_index { Id, RectIndex, cell_side }
 
 // No two of the targets overlap, so a target's corner tells its copy apart.
@@ -64,50 +65,90 @@ pub fn Schedule.covers(self, area: Rect) -> Bool {
 // ahead of a copy that's been painted over, so that one is returned itself.
 pub fn Schedule.first_for(
   edit self,
+  screen: Picture,
+  shown: Picture,
   wrong: Rect,
-  has_wrong_pixel: fn(Rect) -> Bool,
   is_painted_over: fn(AreaCopy) -> Bool,
 ) -> AreaCopy? {
+  proved require screen.bounds().contains(wrong), shown.bounds().contains(wrong)
   claim identical(@copies, old @copies)
   claim if result is some(area_copy) { @copies.get(id_of(area_copy)) == area_copy }
 
-  var is_last_new = false
-  if @leads_to(@other_chain, wrong, has_wrong_pixel) { swap(edit @chain, edit @other_chain) }
-  if not @leads_to(@chain, wrong, has_wrong_pixel) {
-    mending = @targets.find(wrong, id => @mends(id, wrong, has_wrong_pixel))
-    id = try (mending else @sources.find(wrong, _ => true))
-    target = (try @copies.get(id)).target
-    if not @chain.is_empty() { swap(edit @chain, edit @other_chain) }
-    @chain = Map.of_pairs([(id, target)])
-    is_last_new = true
+  if @resume_chain(screen, shown, wrong) {
+    // A chain is resumed for each frame, so the copy that it ends in isn't checked again.
+    @extend_chain(@next_ahead() else return @last_in_chain())
+  } else {
+    @start_chain(try @find_needed(screen, shown, wrong))
   }
 
   for _ in 0..@copies.size {
-    last = try last_of(@chain)
-    rest = try @chain.get(last)
-    id = @sources.find(rest, other => not @chain.has(other)) else break
-    if is_last_new and is_painted_over(try @copies.get(last)) { break }
-    is_last_new = true
-    ahead = try @copies.get(id)
-
-    // The search found nothing in the rows of cells above that source.
-    top = ahead.source.top / cell_side * cell_side
-    if rest.top < top < rest.bottom { @chain[last] = Rect { ..rest, top } }
-    @chain[id] = ahead.target
+    ahead = @next_ahead() else break
+    if is_painted_over(try @last_in_chain()) { break }
+    @extend_chain(ahead)
   }
 
-  @copies.get(try last_of(@chain))
+  @last_in_chain()
+}
+
+// Makes `chain` the one that `wrong` needs, and returns false if it needs neither.
+fn Schedule.resume_chain(edit self, screen: Picture, shown: Picture, wrong: Rect) -> Bool {
+  proved require screen.bounds().contains(wrong), shown.bounds().contains(wrong)
+
+  if not @leads_to(@other_chain, screen, shown, wrong) {
+    return @leads_to(@chain, screen, shown, wrong)
+  }
+
+  swap(edit @chain, edit @other_chain)
+  true
 }
 
 // Is true if the chain's first copy puts some of `wrong` right, or takes pixels out of it.
-fn Schedule.leads_to(self, chain: Chain, wrong: Rect, has_wrong_pixel: fn(Rect) -> Bool) -> Bool {
+fn Schedule.leads_to(self, chain: Chain, screen: Picture, shown: Picture, wrong: Rect) -> Bool {
+  proved require screen.bounds().contains(wrong), shown.bounds().contains(wrong)
+
   if chain.is_empty() { return false }
   id = chain.key_at(0)
-  @copies.get(id)?.source.overlaps(wrong) == true or @mends(id, wrong, has_wrong_pixel)
+  @copies.get(id)?.source.overlaps(wrong) == true or @mends(id, screen, shown, wrong)
 }
 
-fn Schedule.mends(self, id: Id, wrong: Rect, has_wrong_pixel: fn(Rect) -> Bool) -> Bool {
-  @copies.get(id) is some(area_copy) and has_wrong_pixel(area_copy.target.clipped_to(wrong))
+// Returns a copy that puts some of `wrong` right, or else one that takes pixels out of it.
+fn Schedule.find_needed(self, screen: Picture, shown: Picture, wrong: Rect) -> AreaCopy? {
+  proved require screen.bounds().contains(wrong), shown.bounds().contains(wrong)
+
+  mending = @targets.find(wrong, id => @mends(id, screen, shown, wrong))
+  @copies.get(try (mending else @sources.find(wrong, _ => true)))
+}
+
+fn Schedule.mends(self, id: Id, screen: Picture, shown: Picture, wrong: Rect) -> Bool {
+  require screen.bounds().contains(wrong), shown.bounds().contains(wrong)
+
+  @copies.get(id) is some(area_copy)
+    and picture.differ_in(screen, shown, area_copy.target.clipped_to(wrong))
+}
+
+// The chain that was used last is kept as the other one.
+fn Schedule.start_chain(edit self, first: AreaCopy) {
+  if not @chain.is_empty() { swap(edit @chain, edit @other_chain) }
+  @chain = Map.of_pairs([(id_of(first), first.target)])
+}
+
+fn Schedule.last_in_chain(self) -> AreaCopy? { @copies.get(try last_of(@chain)) }
+
+// Returns a copy outside the chain, whose source the chain's last copy would overwrite.
+fn Schedule.next_ahead(self) -> AreaCopy? {
+  rest = try @chain.get(try last_of(@chain))
+  @copies.get(try @sources.find(rest, id => not @chain.has(id)))
+}
+
+// Adds the copy that `next_ahead` has found. That search found nothing in the rows of cells above
+// its source, so the next can skip them.
+fn Schedule.extend_chain(edit self, ahead: AreaCopy) {
+  top = ahead.source.top / cell_side * cell_side
+  if last_of(@chain) is some(last) and edit @chain.get(last) is some(rest) {
+    if rest.top < top < rest.bottom { rest.top = top }
+  }
+
+  @chain[id_of(ahead)] = ahead.target
 }
 
 // Removes that copy, and those that it was waiting for.

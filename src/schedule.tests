@@ -1,4 +1,5 @@
 import random
+import ./grid
 
 test "no piece of a scroll spoils another, wherever the sending starts" (x: u8, y: u8, seed: u32) {
   var schedule = Schedule(), rng = random.new(seed)
@@ -10,10 +11,12 @@ test "no piece of a scroll spoils another, wherever the sending starts" (x: u8, 
     }
   }
 
+  // Every pixel is wrong.
+  (screen, shown) = (grid.filled(400, 320, picture.Color(1)), picture.black(400, 320))
   while not schedule.copies.is_empty() {
     area = schedule.copies.value_at(rng.below(schedule.copies.size)).target
     for _ in 0..=rng.below(5) {
-      first = schedule.first_for(area, part => part.pixel_count() > 0, _ => false) else break
+      first = schedule.first_for(screen, shown, area, _ => false) else break
       schedule.remove(first)
       expect not schedule.copies.any((_, waiting) => waiting.source.overlaps(first.target))
     }
