@@ -2,6 +2,7 @@
 // handled it, so a broken connection loses none. Keys follow all the same rules, so in this program
 // a key's press or release is a click too.
 import ./geometry { Point }
+import ./wire { Message }
 
 // The viewer's grants come behind its clicks, so a full queue holds up its picture. This is far
 // more than a person makes at a workstation that doesn't respond.
@@ -51,6 +52,10 @@ pub type Clicks {
   claim every number in @let_gos { @handled <= number <= @accepted }
   claim if @owes_let_go { @let_gos.has(@sent) }
 
+  // The queue is the end of the history.
+  claim @waiting.size <= @all_clicks.size
+    and @waiting == @all_clicks[@all_clicks.size - @waiting.size..]
+
   // No key is left stuck, and none is let go too soon. Once the workstation has caught up, it holds
   // just the keys that are down on the viewer's connection.
   claim every key: u16 {
@@ -59,13 +64,11 @@ pub type Clicks {
 
   // So does one that reconnects. It's given the keys that it would have held at that point in the
   // history, and the queue is the rest.
-  claim @waiting.size <= @all_clicks.size and every key: u16 {
+  claim every key: u16 {
     is_held_after(@all_clicks[..@all_clicks.size - @waiting.size], @all_let_gos, key)
       == @confirmed_keys.has(key)
   }
 
-  claim @waiting.size <= @all_clicks.size
-    and @waiting == @all_clicks[@all_clicks.size - @waiting.size..]
   claim every i, click in @all_clicks { click.number == @accepted - @all_clicks.size + 1 + i }
   claim every number: Size {
     @let_gos.has(number) == (@all_let_gos.has(number) and number >= @handled)
@@ -146,16 +149,38 @@ pub fn Clicks.has_due(self) -> Bool { @sent < @last_due() or @owes_let_go }
 
 pub fn Clicks.has_sent_all(self) -> Bool { @sent == @accepted and not @owes_let_go }
 
-// Any let-go that was owed, or that follows one of these clicks, counts as sent too.
-pub fn Clicks.take_due(edit self) -> List<Click> {
+pub spec fn Clicks.due_clicks(self) -> [Click] {
+  claim every i, click in result { click.number == @sent + 1 + i }
+
+  @waiting[@sent - @handled..@last_due() - @handled]
+}
+
+// The clicks that are due, with each let-go in its place among them.
+pub spec fn Clicks.due(self) -> List<Message> {
+  let_go_if(@owes_let_go, @sent) + @due_clicks().flat_map(click => {
+    [Message.click(click)] + let_go_if(@let_gos.has(click.number), click.number)
+  })
+}
+
+spec fn let_go_if(is_due: Bool, number: Size) -> List<Message> {
+  if is_due { [:let_go(number)] } else { [] }
+}
+
+// Returns the clicks and let-gos that can be sent now, and counts them as sent.
+pub fn Clicks.take_due(edit self) -> List<Message> {
   // It carries on from the last click that was sent, and leaves none behind that's due.
-  claim result == @waiting[old @sent - @handled..@sent - @handled]
+  claim result == (old self).due()
   claim @sent == @last_due() and @ever_sent == @sent and not @owes_let_go
-  claim every i, click in result { click.number == old @sent + 1 + i }
   claim @waiting == old @waiting and @handled == old @handled
 
+  var due = List<Message>()
+  if @owes_let_go { due.push(:let_go(@sent)) }
   last = @last_due()
-  due = copy @waiting[@sent - @handled..last - @handled]
+  for click in @waiting[@sent - @handled..last - @handled] {
+    due.push(:click(click))
+    if @let_gos.has(click.number) { due.push(:let_go(click.number)) }
+  }
+
   @sent = last
   @ever_sent = last
   @owes_let_go = false

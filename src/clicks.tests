@@ -1,4 +1,4 @@
-import /test/samples { numbered_click }
+import /test/samples { numbered_click, numbered_clicks }
 
 test "a click that skips or repeats a number is refused" {
   var clicks = Clicks(5)
@@ -10,7 +10,7 @@ test "a click that was never sent can't be confirmed" {
   clicks.accept(numbered_click(1))
   expect clicks.confirm(1) fails WrongNumber { .. }
   expect clicks.resume(1) fails WrongNumber { .. }
-  expect clicks.take_due() == [numbered_click(1)]
+  expect clicks.take_due() == numbered_clicks(1, 1)
 }
 
 type Step = click | send | arrive | confirm | reconnect
@@ -18,12 +18,12 @@ type Step = click | send | arrive | confirm | reconnect
 test "the workstation handles each click once and in order, however often its connection breaks" (
   steps: List<Step>,
 ) {
-  var clicks = Clicks(0), made = List<Click>(), in_flight = List<Click>(), handled = List<Click>()
+  var clicks = Clicks(0), made = 0, in_flight = List<Message>(), handled = List<Message>()
   for step in steps {
     match step {
       :click => {
-        made.push(numbered_click(made.size + 1))
-        clicks.accept(numbered_click(made.size))
+        made += 1
+        clicks.accept(numbered_click(made))
       }
       :send => in_flight.append(clicks.take_due())
       :arrive => if not in_flight.is_empty() { handled.push(in_flight.remove(0)) }
@@ -35,5 +35,5 @@ test "the workstation handles each click once and in order, however often its co
     }
   }
 
-  expect handled + in_flight + clicks.take_due() == made
+  expect handled + in_flight + clicks.take_due() == numbered_clicks(1, made)
 }

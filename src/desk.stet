@@ -312,25 +312,10 @@ fn Desk.due_move(self) -> Point? {
   if @viewer.position == @workstation.known_position { none } else { @viewer.position }
 }
 
-spec fn let_go_frame(is_due: Bool, number: Size) -> List<u8> {
-  if is_due { wire.frame_of(:let_go(number)) } else { [] }
-}
-
-fn encode_let_go(is_due: Bool, number: Size) -> List<u8> {
-  claim result == let_go_frame(is_due, number)
-
-  if is_due { wire.encode(:let_go(number)) } else { [] }
-}
-
 pub fn Desk.take_workstation_output(edit self) -> List<u8> {
-  spec queue = old @clicks
-  spec sent = queue.waiting[queue.sent - queue.handled..queue.last_due() - queue.handled]
   spec holds = (old @workstation.owed_keys).flat_map(key => wire.frame_of(:hold(key)))
-  spec frames = holds + let_go_frame(queue.owes_let_go, queue.sent) + sent.flat_map(click => {
-    wire.frame_of(:click(click)) + let_go_frame(queue.let_gos.has(click.number), click.number)
-  })
-
-  spec known = sent.last()?.point else old @workstation.known_position
+  spec frames = holds + (old @clicks).due().flat_map(wire.frame_of)
+  spec known = (old @clicks).due_clicks().last()?.point else old @workstation.known_position
 
   // A move comes last, and just when it's been asked for, no click is left behind, and it's news.
   claim if old @workstation.wants_move
@@ -349,14 +334,13 @@ pub fn Desk.take_workstation_output(edit self) -> List<u8> {
   claim not @clicks.owes_let_go
 
   owed = @workstation.owed_keys.flat_map(key => wire.encode(:hold(key)))
-    + encode_let_go(@clicks.owes_let_go, @clicks.sent)
   @workstation.owed_keys = []
   due = @clicks.take_due()
-  if due.last() is some(click) { @workstation.known_position = click.point }
-  output = owed + due.flat_map(click => {
-    wire.encode(:click(click)) + encode_let_go(@clicks.let_gos.has(click.number), click.number)
-  })
+  if due.last_where(message => message is :click(_)) is some(:click(click)) {
+    @workstation.known_position = click.point
+  }
 
+  output = owed + due.flat_map(wire.encode)
   point = @due_move() else return output
   @workstation = Workstation { wants_move: false, known_position: point }
   output + wire.encode(:pointer(point))
