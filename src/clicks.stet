@@ -31,8 +31,10 @@ pub type Clicks {
   pub readonly sent: Size,       // on the workstation's current connection
   pub readonly ever_sent: Size,  // on any of its connections
   pub readonly accepted: Size,
-  pub readonly keys_down: Set<u16> = Set(),       // on the viewer's current connection
-  pub readonly confirmed_keys: Set<u16> = Set(),  // Those were down after click `handled`.
+  pub readonly keys_down: Set<u16> = Set(),  // on the viewer's current connection
+
+  // These were down after click `handled`, so a workstation that reconnects has to hold them again.
+  pub readonly keys_to_hold: Set<u16> = Set(),
 
   // After each of these clicks, the workstation is told to let go of all keys.
   pub readonly let_gos: Set<Size> = Set(),
@@ -66,7 +68,7 @@ pub type Clicks {
   // history, and the queue is the rest.
   claim every key: u16 {
     is_held_after(@all_clicks[..@all_clicks.size - @waiting.size], @all_let_gos, key)
-      == @confirmed_keys.has(key)
+      == @keys_to_hold.has(key)
   }
 
   claim every i, click in @all_clicks { click.number == @accepted - @all_clicks.size + 1 + i }
@@ -132,7 +134,7 @@ pub fn Clicks.let_go(edit self) {
 
   if @keys_down.is_empty() { return }
   @keys_down = Set()
-  if @waiting.is_empty() { @confirmed_keys = Set() }
+  if @waiting.is_empty() { @keys_to_hold = Set() }
   @let_gos.add(@accepted)
   @all_let_gos = proof_only(@all_let_gos + [@accepted])
   if @sent == @accepted { @owes_let_go = true }
@@ -202,11 +204,11 @@ pub fn Clicks.confirm(edit self, number: Size) {
   for done, click in @waiting[..number - @handled] {
     invariant every key: u16 {
       is_held_after(@all_clicks[..@all_clicks.size - @waiting.size + done], @all_let_gos, key)
-        == @confirmed_keys.has(key)
+        == @keys_to_hold.has(key)
     }
 
-    click.apply_to(edit @confirmed_keys)
-    if @let_gos.has(click.number) { @confirmed_keys = Set() }
+    click.apply_to(edit @keys_to_hold)
+    if @let_gos.has(click.number) { @keys_to_hold = Set() }
   }
 
   @waiting.remove_range(0, number - @handled)

@@ -52,7 +52,7 @@ fn Viewer.spend(edit self, message: Message, edit batch: List<u8>) -> Bool {
 
 // What the relay knows of the workstation's current connection.
 type Workstation {
-  owed_keys: List<u16> = [],  // It has yet to be told to hold these again.
+  keys_to_hold: List<u16> = [],  // until it has been sent a `:hold` for each
   wants_move: Bool = false,
   known_position: Point? = none,  // the last that it was sent, in a move or a click
 }
@@ -103,7 +103,7 @@ pub type Desk {
 
   claim every method except [admit_workstation, take_workstation_output] {
     @workstation.known_position == old @workstation.known_position
-      and @workstation.owed_keys == old @workstation.owed_keys
+      and @workstation.keys_to_hold == old @workstation.keys_to_hold
   }
 
   // Only a drawing, a new screen or a new viewer lets another 16 KB go out of turn.
@@ -162,15 +162,15 @@ pub fn Desk.admit_workstation(edit self, handled: Size) {
     not @workstation.wants_move and @workstation.known_position is none
   }
 
-  // It's owed each key that the confirmed clicks have left down, once, and lowest first.
+  // It's to hold each key that the confirmed clicks have left down, once, and lowest first.
   claim if succeeds {
-    owed = @workstation.owed_keys
-    (every key: u16 { owed.has(key) == @clicks.confirmed_keys.has(key) })
-      and every i in 1..owed.size { owed[i - 1] < owed[i] }
+    keys = @workstation.keys_to_hold
+    (every key: u16 { keys.has(key) == @clicks.keys_to_hold.has(key) })
+      and every i in 1..keys.size { keys[i - 1] < keys[i] }
   }
 
   @clicks.resume(handled) catch _ { fail Refusal.bad_click }
-  @workstation = Workstation { owed_keys: @clicks.confirmed_keys.keys().sorted() }
+  @workstation = Workstation { keys_to_hold: @clicks.keys_to_hold.keys().sorted() }
 }
 
 pub fn Desk.admit_viewer(edit self) {
@@ -292,7 +292,7 @@ pub fn Desk.hear_viewer(edit self, message: Message) {
 
 pub fn Desk.has_workstation_output(self) -> Bool {
   claim result
-    == (@workstation.owed_keys.size > 0
+    == (@workstation.keys_to_hold.size > 0
       or @clicks.sent < @clicks.last_due()
       or @clicks.owes_let_go
       or @due_move() is not none)
@@ -303,7 +303,7 @@ pub fn Desk.has_workstation_output(self) -> Bool {
     @workstation.known_position == latest or @clicks.waiting.size > 1024
   }
 
-  not @workstation.owed_keys.is_empty() or @clicks.has_due() or @due_move() is not none
+  not @workstation.keys_to_hold.is_empty() or @clicks.has_due() or @due_move() is not none
 }
 
 // Moves aren't queued. The latest position is newer than every click, so it waits for them all.
@@ -313,8 +313,8 @@ fn Desk.due_move(self) -> Point? {
 }
 
 pub fn Desk.take_workstation_output(edit self) -> List<u8> {
-  spec holds = (old @workstation.owed_keys).flat_map(key => wire.frame_of(:hold(key)))
-  spec frames = holds + (old @clicks).due().flat_map(wire.frame_of)
+  spec frames = (old @workstation.keys_to_hold).flat_map(key => wire.frame_of(:hold(key)))
+    + (old @clicks).due().flat_map(wire.frame_of)
   spec known = (old @clicks).due_clicks().last()?.point else old @workstation.known_position
 
   // A move comes last, and just when it's been asked for, no click is left behind, and it's news.
@@ -333,14 +333,14 @@ pub fn Desk.take_workstation_output(edit self) -> List<u8> {
   claim @clicks.waiting == old @clicks.waiting and @clicks.sent == @clicks.last_due()
   claim not @clicks.owes_let_go
 
-  owed = @workstation.owed_keys.flat_map(key => wire.encode(:hold(key)))
-  @workstation.owed_keys = []
+  holds = @workstation.keys_to_hold.flat_map(key => wire.encode(:hold(key)))
+  @workstation.keys_to_hold = []
   due = @clicks.take_due()
   if due.last_where(message => message is :click(_)) is some(:click(click)) {
     @workstation.known_position = click.point
   }
 
-  output = owed + due.flat_map(wire.encode)
+  output = holds + due.flat_map(wire.encode)
   point = @due_move() else return output
   @workstation = Workstation { wants_move: false, known_position: point }
   output + wire.encode(:pointer(point))

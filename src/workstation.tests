@@ -10,7 +10,7 @@ type Model {
   history: List<Message> = [],  // every click, key and let-go, in order
   said: List<Message> = [],     // by the viewer that's connected
   heard: List<Message> = [],    // by the workstation, on its current connection
-  owed_keys: List<u16> = [],
+  keys_to_hold: List<u16> = [],
   handled: Size = 0,
   has_asked: Bool = false,
 }
@@ -53,7 +53,7 @@ fn Model.end_viewer(edit self) {
 
 fn Model.take_output(edit self) -> List<Message> {
   start = @heard.size
-  for key in replace(edit @owed_keys, []) { @heard.push(:hold(key)) }
+  for key in replace(edit @keys_to_hold, []) { @heard.push(:hold(key)) }
   for message in @history {
     if message is :click(click) and click.number > @handled + 1024 { return copy @heard[start..] }
     if message is :click(click) and click.number <= @handled { continue }
@@ -120,7 +120,7 @@ fn Twins.play(edit self, step: Step) {
     :confirm(count) => @desk.hear_workstation(:handled(@model.handle(count)))
     :new_workstation(record) => {
       @desk.admit_workstation(if record is some(count) { @model.handle(count) } else { 0 })
-      @model.owed_keys = keys_after(@model.confirmed())
+      @model.keys_to_hold = keys_after(@model.confirmed())
       @model.heard = []
       @model.has_asked = false
     }
