@@ -4,8 +4,6 @@ import ./canvas { Canvas, Frame, floor_plan, frames_in, letters_of, photo }
 import ./picture { Drawing, Picture }
 import /test/samples { copy_to }
 
-const batch_size = 4 << 10  // the same as the relay's
-
 // A desk, with what its viewer has received and what it shows.
 type Line {
   desk: Desk,
@@ -51,7 +49,7 @@ fn Line.replace_viewer(edit self) {
 }
 
 fn Line.receive_batch(edit self) -> List<Frame> {
-  batch = @desk.take_viewer_output(batch_size)
+  batch = @desk.take_viewer_output(:flowing)
   @received.extend(batch)
   frames = frames_in(batch)
   for frame in frames {
@@ -68,7 +66,7 @@ fn Line.receive_batch(edit self) -> List<Frame> {
 fn Line.frames_for(edit self, credit: u32) -> List<Frame> {
   var frames = List<Frame>()
   @desk.hear_viewer(:credit(credit))
-  while @desk.has_viewer_output(batch_size) { frames.append(@receive_batch()) }
+  while @desk.has_viewer_output(:flowing) { frames.append(@receive_batch()) }
   frames
 }
 

@@ -2,13 +2,10 @@
 part proofs/privacy
 
 import tasks
-import ./desk { Desk }
+import ./desk { Desk, PictureFlow }
 import ./wire { Message, Refusal }
 
 const desk_changed = tasks.Notify.new()
-
-// No click gets through while a batch of the picture is being worked out.
-const batch_size = 4 << 10
 
 // Desks are edited in place, since shared_state would copy a whole screen for each change.
 pub shared port Desks = Relay {
@@ -20,6 +17,7 @@ pub shared port Desks = Relay {
   added_pixels,
   hear,
   note_backlog,
+  has_backlog,
   has_output,
   take_output,
 }
@@ -230,19 +228,19 @@ pub fn Relay.note_backlog(edit self, session: Session, has_backlog: Bool) {
   }
 }
 
-// A backlog comes first, since it will paint over what would be sent now. It may never end, though,
-// so a viewer that has rested gets a batch.
-fn Relay.batch_size_for(self, session: Session, is_rested: Bool) -> Size {
-  has_backlog = @entries.get(session.desk_name)?.has_backlog == true
-  if has_backlog and not is_rested { 0 } else { batch_size }
+// This is false for a session that has been replaced, which learns nothing more of its desk.
+pub fn Relay.has_backlog(self, session: Session) -> Bool {
+  claim result == (@serves(session) and @entries[session.desk_name].has_backlog)
+
+  @entries.get(session.desk_name) is some(entry) and entry.belongs_to(session) and entry.has_backlog
 }
 
 // This is true of a session that has been replaced, so that it wakes and is told.
-pub fn Relay.has_output(self, session: Session, is_rested: Bool) -> Bool {
+pub fn Relay.has_output(self, session: Session, flow: PictureFlow) -> Bool {
   claim if not result {
     @entries.get(session.desk_name) is some(entry)
       and not if session.role is :viewer {
-        entry.desk.has_viewer_output(Int(is_rested or not entry.has_backlog))
+        entry.desk.has_viewer_output(flow)
       } else {
         entry.desk.has_workstation_output()
       }
@@ -251,12 +249,12 @@ pub fn Relay.has_output(self, session: Session, is_rested: Bool) -> Bool {
   desk = @desk_of(session) else return true
   match session.role {
     :workstation => desk.has_workstation_output()
-    :viewer => desk.has_viewer_output(@batch_size_for(session, is_rested))
+    :viewer => desk.has_viewer_output(flow)
   }
 }
 
 // Returns frames that the session's connection now has to send.
-pub fn Relay.take_output(edit self, session: Session, is_rested: Bool) -> List<u8> fails Refusal {
+pub fn Relay.take_output(edit self, session: Session, flow: PictureFlow) -> List<u8> fails Refusal {
   claim @differs_only_at(old self, session.desk_name)
   claim if (old self).serves(session) {
     succeeds
@@ -270,19 +268,13 @@ pub fn Relay.take_output(edit self, session: Session, is_rested: Bool) -> List<u
   }
 
   claim before Desk.take_workstation_output(_) { session.role is :workstation }
-  claim before Desk.take_viewer_output(_, _) { session.role is :viewer }
+  claim before Desk.take_viewer_output(_, passed) { session.role is :viewer and passed == flow }
   claim every Desk.take_workstation_output(_) returned bytes { succeeds and result == bytes }
   claim every Desk.take_viewer_output(_, _) returned bytes { succeeds and result == bytes }
 
-  // The picture is held back just while there's a backlog and the viewer hasn't rested.
-  claim before Desk.take_viewer_output(_, size) {
-    (size == 0) == ((old @entries)[session.desk_name].has_backlog and not is_rested)
-  }
-
-  size = @batch_size_for(session, is_rested)
   edit desk = @desk_of(session) else fail Refusal.replaced
   match session.role {
     :workstation => desk.take_workstation_output()
-    :viewer => desk.take_viewer_output(size)
+    :viewer => desk.take_viewer_output(flow)
   }
 }

@@ -6,6 +6,7 @@ import server/config
 import server/listener { Connection }
 import ./mirror
 import ./relay { Admission, Desks, Session }
+import ./rest { Rest }
 import ./wire { Message, Refusal }
 
 pub const options: listener.Options = listener.Options {
@@ -19,11 +20,6 @@ const turn_length = 10ms
 
 // The viewer's input is read between turns, so that its pointer is followed closely.
 const max_turn_size = 64 << 10
-
-// While the workstation has a backlog, the picture rests for this many times as long as its last
-// turn took. It still gets a turn each second.
-const rest_for_each = 100
-const max_rest = 1s
 
 // A line often dies without closing, so a viewer that has a key down has to keep talking.
 const max_silence = 3s
@@ -125,7 +121,7 @@ fn exchange_messages(edit connection: Connection, session: Session) {
       and take_turn.calls.size == send_output.calls.size + 1
   }
 
-  claim before take_turn(_, _) { take_turn.calls.size == send_output.calls.size }
+  claim before take_turn(_, _, _) { take_turn.calls.size == send_output.calls.size }
   claim never uses Desks.take_output except [take_turn]
   claim never uses Connection.send except [send_output]
   claim never uses Net.write_some except [send_output]
@@ -139,12 +135,12 @@ fn exchange_messages(edit connection: Connection, session: Session) {
   claim before Desks.take_output(_, _) { not Desks.leave called }
 
   _presence = Presence { session }
-  var silent_since = Clock.monotonic(), rested_at = silent_since
+  var silent_since = Clock.monotonic(), rest = Rest { ends_at: silent_since }
   loop {
     began = Clock.monotonic()
-    output = take_turn(session, is_rested: began >= rested_at)
+    output = take_turn(session, rest, began)
     elapsed = Clock.monotonic() - began
-    rested_at = max(rested_at, began + min(elapsed * rest_for_each, max_rest))
+    rest.note_work(began, elapsed)
     send_output(edit connection, session, edit silent_since, output)
     if listener.is_draining() { fail listener.EndReason.draining }
 
@@ -153,7 +149,7 @@ fn exchange_messages(edit connection: Connection, session: Session) {
       only_listen(edit connection, session, edit silent_since, elapsed / 4)
     }
 
-    if wait_for_work(edit connection, session, edit silent_since, rested_at, can_send: true) {
+    if wait_for_work(edit connection, session, edit silent_since, rest, can_send: true) {
       handle_input(edit connection, session, edit silent_since)
     }
 
@@ -163,20 +159,38 @@ fn exchange_messages(edit connection: Connection, session: Session) {
 
 // The first batch may have had to search for copies, and the workstation's next scroll will undo
 // that work. So the turn goes on for a little, to make the most of it.
-fn take_turn(session: Session, is_rested: Bool) -> List<u8> {
+fn take_turn(session: Session, rest: Rest, now: MonotonicTime) -> List<u8> {
   claim if succeeds {
     result == Desks.take_output.calls.flat_map(call => call.result else [])
   }
 
-  var output = Desks.take_output(session, is_rested)
+  // The picture is held back just while there's a backlog and it hasn't rested.
+  claim before Desks.take_output(_, flow) {
+    last Desks.has_backlog(session) returned has_backlog
+      and flow == rest.picture_flow(has_backlog, now)
+  }
+
+  has_backlog = Desks.has_backlog(session)
+  var output = Desks.take_output(session, rest.picture_flow(has_backlog, now))
+  if has_backlog { return output }  // Even after a rest, one batch is all that goes ahead of it.
+
   end = Clock.monotonic() + turn_length
   while output.size < max_turn_size
       and Clock.monotonic() < end
-      and Desks.has_output(session, is_rested: false) {
-    output.append(Desks.take_output(session, is_rested: false))
+      and Desks.has_output(session, :flowing) {
+    output.append(Desks.take_output(session, :flowing))
   }
 
   output
+}
+
+fn has_output(session: Session, rest: Rest, now: MonotonicTime) -> Bool {
+  claim before Desks.has_output(_, flow) {
+    last Desks.has_backlog(session) returned has_backlog
+      and flow == rest.picture_flow(has_backlog, now)
+  }
+
+  Desks.has_output(session, rest.picture_flow(Desks.has_backlog(session), now))
 }
 
 // If memory runs out between two parts of a frame, no goodbye may follow. The network sees to that
@@ -216,7 +230,7 @@ fn send_output(
         edit connection,
         session,
         edit silent_since,
-        Clock.monotonic(),
+        Rest { ends_at: Clock.monotonic() },
         can_send: false,
       ) {
         handle_input(edit connection, session, edit silent_since)
@@ -278,7 +292,7 @@ fn wait_for_work(
   edit connection: Connection,
   session: Session,
   edit silent_since: MonotonicTime,
-  rested_at: MonotonicTime,
+  rest: Rest,
   can_send: Bool,
 ) -> Bool {
   // It only gives up after 3 seconds, on a viewer that has a key down and could have been heard.
@@ -295,9 +309,8 @@ fn wait_for_work(
     wire.first_body(connection.buffered()) is not none
   }
 
-  rest = rested_at - Clock.monotonic()
-  is_rested = rest <= 0s
-  var patience = if not can_send { turn_length } else if is_rested { forever } else { rest }
+  began = Clock.monotonic()
+  var patience = if can_send { rest.time_left(began) else forever } else { turn_length }
 
   // Nothing is read from a viewer whose next click would have to be dropped. Only a confirmation
   // makes room, and that's output too. A shutdown doesn't end this wait, so it's short.
@@ -305,7 +318,7 @@ fn wait_for_work(
     _ = connection.wait_for(
       session.changes(),
       min(patience, 1s),
-      () => can_send and Desks.has_output(session, is_rested),
+      () => can_send and has_output(session, rest, began),
     )
     silent_since = Clock.monotonic()  // Its last message filled the queue, so no time has counted.
     return true
@@ -320,7 +333,7 @@ fn wait_for_work(
     return connection.wait_for_more_input_or(
       session.changes(),
       patience,
-      () => can_send and Desks.has_output(session, is_rested),
+      () => can_send and has_output(session, rest, began),
     ) is :input
   }
 

@@ -2,6 +2,12 @@
 // its credit covers.
 part of desk
 
+// No click gets through while a batch of the picture is being worked out.
+const batch_size = 4 << 10
+
+// While the picture is held back, only confirmations go. rest.stet says when that is.
+pub type PictureFlow = flowing | held_back
+
 // What the relay knows of the viewer's current connection.
 type Viewer {
   position: Point? = none,    // the latest that it gave, for as long as it's connected
@@ -44,12 +50,11 @@ fn Viewer.spend(edit self, message: Message, edit batch: List<u8>) -> Bool {
   true
 }
 
-// `batch_size` is about how much of the picture to take at once. With 0, only a confirmation goes.
-pub fn Desk.has_viewer_output(self, batch_size: Size) -> Bool {
-  @viewer.known_handled != @clicks.handled or (batch_size > 0 and @has_picture_output())
+pub fn Desk.has_viewer_output(self, flow: PictureFlow) -> Bool {
+  @viewer.known_handled != @clicks.handled or (flow is :flowing and @has_picture_output())
 }
 
-pub fn Desk.take_viewer_output(edit self, batch_size: Size) -> List<u8> {
+pub fn Desk.take_viewer_output(edit self, flow: PictureFlow) -> List<u8> {
   claim @viewer.was_sent(result, old @viewer)
   claim identical(@clicks, old @clicks)
 
@@ -62,22 +67,22 @@ pub fn Desk.take_viewer_output(edit self, batch_size: Size) -> List<u8> {
   }
 
   // However busy the workstation is, each batch has some of the picture if any is wrong and fits.
-  claim batch_size == 0
+  claim flow is :held_back
     or @viewer.credit < old @viewer.credit
     or @viewer.needs_credit
     or picture.agree_in(@mirror.screen, @mirror.shown, @mirror.screen.bounds())
 
   claim terminates
   claim @work_left() <= (old self).work_left()
-  claim if (old self).has_viewer_output(batch_size) and old @viewer.credit >= wire.enough_credit {
+  claim if (old self).has_viewer_output(flow) and old @viewer.credit >= wire.enough_credit {
     @work_left() < (old self).work_left()
   }
 
-  if @viewer.known_handled == @clicks.handled { return @take_picture_output(batch_size) }
+  if @viewer.known_handled == @clicks.handled { return @take_picture_output(flow) }
   @viewer.known_handled = @clicks.handled
   confirmation = Message.handled(@clicks.handled)
   @viewer.sent = proof_only(@viewer.sent + [confirmation])
-  wire.encode(confirmation) + @take_picture_output(batch_size)
+  wire.encode(confirmation) + @take_picture_output(flow)
 }
 
 fn Desk.has_picture_output(self) -> Bool {
@@ -89,25 +94,27 @@ fn Desk.has_picture_output(self) -> Bool {
   not @viewer.needs_credit and not (@viewer.knows_size and @mirror.is_settled())
 }
 
-fn Desk.take_picture_output(edit self, batch_size: Size) -> List<u8> {
+fn Desk.take_picture_output(edit self, flow: PictureFlow) -> List<u8> {
   claim @viewer.was_sent(result, old @viewer)
   claim identical(@clicks, old @clicks)
 
   // Every byte is paid for, out of a credit that can't go below zero.
   claim result.size + @viewer.credit == old @viewer.credit
 
-  claim result.size >= batch_size or not @has_picture_output()
+  claim flow is :held_back or result.size >= batch_size or not @has_picture_output()
 
   claim terminates
   claim @work_left() <= (old self).work_left()
-  claim if batch_size > 0
+  claim if flow is :flowing
       and (old self).has_picture_output()
       and old @viewer.credit >= wire.enough_credit {
     @work_left() < (old self).work_left()
   }
 
+  if flow is :held_back { return [] }
+
   // Steps that find nothing to send don't count, or a workstation that keeps repainting the same
-  // pixels could use up every turn.
+  // pixels could use up every batch.
   var batch = List<u8>()
   while batch.size < batch_size and @has_picture_output() {
     invariant @viewer.was_sent(batch, old @viewer)

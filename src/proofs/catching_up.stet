@@ -5,22 +5,18 @@ part of desk
 
 // The desk may be in any state, so long as the viewer has granted enough for the largest frame. She
 // then grants again whatever she receives, and her pointer may be anywhere at each batch.
-pub fn viewer_catches_up(
-  edit desk: Desk,
-  batch_size: Size,
-  take pointers: List<Point>,
-) -> ProofOnly<Bool> {
-  proved require desk.viewer.credit >= wire.enough_credit, batch_size > 0
+pub fn viewer_catches_up(edit desk: Desk, take pointers: List<Point>) -> ProofOnly<Bool> {
+  proved require desk.viewer.credit >= wire.enough_credit
   claim terminates
   claim succeeds and result
 
-  while desk.has_viewer_output(batch_size) {
+  while desk.has_viewer_output(:flowing) {
     // Each batch begins with enough credit to make progress.
     invariant desk.viewer.credit >= wire.enough_credit
     decreases desk.work_left()
 
     credit = desk.viewer.credit
-    _ = desk.take_viewer_output(batch_size)
+    _ = desk.take_viewer_output(:flowing)
     desk.hear_viewer(:credit(credit - desk.viewer.credit))
     if pointers.pop() is some(point) { desk.hear_viewer(:pointer(point)) }
   }

@@ -10,8 +10,9 @@ pub type Call =
   | added_pixels(Size)
   | hear(Message)
   | note_backlog(Bool)
-  | has_output(is_rested: Bool)
-  | take_output(is_rested: Bool)
+  | has_backlog
+  | has_output(PictureFlow)
+  | take_output(PictureFlow)
 
 type Answer =
   | done
@@ -38,9 +39,10 @@ inline fn Relay.answer(edit self, session: Session, call: Call) -> Answer {
       @note_backlog(session, has_backlog)
       :done
     }
-    :has_output(is_rested) => :truth(@has_output(session, is_rested))
-    :take_output(is_rested) =>
-      :bytes(@take_output(session, is_rested) catch reason { return :refused(reason) })
+    :has_backlog => :truth(@has_backlog(session))
+    :has_output(flow) => :truth(@has_output(session, flow))
+    :take_output(flow) =>
+      :bytes(@take_output(session, flow) catch reason { return :refused(reason) })
   }
 }
 
@@ -111,7 +113,7 @@ pub fn replaced_session_is_shut_out(
   expected: Answer = match call {
     :leave | :note_backlog(_) => :done
     :has_room_for_click | :has_output(_) => :truth(true)
-    :has_key_down => :truth(false)
+    :has_key_down | :has_backlog => :truth(false)
     :added_pixels(_) => :count(0)
     :hear(_) | :take_output(_) => :refused(:replaced)
   }
