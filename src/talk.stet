@@ -110,21 +110,27 @@ fn desk_for_token(connection: Connection, token: Str, tokens: config.Tokens) -> 
   }
 }
 
+// The end at the far side of a connection, once it has signed in.
+type Peer {
+  session: Session,
+  silent_since: MonotonicTime,  // when its last whole message was heard
+}
+
 // Tells the desk when a connection ends, even by a panic, and before any goodbye can hold that up.
 unique type Presence { session: Session } cleanup Desks.leave(session)
 
 fn exchange_messages(edit connection: Connection, session: Session) {
   // What's taken from the desk is sent, before any more is taken, and nothing else is.
-  claim before send_output(_, _, _, bytes) {
+  claim before Peer.send(_, _, bytes) {
     last take_turn returned taken
       and taken == bytes
-      and take_turn.calls.size == send_output.calls.size + 1
+      and take_turn.calls.size == Peer.send.calls.size + 1
   }
 
-  claim before take_turn(_, _, _) { take_turn.calls.size == send_output.calls.size }
+  claim before take_turn(_, _, _) { take_turn.calls.size == Peer.send.calls.size }
   claim never uses Desks.take_output except [take_turn]
-  claim never uses Connection.send except [send_output]
-  claim never uses Net.write_some except [send_output]
+  claim never uses Connection.send except [Peer.send]
+  claim never uses Net.write_some except [Peer.send]
 
   // The desk is told that the connection has ended, and never while it goes on.
   claim if fails {
@@ -135,25 +141,25 @@ fn exchange_messages(edit connection: Connection, session: Session) {
   claim before Desks.take_output(_, _) { not Desks.leave called }
 
   _presence = Presence { session }
-  var silent_since = Clock.monotonic(), rest = Rest { ends_at: silent_since }
+  var peer = Peer { session, silent_since: Clock.monotonic() }
+  var rest = Rest { ends_at: peer.silent_since }
   loop {
     began = Clock.monotonic()
     output = take_turn(session, rest, began)
     elapsed = Clock.monotonic() - began
     rest.note_work(began, elapsed)
-    send_output(edit connection, session, edit silent_since, output)
+    peer.send(edit connection, output)
     if listener.is_draining() { fail listener.EndReason.draining }
 
     // A yield isn't enough to get a click through, so it would wait for several slow turns.
-    if elapsed > turn_length {
-      only_listen(edit connection, session, edit silent_since, elapsed / 4)
-    }
+    if elapsed > turn_length { peer.only_listen(edit connection, elapsed / 4) }
 
-    if wait_for_work(edit connection, session, edit silent_since, rest, can_send: true) {
-      handle_input(edit connection, session, edit silent_since)
-    }
-
-    _ = tasks.yield_now()
+    now = Clock.monotonic()
+    peer.listen(
+      edit connection,
+      rest.time_left(now) else forever,
+      () => has_output(session, rest, now),
+    )
   }
 }
 
@@ -199,12 +205,7 @@ unique type UnfinishedOutput { socket: net.ConnId } cleanup Net.shutdown(socket)
 
 // A write to a dead line can wait for a minute, which a key that's down can't. So while one is,
 // this only writes what the network has room for, and listens between tries.
-fn send_output(
-  edit connection: Connection,
-  session: Session,
-  edit silent_since: MonotonicTime,
-  output: [u8],
-) {
+fn Peer.send(edit self, edit connection: Connection, output: [u8]) {
   // Each write carries on where the last one stopped, and the final one takes all that's left.
   claim before write_what_fits(_, bytes) {
     bytes == output[write_what_fits.calls.sum(call => call.result else 0)..]
@@ -223,24 +224,14 @@ fn send_output(
   unfinished = UnfinishedOutput { socket: connection.socket }
   var written = 0
   {
-    while written < output.size and Desks.has_key_down(session) {
+    while written < output.size and Desks.has_key_down(@session) {
       written += write_what_fits(connection, output[written..])
       if written == output.size { break }
-      if wait_for_work(
-        edit connection,
-        session,
-        edit silent_since,
-        Rest { ends_at: Clock.monotonic() },
-        can_send: false,
-      ) {
-        handle_input(edit connection, session, edit silent_since)
-      }
-
-      _ = tasks.yield_now()
+      @listen(edit connection, turn_length, () => false)
     }
   } catch reason {
     // The keys are let go at once, but a goodbye has to follow a whole frame.
-    Desks.leave(session)
+    Desks.leave(@session)
     unfinished.cancel_cleanup()
     write_all(edit connection, output[written..])
     fail reason
@@ -270,105 +261,116 @@ fn write_all(edit connection: Connection, bytes: [u8]) {
 }
 
 // Handles input for a while, and sends nothing. That leaves the core to the other connections.
-fn only_listen(
-  edit connection: Connection,
-  session: Session,
-  edit silent_since: MonotonicTime,
-  length: Duration,
-) {
+fn Peer.only_listen(edit self, edit connection: Connection, length: Duration) {
   end = Clock.monotonic() + length
-  while Clock.monotonic() < end and Desks.has_room_for_click(session) {
+  while Clock.monotonic() < end and Desks.has_room_for_click(@session) {
     waited =
-      connection.wait_for_more_input_or(session.changes(), end - Clock.monotonic(), () => false)
+      connection.wait_for_more_input_or(@session.changes(), end - Clock.monotonic(), () => false)
     if waited is not :input { return }
-    handle_input(edit connection, session, edit silent_since)
+    @handle_input(edit connection)
     _ = tasks.yield_now()
   }
 }
 
-// Waits until there's something to read or to send, and returns whether there may be input. If the
-// network is too full to send, it waits for one turn at most.
-fn wait_for_work(
+// Waits for input and handles it. It stops waiting after `patience`, or if there's other work.
+fn Peer.listen(
+  edit self,
   edit connection: Connection,
-  session: Session,
-  edit silent_since: MonotonicTime,
-  rest: Rest,
-  can_send: Bool,
+  patience: Duration,
+  has_other_work: concurrent nonblocking fn() -> Bool,
+) {
+  if @wait(edit connection, patience, has_other_work) { @handle_input(edit connection) }
+  _ = tasks.yield_now()
+}
+
+// Returns whether there may be input.
+fn Peer.wait(
+  edit self,
+  edit connection: Connection,
+  patience: Duration,
+  has_other_work: concurrent nonblocking fn() -> Bool,
 ) -> Bool {
   // It only gives up after 3 seconds, on a viewer that has a key down and could have been heard.
   claim if fails Refusal {
-    Desks.has_key_down(session) returned true
-      and Desks.has_room_for_click(session) returned true
-      and any Clock.monotonic() returned now { now >= old silent_since + 3s }
+    Desks.has_key_down(old @session) returned true
+      and Desks.has_room_for_click(old @session) returned true
+      and any Clock.monotonic() returned now { now >= old @silent_since + 3s }
   }
 
   // Once they're over, nothing but a whole frame lets the connection go on.
   claim if succeeds
-      and Desks.has_key_down(session) returned true
-      and every Clock.monotonic() returned now { now >= old silent_since + 3s } {
+      and Desks.has_key_down(old @session) returned true
+      and every Clock.monotonic() returned now { now >= old @silent_since + 3s } {
     wire.first_body(connection.buffered()) is not none
   }
 
-  began = Clock.monotonic()
-  var patience = if can_send { rest.time_left(began) else forever } else { turn_length }
-
-  // Nothing is read from a viewer whose next click would have to be dropped. Only a confirmation
-  // makes room, and that's output too. A shutdown doesn't end this wait, so it's short.
-  if not Desks.has_room_for_click(session) {
-    _ = connection.wait_for(
-      session.changes(),
-      min(patience, 1s),
-      () => can_send and has_output(session, rest, began),
-    )
-    silent_since = Clock.monotonic()  // Its last message filled the queue, so no time has counted.
+  if not Desks.has_room_for_click(@session) {
+    @wait_for_room(edit connection, patience, has_other_work)
     return true
   }
 
-  // With no key down, either end may be silent for hours. TCP keepalive drops one that's dead.
-  if Desks.has_key_down(session) {
-    patience = min(patience, silent_since + max_silence - Clock.monotonic())
+  silence_left = @silence_left()
+  if silence_left <= 0s {
+    if not @finds_late_frame(edit connection) { fail Refusal.silent }
+    return true
   }
 
-  if patience > 0s {
-    return connection.wait_for_more_input_or(
-      session.changes(),
-      patience,
-      () => can_send and has_output(session, rest, began),
-    ) is :input
-  }
+  connection.wait_for_more_input_or(@session.changes(), min(patience, silence_left), has_other_work)
+    is :input
+}
 
-  // The relay may have been too busy to read, so it reads what has arrived before it blames the
-  // viewer. That can take two looks, since the first may only offer the rest of the buffer.
+// Nothing is read from a viewer whose next click would have to be dropped. Only a confirmation
+// makes room, and that's output too. A shutdown doesn't end this wait, so it's short.
+fn Peer.wait_for_room(
+  edit self,
+  edit connection: Connection,
+  patience: Duration,
+  has_other_work: concurrent nonblocking fn() -> Bool,
+) {
+  _ = connection.wait_for(@session.changes(), min(patience, 1s), has_other_work)
+  @silent_since = Clock.monotonic()  // Its last message filled the queue, so no time has counted.
+}
+
+// With no key down, either end may be silent for hours. TCP keepalive drops one that's dead.
+fn Peer.silence_left(self) -> Duration {
+  if not Desks.has_key_down(@session) { return forever }
+  @silent_since + max_silence - Clock.monotonic()
+}
+
+// The relay may have been too busy to read, so it reads what has arrived before it blames the
+// viewer. That can take two looks, since the first may only offer the rest of the buffer.
+fn Peer.finds_late_frame(self, edit connection: Connection) -> Bool {
   for _ in 0..2 {
-    _ = connection.wait_for_more_input_or(session.changes(), turn_length, () => false)
+    _ = connection.wait_for_more_input_or(@session.changes(), turn_length, () => false)
     if wire.first_body(connection.buffered()) is not none { return true }
   }
 
-  fail Refusal.silent
+  false
 }
 
 // Handles the whole frames that have arrived, or as many as one turn has time for.
-fn handle_input(edit connection: Connection, session: Session, edit silent_since: MonotonicTime) {
+fn Peer.handle_input(edit self, edit connection: Connection) {
   // The desk hears each message that's read, and no other.
   claim before Desks.hear(_, heard) { last wire.decode returned some(message) and message == heard }
   claim if succeeds {
-    after wire.decode(_) returned some(message) { Desks.hear(session, message) returned _ }
+    after wire.decode(_) returned some(message) { Desks.hear(old @session, message) returned _ }
   }
 
-  claim before Desks.hear(_, _) { last Desks.has_room_for_click(session) returned true }
+  claim before Desks.hear(_, _) { last Desks.has_room_for_click(old @session) returned true }
 
   deadline = Clock.monotonic() + turn_length
-  while Desks.has_room_for_click(session) and wire.first_body(connection.buffered()) is some(body) {
+  while Desks.has_room_for_click(@session)
+      and wire.first_body(connection.buffered()) is some(body) {
     message = wire.decode(body) else fail Refusal.bad_message
     connection.skip(wire.header_size + body.size)
-    if message is :screen(width, height) { check_room_for_screen(session, width * height) }
-    Desks.hear(session, message)
-    silent_since = Clock.monotonic()
-    if silent_since >= deadline { break }
+    if message is :screen(width, height) { check_room_for_screen(@session, width * height) }
+    Desks.hear(@session, message)
+    @silent_since = Clock.monotonic()
+    if @silent_since >= deadline { break }
   }
 
   has_frame = wire.first_body(connection.buffered()) is not none
-  Desks.note_backlog(session, has_frame or Net.peek(connection.socket) is :has_input)
+  Desks.note_backlog(@session, has_frame or Net.peek(connection.socket) is :has_input)
 }
 
 // A screen that's no larger than the desk has now always fits, so a workstation can reconnect.
