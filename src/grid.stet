@@ -103,7 +103,7 @@ pub fn Grid.copy_area(edit self, area_copy: AreaCopy) {
       }
     }
 
-    // A source that will be overwritten in its turn needn't be kept, and a swap is much quicker.
+    // A source that will be overwritten later needn't be kept, and a swap is much quicker.
     row = area_copy.row_at(step)
     from = row.source.top
     if is_wide_scroll and from != row.target.top and target.top <= from < target.bottom {

@@ -16,10 +16,10 @@ pub const options: listener.Options = listener.Options {
 }
 
 // A few bytes can repaint a whole screen, so a busy connection has to make way for the others.
-const turn_length = 10ms
+const time_slice = 10ms
 
-// The viewer's input is read between turns, so that its pointer is followed closely.
-const max_turn_size = 64 << 10
+// The viewer's input is read after this much at most, so that its pointer is followed closely.
+const max_output_size = 64 << 10
 
 // A line often dies without closing, so a viewer that has a key down has to keep talking.
 const max_silence = 3s
@@ -122,13 +122,13 @@ unique type Presence { session: Session } cleanup Desks.leave(session)
 fn exchange_messages(edit connection: Connection, session: Session) {
   // What's taken from the desk is sent, before any more is taken, and nothing else is.
   claim before Peer.send(_, _, bytes) {
-    last take_turn returned taken
+    last take_batches returned taken
       and taken == bytes
-      and take_turn.calls.size == Peer.send.calls.size + 1
+      and take_batches.calls.size == Peer.send.calls.size + 1
   }
 
-  claim before take_turn(_, _, _) { take_turn.calls.size == Peer.send.calls.size }
-  claim never uses Desks.take_output except [take_turn]
+  claim before take_batches(_, _, _) { take_batches.calls.size == Peer.send.calls.size }
+  claim never uses Desks.take_output except [take_batches]
   claim never uses Connection.send except [Peer.send]
   claim never uses Net.write_some except [Peer.send]
 
@@ -145,14 +145,14 @@ fn exchange_messages(edit connection: Connection, session: Session) {
   var rest = Rest { ends_at: peer.silent_since }
   loop {
     began = Clock.monotonic()
-    output = take_turn(session, rest, began)
+    output = take_batches(session, rest, began)
     elapsed = Clock.monotonic() - began
     rest.note_work(began, elapsed)
     peer.send(edit connection, output)
     if listener.is_draining() { fail listener.EndReason.draining }
 
-    // A yield isn't enough to get a click through, so it would wait for several slow turns.
-    if elapsed > turn_length { peer.only_listen(edit connection, elapsed / 4) }
+    // A yield isn't enough to get a click through, so it would wait for several slow batches.
+    if elapsed > time_slice { peer.only_listen(edit connection, elapsed / 4) }
 
     now = Clock.monotonic()
     peer.listen(
@@ -164,8 +164,8 @@ fn exchange_messages(edit connection: Connection, session: Session) {
 }
 
 // The first batch may have had to search for copies, and the workstation's next scroll will undo
-// that work. So the turn goes on for a little, to make the most of it.
-fn take_turn(session: Session, rest: Rest, now: MonotonicTime) -> List<u8> {
+// that work. So more batches follow for a time slice, to make the most of it.
+fn take_batches(session: Session, rest: Rest, now: MonotonicTime) -> List<u8> {
   claim if succeeds {
     result == Desks.take_output.calls.flat_map(call => call.result else [])
   }
@@ -180,8 +180,8 @@ fn take_turn(session: Session, rest: Rest, now: MonotonicTime) -> List<u8> {
   var output = Desks.take_output(session, rest.picture_flow(has_backlog, now))
   if has_backlog { return output }  // Even after a rest, one batch is all that goes ahead of it.
 
-  end = Clock.monotonic() + turn_length
-  while output.size < max_turn_size
+  end = Clock.monotonic() + time_slice
+  while output.size < max_output_size
       and Clock.monotonic() < end
       and Desks.has_output(session, :flowing) {
     output.append(Desks.take_output(session, :flowing))
@@ -227,7 +227,7 @@ fn Peer.send(edit self, edit connection: Connection, output: [u8]) {
     while written < output.size and Desks.has_key_down(@session) {
       written += write_what_fits(connection, output[written..])
       if written == output.size { break }
-      @listen(edit connection, turn_length, () => false)
+      @listen(edit connection, time_slice, () => false)
     }
   } catch reason {
     // The keys are let go at once, but a goodbye has to follow a whole frame.
@@ -341,14 +341,14 @@ fn Peer.silence_left(self) -> Duration {
 // viewer. That can take two looks, since the first may only offer the rest of the buffer.
 fn Peer.finds_late_frame(self, edit connection: Connection) -> Bool {
   for _ in 0..2 {
-    _ = connection.wait_for_more_input_or(@session.changes(), turn_length, () => false)
+    _ = connection.wait_for_more_input_or(@session.changes(), time_slice, () => false)
     if wire.first_body(connection.buffered()) is not none { return true }
   }
 
   false
 }
 
-// Handles the whole frames that have arrived, or as many as one turn has time for.
+// Handles the whole frames that have arrived, or as many as fit in a time slice.
 fn Peer.handle_input(edit self, edit connection: Connection) {
   // The desk hears each message that's read, and no other.
   claim before Desks.hear(_, heard) { last wire.decode returned some(message) and message == heard }
@@ -358,7 +358,7 @@ fn Peer.handle_input(edit self, edit connection: Connection) {
 
   claim before Desks.hear(_, _) { last Desks.has_room_for_click(old @session) returned true }
 
-  deadline = Clock.monotonic() + turn_length
+  deadline = Clock.monotonic() + time_slice
   while Desks.has_room_for_click(@session)
       and wire.first_body(connection.buffered()) is some(body) {
     message = wire.decode(body) else fail Refusal.bad_message
