@@ -76,8 +76,7 @@ fn longest_wait(
 
   var longest = 0s
   for round in 0..12 {
-    // The second round finds copies waiting, and the workstation has more to read than one turn
-    // takes.
+    // The second round finds copies waiting, and more to read than fits in a time slice.
     for _ in 0..3 {
       if sequel is :scrolls { send(edit office, :draw(scroll(screen))) }
       if sequel is :erases and round == 1 { send(edit office, :draw(:fill(screen, 0))) }
