@@ -66,6 +66,9 @@ pub fn Desk.take_viewer_output(edit self, flow: PictureFlow) -> List<u8> {
     frame.is_prefix_of(result) and result.size == frame.size + old @viewer.credit - @viewer.credit
   }
 
+  // A picture that's held back costs nothing, so none of it goes.
+  claim if flow is :held_back { @viewer.credit == old @viewer.credit }
+
   // However busy the workstation is, each batch has some of the picture if any is wrong and fits.
   claim flow is :held_back
     or @viewer.credit < old @viewer.credit
@@ -101,7 +104,11 @@ fn Desk.take_picture_output(edit self, flow: PictureFlow) -> List<u8> {
   // Every byte is paid for, out of a credit that can't go below zero.
   claim result.size + @viewer.credit == old @viewer.credit
 
-  claim flow is :held_back or result.size >= batch_size or not @has_picture_output()
+  claim if flow is :held_back {
+    result.is_empty()
+  } else {
+    result.size >= batch_size or not @has_picture_output()
+  }
 
   claim terminates
   claim @work_left() <= (old self).work_left()
