@@ -175,9 +175,10 @@ pub fn Clicks.take_due(edit self) -> List<Message> {
   claim @sent == @last_due() and @ever_sent == @sent and not @owes_let_go
   claim @waiting == old @waiting and @handled == old @handled
 
-  var due = List<Message>()
-  if @owes_let_go { due.push(:let_go(@sent)) }
   last = @last_due()
+  var due = List<Message>()
+  due.reserve(last - @sent)
+  if @owes_let_go { due.push(:let_go(@sent)) }
   for click in @waiting[@sent - @handled..last - @handled] {
     due.push(:click(click))
     if @let_gos.has(click.number) { due.push(:let_go(click.number)) }
